@@ -1,0 +1,65 @@
+// The routes by which a translator takes on a client.
+import error
+import json { Json }
+import server/http { Created, Reply, Request, Response, SignedIn }
+import server/members { Members }
+import server/private_rows { Private }
+import server/verbs { Verbs }
+import ./access
+import ./state { Client, database, Label, Role }
+
+const max_clients = 1_000
+const page_size = 100
+
+pub fn add_routes(edit router: http.Router<Text>) {
+  router.write("POST /clients", create)
+  router.read("GET /clients", list)
+}
+
+data ClientView is Json { id: Text, name: Text, translator: Text, account: Text, your_role: Role }
+
+fn view(id: Str, client: Client, your_role: Role, everyone: Members) -> ClientView {
+  translator = account_name(everyone, client.translator_id)
+  account = account_name(everyone, client.account_id)
+  ClientView { id, name: client.name, translator, account, your_role }
+}
+
+fn account_name(everyone: Members, id: Str) -> Text {
+  everyone.get(id)?.name else panic("accounts are never removed")
+}
+
+// `account` is the name that the client signed up with.
+data NewClient is Json { name: Label, account: Label }
+
+fn create(caller: SignedIn<Text>, request: Request, new: NewClient) -> Response {
+  database.write(request, caller, (state, tx) => {
+    account = error.check_field("account", tx.members.by_name(new.account), "hasn't signed up")
+    error.check(account.id != tx.user_id, "you can't be your own client")
+    if state.roles.all().under(tx.user_id).values().count(role => role is :translator)
+        >= max_clients {
+      fail error.conflict("a translator has at most {max_clients} clients", code: "too_many")
+    }
+
+    id = tx.new_id()
+    client = Client { name: new.name, translator_id: tx.user_id, account_id: account.id }
+    state.clients.insert(id, Private(id, client))
+    state.roles.insert((tx.user_id, id), :translator)
+    state.roles.insert((account.id, id), :client)
+    Created(view(id, client, :translator, tx.members)).respond()
+  })
+}
+
+data Cursor is http.Query { from: Text = "" }
+data ClientPage is Json { clients: List<ClientView>, next: Text? }
+
+fn list(caller: SignedIn<Text>, cursor: Cursor) -> ClientPage {
+  // The members are read last, so that they include everyone whom the state names.
+  state = database.state()
+  everyone = database.members()
+  page = state.roles.all().under(caller.id).page(cursor.from, page_size, ((_, id), role) => {
+    stored = state.clients.get(id) else panic("a role is removed with its client")
+    view(id, access.viewer_for(state, caller, id, :both).open(stored), role, everyone)
+  })
+
+  ClientPage { clients: page.items, next: page.next }
+}

@@ -1,0 +1,49 @@
+// These tests run the real server on a simulated network, disk and clock.
+import server/access_test { Customer }
+import server/request_search
+import server/scenarios { kill, start }
+import ./scenes { log_in, new_pair, sign_up, take_on }
+
+with scenarios
+
+fn with_server(scenario: fn()) { scenarios.run(main, scenario) }
+
+// A customer is a translator and one client. The next two tests find every route by themselves.
+fn set_up_customer(name: Str) -> Customer {
+  pair = take_on(sign_up(name), "{name}-client")
+  spare = log_in(name)
+  Customer {
+    people: [pair.translator, pair.client],
+    leavers: [(spare, spare.new_request("POST", "/logout", ""))],
+  }
+}
+
+test "each route keeps customers apart" {
+  set_time_limit(5m)
+
+  // A company may hire several translators, so any of them may name its account.
+  access_test.run(with_server, set_up_customer, [:shared_input("POST /clients", "account")])
+}
+
+test "no sequence of requests breaks a rule" (seed: request_search.Seed) {
+  request_search.run(with_server, seed, set_up_customer)
+}
+
+test "a client is listed for both sides and nobody else, even after a crash" {
+  with_server(() => {
+    pair = new_pair()
+    kill()
+    start([])
+    expect pair.translator.get("/clients").text_at("clients.0.your_role") == "translator"
+    expect pair.client.get("/clients").text_at("clients.0.translator") == "tara"
+    expect sign_up("eve").get("/clients").int_at("clients.size") == 0
+  })
+}
+
+test "a client has to be someone else's account" {
+  with_server(() => {
+    tara = sign_up("tara")
+    expect tara.post("/clients", `{"name":"Acme","account":"nobody"}`).status() == 400
+    expect tara.post("/clients", `{"name":"Me","account":"tara"}`).status() == 400
+  })
+}

@@ -1,0 +1,39 @@
+// The stored data, and the rules that every change to it follows.
+import server/private_rows { Private }
+import server/saved_state { Tx }
+import server/store
+
+pub type Label = Text where 1 <= it.size <= 200
+
+pub type Role = translator | client
+
+// One translator's dealings with one client. A company that hires two translators is two Clients.
+pub data Client { name: Label, translator_id: Text, account_id: Text }
+
+// Each `Private` row's owner is the id of the client that it's about.
+pub type State {
+  // By member and client.
+  pub roles: store.Table<(Text, Text), Role> = store.Table(),
+  pub clients: store.Table<Text, Private<Client>> = store.Table(),
+}
+
+pub State is store.Tables
+
+pub const database = saved_state.Database<State>.new()
+
+pub fn State.role(self, member_id: Str, client: Str) -> Role? { @roles.get((member_id, client)) }
+
+pub State is saved_state.Stored {
+  keeps_members = true
+
+  fn rules(before: State, after: State, edit tx: Tx) {
+    // A new table won't compile until it's listed here.
+    State { roles, clients: _ } = after
+
+    roles_are_fixed = roles.all_changes(before.roles, ((_, client), _, role) => {
+      role is none or not before.clients.has(client)
+    })
+
+    tx.guard_rule("nobody gains a role with an existing client", roles_are_fixed)
+  }
+}
