@@ -1,0 +1,40 @@
+// Paths inside a source or a delivery folder.
+import unicode
+
+const max_path_bytes = 1_024
+const max_name_bytes = 255
+const max_depth = 32
+
+pub type FilePath = Text
+  where is_file_path(it),
+    "must be a relative path such as docs/guide.docx, with no colon or backslash"
+
+fn is_file_path(text: Str) -> Bool {
+  text.size <= max_path_bytes
+    and text.split('/').count() <= max_depth
+    and text.split('/').all(is_name)
+}
+
+// Windows drops a final dot or space, which would give a file two spellings. Refusing those also
+// refuses "." and "..". A backslash or a colon could lead out of the folder there.
+fn is_name(name: Str) -> Bool {
+  if not 1 <= name.size <= max_name_bytes or name.ends_with(".") or name.ends_with(" ") {
+    return false
+  }
+
+  name.bytes.all(byte => byte is not 0..=31 | 127 | '\\' | ':')
+}
+
+// Some systems send "é" as two characters, and the same name has to match however it came.
+pub fn read(text: Str) -> FilePath? { FilePath.of(unicode.nfc(text)) }
+
+// Returns the folders, with their final slash, and the file's own name.
+pub fn split(path: Str) -> (Str, Str) {
+  slash = path.find_last('/') else return ("", path)
+  (path[..slash + 1], path[slash + 1..])
+}
+
+// Returns the stem, and the extension with its dot. A name such as ".profile" is all stem.
+pub fn split_extension(name: Str) -> (Str, Str) {
+  if name.find_last('.') is some(dot) and dot > 0 { (name[..dot], name[dot..]) } else { (name, "") }
+}

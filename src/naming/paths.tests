@@ -1,0 +1,37 @@
+test "a path can't lead out of its folder, or have two spellings" {
+  bad = each(
+    "",
+    "/a",
+    "a/",
+    "a//b",
+    "..",
+    "../a",
+    "a/../b",
+    "./a",
+    `..\a`,
+    "C:a",
+    "a.",
+    "a /b",
+    "a\nb",
+  )
+  expect read(bad) is none
+}
+
+test "ordinary names are kept as they are" {
+  good = each("a", ".profile", "Q3 report (final).docx", "docs/手册.pdf", "a..b/c")
+  expect read(good) == good
+}
+
+test "sizes are limited" {
+  expect read("a".repeat(255)) is not none and read("a".repeat(256)) is none
+  expect read("a/".repeat(31) + "a") is not none and read("a/".repeat(32) + "a") is none
+  folders = "{"a".repeat(203)}/".repeat(5)
+  expect read(folders + "abcd") is not none and read(folders + "abcde") is none
+}
+
+expect read("re\u{301}sume\u{301}") == "résumé"
+expect split("a/b/c.txt") == ("a/b/", "c.txt") and split("c.txt") == ("", "c.txt")
+expect split_extension("a.tar.gz") == ("a.tar", ".gz")
+
+expect split_extension(".profile") == (".profile", "")
+  and split_extension("README") == ("README", "")
