@@ -1,0 +1,190 @@
+// A recipe is a list of pieces, which spell a delivery path from the facts about one file.
+import time
+import unicode
+import ./language { Code, Language }
+import ./paths { FilePath }
+
+// All that a delivery path may depend on.
+pub data Facts {
+  source: FilePath,
+  source_language: Language,
+  target_language: Language,
+  date: time.Date,
+}
+
+pub data Example { facts: Facts, delivery: FilePath }
+
+pub type Piece = fixed(Text) | copied(Part, Casing)
+
+pub type Part =
+  | folders(Span)
+  | words(Span)
+  | extension  // With its dot, and empty if there's none.
+  | file_type  // The extension without its dot.
+  | source_language(Code)
+  | target_language(Code)
+  | date(DatePart)
+
+const max_position = 7
+const max_skipped = 3
+
+pub type Position = Int where 0 <= it <= max_position
+pub type Skipped = Int where 0 <= it <= max_skipped
+
+// Which of a path's folders, or of its stem's words, to copy.
+pub type Span = all_but(first: Skipped, last: Skipped) | from_start(Position) | from_end(Position)
+
+pub type DatePart = yyyy | yy | mm | dd | m | d | month | mon
+
+pub table Casing | suffix: Str {
+  unchanged      | ""
+  lower          | ":lower"
+  upper          | ":upper"
+}
+
+// Every piece that isn't fixed text, with the plainest first.
+pub const copied_pieces: List<Piece> = list_copied_pieces()
+
+fn list_copied_pieces() -> List<Piece> {
+  var parts: List<Part> = [:extension, :file_type]
+  for code in Code.all {
+    parts.extend([:target_language(code), :source_language(code)])
+  }
+
+  for part in DatePart.all { parts.push(:date(part)) }
+
+  var spans = List<Span>()
+  for first in 0..=max_skipped {
+    for last in 0..=max_skipped { spans.push(:all_but(first, last)) }
+  }
+
+  for position in 0..=max_position { spans.extend([:from_start(position), :from_end(position)]) }
+  for span in spans { parts.extend([:words(span), :folders(span)]) }
+
+  Casing.all.flat_map(casing => parts.map(part => Piece.copied(part, casing)))
+}
+
+// Returns none if the file lacks a part that the recipe copies, such as a third word.
+pub fn apply(recipe: [Piece], facts: Facts) -> Text? {
+  var path = ""
+  for piece in recipe { path.add(try piece.spell(facts)) }
+  path
+}
+
+pub fn Piece.spell(self, facts: Facts) -> Text? {
+  match self {
+    :fixed(text) => text
+    :copied(part, :unchanged) => part.spell(facts)
+    :copied(part, :lower) => unicode.lower(try part.spell(facts))
+    :copied(part, :upper) => unicode.upper(try part.spell(facts))
+  }
+}
+
+fn Part.spell(self, facts: Facts) -> Text? {
+  (folders, name) = paths.split(facts.source)
+  (stem, extension) = paths.split_extension(name)
+  match self {
+    :folders(span) => copy_folders(folders, span)
+    :words(span) => copy_words(stem, span)
+    :extension => extension
+    :file_type => try extension.strip_prefix(".")
+    :source_language(code) => language.spell(facts.source_language, code)
+    :target_language(code) => language.spell(facts.target_language, code)
+    :date(part) => spell_date(facts.date, part)
+  }
+}
+
+// Returns the start and the end of the span in a list of `count` items.
+fn Span.range(self, count: Size) -> (Int, Int)? {
+  (start, end) = match self {
+    :all_but(first, last) => (Int(first), count - last)
+    :from_start(position) => (Int(position), position + 1)
+    :from_end(position) => (count - position - 1, count - position)
+  }
+
+  if 0 <= start <= end <= count { (start, end) } else { none }
+}
+
+// A run of folders keeps its final slash and may be empty, so one recipe suits any depth.
+fn copy_folders(folders: Str, span: Span) -> Text? {
+  names = folders.split('/').filter(name => name != "")
+  (start, end) = try span.range(names.size)
+  if span is :all_but(_, _) {
+    names[start..end].map(name => "{name}/").join("")
+  } else {
+    names[start]
+  }
+}
+
+// A run of words keeps the separators that are inside it.
+fn copy_words(stem: Str, span: Span) -> Text? {
+  if span is :all_but(0, 0) { return stem }
+  words = word_ranges(stem)
+  (start, end) = try span.range(words.size)
+  if start == end { none } else { stem[words[start].0..words[end - 1].1] }
+}
+
+const separators = ascii_set("_-. ")
+
+fn word_ranges(stem: Str) -> List<(Int, Int)> {
+  var ranges = List<(Int, Int)>(), start = 0
+  for word in stem.split_in(separators) {
+    if word != "" { ranges.push((start, start + word.size)) }
+    start += word.size + 1
+  }
+
+  ranges
+}
+
+const month_names: List<Text> = [
+  "January", "February", "March", "April", "May", "June", "July", "August", "September", "October",
+  "November", "December",
+]
+
+fn spell_date(date: time.Date, part: DatePart) -> Text {
+  match part {
+    :yyyy => date.year.zero_pad(4)
+    :yy => date.year.floor_mod(100).zero_pad(2)
+    :mm => date.month.zero_pad(2)
+    :dd => date.day.zero_pad(2)
+    :m => "{date.month}"
+    :d => "{date.day}"
+    :month => month_names[date.month - 1]
+    :mon => month_names[date.month - 1][..3]
+  }
+}
+
+// Writes a recipe for people, as in "{target}/{stem}_{yyyy}{.ext}".
+pub fn describe(recipe: [Piece]) -> Text {
+  recipe
+    .map(piece => match piece {
+      :fixed(text) => text.replace(`{`, `{{`).replace(`}`, `}}`)
+      :copied(part, casing) => "\{{part.label()}{casing.suffix}}"
+    })
+    .join("")
+}
+
+fn Part.label(self) -> Text {
+  match self {
+    :folders(:all_but(0, 0)) => "folders"
+    :folders(span) => span.label("folder")
+    :words(:all_but(0, 0)) => "stem"
+    :words(span) => span.label("word")
+    :extension => ".ext"
+    :file_type => "ext"
+    :source_language(:tag) => "source"
+    :source_language(code) => "source {code.name}"
+    :target_language(:tag) => "target"
+    :target_language(code) => "target {code.name}"
+    :date(part) => part.name
+  }
+}
+
+// People count from 1, and -1 is the last.
+fn Span.label(self, noun: Str) -> Text {
+  match self {
+    :all_but(first, last) => "{noun}s {first + 1} to -{last + 1}"
+    :from_start(position) => "{noun} {position + 1}"
+    :from_end(position) => "{noun} -{position + 1}"
+  }
+}

@@ -1,0 +1,52 @@
+import ./samples { file }
+
+fn spelled(label: Str, facts: Facts) -> Text? {
+  piece = copied_pieces.first_where(piece => describe([piece]) == "\{{label}}")
+    else panic("no such piece")
+  piece.spell(facts)
+}
+
+test "each piece copies what its label says" {
+  (label, text) = each(
+    ("folders", "en/Docs/ui/"),
+    ("folders 2 to -1", "Docs/ui/"),
+    ("folders 4 to -1", ""),
+    ("folder 1", "en"),
+    ("folder -2:lower", "docs"),
+    ("stem", "Über uns - v2_en"),
+    ("stem:upper", "ÜBER UNS - V2_EN"),
+    ("words 1 to -2", "Über uns - v2"),
+    ("word 3", "v2"),
+    ("word -4:lower", "über"),
+    (".ext", ".docx"),
+    ("ext:upper", "DOCX"),
+    ("source:upper", "EN"),
+    ("target", "pt-BR"),
+    ("target locale:lower", "pt_br"),
+  )
+  expect spelled(label, file("en/Docs/ui/Über uns - v2_en.docx", "pt-BR")) == text
+}
+
+test "a part that the file lacks spells nothing" {
+  label = each("folder 1", "folders 2 to -1", "word 2", "words 1 to -2", "ext", "target region")
+  expect spelled(label, file("README")) is none
+}
+
+expect DatePart.all.map(part => spell_date(file("a").date, part)).join(" ")
+  == "2026 26 03 05 3 5 March Mar"
+
+test "a recipe joins its pieces, and gives no path if one is missing" {
+  recipe: List<Piece> = [:copied(:words(:from_start(1)), :upper), :fixed(`{1}`)]
+  expect apply(recipe, file("a_b.txt")) == `B{1}` and apply(recipe, file("a.txt")) is none
+  expect describe(recipe) == `{word 2:upper}{{1}}`
+}
+
+test "no two pieces have the same label" {
+  expect Set.of(copied_pieces.map(piece => describe([piece]))).size == copied_pieces.size
+}
+
+test "the folders, the stem and the extension make up any path" (facts: Facts) {
+  expect ["folders", "stem", ".ext"].filter_map(label => spelled(label, facts)).join("")
+    == facts.source
+  for piece in copied_pieces { _ = piece.spell(facts) }
+}

@@ -1,0 +1,19 @@
+// Short ways to write facts and examples in tests.
+import time
+import ./language { Language }
+import ./paths { FilePath }
+import ./recipe { Example, Facts }
+
+pub fn file(source: FilePath, target: Language = "de", day: Str = "2026-03-05") -> Facts {
+  date = time.Date.read(day) else panic("that isn't a date")
+  Facts { source, source_language: "en", target_language: target, date }
+}
+
+pub fn example(
+  source: FilePath,
+  delivery: FilePath,
+  target: Language = "de",
+  day: Str = "2026-03-05",
+) -> Example {
+  Example { facts: file(source, target, day), delivery }
+}
