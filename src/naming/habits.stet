@@ -1,0 +1,149 @@
+// Learns one client's habits from their examples, and names a new file or asks about it.
+import ./language { Language }
+import ./lattice { Lattice, Puzzle }
+import ./paths { FilePath }
+import ./recipe { Example, Facts, Piece }
+
+// Real examples take a few hundred steps. Only very repetitive ones come near this.
+const max_search_steps = 5_000
+const max_choices = 6
+
+// Why the translator is asked about a file.
+pub table Reason   | advice: Str {
+  no_examples      | "This client has no active example. Add one."
+  no_recipe        | "No recipe explains all of the active examples. Retire those that are out of date."
+  too_many_recipes | "The examples are too repetitive to search. Add one with more varied names."
+  recipes_disagree | "The recipes give different paths. Add this file as an example."
+  missing_part     | "A recipe copies a part that this file lacks. Add it as an example, or choose its path."
+  new_language     | "Every example is for one other language. Add this file as an example."
+  invalid_path     | "The recipes give a path that can't be used. Choose this file's path."
+}
+
+// `choices` has some of the paths that the recipes give.
+pub data Question { reason: Reason, choices: List<FilePath> = [] }
+
+pub type Answer = path(FilePath) | ask(Question)
+
+pub type Habits = learned(Recipes) | unknown(Reason)
+
+// Every recipe that reproduces the examples.
+pub type Recipes {
+  lattice: Lattice,
+  // What the lattice's piece numbers stand for.
+  pieces: List<Piece>,
+  // These are empty in every example, as the folders are if no source had any. So they may be
+  // added to a recipe anywhere, and the lattice leaves them out.
+  unseen: List<Piece>,
+  languages: Set<Language>,
+  pub readonly plainest: List<Piece>,
+}
+
+data Candidate { piece: Piece, spelling: List<Text> }
+
+pub fn learn(examples: [Example]) -> Habits {
+  first = examples.first() else return :unknown(:no_examples)
+
+  var candidates = List<Candidate>(), unseen = List<Piece>()
+  for piece in recipe.copied_pieces + fixed_pieces(first.delivery) {
+    spelling = spelling_in(examples, piece) else continue
+    if spelling.all(text => text == "") {
+      unseen.push(piece)
+    } else {
+      candidates.push(Candidate { piece, spelling })
+    }
+  }
+
+  // A piece that explains more is less likely to be a coincidence, so it's shown first.
+  candidates.sort_by(candidate => -candidate.spelling.sum(text => text.size))
+  puzzle = Puzzle {
+    goals: examples.map(example => example.delivery),
+    spellings: candidates.map(candidate => candidate.spelling),
+  }
+
+  solved = lattice.solve(puzzle, max_search_steps) catch lattice.TooManySteps(_) {
+    return :unknown(:too_many_recipes)
+  }
+
+  all = solved else return :unknown(:no_recipe)
+  :learned(Recipes {
+    plainest: plainest(all, candidates, first.delivery),
+    lattice: all,
+    pieces: candidates.map(candidate => candidate.piece),
+    unseen,
+    languages: Set.of(examples.map(example => example.facts.target_language)),
+  })
+}
+
+// Fixed text is searched one character at a time, and has to occur in every delivery path.
+fn fixed_pieces(delivery: Str) -> List<Piece> {
+  Set.of(delivery.char_list()).map(char => Piece.fixed("{char}"))
+}
+
+// Returns what the piece spells in each example, unless it's no part of some delivery path.
+fn spelling_in(examples: [Example], piece: Piece) -> List<Text>? {
+  var spelling = List<Text>()
+  for example in examples {
+    text = try piece.spell(example.facts)
+    if not example.delivery.contains(text) { return none }
+    spelling.push(text)
+  }
+
+  spelling
+}
+
+// Chooses a recipe to show. It avoids ending a copied piece inside a word, which would show
+// "delivery" as "{target}livery".
+fn plainest(all: Lattice, candidates: [Candidate], first_delivery: Str) -> List<Piece> {
+  picked = all.pick((so_far, next) => {
+    end = (so_far + [next]).sum(at => candidates[at].spelling[0].size)
+    splits_word = first_delivery.bytes.slice(end - 1, end + 1) is some(['a'..='z', 'a'..='z'])
+    candidates[next].piece is :fixed(_) or not splits_word
+  })
+
+  picked.map(at => candidates[at].piece)
+}
+
+// Gives a path only if every surviving recipe gives that same one.
+pub fn Habits.name(self, facts: Facts) -> Answer {
+  match self {
+    :unknown(reason) => :ask(Question { reason })
+    :learned(recipes) => recipes.name(facts)
+  }
+}
+
+fn Recipes.name(self, facts: Facts) -> Answer {
+  outcomes = @outcomes(facts)
+  choices = outcomes.filter_map(outcome => paths.read(try outcome))
+  reason: Reason = if outcomes.count(outcome => outcome is not none) > 1 {
+    :recipes_disagree
+  } else if outcomes.has(none) {
+    :missing_part
+  } else if @is_new_language(facts.target_language) {
+    :new_language
+  } else if choices is [path] {
+    return :path(path)
+  } else {
+    :invalid_path
+  }
+
+  :ask(Question { reason, choices })
+}
+
+// With examples in just one language, a word for it such as "Deutsch" passes for fixed text, and
+// every recipe would agree to put it on a French file.
+fn Recipes.is_new_language(self, language: Language) -> Bool {
+  @languages.size == 1 and not @languages.has(language)
+}
+
+// Returns some of the different texts that the recipes spell, and more than one if they differ.
+fn Recipes.outcomes(self, facts: Facts) -> List<Text?> {
+  var outcomes = @lattice.outcomes(@pieces.map(piece => piece.spell(facts)), max_choices)
+  usual = outcomes[0] else return outcomes
+  for piece in @unseen {
+    outcomes.push_unique(piece.spell(facts).map(text => {
+      if piece is :copied(:extension, _) { usual + text } else { text + usual }
+    }))
+  }
+
+  outcomes
+}
