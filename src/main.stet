@@ -13,6 +13,7 @@ import server/saved_state
 import ./access
 import ./accounts
 import ./clients
+import ./examples
 import ./state { database }
 
 // A client's rows can only be read for that client or their translator.
@@ -21,6 +22,7 @@ claim never uses private_rows.read_as except [access.admit]
 fn add_routes(edit router: http.Router<Text>) {
   accounts.add_routes(edit router)
   clients.add_routes(edit router)
+  examples.add_routes(edit router)
   router.health("/healthz", () => true)
 }
 
@@ -29,7 +31,7 @@ fn sign_in(request: http.SignInRequest) -> auth.SignIn<Text> {
 }
 
 // HOSTS lists the names that the server answers to, and DATA is the folder for its data.
-fn main() {
+pub fn main() {
   system.private_file_modes()  // so that this machine's other users can't read what it saves
   host = settings.host("HOST") else "127.0.0.1"
   port = settings.port("PORT") else 8080

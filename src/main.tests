@@ -2,15 +2,14 @@
 import server/access_test { Customer }
 import server/request_search
 import server/scenarios { kill, start }
-import ./scenes { log_in, new_pair, sign_up, take_on }
+import ./scenes { log_in, new_pair, sign_up, take_on, with_server }
 
 with scenarios
-
-fn with_server(scenario: fn()) { scenarios.run(main, scenario) }
 
 // A customer is a translator and one client. The next two tests find every route by themselves.
 fn set_up_customer(name: Str) -> Customer {
   pair = take_on(sign_up(name), "{name}-client")
+  _ = pair.add_example("{name}.md", "{name}_de.md")
   spare = log_in(name)
   Customer {
     people: [pair.translator, pair.client],

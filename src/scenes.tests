@@ -1,6 +1,9 @@
 // Steps that the routes' tests share. They run the real server on a simulated network and disk.
 import json
 import server/scenarios { TestClient, anonymous, as_user }
+import ./main
+
+pub fn with_server(scene: fn()) { scenarios.run(main.main, scene) }
 
 pub fn sign_up(name: Str) -> TestClient { enter("/join", name) }
 
@@ -20,3 +23,20 @@ pub fn take_on(translator: TestClient, name: Str) -> Pair {
 }
 
 pub fn new_pair() -> Pair { take_on(sign_up("tara"), "acme") }
+
+pub fn Pair.add_example(self, source: Str, delivery: Str, language: Str = "de") -> scenarios.Reply {
+  body = json.object()
+    .put("source", source)
+    .put("delivery", delivery)
+    .put("source_language", "en")
+    .put("target_language", language)
+    .put("date", "2026-03-05")
+  @translator.post("{@url}/examples", body.finish())
+}
+
+// Teaches the recipe {folders}{stem}_{target}{.ext}.
+pub fn Pair.teach_suffixes(self) {
+  expect @add_example("Guide.docx", "Guide_de.docx").status() == 201
+  expect @add_example("Web/Shop/Price list.xlsx", "Web/Shop/Price list_fr.xlsx", "fr").status()
+    == 201
+}

@@ -1,0 +1,139 @@
+// The routes for a client's past examples, and for what's learned from them.
+import error
+import json { Json }
+import time
+import server/http { Created, Reply, Request, Response, SignedIn }
+import server/private_rows { Private }
+import server/verbs { Verbs }
+import ./access { Viewer }
+import ./naming/habits { Reason }
+import ./naming/language { Language }
+import ./naming/paths { FilePath }
+import ./naming/recipe { Example, Facts }
+import ./state { database, SavedExample, State }
+
+const max_examples = 200
+
+pub fn add_routes(edit router: http.Router<Text>) {
+  router.write("POST /clients/:client/examples", create)
+  router.read("GET /clients/:client/examples", list)
+  router.write("PATCH /clients/:client/examples/:id", set_active)
+  router.write("DELETE /clients/:client/examples/:id", delete)
+  router.read("GET /clients/:client/recipe", show_recipe)
+}
+
+// Recipes aren't stored. They're learned from these at each use, so they can't be out of date.
+pub fn active(state: State, viewer: Viewer) -> List<Example> {
+  saved = state.examples.all().under(viewer.client()).map(row => viewer.open(row.value()))
+  saved.filter(row => row.is_active).map(row => row.example)
+}
+
+fn save(edit state: State, viewer: Viewer, id: Str, saved: SavedExample) {
+  state.examples.put((viewer.client(), id), Private(viewer.client(), saved))
+  if saved.is_active and habits.learn(active(state, viewer)) is :unknown(:no_recipe) {
+    fail error.conflict(
+      "no recipe explains both this and the active examples, so correct it or retire others",
+      code: "no_recipe",
+    )
+  }
+}
+
+data ExampleView is Json {
+  id: Text,
+  source: Text,
+  delivery: Text,
+  source_language: Text,
+  target_language: Text,
+  date: time.Date,
+  active: Bool,
+}
+
+fn view(id: Str, saved: SavedExample) -> ExampleView {
+  Example { facts: Facts { source, source_language, target_language, date }, delivery } =
+    saved.example
+  ExampleView {
+    id,
+    source,
+    delivery,
+    source_language,
+    target_language,
+    date,
+    active: saved.is_active,
+  }
+}
+
+data NewExample is Json {
+  source: FilePath,
+  delivery: FilePath,
+  source_language: Language,
+  target_language: Language,
+  date: time.Date,
+}
+
+fn create(caller: SignedIn<Text>, request: Request, client: Str, new: NewExample) -> Response {
+  NewExample { source_language, target_language, date, .. } = new
+  source = error.check_field("source", paths.read(new.source), "isn't a usable path")
+  delivery = error.check_field("delivery", paths.read(new.delivery), "isn't a usable path")
+  facts = Facts { source, source_language, target_language, date }
+  saved = SavedExample { example: Example { facts, delivery }, is_active: true }
+
+  database.write(request, caller, (state, tx) => {
+    viewer = access.writer_for(state, tx, client, :translator)
+    if state.examples.count_under(client) >= max_examples {
+      fail error.conflict("a client has at most {max_examples} examples", code: "too_many")
+    }
+
+    id = tx.new_id()
+    save(edit state, viewer, id, saved)
+    Created(view(id, saved)).respond()
+  })
+}
+
+data ExampleList is Json { examples: List<ExampleView> }
+
+fn list(caller: SignedIn<Text>, request: Request, client: Str) -> ExampleList {
+  database.read(request, state => {
+    viewer = access.viewer_for(state, caller, client, :translator)
+    rows = state.examples.all().under(client)
+    ExampleList { examples: rows.map(row => view(row.key().1, viewer.open(row.value()))) }
+  })
+}
+
+data Activation is Json { active: Bool }
+
+fn set_active(
+  caller: SignedIn<Text>,
+  request: Request,
+  client: Str,
+  id: Str,
+  wanted: Activation,
+) -> Response {
+  database.write(request, caller, (state, tx) => {
+    viewer = access.writer_for(state, tx, client, :translator)
+    var saved = viewer.open(error.found(state.examples.get((client, id))))
+    saved.is_active = wanted.active
+    save(edit state, viewer, id, saved)
+    http.json_of(200, view(id, saved))
+  })
+}
+
+fn delete(caller: SignedIn<Text>, request: Request, client: Str, id: Str) -> Response {
+  database.write(request, caller, (state, tx) => {
+    _ = access.writer_for(state, tx, client, :translator)
+    if not state.examples.has((client, id)) { fail error.not_found() }
+    state.examples.remove((client, id))
+    http.empty(204)
+  })
+}
+
+// It has either the plainest of the surviving recipes, or why there's none.
+data RecipeView is Json { recipe: Text? = none, reason: Reason? = none, advice: Text? = none }
+
+fn show_recipe(caller: SignedIn<Text>, request: Request, client: Str) -> RecipeView {
+  database.read(request, state => {
+    match habits.learn(active(state, access.viewer_for(state, caller, client, :translator))) {
+      :learned(recipes) => RecipeView { recipe: recipe.describe(recipes.plainest) }
+      :unknown(reason) => RecipeView { reason, advice: reason.advice }
+    }
+  })
+}

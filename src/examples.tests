@@ -1,0 +1,66 @@
+import tasks
+import server/scenarios
+import ./scenes { Pair, new_pair, take_on, with_server }
+
+with scenarios
+
+fn Pair.recipe(self) -> Text { @translator.get("{@url}/recipe").text_at("recipe") }
+
+test "each client's recipe comes from their own examples" {
+  with_server(() => {
+    acme = new_pair()
+    bolt = take_on(acme.translator, "bolt")
+    acme.teach_suffixes()
+    expect bolt.translator.get("{bolt.url}/recipe").text_at("reason") == "no_examples"
+
+    expect bolt.add_example("Guide.docx", "DE/guide.docx").status() == 201
+    expect acme.recipe() == `{folders}{stem}_{target}{.ext}`
+    expect bolt.recipe() == `{target:upper}/{stem:lower}{.ext}`
+  })
+}
+
+test "an example that contradicts another is refused until that one is retired" {
+  with_server(() => {
+    pair = new_pair()
+    first = "{pair.url}/examples/{pair.add_example("Faq.md", "Faq_de.md").text_at("id")}"
+    expect pair.add_example("News.md", "de/News.md").text_at("error") == "no_recipe"
+    expect pair.translator.get("{pair.url}/examples").int_at("examples.size") == 1
+
+    expect pair.translator.patch(first, `{"active":false}`).status() == 200
+    expect pair.add_example("News.md", "de/News.md").status() == 201
+    expect pair.recipe() == `{target}/{stem}{.ext}`
+    expect pair.translator.patch(first, `{"active":true}`).status() == 409
+
+    expect pair.translator.delete(first).status() == 204
+    expect pair.translator.delete(first).status() == 404
+  })
+}
+
+test "of two contradictory examples that are sent at once, one is kept" {
+  with_server(() => {
+    pair = new_pair()
+    statuses =
+      simulate(only: [], () => tasks.map_index(2, i => pair.add_example("a", "b{i}").status()))
+    expect statuses.sorted() == [201, 409]
+  })
+}
+
+test "examples are for the translator alone" {
+  with_server(() => {
+    pair = new_pair()
+    id = pair.add_example("Faq.md", "Faq_de.md").text_at("id")
+    expect pair.client.get("{pair.url}/examples").status() == 403
+    expect pair.client.get("{pair.url}/recipe").status() == 403
+    expect pair.client.patch("{pair.url}/examples/{id}", `{"active":false}`).status() == 403
+    expect pair.client.delete("{pair.url}/examples/{id}").status() == 403
+    expect Pair { ..pair, translator: pair.client }.add_example("a", "b").status() == 403
+  })
+}
+
+test "a bad path or language is refused by its field's name" {
+  with_server(() => {
+    pair = new_pair()
+    expect pair.add_example("a", "../a").text_at("field") == "delivery"
+    expect pair.add_example("a", "a", "German").text_at("field") == "target_language"
+  })
+}
