@@ -14,6 +14,7 @@ const page_size = 100
 pub fn add_routes(edit router: http.Router<Text>) {
   router.write("POST /clients", create)
   router.read("GET /clients", list)
+  router.write("DELETE /clients/:client", delete)
 }
 
 data ClientView is Json { id: Text, name: Text, translator: Text, account: Text, your_role: Role }
@@ -62,4 +63,20 @@ fn list(caller: SignedIn<Text>, cursor: Cursor) -> ClientPage {
   })
 
   ClientPage { clients: page.items, next: page.next }
+}
+
+fn delete(caller: SignedIn<Text>, request: Request, client: Str) -> Response {
+  database.write(request, caller, (state, tx) => {
+    viewer = access.writer_for(state, tx, client, :translator)
+    if state.folders.count_under(client) > 0 {
+      fail error.conflict("delete this client's folders first", code: "has_folders")
+    }
+
+    removed = viewer.open(state.clients.get(client) else panic("a role is removed with its client"))
+    state.roles.remove((removed.translator_id, client))
+    state.roles.remove((removed.account_id, client))
+    state.clients.remove(client)
+    _ = state.examples.remove_range(:under(client))
+    http.empty(204)
+  })
 }

@@ -14,6 +14,7 @@ import ./access
 import ./accounts
 import ./clients
 import ./examples
+import ./folders
 import ./state { database }
 
 // A client's rows can only be read for that client or their translator.
@@ -23,6 +24,7 @@ fn add_routes(edit router: http.Router<Text>) {
   accounts.add_routes(edit router)
   clients.add_routes(edit router)
   examples.add_routes(edit router)
+  folders.add_routes(edit router)
   router.health("/healthz", () => true)
 }
 
@@ -36,7 +38,7 @@ pub fn main() {
   host = settings.host("HOST") else "127.0.0.1"
   port = settings.port("PORT") else 8080
 
-  http_config = http.Config { max_body: 65_536, logged_params: ["client"] }
+  http_config = http.Config { max_body: 65_536, logged_params: ["client", "folder"] }
 
   // Check the settings first, since opening the data may upgrade it, and that can't be undone.
   http_config.validate(host)

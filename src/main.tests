@@ -46,3 +46,17 @@ test "a client has to be someone else's account" {
     expect tara.post("/clients", `{"name":"Me","account":"tara"}`).status() == 400
   })
 }
+
+test "a translator can drop a client who has no folders" {
+  with_server(() => {
+    pair = new_pair()
+    pair.teach_suffixes()
+    folder = pair.new_folder()
+    expect pair.translator.delete(pair.url).text_at("error") == "has_folders"
+    expect pair.translator.delete(folder).status() == 204
+    expect pair.client.delete(pair.url).status() == 403
+    expect pair.translator.delete(pair.url).status() == 204
+    expect pair.client.get("/clients").int_at("clients.size") == 0
+    expect pair.translator.get("{pair.url}/examples").status() == 404
+  })
+}

@@ -40,3 +40,9 @@ pub fn Pair.teach_suffixes(self) {
   expect @add_example("Web/Shop/Price list.xlsx", "Web/Shop/Price list_fr.xlsx", "fr").status()
     == 201
 }
+
+// Returns the address of a new folder, which is wanted in German and French.
+pub fn Pair.new_folder(self) -> Text {
+  body = `{"name":"Spring","source_language":"en","target_languages":["de","fr"]}`
+  "{@url}/folders/{@client.post("{@url}/folders", body).text_at("id")}"
+}

@@ -1,7 +1,9 @@
 // The stored data, and the rules that every change to it follows.
+import time
 import server/private_rows { Private }
 import server/saved_state { Tx }
 import server/store
+import ./naming/language { Language }
 import ./naming/recipe { Example }
 
 pub type Label = Text where 1 <= it.size <= 200
@@ -13,6 +15,19 @@ pub data Client { name: Label, translator_id: Text, account_id: Text }
 
 pub data SavedExample { example: Example, is_active: Bool }
 
+pub type Languages = List<Language>
+  where 1 <= it.size <= 50 and Set.of(it).size == it.size, "must be 1 to 50 different languages"
+
+// One job: a folder of source files, each of which is wanted in every target language. `date` is
+// the one that goes in its delivery paths.
+pub data Folder {
+  name: Label,
+  source_language: Language,
+  target_languages: Languages,
+  date: time.Date,
+  delivered_at: Moment? = none,
+}
+
 // Each `Private` row's owner is the id of the client that it's about.
 pub type State {
   // By member and client.
@@ -20,6 +35,7 @@ pub type State {
   pub clients: store.Table<Text, Private<Client>> = store.Table(),
   // By client and id.
   pub examples: store.Table<(Text, Text), Private<SavedExample>> = store.Table(),
+  pub folders: store.Table<(Text, Text), Private<Folder>> = store.Table(),
 }
 
 pub State is store.Tables
@@ -33,7 +49,7 @@ pub State is saved_state.Stored {
 
   fn rules(before: State, after: State, edit tx: Tx) {
     // A new table won't compile until it's listed here.
-    State { roles, clients: _, examples } = after
+    State { roles, clients: _, examples, folders } = after
 
     roles_are_fixed = roles.all_changes(before.roles, ((_, client), _, role) => {
       role is none or not before.clients.has(client)
@@ -46,5 +62,11 @@ pub State is saved_state.Stored {
     })
 
     tx.guard_rule("an example is one client's, and only their translator changes it", own_examples)
+
+    own_folders = folders.all_changes(
+      before.folders,
+      ((client, _), _, _) => before.role(tx.user_id, client) is not none,
+    )
+    tx.guard_rule("only a client and their translator change that client's folders", own_folders)
   }
 }

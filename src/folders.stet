@@ -1,0 +1,107 @@
+// The routes for a client's source folders.
+import error
+import json { Json }
+import time
+import server/http { Created, Reply, Request, Response, SignedIn }
+import server/private_rows { Private }
+import server/verbs { Verbs }
+import ./access { Viewer }
+import ./naming/language { Language }
+import ./state { database, Folder, Label, Languages, State }
+
+const max_folders = 2_000
+
+pub fn add_routes(edit router: http.Router<Text>) {
+  router.write("POST /clients/:client/folders", create)
+  router.read("GET /clients/:client/folders", list)
+  router.write("PATCH /clients/:client/folders/:folder", set_date)
+  router.write("DELETE /clients/:client/folders/:folder", delete)
+}
+
+pub fn find(state: State, viewer: Viewer, id: Str) -> Folder {
+  viewer.open(error.found(state.folders.get((viewer.client(), id))))
+}
+
+pub fn find_undelivered(state: State, viewer: Viewer, id: Str) -> Folder {
+  folder = find(state, viewer, id)
+  if folder.delivered_at is not none {
+    fail error.conflict("this folder has been delivered", code: "delivered")
+  }
+
+  folder
+}
+
+pub fn save(edit state: State, viewer: Viewer, id: Str, folder: Folder) {
+  state.folders.put((viewer.client(), id), Private(viewer.client(), folder))
+}
+
+data FolderView is Json {
+  id: Text,
+  name: Text,
+  source_language: Language,
+  target_languages: Languages,
+  date: time.Date,
+  delivered_at: Moment?,
+}
+
+fn view(id: Str, folder: Folder) -> FolderView {
+  Folder { name, source_language, target_languages, date, delivered_at } = folder
+  FolderView { id, name, source_language, target_languages, date, delivered_at }
+}
+
+data NewFolder is Json {
+  name: Label,
+  source_language: Language,
+  target_languages: Languages,
+  date: time.Date?,
+}
+
+fn create(caller: SignedIn<Text>, request: Request, client: Str, new: NewFolder) -> Response {
+  database.write(request, caller, (state, tx) => {
+    viewer = access.writer_for(state, tx, client, :both)
+    if state.folders.count_under(client) >= max_folders {
+      fail error.conflict("a client has at most {max_folders} folders", code: "too_many")
+    }
+
+    NewFolder { name, source_language, target_languages, date } = new
+    folder = Folder { name, source_language, target_languages, date: date else time.date(tx.now) }
+    id = tx.new_id()
+    save(edit state, viewer, id, folder)
+    Created(view(id, folder)).respond()
+  })
+}
+
+data FolderList is Json { folders: List<FolderView> }
+
+fn list(caller: SignedIn<Text>, request: Request, client: Str) -> FolderList {
+  database.read(request, state => {
+    viewer = access.viewer_for(state, caller, client, :both)
+    rows = state.folders.all().under(client)
+    FolderList { folders: rows.map(row => view(row.key().1, viewer.open(row.value()))) }
+  })
+}
+
+data NewDate is Json { date: time.Date }
+
+fn set_date(
+  caller: SignedIn<Text>,
+  request: Request,
+  client: Str,
+  folder: Str,
+  new: NewDate,
+) -> Response {
+  database.write(request, caller, (state, tx) => {
+    viewer = access.writer_for(state, tx, client, :translator)
+    dated = Folder { ..find_undelivered(state, viewer, folder), date: new.date }
+    save(edit state, viewer, folder, dated)
+    http.json_of(200, view(folder, dated))
+  })
+}
+
+fn delete(caller: SignedIn<Text>, request: Request, client: Str, folder: Str) -> Response {
+  database.write(request, caller, (state, tx) => {
+    _ = find(state, access.writer_for(state, tx, client, :translator), folder)
+    state.folders.remove((client, folder))
+    http.empty(204)
+  })
+}
