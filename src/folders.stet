@@ -102,6 +102,7 @@ fn delete(caller: SignedIn<Text>, request: Request, client: Str, folder: Str) ->
   database.write(request, caller, (state, tx) => {
     _ = find(state, access.writer_for(state, tx, client, :translator), folder)
     state.folders.remove((client, folder))
+    _ = state.sources.remove_range(:under((client, folder)))
     http.empty(204)
   })
 }

@@ -14,6 +14,7 @@ import ./access
 import ./accounts
 import ./clients
 import ./examples
+import ./files
 import ./folders
 import ./state { database }
 
@@ -25,6 +26,7 @@ fn add_routes(edit router: http.Router<Text>) {
   clients.add_routes(edit router)
   examples.add_routes(edit router)
   folders.add_routes(edit router)
+  files.add_routes(edit router)
   router.health("/healthz", () => true)
 }
 
@@ -42,7 +44,7 @@ pub fn main() {
 
   // Check the settings first, since opening the data may upgrade it, and that can't be undone.
   http_config.validate(host)
-  with saved_state.Store = database.open() {
+  with saved_state.Store = database.open(saved_state.Options { files: files.quota }) {
     // Up to four cores serve requests. They share what's provided above, and each has its own
     // copy of anything that's created inside this call.
     cores.each(config.core_count(port), _ => {

@@ -10,6 +10,7 @@ with scenarios
 fn set_up_customer(name: Str) -> Customer {
   pair = take_on(sign_up(name), "{name}-client")
   _ = pair.add_example("{name}.md", "{name}_de.md")
+  pair.translate(pair.new_folder(), "{name}.md")
   spare = log_in(name)
   Customer {
     people: [pair.translator, pair.client],

@@ -46,3 +46,13 @@ pub fn Pair.new_folder(self) -> Text {
   body = `{"name":"Spring","source_language":"en","target_languages":["de","fr"]}`
   "{@url}/folders/{@client.post("{@url}/folders", body).text_at("id")}"
 }
+
+// Uploads a source, and its translations, whose contents are such as "a.md in de".
+pub fn Pair.translate(self, folder: Str, path: Str) {
+  expect @client.put("{folder}/sources/{path}", "{path} in en", :text).status() == 204
+  for language in ["de", "fr"] {
+    expect @translator.put("{folder}/translations/{language}/{path}", "{path} in {language}", :text)
+        .status()
+      == 204
+  }
+}

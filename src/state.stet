@@ -1,5 +1,6 @@
 // The stored data, and the rules that every change to it follows.
 import time
+import server/attachments { File }
 import server/private_rows { Private }
 import server/saved_state { Tx }
 import server/store
@@ -28,6 +29,8 @@ pub data Folder {
   delivered_at: Moment? = none,
 }
 
+pub data Source { file: File, translations: Map<Language, File> = Map() }
+
 // Each `Private` row's owner is the id of the client that it's about.
 pub type State {
   // By member and client.
@@ -36,6 +39,8 @@ pub type State {
   // By client and id.
   pub examples: store.Table<(Text, Text), Private<SavedExample>> = store.Table(),
   pub folders: store.Table<(Text, Text), Private<Folder>> = store.Table(),
+  // By client, folder and path.
+  pub sources: store.Table<(Text, Text, Text), Private<Source>> = store.Table(),
 }
 
 pub State is store.Tables
@@ -46,10 +51,11 @@ pub fn State.role(self, member_id: Str, client: Str) -> Role? { @roles.get((memb
 
 pub State is saved_state.Stored {
   keeps_members = true
+  keeps_files = true
 
   fn rules(before: State, after: State, edit tx: Tx) {
     // A new table won't compile until it's listed here.
-    State { roles, clients: _, examples, folders } = after
+    State { roles, clients: _, examples, folders, sources } = after
 
     roles_are_fixed = roles.all_changes(before.roles, ((_, client), _, role) => {
       role is none or not before.clients.has(client)
@@ -68,5 +74,11 @@ pub State is saved_state.Stored {
       ((client, _), _, _) => before.role(tx.user_id, client) is not none,
     )
     tx.guard_rule("only a client and their translator change that client's folders", own_folders)
+
+    own_sources = sources.all_changes(
+      before.sources,
+      ((client, _, _), _, _) => before.role(tx.user_id, client) is not none,
+    )
+    tx.guard_rule("only a client and their translator change that client's files", own_sources)
   }
 }

@@ -1,0 +1,250 @@
+// The routes for a folder's source files and their translations. A translation is uploaded under
+// its source's path, and only gets a path of its own when it's delivered.
+import error
+import json { Json }
+import server/attachments { File }
+import server/http { Request, Response, Rest, SignedIn, Stream }
+import server/private_rows { Private }
+import server/rules
+import server/verbs { Verbs }
+import ./access { Viewer }
+import ./folders
+import ./naming/language { Language }
+import ./naming/paths { FilePath }
+import ./state { database, Source, State }
+
+const max_file_bytes = 256 << 20
+
+// A folder's sources times its languages.
+const max_translations = 5_000
+
+// A file counts against whoever uploaded it, so a client can't use up their translator's room.
+pub const quota = attachments.Options { max_bytes_per_owner: 3 << 30 }
+
+pub fn add_routes(edit router: http.Router<Text>) {
+  router.with(
+    http.Options { max_body: max_file_bytes, stream_body: true, time_limit: 1h },
+    group => {
+      group.write_stream("PUT /clients/:client/folders/:folder/sources/*", upload_source)
+      group.write_stream(
+        "PUT /clients/:client/folders/:folder/translations/:language/*",
+        upload_translation,
+      )
+    },
+  )
+
+  router.read("GET /clients/:client/folders/:folder/sources", list)
+  router.stream("GET /clients/:client/folders/:folder/sources/*", download_source)
+  router.write("DELETE /clients/:client/folders/:folder/sources/*", delete_source)
+  router.stream(
+    "GET /clients/:client/folders/:folder/translations/:language/*",
+    download_translation,
+  )
+  router.write(
+    "DELETE /clients/:client/folders/:folder/translations/:language/*",
+    delete_translation,
+  )
+}
+
+fn path_in(rest: Rest) -> FilePath {
+  paths.read(rest.text)
+    else fail error.bad_request("that isn't a usable file path", code: "bad_path")
+}
+
+fn find(state: State, viewer: Viewer, folder: Str, path: FilePath) -> Source? {
+  viewer.open(try state.sources.get((viewer.client(), folder, path)))
+}
+
+fn save(edit state: State, viewer: Viewer, folder: Str, path: FilePath, take source: Source) {
+  state.sources.put((viewer.client(), folder, path), Private(viewer.client(), source))
+}
+
+// A source that has a translation is fixed, or the client would get a translation of its old text.
+fn check_source_may_change(state: State, viewer: Viewer, folder: Str, path: FilePath) {
+  languages = folders.find_undelivered(state, viewer, folder).target_languages
+  if find(state, viewer, folder, path) is some(source) {
+    if not source.translations.is_empty() {
+      fail error.conflict("this file's translations have to be deleted first", code: "translated")
+    }
+  } else if state.sources.count_under((viewer.client(), folder))
+      >= max_translations / languages.size {
+    fail error.conflict("a folder has at most {max_translations} translations", code: "too_many")
+  }
+}
+
+fn find_to_translate(
+  state: State,
+  viewer: Viewer,
+  folder: Str,
+  path: FilePath,
+  language: Language,
+) -> Source {
+  if not folders.find_undelivered(state, viewer, folder).target_languages.has(language) {
+    fail error.not_found("this folder isn't wanted in that language")
+  }
+
+  error.found(find(state, viewer, folder, path))
+}
+
+fn upload_source(
+  caller: SignedIn<Text>,
+  edit out: Stream,
+  request: Request,
+  client: Str,
+  folder: Str,
+  rest: Rest,
+) {
+  path = path_in(rest)
+  attachments.receive(
+    request,
+    rules.caller(caller),
+    database.upload_folder(),
+    max_file_bytes,
+    edit out,
+    database,
+    (state, tx) => {
+      check_source_may_change(state, access.writer_for(state, tx, client, :both), folder, path)
+      tx.user_id
+    },
+    (state, tx, file) => {
+      viewer = access.writer_for(state, tx, client, :both)
+      check_source_may_change(state, viewer, folder, path)
+      save(edit state, viewer, folder, path, Source { file })
+      http.empty(204)
+    },
+  )
+}
+
+fn upload_translation(
+  caller: SignedIn<Text>,
+  edit out: Stream,
+  request: Request,
+  client: Str,
+  folder: Str,
+  language: Language,
+  rest: Rest,
+) {
+  path = path_in(rest)
+  attachments.receive(
+    request,
+    rules.caller(caller),
+    database.upload_folder(),
+    max_file_bytes,
+    edit out,
+    database,
+    (state, tx) => {
+      viewer = access.writer_for(state, tx, client, :translator)
+      _ = find_to_translate(state, viewer, folder, path, language)
+      tx.user_id
+    },
+    (state, tx, file) => {
+      viewer = access.writer_for(state, tx, client, :translator)
+      var source = find_to_translate(state, viewer, folder, path, language)
+      source.translations[language] = file
+      save(edit state, viewer, folder, path, source)
+      http.empty(204)
+    },
+  )
+}
+
+fn delete_source(
+  caller: SignedIn<Text>,
+  request: Request,
+  client: Str,
+  folder: Str,
+  rest: Rest,
+) -> Response {
+  path = path_in(rest)
+  database.write(request, caller, (state, tx) => {
+    viewer = access.writer_for(state, tx, client, :both)
+    _ = error.found(find(state, viewer, folder, path))
+    check_source_may_change(state, viewer, folder, path)
+    state.sources.remove((client, folder, path))
+    http.empty(204)
+  })
+}
+
+fn delete_translation(
+  caller: SignedIn<Text>,
+  request: Request,
+  client: Str,
+  folder: Str,
+  language: Language,
+  rest: Rest,
+) -> Response {
+  path = path_in(rest)
+  database.write(request, caller, (state, tx) => {
+    viewer = access.writer_for(state, tx, client, :translator)
+    var source = find_to_translate(state, viewer, folder, path, language)
+    _ = error.found(source.translations.swap_remove(language))
+    save(edit state, viewer, folder, path, source)
+    http.empty(204)
+  })
+}
+
+data SourceView is Json { path: Text, bytes: Int, sha256: Text, translated_into: List<Language> }
+data SourceList is Json { sources: List<SourceView> }
+
+fn list(caller: SignedIn<Text>, request: Request, client: Str, folder: Str) -> SourceList {
+  database.read(request, state => {
+    viewer = access.viewer_for(state, caller, client, :both)
+    _ = folders.find(state, viewer, folder)
+    sources = state.sources.all().under((client, folder)).map(row => {
+      Source { file, translations, .. } = viewer.open(row.value())
+      SourceView {
+        path: row.key().2,
+        bytes: file.blob.size,
+        sha256: file.sha256,
+        translated_into: translations.keys(),
+      }
+    })
+
+    SourceList { sources }
+  })
+}
+
+fn download_source(
+  caller: SignedIn<Text>,
+  edit out: Stream,
+  request: Request,
+  client: Str,
+  folder: Str,
+  rest: Rest,
+) {
+  path = path_in(rest)
+  source = database.read(request, state => {
+    error.found(find(state, access.viewer_for(state, caller, client, :both), folder, path))
+  })
+
+  send(request, source.file, path, edit out)
+}
+
+// The client only gets a translation in its delivery.
+fn download_translation(
+  caller: SignedIn<Text>,
+  edit out: Stream,
+  request: Request,
+  client: Str,
+  folder: Str,
+  language: Language,
+  rest: Rest,
+) {
+  path = path_in(rest)
+  source = database.read(request, state => {
+    error.found(find(state, access.viewer_for(state, caller, client, :translator), folder, path))
+  })
+
+  send(request, error.found(source.translations.get(language)), path, edit out)
+}
+
+fn send(request: Request, file: File, path: FilePath, edit out: Stream) {
+  (_, name) = paths.split(path)
+  attachments.send(
+    request,
+    database.upload_folder(),
+    file,
+    "application/octet-stream",
+    name,
+    edit out,
+  )
+}

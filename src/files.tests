@@ -1,0 +1,66 @@
+import server/scenarios { power_loss, start }
+import ./scenes { new_pair, with_server }
+
+with scenarios
+
+test "a source is kept byte for byte through a power loss, however its name is spelled" {
+  with_server(() => {
+    pair = new_pair()
+    folder = pair.new_folder()
+    contents: List<u8> = [0, 255, 13, 10]
+    expect pair.client.call_with_bytes("PUT", "{folder}/sources/a%20b/e%CC%81.bin", contents)
+        .status()
+      == 204
+
+    power_loss()
+    start([])
+    expect pair.translator.get("{folder}/sources").text_at("sources.0.path") == "a b/é.bin"
+    expect pair.translator.get("{folder}/sources/a%20b/%C3%A9.bin").bytes() == contents
+    expect pair.client.put("{folder}/sources/C:evil", "", :text).status() == 400
+  })
+}
+
+test "a translation needs its source and a wanted language, and the client can't touch it" {
+  with_server(() => {
+    pair = new_pair()
+    folder = pair.new_folder()
+    pair.translate(folder, "a.md")
+    expect pair.translator.put("{folder}/translations/de/b.md", "", :text).status() == 404
+    expect pair.translator.put("{folder}/translations/it/a.md", "", :text).status() == 404
+
+    draft = "{folder}/translations/de/a.md"
+    expect pair.client.get(draft).status() == 403
+    expect pair.client.put(draft, "forged", :text).status() == 403
+    expect pair.client.delete(draft).status() == 403
+    expect pair.translator.get(draft).body == "a.md in de"
+  })
+}
+
+test "a source can't change while it has a translation" {
+  with_server(() => {
+    pair = new_pair()
+    folder = pair.new_folder()
+    pair.translate(folder, "a.md")
+    source = "{folder}/sources/a.md"
+    for language in ["de", "fr"] {
+      expect pair.client.put(source, "new", :text).text_at("error") == "translated"
+      expect pair.client.delete(source).text_at("error") == "translated"
+      expect pair.translator.delete("{folder}/translations/{language}/a.md").status() == 204
+    }
+
+    expect pair.client.put(source, "new", :text).status() == 204
+    expect pair.client.get(source).body == "new"
+    expect pair.client.delete(source).status() == 204
+    expect pair.client.get(source).status() == 404
+  })
+}
+
+test "a deleted folder's files are gone" {
+  with_server(() => {
+    pair = new_pair()
+    folder = pair.new_folder()
+    pair.translate(folder, "a.md")
+    expect pair.translator.delete(folder).status() == 204
+    expect pair.translator.get("{folder}/sources/a.md").status() == 404
+  })
+}
