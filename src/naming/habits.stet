@@ -17,6 +17,7 @@ pub table Reason   | advice: Str {
   missing_part     | "A recipe copies a part that this file lacks. Add it as an example, or choose its path."
   new_language     | "Every example is for one other language. Add this file as an example."
   invalid_path     | "The recipes give a path that can't be used. Choose this file's path."
+  path_taken       | "Another file has this path. Choose a path for one of them, or mend the examples."
 }
 
 // `choices` has some of the paths that the recipes give.

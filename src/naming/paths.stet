@@ -38,3 +38,19 @@ pub fn split(path: Str) -> (Str, Str) {
 pub fn split_extension(name: Str) -> (Str, Str) {
   if name.find_last('.') is some(dot) and dot > 0 { (name[..dot], name[dot..]) } else { (name, "") }
 }
+
+// Two paths have the same key if a disk that ignores case would take them for one file.
+pub fn key(path: Str) -> Text {
+  path.split('/').map(name => unicode.name_key(name)).join("/")
+}
+
+// For "a/b/c" these are "a/b" and "a".
+pub fn parents(path: Str) -> List<Str> {
+  var found = List<Str>(), rest: Str = path
+  while rest.find_last('/') is some(slash) {
+    rest = rest[..slash]
+    found.push(rest)
+  }
+
+  found
+}

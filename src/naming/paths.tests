@@ -35,3 +35,6 @@ expect split_extension("a.tar.gz") == ("a.tar", ".gz")
 
 expect split_extension(".profile") == (".profile", "")
   and split_extension("README") == ("README", "")
+
+expect key("Docs/ÜBER.md") == key("docs/über.MD") and key("über") != key("uber")
+expect parents("a/b/c") == ["a/b", "a"] and parents("a").is_empty()
