@@ -46,7 +46,7 @@ pub fn add_routes(edit router: http.Router<Text>) {
   )
 }
 
-fn path_in(rest: Rest) -> FilePath {
+pub fn path_in(rest: Rest) -> FilePath {
   paths.read(rest.text)
     else fail error.bad_request("that isn't a usable file path", code: "bad_path")
 }
@@ -55,7 +55,7 @@ fn find(state: State, viewer: Viewer, folder: Str, path: FilePath) -> Source? {
   viewer.open(try state.sources.get((viewer.client(), folder, path)))
 }
 
-fn save(edit state: State, viewer: Viewer, folder: Str, path: FilePath, take source: Source) {
+pub fn save(edit state: State, viewer: Viewer, folder: Str, path: FilePath, take source: Source) {
   state.sources.put((viewer.client(), folder, path), Private(viewer.client(), source))
 }
 
@@ -72,7 +72,7 @@ fn check_source_may_change(state: State, viewer: Viewer, folder: Str, path: File
   }
 }
 
-fn find_to_translate(
+pub fn find_to_translate(
   state: State,
   viewer: Viewer,
   folder: Str,

@@ -16,6 +16,7 @@ import ./clients
 import ./examples
 import ./files
 import ./folders
+import ./plan
 import ./state { database }
 
 // A client's rows can only be read for that client or their translator.
@@ -27,6 +28,7 @@ fn add_routes(edit router: http.Router<Text>) {
   examples.add_routes(edit router)
   folders.add_routes(edit router)
   files.add_routes(edit router)
+  plan.add_routes(edit router)
   router.health("/healthz", () => true)
 }
 

@@ -9,8 +9,13 @@ with scenarios
 // A customer is a translator and one client. The next two tests find every route by themselves.
 fn set_up_customer(name: Str) -> Customer {
   pair = take_on(sign_up(name), "{name}-client")
-  _ = pair.add_example("{name}.md", "{name}_de.md")
-  pair.translate(pair.new_folder(), "{name}.md")
+
+  // A leak is known by a word that has the other customer's name in it and that the caller didn't
+  // send. So this recipe has the name as fixed text, and makes no new words from a source's name.
+  for source in ["{name}.md", "Guide.md"] { _ = pair.add_example(source, "for_{name}/de/{source}") }
+  folder = pair.new_folder()
+  pair.translate(folder, "{name}.md")
+  pair.choose_path(folder, "fr", "{name}.md", "chosen-by-{name}.md")
   spare = log_in(name)
   Customer {
     people: [pair.translator, pair.client],

@@ -56,3 +56,8 @@ pub fn Pair.translate(self, folder: Str, path: Str) {
       == 204
   }
 }
+
+pub fn Pair.choose_path(self, folder: Str, language: Str, source: Str, path: Str) {
+  body = json.object().put("path", path).finish()
+  expect @translator.put("{folder}/paths/{language}/{source}", body).status() == 204
+}

@@ -5,6 +5,7 @@ import server/private_rows { Private }
 import server/saved_state { Tx }
 import server/store
 import ./naming/language { Language }
+import ./naming/paths { FilePath }
 import ./naming/recipe { Example }
 
 pub type Label = Text where 1 <= it.size <= 200
@@ -29,7 +30,11 @@ pub data Folder {
   delivered_at: Moment? = none,
 }
 
-pub data Source { file: File, translations: Map<Language, File> = Map() }
+pub data Source {
+  file: File,
+  translations: Map<Language, File> = Map(),
+  chosen_paths: Map<Language, FilePath> = Map(),
+}
 
 // Each `Private` row's owner is the id of the client that it's about.
 pub type State {

@@ -1,0 +1,151 @@
+// A folder's plan says where each translation will go, and asks the translator about the rest.
+import error
+import json { Json }
+import time
+import server/attachments { File }
+import server/http { Request, Response, Rest, SignedIn }
+import server/verbs { Verbs }
+import ./access { Viewer }
+import ./examples
+import ./files
+import ./folders
+import ./naming/habits { Answer, Reason }
+import ./naming/language { Language }
+import ./naming/layout { Wanted }
+import ./naming/paths { FilePath }
+import ./naming/recipe { Example, Facts }
+import ./state { database, State }
+
+pub fn add_routes(edit router: http.Router<Text>) {
+  router.read("GET /clients/:client/folders/:folder/plan", show)
+  router.write("PUT /clients/:client/folders/:folder/paths/:language/*", choose_path)
+  router.write("DELETE /clients/:client/folders/:folder/paths/:language/*", forget_path)
+}
+
+// One source file in one target language.
+pub data Entry { wanted: Wanted, translation: File? }
+
+// What a plan is made from, apart from the paths that earlier deliveries have taken.
+pub data Job { examples: List<Example>, entries: List<Entry> }
+
+// It has an answer for each of the job's entries.
+pub data Plan { job: Job, answers: List<Answer> } where answers.size == job.entries.size
+
+pub fn load_job(state: State, viewer: Viewer, id: Str) -> Job {
+  folder = folders.find_undelivered(state, viewer, id)
+  var entries = List<Entry>()
+  for row in state.sources.all().under((viewer.client(), id)) {
+    source = viewer.open(row.value())
+    for target_language in folder.target_languages {
+      facts = Facts {
+        source: row.key().2,
+        source_language: folder.source_language,
+        target_language,
+        date: folder.date,
+      }
+
+      wanted = Wanted { facts, chosen_path: source.chosen_paths.get(target_language) }
+      entries.push(Entry { wanted, translation: source.translations.get(target_language) })
+    }
+  }
+
+  Job { examples: examples.active(state, viewer), entries }
+}
+
+pub fn make(state: State, viewer: Viewer, folder: Str) -> Plan {
+  job = load_job(state, viewer, folder)
+  wanted = job.entries.map(entry => entry.wanted)
+  answers = layout.arrange(habits.learn(job.examples), wanted, _ => false)
+  Plan { job, answers }
+}
+
+pub fn Plan.is_ready(self) -> Bool {
+  not @answers.is_empty()
+    and @answers.all(answer => answer is :path(_))
+    and @job.entries.all(entry => entry.translation is not none)
+}
+
+data QuestionView { reason: Reason, advice: Text, choices: List<FilePath> }
+
+// Its first four fields are what a new example needs, besides its delivery path.
+data EntryView {
+  source: Text,
+  source_language: Text,
+  target_language: Text,
+  date: time.Date,
+  translated: Bool,
+  chosen_by_hand: Bool,
+  path: Text? = none,
+  question: QuestionView? = none,
+}
+
+data PlanView is Json { ready: Bool, files: List<EntryView> }
+
+fn Plan.view(self) -> PlanView {
+  PlanView {
+    ready: @is_ready(),
+    files: List.filled_by(@answers.size, at => @job.entries[at].view(@answers[at])),
+  }
+}
+
+fn Entry.view(self, answer: Answer) -> EntryView {
+  Facts { source, source_language, target_language, date } = @wanted.facts
+  translated = @translation is not none
+  chosen_by_hand = @wanted.chosen_path is not none
+  view = EntryView { source, source_language, target_language, date, translated, chosen_by_hand }
+  match answer {
+    :path(path) => EntryView { ..view, path }
+    :ask(habits.Question { reason, choices }) => EntryView {
+      ..view,
+      question: QuestionView { reason, advice: reason.advice, choices },
+    }
+  }
+}
+
+fn show(caller: SignedIn<Text>, request: Request, client: Str, folder: Str) -> PlanView {
+  database.read(
+    request,
+    state => make(state, access.viewer_for(state, caller, client, :translator), folder).view(),
+  )
+}
+
+data Choice is Json { path: FilePath }
+
+// For a file that no recipe could explain, or one of two that a correct recipe gives the same path.
+fn choose_path(
+  caller: SignedIn<Text>,
+  request: Request,
+  client: Str,
+  folder: Str,
+  language: Language,
+  rest: Rest,
+  choice: Choice,
+) -> Response {
+  path = files.path_in(rest)
+  chosen = error.check_field("path", paths.read(choice.path), "isn't a usable path")
+  database.write(request, caller, (state, tx) => {
+    viewer = access.writer_for(state, tx, client, :translator)
+    var source = files.find_to_translate(state, viewer, folder, path, language)
+    source.chosen_paths[language] = chosen
+    files.save(edit state, viewer, folder, path, source)
+    http.empty(204)
+  })
+}
+
+fn forget_path(
+  caller: SignedIn<Text>,
+  request: Request,
+  client: Str,
+  folder: Str,
+  language: Language,
+  rest: Rest,
+) -> Response {
+  path = files.path_in(rest)
+  database.write(request, caller, (state, tx) => {
+    viewer = access.writer_for(state, tx, client, :translator)
+    var source = files.find_to_translate(state, viewer, folder, path, language)
+    _ = error.found(source.chosen_paths.swap_remove(language))
+    files.save(edit state, viewer, folder, path, source)
+    http.empty(204)
+  })
+}

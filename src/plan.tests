@@ -1,0 +1,58 @@
+import server/scenarios
+import ./scenes { new_pair, take_on, with_server }
+
+with scenarios
+
+test "the translator is asked until an example settles it, and again if that's retired" {
+  with_server(() => {
+    pair = new_pair()
+    _ = pair.add_example("Guide.docx", "Guide_de.docx")
+    folder = pair.new_folder()
+    pair.translate(folder, "Terms.docx")
+
+    asked = pair.translator.get("{folder}/plan")
+    expect asked.json_at("ready") == "false"
+    expect asked.text_at("files.0.question.reason") == "recipes_disagree"
+    expect asked.json_at("files.0.question.choices") == `["Terms_de.docx","Guide_de.docx"]`
+
+    id = pair.add_example("Terms.docx", "Terms_fr.docx", "fr").text_at("id")
+    settled = pair.translator.get("{folder}/plan")
+    expect settled.json_at("ready") == "true" and settled.text_at("files.0.path") == "Terms_de.docx"
+
+    _ = pair.translator.patch("{pair.url}/examples/{id}", `{"active":false}`)
+    expect pair.translator.get("{folder}/plan").body == asked.body
+  })
+}
+
+test "one client's examples don't change another's plan" {
+  with_server(() => {
+    acme = new_pair()
+    bolt = take_on(acme.translator, "bolt")
+    _ = bolt.add_example("Guide.docx", "Guide_de.docx")
+    folder = bolt.new_folder()
+    bolt.translate(folder, "Terms.docx")
+
+    before = bolt.translator.get("{folder}/plan").body
+    acme.teach_suffixes()
+    expect bolt.translator.get("{folder}/plan").body == before
+  })
+}
+
+test "a path that's chosen by hand is for one file, and can be taken back" {
+  with_server(() => {
+    pair = new_pair()
+    pair.teach_suffixes()
+    folder = pair.new_folder()
+    pair.translate(folder, "Terms.pdf")
+    pair.choose_path(folder, "de", "Terms.pdf", "AGB.pdf")
+    chosen = pair.translator.get("{folder}/plan")
+    expect chosen.text_at("files.0.path") == "AGB.pdf"
+    expect chosen.text_at("files.1.path") == "Terms_fr.pdf"
+
+    expect pair.client.get("{folder}/plan").status() == 403
+    expect pair.client.put("{folder}/paths/de/Terms.pdf", `{"path":"x"}`).status() == 403
+    expect pair.client.delete("{folder}/paths/de/Terms.pdf").status() == 403
+    expect pair.translator.delete("{folder}/paths/de/Terms.pdf").status() == 204
+    expect pair.translator.get("{folder}/plan").text_at("files.0.path") == "Terms_de.pdf"
+  })
+}
