@@ -237,7 +237,7 @@ fn download_translation(
   send(request, error.found(source.translations.get(language)), path, edit out)
 }
 
-fn send(request: Request, file: File, path: FilePath, edit out: Stream) {
+pub fn send(request: Request, file: File, path: FilePath, edit out: Stream) {
   (_, name) = paths.split(path)
   attachments.send(
     request,

@@ -103,6 +103,7 @@ fn delete(caller: SignedIn<Text>, request: Request, client: Str, folder: Str) ->
     _ = find(state, access.writer_for(state, tx, client, :translator), folder)
     state.folders.remove((client, folder))
     _ = state.sources.remove_range(:under((client, folder)))
+    _ = state.delivered.remove_range(:under((client, folder)))
     http.empty(204)
   })
 }

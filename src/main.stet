@@ -13,6 +13,7 @@ import server/saved_state
 import ./access
 import ./accounts
 import ./clients
+import ./delivery
 import ./examples
 import ./files
 import ./folders
@@ -29,6 +30,7 @@ fn add_routes(edit router: http.Router<Text>) {
   folders.add_routes(edit router)
   files.add_routes(edit router)
   plan.add_routes(edit router)
+  delivery.add_routes(edit router)
   router.health("/healthz", () => true)
 }
 

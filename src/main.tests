@@ -16,6 +16,15 @@ fn set_up_customer(name: Str) -> Customer {
   folder = pair.new_folder()
   pair.translate(folder, "{name}.md")
   pair.choose_path(folder, "fr", "{name}.md", "chosen-by-{name}.md")
+  expect pair.client.put("{folder}/sources/draft.md", name, :text).status() == 204
+  expect pair.client.delete("{folder}/sources/draft.md").status() == 204
+
+  finished = pair.new_folder()
+  pair.translate(finished, "{name}.md")
+  pair.choose_path(finished, "fr", "{name}.md", "{name}.md")
+  expect pair.deliver(finished).status() == 204
+  expect pair.client.get("{finished}/delivery/{name}.md").status() == 200
+
   spare = log_in(name)
   Customer {
     people: [pair.translator, pair.client],

@@ -55,14 +55,27 @@ pub fn load_job(state: State, viewer: Viewer, id: Str) -> Job {
 pub fn make(state: State, viewer: Viewer, folder: Str) -> Plan {
   job = load_job(state, viewer, folder)
   wanted = job.entries.map(entry => entry.wanted)
-  answers = layout.arrange(habits.learn(job.examples), wanted, _ => false)
-  Plan { job, answers }
+  learned = habits.learn(job.examples)
+  Plan { job, answers: layout.arrange(learned, wanted, key => is_taken(state, viewer, key)) }
 }
 
-pub fn Plan.is_ready(self) -> Bool {
-  not @answers.is_empty()
-    and @answers.all(answer => answer is :path(_))
-    and @job.entries.all(entry => entry.translation is not none)
+// Whether a file that the client has been given is at this `paths.key`, above it or below it.
+pub fn is_taken(state: State, viewer: Viewer, key: Str) -> Bool {
+  client = viewer.client()
+  state.delivered.all_by(it => it.path).with_prefix((client, "{key}/")).count() > 0
+    or ([key] + paths.parents(key)).any(
+      above => state.delivered.count_by(it => it.path, (client, above)) > 0
+    )
+}
+
+// Why a folder can't be delivered yet.
+pub type Obstacle = no_sources | open_questions | untranslated
+
+pub fn Plan.obstacle(self) -> Obstacle? {
+  if @answers.is_empty() { return :no_sources }
+  if @answers.any(answer => answer is :ask(_)) { return :open_questions }
+  if @job.entries.any(entry => entry.translation is none) { return :untranslated }
+  none
 }
 
 data QuestionView { reason: Reason, advice: Text, choices: List<FilePath> }
@@ -83,7 +96,7 @@ data PlanView is Json { ready: Bool, files: List<EntryView> }
 
 fn Plan.view(self) -> PlanView {
   PlanView {
-    ready: @is_ready(),
+    ready: @obstacle() is none,
     files: List.filled_by(@answers.size, at => @job.entries[at].view(@answers[at])),
   }
 }

@@ -61,3 +61,7 @@ pub fn Pair.choose_path(self, folder: Str, language: Str, source: Str, path: Str
   body = json.object().put("path", path).finish()
   expect @translator.put("{folder}/paths/{language}/{source}", body).status() == 204
 }
+
+pub fn Pair.deliver(self, folder: Str) -> scenarios.Reply {
+  @translator.put("{folder}/delivery", "")
+}

@@ -36,6 +36,17 @@ pub data Source {
   chosen_paths: Map<Language, FilePath> = Map(),
 }
 
+pub data Delivered { path: FilePath, file: File }
+
+// By client and `paths.key`, so the store itself refuses to give two files one path.
+pub data DeliveredIndexes { path: store.Index<(Text, Text)> }
+
+pub DeliveredIndexes is store.Indexes<(Text, Text, Text, Text), Private<Delivered>> {
+  fn add_keys(edit self, id: (Text, Text, Text, Text), stored: Private<Delivered>) {
+    @path.add_unique((id.0, paths.key(stored.read_for_index(@path).path)))
+  }
+}
+
 // Each `Private` row's owner is the id of the client that it's about.
 pub type State {
   // By member and client.
@@ -46,6 +57,13 @@ pub type State {
   pub folders: store.Table<(Text, Text), Private<Folder>> = store.Table(),
   // By client, folder and path.
   pub sources: store.Table<(Text, Text, Text), Private<Source>> = store.Table(),
+  // By client, folder, source path and language.
+  pub delivered: store.Table<(
+    Text,
+    Text,
+    Text,
+    Text,
+  ), Private<Delivered>, store.InMemory, DeliveredIndexes> = store.Table(),
 }
 
 pub State is store.Tables
@@ -60,7 +78,7 @@ pub State is saved_state.Stored {
 
   fn rules(before: State, after: State, edit tx: Tx) {
     // A new table won't compile until it's listed here.
-    State { roles, clients: _, examples, folders, sources } = after
+    State { roles, clients: _, examples, folders, sources, delivered } = after
 
     roles_are_fixed = roles.all_changes(before.roles, ((_, client), _, role) => {
       role is none or not before.clients.has(client)
@@ -85,5 +103,11 @@ pub State is saved_state.Stored {
       ((client, _, _), _, _) => before.role(tx.user_id, client) is not none,
     )
     tx.guard_rule("only a client and their translator change that client's files", own_sources)
+
+    own_deliveries = delivered.all_changes(before.delivered, ((client, _, _, _), _, _) => {
+      before.role(tx.user_id, client) == :translator
+    })
+
+    tx.guard_rule("only a client's translator delivers to them", own_deliveries)
   }
 }

@@ -1,0 +1,113 @@
+// The routes by which a translator delivers a folder, and the client collects it.
+import error
+import json { Json }
+import server/http { Request, Response, Rest, SignedIn, Stream }
+import server/private_rows { Private }
+import server/verbs { Verbs }
+import ./access { Viewer }
+import ./files
+import ./folders
+import ./naming/paths
+import ./plan { Obstacle, Plan }
+import ./state { database, Delivered, Folder, State }
+
+pub fn add_routes(edit router: http.Router<Text>) {
+  router.write("PUT /clients/:client/folders/:folder/delivery", deliver)
+  router.read("GET /clients/:client/folders/:folder/delivery", list)
+  router.stream("GET /clients/:client/folders/:folder/delivery/*", download)
+}
+
+// Delivering a folder again does nothing, so it's safe to retry.
+fn deliver(caller: SignedIn<Text>, request: Request, client: Str, folder: Str) -> Response {
+  // Every other writer waits for a change, so the recipes are searched and applied before it.
+  pending: Plan? = database.read(request, state => {
+    viewer = access.viewer_for(state, caller, client, :translator)
+    if is_delivered(state, viewer, folder) { none } else { plan.make(state, viewer, folder) }
+  })
+
+  planned = pending else return http.empty(204)
+  database.write(request, caller, (state, tx) => {
+    viewer = access.writer_for(state, tx, client, :translator)
+    if not is_delivered(state, viewer, folder) { save(edit state, viewer, folder, planned, tx.now) }
+    http.empty(204)
+  })
+}
+
+fn is_delivered(state: State, viewer: Viewer, folder: Str) -> Bool {
+  folders.find(state, viewer, folder).delivered_at is not none
+}
+
+fn save(edit state: State, viewer: Viewer, folder: Str, planned: Plan, now: Moment) {
+  if planned.obstacle() is some(obstacle) { fail refusal(obstacle) }
+  if not is_current(state, viewer, folder, planned) {
+    fail error.conflict("the plan has just changed, so look at it again", code: "plan_changed")
+  }
+
+  client = viewer.client()
+  for at, entry in planned.job.entries {
+    :path(path) = planned.answers[at] else panic("an open question is an obstacle")
+    file = entry.translation else panic("a missing translation is an obstacle")
+    facts = entry.wanted.facts
+    id = (client, folder, facts.source, facts.target_language)
+    state.delivered.insert(id, Private(client, Delivered { path, file }))
+  }
+
+  done = Folder { ..folders.find(state, viewer, folder), delivered_at: now }
+  folders.save(edit state, viewer, folder, done)
+}
+
+// Whether all that the plan's paths were worked out from is still so.
+fn is_current(state: State, viewer: Viewer, folder: Str, planned: Plan) -> Bool {
+  plan.load_job(state, viewer, folder) == planned.job
+    and not planned.answers.any(
+      answer => answer is :path(path) and plan.is_taken(state, viewer, paths.key(path))
+    )
+}
+
+fn refusal(obstacle: Obstacle) -> error.Error {
+  match obstacle {
+    :no_sources => error.conflict("this folder has no files", code: "no_sources")
+    :open_questions => error.conflict("answer the plan's questions first", code: "open_questions")
+    :untranslated => error.conflict("some translations are missing", code: "untranslated")
+  }
+}
+
+data FileView { path: Text, url: Text, source: Text, language: Text, bytes: Int, sha256: Text }
+data DeliveryView is Json { delivered_at: Moment, files: List<FileView> }
+
+fn list(caller: SignedIn<Text>, request: Request, client: Str, folder: Str) -> DeliveryView {
+  database.read(request, state => {
+    viewer = access.viewer_for(state, caller, client, :both)
+    delivered_at = folders.find(state, viewer, folder).delivered_at
+      else fail error.not_found("this folder hasn't been delivered")
+
+    views = state.delivered.all().under((client, folder)).map(row => {
+      (_, _, source, language) = row.key()
+      Delivered { path, file } = viewer.open(row.value())
+      encoded = path.split('/').map(name => name.percent_encode()).join("/")
+      url = "/clients/{client}/folders/{folder}/delivery/{encoded}"
+      FileView { path, url, source, language, bytes: file.blob.size, sha256: file.sha256 }
+    })
+
+    DeliveryView { delivered_at, files: views.sorted_by(view => view.path[..]) }
+  })
+}
+
+fn download(
+  caller: SignedIn<Text>,
+  edit out: Stream,
+  request: Request,
+  client: Str,
+  folder: Str,
+  rest: Rest,
+) {
+  key = paths.key(files.path_in(rest))
+  found = database.read(request, state => {
+    viewer = access.viewer_for(state, caller, client, :both)
+    (id, stored) = error.found(state.delivered.find(it => it.path, (client, key)))
+    if id.1 != folder { fail error.not_found() }
+    viewer.open(stored)
+  })
+
+  files.send(request, found.file, found.path, edit out)
+}

@@ -1,0 +1,109 @@
+import server/scenarios { power_loss, start }
+import ./scenes { Pair, new_pair, take_on, with_server }
+
+with scenarios
+
+fn taught_pair() -> Pair {
+  pair = new_pair()
+  pair.teach_suffixes()
+  pair
+}
+
+fn Pair.translated_folder(self, sources: [Str]) -> Text {
+  folder = @new_folder()
+  for source in sources { @translate(folder, source) }
+  folder
+}
+
+// What the client gets by following the delivery's list, as "path: contents".
+fn Pair.collect(self, folder: Str) -> List<Text> {
+  listed = @client.get("{folder}/delivery")
+  List.filled_by(listed.int_at("files.size"), at => {
+    "{listed.text_at("files.{at}.path")}: {@client.get(listed.text_at("files.{at}.url")).body}"
+  })
+}
+
+test "the client gets every file in every language, at the paths that they like" {
+  with_server(() => {
+    pair = taught_pair()
+    folder = pair.translated_folder(["Web/100%25%20wool.md", "Faq.txt"])
+    expect pair.client.get("{folder}/delivery").status() == 404
+    expect pair.client.get("{folder}/delivery/Faq_de.txt").status() == 404
+    expect pair.client.put("{folder}/delivery", "").status() == 403
+    expect pair.deliver(folder).status() == 204
+
+    power_loss()
+    start([])
+    expect pair.collect(folder) == [
+      "Faq_de.txt: Faq.txt in de",
+      "Faq_fr.txt: Faq.txt in fr",
+      "Web/100% wool_de.md: Web/100%25%20wool.md in de",
+      "Web/100% wool_fr.md: Web/100%25%20wool.md in fr",
+    ]
+    expect pair.client.get("{pair.new_folder()}/delivery/Faq_de.txt").status() == 404
+  })
+}
+
+test "nothing is delivered while a question is open or a translation is missing" {
+  with_server(() => {
+    pair = new_pair()
+    _ = pair.add_example("Guide.docx", "Guide_de.docx")
+    folder = pair.new_folder()
+    expect pair.deliver(folder).text_at("error") == "no_sources"
+
+    pair.translate(folder, "Terms.docx")
+    expect pair.deliver(folder).text_at("error") == "open_questions"
+
+    _ = pair.add_example("Terms.docx", "Terms_fr.docx", "fr")
+    _ = pair.translator.delete("{folder}/translations/fr/Terms.docx")
+    expect pair.deliver(folder).text_at("error") == "untranslated"
+    expect pair.client.get("{folder}/delivery/Terms_de.docx").status() == 404
+  })
+}
+
+test "a delivery doesn't change afterward" {
+  with_server(() => {
+    pair = taught_pair()
+    folder = pair.translated_folder(["a.md"])
+    _ = pair.deliver(folder)
+    before = pair.client.get("{folder}/delivery").body
+
+    for refused in [
+      pair.client.put("{folder}/sources/b.md", "late", :text),
+      pair.translator.put("{folder}/translations/de/a.md", "better", :text),
+      pair.translator.delete("{folder}/translations/de/a.md"),
+      pair.translator.put("{folder}/paths/de/a.md", `{"path":"b.md"}`),
+      pair.translator.patch(folder, `{"date":"2027-04-02"}`),
+    ] {
+      expect refused.text_at("error") == "delivered"
+    }
+
+    id = pair.translator.get("{pair.url}/examples").text_at("examples.0.id")
+    expect pair.translator.delete("{pair.url}/examples/{id}").status() == 204
+    expect pair.deliver(folder).status() == 204
+    expect pair.client.get("{folder}/delivery").body == before
+  })
+}
+
+test "a path is taken until the folder that has it is deleted, but only for that client" {
+  with_server(() => {
+    acme = taught_pair()
+    first = acme.translated_folder(["News/May.md"])
+    _ = acme.deliver(first)
+
+    second = acme.translated_folder(["a.md"])
+    for taken in ["News/May_de.md", "news/MAY_DE.md", "News", "News/May_de.md/a"] {
+      acme.choose_path(second, "de", "a.md", taken)
+      expect acme.translator.get("{second}/plan").text_at("files.0.question.reason") == "path_taken"
+      expect acme.deliver(second).text_at("error") == "open_questions"
+    }
+
+    bolt = take_on(acme.translator, "bolt")
+    bolt.teach_suffixes()
+    expect bolt.deliver(bolt.translated_folder(["News/May.md"])).status() == 204
+
+    expect acme.translator.delete(first).status() == 204
+    expect acme.client.get("{first}/delivery/News/May_de.md").status() == 404
+    expect acme.deliver(second).status() == 204
+  })
+}
