@@ -1,3 +1,4 @@
+import tasks
 import server/scenarios { power_loss, start }
 import ./scenes { Pair, new_pair, take_on, with_server }
 
@@ -105,5 +106,44 @@ test "a path is taken until the folder that has it is deleted, but only for that
     expect acme.translator.delete(first).status() == 204
     expect acme.client.get("{first}/delivery/News/May_de.md").status() == 404
     expect acme.deliver(second).status() == 204
+  })
+}
+
+test "of two clashing folders that are delivered at once, one is held" {
+  with_server(() => {
+    pair = taught_pair()
+    both = [pair.translated_folder(["a.md"]), pair.translated_folder(["b.md"])]
+    pair.choose_path(both[1], "de", "b.md", each("A_de.md", "a_de.md/b.md"))
+    statuses = simulate(only: [], () => tasks.map_index(2, i => pair.deliver(both[i]).status()))
+    expect statuses.sorted() == [204, 409]
+  })
+}
+
+test "a source that comes during a delivery either stops it or is refused" {
+  with_server(() => {
+    pair = taught_pair()
+    folder = pair.translated_folder(["a.md"])
+    statuses = simulate(only: [], () => tasks.map_index(2, i => {
+      if i == 0 { return pair.deliver(folder).status() }
+      pair.client.put("{folder}/sources/b.md", "late", :text).status()
+    }))
+
+    expect statuses.sorted() == [204, 409]
+  })
+}
+
+test "whatever fails, a folder is delivered whole or not at all" {
+  with_server(() => {
+    pair = taught_pair()
+    folder = pair.translated_folder(["a.md"])
+    replies = simulate(() => tasks.map_index(2, _ => pair.deliver(folder)))
+
+    if not replies.any(reply => reply.end is :status(204)) {
+      expect pair.client.get("{folder}/delivery/a_de.md").status()
+        == pair.client.get("{folder}/delivery/a_fr.md").status()
+      expect pair.deliver(folder).status() == 204
+    }
+
+    expect pair.collect(folder) == ["a_de.md: a.md in de", "a_fr.md: a.md in fr"]
   })
 }
