@@ -72,6 +72,10 @@ pub const database = saved_state.Database<State>.new()
 
 pub fn State.role(self, member_id: Str, client: Str) -> Role? { @roles.get((member_id, client)) }
 
+fn State.has_delivery(self, client: Str, folder: Str) -> Bool {
+  @delivered.count_under((client, folder)) > 0
+}
+
 pub State is saved_state.Stored {
   keeps_members = true
   keeps_files = true
@@ -109,5 +113,11 @@ pub State is saved_state.Stored {
     })
 
     tx.guard_rule("only a client's translator delivers to them", own_deliveries)
+
+    is_whole = delivered.all_changes(before.delivered, ((client, folder, _, _), _, _) => {
+      not before.has_delivery(client, folder) or not after.has_delivery(client, folder)
+    })
+
+    tx.guard_rule("a delivery is made in one change, and only removed as a whole", is_whole)
   }
 }

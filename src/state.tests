@@ -1,5 +1,6 @@
 // These tests break each rule in `State.rules` on purpose. The routes never do, so nothing else
 // would notice if a rule were weakened.
+import server/attachments { fake_file }
 import ./naming/samples
 
 // Tara translates for the client "c", whose account is Acme's.
@@ -40,4 +41,41 @@ test "an example is one client's, and only their translator changes it" {
   expect before.allows("tara", state => put_example(edit state, "c"))
   expect not before.allows("tara", state => put_example(edit state, "other"))
   expect not before.allows(each("acme", "eve"), state => put_example(edit state, "c"))
+}
+
+test "only a client and their translator change that client's folders and files" {
+  folder = Folder {
+    name: "Spring",
+    source_language: "en",
+    target_languages: ["de"],
+    date: samples.file("a").date,
+  }
+
+  before = with_one_client()
+  (user, is_allowed) = each(("tara", true), ("acme", true), ("eve", false))
+  expect before.allows(user, state => state.folders.put(("c", "f"), Private("c", folder)))
+    == is_allowed
+
+  source = Private("c", Source { file: fake_file() })
+  expect before.allows(user, state => state.sources.put(("c", "f", "a"), source)) == is_allowed
+}
+
+fn deliver(edit state: State, source: Str, path: FilePath) {
+  state.delivered.put(("c", "f", source, "de"), Private("c", Delivered { path, file: fake_file() }))
+}
+
+test "only a client's translator delivers to them" {
+  expect with_one_client().allows("tara", state => deliver(edit state, "a", "a_de"))
+  expect not with_one_client()
+    .allows(each("acme", "eve"), state => deliver(edit state, "a", "a_de"))
+}
+
+test "a delivery is made in one change, and only removed as a whole" {
+  var before = with_one_client()
+  deliver(edit before, "a", "a_de")
+  deliver(edit before, "b", "b_de")
+  expect not before.allows("tara", state => deliver(edit state, "c", "c_de"))
+  expect not before.allows("tara", state => deliver(edit state, "a", "moved"))
+  expect not before.allows("tara", state => state.delivered.remove(("c", "f", "a", "de")))
+  expect before.allows("tara", state => { _ = state.delivered.remove_range(:under(("c", "f"))) })
 }
