@@ -109,7 +109,8 @@ fn upload_source(
     (state, tx, file) => {
       viewer = access.writer_for(state, tx, client, :both)
       check_source_may_change(state, viewer, folder, path)
-      save(edit state, viewer, folder, path, Source { file })
+      source = find(state, viewer, folder, path) else Source { file }
+      save(edit state, viewer, folder, path, Source { ..source, file })
       http.empty(204)
     },
   )

@@ -56,3 +56,14 @@ test "a path that's chosen by hand is for one file, and can be taken back" {
     expect pair.translator.get("{folder}/plan").text_at("files.0.path") == "Terms_de.pdf"
   })
 }
+
+test "a client who replaces a source doesn't undo the translator's choice of path" {
+  with_server(() => {
+    pair = new_pair()
+    folder = pair.new_folder()
+    expect pair.client.put("{folder}/sources/Terms.pdf", "first draft", :text).status() == 204
+    pair.choose_path(folder, "de", "Terms.pdf", "AGB.pdf")
+    pair.translate(folder, "Terms.pdf")
+    expect pair.translator.get("{folder}/plan").text_at("files.0.path") == "AGB.pdf"
+  })
+}
