@@ -141,6 +141,7 @@ fn Recipes.outcomes(self, facts: Facts) -> List<Text?> {
   var outcomes = @lattice.outcomes(@pieces.map(piece => piece.spell(facts)), max_choices)
   usual = outcomes[0] else return outcomes
   for piece in @unseen {
+    if outcomes.size >= max_choices { break }
     outcomes.push_unique(piece.spell(facts).map(text => {
       if piece is :copied(:extension, _) { usual + text } else { text + usual }
     }))

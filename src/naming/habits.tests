@@ -67,6 +67,11 @@ test "a folder or an extension that no example had is asked about" {
   expect question(bare, file("a.md")).choices.first_items(2) == ["de_a", "de_a.md"]
 }
 
+test "a question offers just a few of the paths" {
+  examples = [example("text/en/Menu.po", "text/de/Menu.po")]
+  expect question(examples, file("text/en/admin/Users.po")).choices.size == 6
+}
+
 test "a file that lacks a copied part is asked about" {
   by_folder = [
     example("Web/Alpha.md", "Web-Alpha.md"),
