@@ -17,7 +17,11 @@ import ./naming/recipe { Example, Facts }
 import ./state { database, State }
 
 pub fn add_routes(edit router: http.Router<Text>) {
-  router.read("GET /clients/:client/folders/:folder/plan", show)
+  // The largest plan takes a second or two, which is more than a request usually gets.
+  router.with(http.Options { slow: :finish }, group => {
+    group.read("GET /clients/:client/folders/:folder/plan", show)
+  })
+
   router.write("PUT /clients/:client/folders/:folder/paths/:language/*", choose_path)
   router.write("DELETE /clients/:client/folders/:folder/paths/:language/*", forget_path)
 }

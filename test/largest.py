@@ -1,0 +1,144 @@
+#!/usr/bin/env python3
+"""Takes the largest folder and the largest file through the built server, across a restart."""
+import hashlib
+import http.client
+import json
+import os
+import socket
+import subprocess
+import time
+from concurrent.futures import ThreadPoolExecutor
+from urllib.parse import quote
+
+PORT = int(os.environ["PORT"])
+MAX_EXAMPLES = 200
+LANGUAGES = [first + second for first in "bcdfg" for second in "abcdefghij"]
+MAX_SOURCES = 5000 // len(LANGUAGES)
+MAX_FILE_BYTES = 256 << 20
+
+# The paths' numbers could be parts of this date, so the recipes would disagree about any other.
+DATE = "2026-03-05"
+
+
+def start_server():
+    with open("server.log", "a") as log:
+        server = subprocess.Popen([os.environ["PROGRAM"]], stdout=log, stderr=log)
+    for _ in range(600):
+        try:
+            socket.create_connection(("127.0.0.1", PORT)).close()
+            return server
+        except ConnectionRefusedError:
+            time.sleep(0.1)
+    server.kill()
+    raise SystemExit("the server didn't start")
+
+
+def call(token, method, url, body=None, status=200, media_type="application/json"):
+    headers = {"content-type": media_type}
+    if token:
+        headers["authorization"] = f"Bearer {token}"
+    connection = http.client.HTTPConnection("127.0.0.1", PORT, timeout=120)
+    connection.request(method, url, json.dumps(body) if isinstance(body, dict) else body, headers)
+    reply = connection.getresponse()
+    contents = reply.read()
+    connection.close()
+    assert reply.status == status, (method, url[:200], reply.status, contents[:200])
+    return json.loads(contents) if "json" in reply.getheader("content-type", "") else contents
+
+
+def sign_up(name):
+    form = f"name={name}&password={name}+long+password"
+    return call(None, "POST", "/join", form, 200, "application/x-www-form-urlencoded")["token"]
+
+
+def new_folder(languages):
+    body = {"name": "Job", "source_language": "en", "target_languages": languages, "date": DATE}
+    return f"{acme}/folders/" + call(client, "POST", f"{acme}/folders", body, 201)["id"]
+
+
+def upload(token, url, contents, status=204):
+    call(token, "PUT", quote(url), contents, status, "application/octet-stream")
+
+
+def source(number):
+    folders = "".join(f"Üb{number:03}-{depth:02}-{'x' * 21}/" for depth in range(31))
+    return f"{folders}File {number:03} {'y' * 15}.docx"
+
+
+def delivery(number, language):
+    return source(number).replace(".docx", f"_{language}.docx")
+
+
+def add_example(number, status):
+    language = LANGUAGES[number % len(LANGUAGES)]
+    example = {
+        "source": source(number),
+        "delivery": delivery(number, language),
+        "source_language": "en",
+        "target_language": language,
+        "date": DATE,
+    }
+    call(translator, "POST", f"{acme}/examples", example, status)
+
+
+def translate(folder, number):
+    upload(client, f"{folder}/sources/{source(number)}", "source")
+    for language in LANGUAGES:
+        upload(translator, f"{folder}/translations/{language}/{source(number)}", f"{number} {language}")
+
+
+def deliver_largest_folder():
+    assert len(delivery(0, "ba").encode()) == 1024
+    for number in range(MAX_EXAMPLES):
+        add_example(number, 201)
+    add_example(MAX_EXAMPLES, 409)
+
+    folder = new_folder(LANGUAGES)
+    numbers = range(300, 300 + MAX_SOURCES)
+    with ThreadPoolExecutor(8) as pool:
+        list(pool.map(lambda number: translate(folder, number), numbers))
+    upload(client, f"{folder}/sources/one-too-many", "source", 409)
+
+    assert call(translator, "GET", f"{folder}/plan")["ready"]
+    call(translator, "PUT", f"{folder}/delivery", status=204)
+    return folder, {
+        delivery(number, language): f"{number} {language}".encode()
+        for number in numbers
+        for language in LANGUAGES
+    }
+
+
+def deliver_largest_file():
+    folder = new_folder(["de"])
+    contents = os.urandom(MAX_FILE_BYTES)
+    upload(client, f"{folder}/sources/film.mp4", contents)
+    upload(translator, f"{folder}/translations/de/film.mp4", contents)
+    call(translator, "PUT", f"{folder}/paths/de/film.mp4", {"path": "Film.mp4"}, 204)
+    call(translator, "PUT", f"{folder}/delivery", status=204)
+    return folder, {"Film.mp4": contents}
+
+
+def collect_and_delete(folder, expected):
+    files = call(client, "GET", f"{folder}/delivery")["files"]
+    assert [file["path"] for file in files] == sorted(expected)
+    for file in files:
+        contents = call(client, "GET", file["url"])
+        assert contents == expected[file["path"]], file["path"]
+        assert hashlib.sha256(contents).hexdigest() == file["sha256"]
+    call(translator, "DELETE", folder, status=204)
+
+
+server = start_server()
+try:
+    translator, client = sign_up("tara"), sign_up("acme")
+    acme = "/clients/" + call(translator, "POST", "/clients", {"name": "Acme", "account": "acme"}, 201)["id"]
+    deliveries = [deliver_largest_folder(), deliver_largest_file()]
+
+    server.kill()
+    server.wait()
+    server = start_server()
+    for folder, expected in deliveries:
+        collect_and_delete(folder, expected)
+finally:
+    server.kill()
+    server.wait()
