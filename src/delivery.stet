@@ -9,7 +9,7 @@ import ./files
 import ./folders
 import ./naming/paths
 import ./plan { Obstacle, Plan }
-import ./state { database, Delivered, Folder, State }
+import ./state { database, Delivered, DeliveredId, Folder, State }
 
 pub fn add_routes(edit router: http.Router<Text>) {
   router.write("PUT /clients/:client/folders/:folder/delivery", deliver)
@@ -22,22 +22,24 @@ fn deliver(caller: SignedIn<Text>, request: Request, client: Str, folder: Str) -
   // Every other writer waits for a change, so the recipes are searched and applied before it.
   pending: Plan? = database.read(request, state => {
     viewer = access.viewer_for(state, caller, client, :translator)
-    if is_delivered(state, viewer, folder) { none } else { plan.make(state, viewer, folder) }
+    if state.has_delivery(client, folder) { none } else { plan.make(state, viewer, folder) }
   })
 
   planned = pending else return http.empty(204)
   database.write(request, caller, (state, tx) => {
     viewer = access.writer_for(state, tx, client, :translator)
-    if not is_delivered(state, viewer, folder) { save(edit state, viewer, folder, planned, tx.now) }
+    if not state.has_delivery(client, folder) { save(edit state, viewer, folder, planned, tx.now) }
     http.empty(204)
   })
 }
 
-fn is_delivered(state: State, viewer: Viewer, folder: Str) -> Bool {
-  folders.find(state, viewer, folder).delivered_at is not none
-}
-
 fn save(edit state: State, viewer: Viewer, folder: Str, planned: Plan, now: Moment) {
+  // Other folders' deliveries are left alone.
+  claim every id: DeliveredId {
+    (id.0 == viewer.client() and id.1 == folder)
+      or identical(state.delivered.row(id), (old state).delivered.row(id))
+  }
+
   if planned.obstacle() is some(obstacle) { fail refusal(obstacle) }
   if not is_current(state, viewer, folder, planned) {
     fail error.conflict("the plan has just changed, so look at it again", code: "plan_changed")

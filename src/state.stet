@@ -36,13 +36,16 @@ pub data Source {
   chosen_paths: Map<Language, FilePath> = Map(),
 }
 
+// The client, the folder, the source's path and the language.
+pub type DeliveredId = (Text, Text, Text, Text)
+
 pub data Delivered { path: FilePath, file: File }
 
 // By client and `paths.key`, so the store itself refuses to give two files one path.
 pub data DeliveredIndexes { path: store.Index<(Text, Text)> }
 
-pub DeliveredIndexes is store.Indexes<(Text, Text, Text, Text), Private<Delivered>> {
-  fn add_keys(edit self, id: (Text, Text, Text, Text), stored: Private<Delivered>) {
+pub DeliveredIndexes is store.Indexes<DeliveredId, Private<Delivered>> {
+  fn add_keys(edit self, id: DeliveredId, stored: Private<Delivered>) {
     @path.add_unique((id.0, paths.key(stored.read_for_index(@path).path)))
   }
 }
@@ -57,7 +60,6 @@ pub type State {
   pub folders: store.Table<(Text, Text), Private<Folder>> = store.Table(),
   // By client, folder and path.
   pub sources: store.Table<(Text, Text, Text), Private<Source>> = store.Table(),
-  // By client, folder, source path and language.
   pub delivered: store.Table<(
     Text,
     Text,
@@ -72,7 +74,7 @@ pub const database = saved_state.Database<State>.new()
 
 pub fn State.role(self, member_id: Str, client: Str) -> Role? { @roles.get((member_id, client)) }
 
-fn State.has_delivery(self, client: Str, folder: Str) -> Bool {
+pub fn State.has_delivery(self, client: Str, folder: Str) -> Bool {
   @delivered.count_under((client, folder)) > 0
 }
 
@@ -88,36 +90,50 @@ pub State is saved_state.Stored {
       role is none or not before.clients.has(client)
     })
 
-    tx.guard_rule("nobody gains a role with an existing client", roles_are_fixed)
+    kept_roles_are_fixed =
+      tx.keeps_rule("nobody gains a role with an existing client", roles_are_fixed)
+    proved require kept_roles_are_fixed
 
     own_examples = examples.all_changes(before.examples, ((client, _), _, row) => {
       before.role(tx.user_id, client) == :translator and (row?.owner else client) == client
     })
 
-    tx.guard_rule("an example is one client's, and only their translator changes it", own_examples)
+    kept_own_examples = tx.keeps_rule(
+      "an example is one client's, and only their translator changes it",
+      own_examples,
+    )
+    proved require kept_own_examples
 
     own_folders = folders.all_changes(
       before.folders,
       ((client, _), _, _) => before.role(tx.user_id, client) is not none,
     )
-    tx.guard_rule("only a client and their translator change that client's folders", own_folders)
+    kept_own_folders =
+      tx.keeps_rule("only a client and their translator change that client's folders", own_folders)
+    proved require kept_own_folders
 
     own_sources = sources.all_changes(
       before.sources,
       ((client, _, _), _, _) => before.role(tx.user_id, client) is not none,
     )
-    tx.guard_rule("only a client and their translator change that client's files", own_sources)
+    kept_own_sources =
+      tx.keeps_rule("only a client and their translator change that client's files", own_sources)
+    proved require kept_own_sources
 
     own_deliveries = delivered.all_changes(before.delivered, ((client, _, _, _), _, _) => {
       before.role(tx.user_id, client) == :translator
     })
 
-    tx.guard_rule("only a client's translator delivers to them", own_deliveries)
+    kept_own_deliveries =
+      tx.keeps_rule("only a client's translator delivers to them", own_deliveries)
+    proved require kept_own_deliveries
 
     is_whole = delivered.all_changes(before.delivered, ((client, folder, _, _), _, _) => {
       not before.has_delivery(client, folder) or not after.has_delivery(client, folder)
     })
 
-    tx.guard_rule("a delivery is made in one change, and only removed as a whole", is_whole)
+    kept_is_whole =
+      tx.keeps_rule("a delivery is made in one change, and only removed as a whole", is_whole)
+    proved require kept_is_whole
   }
 }

@@ -33,6 +33,7 @@ pub fn solve(puzzle: Puzzle, max_steps: Size) -> Lattice? {
   Lattice { nodes: search.nodes }
 }
 
+// allow(may-not-terminate): each call uses up one of `steps_left`.
 fn Search.visit(edit self, puzzle: Puzzle, place: Place) -> Size? {
   if @visited.get(place) is some(node) { return node }
 
