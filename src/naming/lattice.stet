@@ -1,16 +1,35 @@
 // Finds every sequence of pieces that spells all of several goals at once. There can be
 // exponentially many, so they're kept as the walks through a graph. A node is a place in each
 // goal, and a step is a piece that comes next in all of them.
-
-// Node 0 is the end of the goals and the last node is their start. Each step leads to an earlier
-// node, and every node but the end has one. A node's steps are in the order of their pieces.
-pub type Lattice { nodes: List<List<Step>> }
-
-data Step { piece: Size, to: Size }
+part lattice_proofs
 
 // `spellings[p][g]` is what piece p spells for goal g. No piece may be empty for every goal, since
 // it could then be repeated forever.
 pub data Puzzle { goals: List<Text>, spellings: List<List<Text>> }
+  where every spelling in spellings {
+    spelling.size == goals.size and any text in spelling { text.size > 0 }
+  }
+
+// Whether the pieces, one after another, spell every goal exactly.
+pub spec fn Puzzle.is_solved_by(self, pieces: [Size]) -> Bool {
+  (every piece in pieces { piece < @spellings.size })
+    and every at in 0..@goals.size { @spelled_for(at, pieces) == @goals[at].bytes }
+}
+
+spec fn Puzzle.spelled_for(self, goal: Int, pieces: [Size]) -> [u8] {
+  piece = pieces.first() else return []
+  if piece >= @spellings.size or not 0 <= goal < @goals.size { return [] }
+  @spellings[piece][goal].bytes + @spelled_for(goal, pieces[1..])
+}
+
+// Node 0 is the end of the goals, and each step leads to an earlier node.
+pub type Lattice { pub readonly puzzle: Puzzle, nodes: List<Node>, start: Size }
+  claim is_graph_of(@puzzle, @nodes) and @start < @nodes.size and is_start(@nodes[@start].place)
+
+// A node's steps are in the order of their pieces.
+data Node { place: Place, steps: List<Step> }
+
+data Step { piece: Size, to: Size }
 
 pub data TooManySteps {}
 
@@ -18,7 +37,7 @@ pub data TooManySteps {}
 type Place = List<Size>
 
 type Search {
-  nodes: List<List<Step>>,
+  nodes: List<Node>,
   // A place has no node if the end can't be reached from it.
   visited: Map<Place, Size?>,
   steps_left: Size,
@@ -26,45 +45,95 @@ type Search {
 
 // Returns none if no sequence spells the goals. It fails rather than return just some sequences,
 // which might agree where the rest don't.
-pub fn solve(puzzle: Puzzle, max_steps: Size) -> Lattice? {
-  var search = Search { nodes: [[]], visited: Map(), steps_left: max_steps }
-  search.visited[puzzle.goals.map(goal => Size(goal.size))] = 0
-  _ = try search.visit(puzzle, List.filled(puzzle.goals.size, Size(0)))
-  Lattice { nodes: search.nodes }
+pub fn solve(take puzzle: Puzzle, max_steps: Size) -> Lattice? {
+  claim if succeeds {
+    match result {
+      some(lattice) => lattice.puzzle == puzzle
+      none => every pieces: List<Size> { not puzzle.is_solved_by(pieces) }
+    }
+  }
+
+  end: Place = puzzle.goals.map(goal => Size(goal.size))
+  var search = Search {
+    nodes: [Node { place: end, steps: [] }],
+    visited: Map(),
+    steps_left: max_steps,
+  }
+
+  origin = List.filled(puzzle.goals.size, Size(0))
+  start = try search.visit(puzzle, origin)
+  Lattice { puzzle, nodes: search.nodes, start }
 }
 
 // allow(may-not-terminate): each call uses up one of `steps_left`.
 fn Search.visit(edit self, puzzle: Puzzle, place: Place) -> Size? {
+  proved require is_place(puzzle, place) and @is_sound(puzzle)
+  claim if succeeds {
+    @is_sound(puzzle)
+      and (old @nodes).is_prefix_of(@nodes)
+      and is_node_of(puzzle, @nodes, place, result)
+  }
+
+  if place == @nodes[0].place { return 0 }
   if @visited.get(place) is some(node) { return node }
 
+  prove not is_end(puzzle, place)
   var steps = List<Step>()
-  for piece, spelling in puzzle.spellings {
-    next = advance(puzzle.goals, place, spelling) else continue
+  for piece in 0..puzzle.spellings.size {
+    invariant @is_sound(puzzle) and (old @nodes).is_prefix_of(@nodes)
+    invariant every step in steps {
+      step.to < @nodes.size and is_step(puzzle, @nodes, place, step)
+    }
+
+    invariant every tried in 0..piece { is_covered(puzzle, place, steps, tried) }
+
+    next = advance(puzzle, place, piece) else continue
+
     if @steps_left == 0 { fail TooManySteps {} }
     @steps_left -= 1
-    if @visit(puzzle, next) is some(to) { steps.push(Step { piece, to }) }
+    if @visit(puzzle, next) is some(to) {
+      steps.push(Step { piece, to })
+    } else {
+      proof closed_if_dead(puzzle, place, piece, next)
+    }
   }
 
   node: Size? = if steps.is_empty() { none } else { @nodes.size }
-  if node is not none { @nodes.push(steps) }
+  if node is not none {
+    @nodes.push(Node { place, steps })
+  } else {
+    proof dead_if_closed(puzzle, place)
+  }
+
   @visited[place] = node
   node
 }
 
-fn advance(goals: [Text], place: Place, spelling: [Text]) -> Place? {
-  for at, goal in goals {
+fn advance(puzzle: Puzzle, place: Place, piece: Size) -> Place? {
+  proved require is_place(puzzle, place) and piece < puzzle.spellings.size
+  claim match result {
+    some(next) => leads_to(puzzle, place, piece, next)
+    none => not fits(puzzle, place, piece)
+  }
+
+  spelling = puzzle.spellings[piece]
+  for at, goal in puzzle.goals {
     if not goal.bytes[place[at]..].starts_with(spelling[at]) { return none }
   }
 
-  List.filled_by(goals.size, at => Size(place[at] + spelling[at].size))
+  List.filled_by(place.size, at => Size(place[at] + spelling[at].size))
 }
 
 // Returns one of the sequences. At each node it takes the first piece that `prefers` accepts after
 // the pieces so far, or else the first that fits.
-pub fn Lattice.pick(self, prefers: fn([Size], Size) -> Bool) -> List<Size> {
-  var pieces = List<Size>(), node = @nodes.size - 1
+pub fn Lattice.pick(self, prefers: pure fn([Size], Size) -> Bool) -> List<Size> {
+  claim @puzzle.is_solved_by(result)
+
+  var pieces = List<Size>(), node = @start
   while node > 0 {
-    step = @nodes[node].first_where(step => prefers(pieces, step.piece)) else @nodes[node][0]
+    steps = @nodes[node].steps
+    step = steps.first_where(step => prefers(pieces, step.piece)) else steps[0]
+    proof reaches_next(@puzzle, pieces, @nodes[node].place, step.piece, @nodes[step.to].place)
     pieces.push(step.piece)
     node = step.to
   }
@@ -72,15 +141,51 @@ pub fn Lattice.pick(self, prefers: fn([Size], Size) -> Bool) -> List<Size> {
   pieces
 }
 
-// Returns the different texts that the sequences spell if piece p spells `spelling[p]`, up to
-// `limit` of them. A sequence spells none if one of its pieces does.
+// What the pieces spell if piece p spells `spelling[p]`. It's none if one of them is.
+pub spec fn spelled(spelling: [Text?], pieces: [Size]) -> [u8]? {
+  piece = pieces.first() else return some([])
+  if piece >= spelling.size { return none }
+  start = try spelling[piece]
+  start.bytes + (try spelled(spelling, pieces[1..]))
+}
+
+pub spec fn is_spelled(outcome: Text?, spelling: [Text?], pieces: [Size]) -> Bool {
+  match spelled(spelling, pieces) {
+    some(bytes) => outcome is some(text) and text.bytes == bytes
+    none => outcome is none
+  }
+}
+
+// Returns the different texts that the sequences spell, up to `limit` of them.
 pub fn Lattice.outcomes(self, spelling: [Text?], limit: Size) -> List<Text?> {
-  var endings: List<List<Text?>> = [[some("")]]
-  for steps in @nodes[1..] {
-    endings.push(endings_through(steps, endings, spelling, limit))
+  require spelling.size == @puzzle.spellings.size and limit >= 2
+  claim is_varied(result)
+
+  // There's just one only if every solution spells it.
+  claim if result.size == 1 {
+    every pieces: List<Size> {
+      if @puzzle.is_solved_by(pieces) { is_spelled(result[0], spelling, pieces) }
+    }
   }
 
-  endings[@nodes.size - 1]
+  var endings: List<List<Text?>> = [[some("")]]
+  for node in 1..@nodes.size {
+    // What's claimed of the start holds for each node before it.
+    invariant endings.size == node and every done in 0..node {
+      are_endings(@puzzle, @nodes[done].place, spelling, endings[done])
+    }
+
+    found = endings_through(@nodes[node].steps, endings, spelling, limit)
+    proof ends_through(@puzzle, @nodes, node, spelling, endings, found)
+    endings.push(found)
+  }
+
+  endings[@start]
+}
+
+// There's at least one, and if there are more, the first two differ.
+pub spec fn is_varied(outcomes: [Text?]) -> Bool {
+  outcomes.size == 1 or (outcomes.size > 1 and outcomes[0] != outcomes[1])
 }
 
 fn endings_through(
@@ -89,9 +194,30 @@ fn endings_through(
   spelling: [Text?],
   limit: Size,
 ) -> List<Text?> {
+  proved require limit >= 2 and steps.size > 0
+  proved require every step in steps {
+    step.to < endings.size and step.piece < spelling.size and endings[step.to].size > 0
+  }
+
+  claim is_varied(result)
+  claim if result.size == 1 {
+    every step in steps {
+      all_join_to(spelling[step.piece], endings[step.to], result[0])
+    }
+  }
+
   var found = List<Text?>()
-  for step in steps {
-    for ending in endings[step.to] {
+  for at, step in steps {
+    invariant if found.size == 0 { at == 0 } else { is_varied(found) }
+    invariant if found.size == 1 {
+      every done in steps[..at] {
+        all_join_to(spelling[done.piece], endings[done.to], found[0])
+      }
+    }
+
+    for count, ending in endings[step.to] {
+      invariant if found.size == 0 { at == 0 and count == 0 } else { is_varied(found) }
+
       if found.size >= limit { return found }
       found.push_unique(joined(spelling[step.piece], ending))
     }
@@ -100,4 +226,8 @@ fn endings_through(
   found
 }
 
-fn joined(start: Text?, ending: Text?) -> Text? { (try start) + (try ending) }
+fn joined(start: Text?, ending: Text?) -> Text? {
+  claim joins_to(start, ending, result)
+
+  (try start) + (try ending)
+}

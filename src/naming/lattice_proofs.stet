@@ -1,0 +1,196 @@
+// Why a lattice has exactly the sequences that solve its puzzle.
+part of lattice
+
+spec fn is_place(puzzle: Puzzle, place: [Size]) -> Bool {
+  place.size == puzzle.goals.size
+    and every at in 0..place.size { place[at] <= puzzle.goals[at].size }
+}
+
+spec fn is_start(place: [Size]) -> Bool {
+  every count in place { count == 0 }
+}
+
+spec fn is_end(puzzle: Puzzle, place: [Size]) -> Bool {
+  place.size == puzzle.goals.size
+    and every at in 0..place.size { place[at] == puzzle.goals[at].size }
+}
+
+// The piece comes next in every goal.
+spec fn fits(puzzle: Puzzle, place: [Size], piece: Int) -> Bool {
+  is_place(puzzle, place) and 0 <= piece < puzzle.spellings.size and every at in 0..place.size {
+    appears_at(puzzle.goals[at].bytes, puzzle.spellings[piece][at].bytes, place[at])
+  }
+}
+
+spec fn leads_to(puzzle: Puzzle, place: [Size], piece: Int, next: [Size]) -> Bool {
+  fits(puzzle, place, piece)
+    and is_place(puzzle, next)
+    and every at in 0..place.size { next[at] == place[at] + puzzle.spellings[piece][at].size }
+}
+
+// The pieces spell the goals up to the place.
+spec fn reaches(puzzle: Puzzle, pieces: [Size], place: [Size]) -> Bool {
+  is_place(puzzle, place)
+    and (every piece in pieces { piece < puzzle.spellings.size })
+    and every at in 0..place.size {
+      puzzle.spelled_for(at, pieces) == puzzle.goals[at].bytes[..place[at]]
+    }
+}
+
+// The pieces spell the goals from the place on.
+spec fn finishes(puzzle: Puzzle, place: [Size], pieces: [Size]) -> Bool {
+  is_place(puzzle, place)
+    and (every piece in pieces { piece < puzzle.spellings.size })
+    and every at in 0..place.size {
+      puzzle.spelled_for(at, pieces) == puzzle.goals[at].bytes[place[at]..]
+    }
+}
+
+spec fn is_dead(puzzle: Puzzle, place: [Size]) -> Bool {
+  every pieces: List<Size> { not finishes(puzzle, place, pieces) }
+}
+
+// No way to finish from the place begins with this piece.
+spec fn is_closed(puzzle: Puzzle, place: [Size], piece: Int) -> Bool {
+  every pieces: List<Size> {
+    if pieces.size > 0 and pieces[0] == piece { not finishes(puzzle, place, pieces) }
+  }
+}
+
+spec fn is_covered(puzzle: Puzzle, place: [Size], steps: [Step], piece: Int) -> Bool {
+  (any step in steps { step.piece == piece }) or is_closed(puzzle, place, piece)
+}
+
+spec fn is_step(puzzle: Puzzle, nodes: [Node], place: [Size], step: Step) -> Bool {
+  step.to < nodes.size and leads_to(puzzle, place, step.piece, nodes[step.to].place)
+}
+
+// The node has a step for each piece that could lead to the end.
+spec fn is_complete(puzzle: Puzzle, node: Node) -> Bool {
+  node.steps.size > 0
+    and is_place(puzzle, node.place)
+    and not is_end(puzzle, node.place)
+    and every piece in 0..puzzle.spellings.size {
+      is_covered(puzzle, node.place, node.steps, piece)
+    }
+}
+
+spec fn is_graph_of(puzzle: Puzzle, nodes: [Node]) -> Bool {
+  nodes.size > 0 and is_end(puzzle, nodes[0].place) and every at in 1..nodes.size {
+    is_complete(puzzle, nodes[at]) and every step in nodes[at].steps {
+      step.to < at and is_step(puzzle, nodes, nodes[at].place, step)
+    }
+  }
+}
+
+spec fn is_node_of(puzzle: Puzzle, nodes: [Node], place: [Size], node: Size?) -> Bool {
+  if node is some(at) {
+    at < nodes.size and nodes[at].place == place
+  } else {
+    is_dead(puzzle, place)
+  }
+}
+
+spec fn Search.is_sound(self, puzzle: Puzzle) -> Bool {
+  is_graph_of(puzzle, @nodes)
+    and every place, node in @visited { is_node_of(puzzle, @nodes, place, node) }
+}
+
+proof fn rest_finishes(puzzle: Puzzle, place: [Size], pieces: [Size], next: [Size]) {
+  require pieces.size > 0
+    and finishes(puzzle, place, pieces)
+    and leads_to(puzzle, place, pieces[0], next)
+  claim finishes(puzzle, next, pieces[1..])
+}
+
+proof fn closed_if_dead(puzzle: Puzzle, place: [Size], piece: Int, next: [Size]) {
+  require leads_to(puzzle, place, piece, next) and is_dead(puzzle, next)
+  claim is_closed(puzzle, place, piece)
+}
+
+proof fn dead_if_closed(puzzle: Puzzle, place: [Size]) {
+  require not is_end(puzzle, place)
+  require every piece in 0..puzzle.spellings.size { is_closed(puzzle, place, piece) }
+  claim is_dead(puzzle, place)
+  prove every pieces: List<Size> {
+    if finishes(puzzle, place, pieces) { pieces.size > 0 and is_closed(puzzle, place, pieces[0]) }
+  }
+}
+
+proof fn reaches_next(puzzle: Puzzle, pieces: [Size], place: [Size], piece: Size, next: [Size]) {
+  require reaches(puzzle, pieces, place) and leads_to(puzzle, place, piece, next)
+  claim reaches(puzzle, pieces + [piece], next)
+}
+
+spec fn joins_to(start: Text?, ending: Text?, whole: Text?) -> Bool {
+  if start is some(first) and ending is some(rest) {
+    whole is some(text) and text.bytes == first.bytes + rest.bytes
+  } else {
+    whole is none
+  }
+}
+
+spec fn all_join_to(start: Text?, endings: [Text?], whole: Text?) -> Bool {
+  every ending in endings { joins_to(start, ending, whole) }
+}
+
+// If there's just one ending, every way to finish from the place spells it.
+spec fn are_endings(puzzle: Puzzle, place: [Size], spelling: [Text?], endings: [Text?]) -> Bool {
+  is_varied(endings)
+    and if endings.size == 1 {
+      every pieces: List<Size> {
+        if finishes(puzzle, place, pieces) { is_spelled(endings[0], spelling, pieces) }
+      }
+    }
+}
+
+// Two different endings stay different after any text, so there was one ending or no text.
+proof fn spells_through(
+  puzzle: Puzzle,
+  next: [Size],
+  spelling: [Text?],
+  pieces: List<Size>,
+  endings: [Text?],
+  whole: Text?,
+) {
+  require pieces.size > 0 and pieces[0] < spelling.size and finishes(puzzle, next, pieces[1..])
+  require are_endings(puzzle, next, spelling, endings)
+    and all_join_to(spelling[pieces[0]], endings, whole)
+  claim is_spelled(whole, spelling, pieces)
+}
+
+proof fn ends_through(
+  puzzle: Puzzle,
+  nodes: [Node],
+  node: Int,
+  spelling: [Text?],
+  endings: [List<Text?>],
+  found: [Text?],
+) {
+  require is_graph_of(puzzle, nodes) and 0 < node < nodes.size and endings.size == node
+  require spelling.size == puzzle.spellings.size and is_varied(found)
+  require every done in 0..node {
+    are_endings(puzzle, nodes[done].place, spelling, endings[done])
+  }
+
+  require if found.size == 1 {
+    every step in nodes[node].steps {
+      all_join_to(spelling[step.piece], endings[step.to], found[0])
+    }
+  }
+
+  claim are_endings(puzzle, nodes[node].place, spelling, found)
+
+  place = nodes[node].place
+  prove every pieces: List<Size> {
+    if found.size == 1 and finishes(puzzle, place, pieces) {
+      is_spelled(found[0], spelling, pieces)
+    }
+  } by {
+    prove is_covered(puzzle, place, nodes[node].steps, pieces[0])
+    if nodes[node].steps.first_where(step => step.piece == pieces[0]) is some(step) {
+      rest_finishes(puzzle, place, pieces, nodes[step.to].place)
+      spells_through(puzzle, nodes[step.to].place, spelling, pieces, endings[step.to], found[0])
+    }
+  }
+}
