@@ -1,4 +1,6 @@
 // Learns one client's habits from their examples, and names a new file or asks about it.
+part habits_proofs
+
 import ./language { Language }
 import ./lattice { Lattice, Puzzle }
 import ./paths { FilePath }
@@ -42,20 +44,15 @@ pub type Recipes {
 data Candidate { piece: Piece, spelling: List<Text> }
 
 pub fn learn(examples: [Example]) -> Habits {
-  first = examples.first() else return :unknown(:no_examples)
-
-  var candidates = List<Candidate>(), unseen = List<Piece>()
-  for piece in recipe.copied_pieces + fixed_pieces(first.delivery) {
-    spelling = spelling_in(examples, piece) else continue
-    if spelling.all(text => text == "") {
-      unseen.push(piece)
-    } else {
-      candidates.push(Candidate { piece, spelling })
-    }
+  claim if result is :learned(recipes) {
+    recipe.reproduces(recipes.plainest, examples)
+      and every piece in recipes.plainest { vocabulary(examples).has(piece) }
   }
 
-  // A piece that explains more is less likely to be a coincidence, so it's shown first.
-  candidates.sort_by(candidate => -candidate.spelling.sum(text => text.size))
+  claim if result is :learned(recipes) { recipes.are_all_for(examples, vocabulary(examples)) }
+
+  first = examples.first() else return :unknown(:no_examples)
+  (candidates, unseen) = shortlist(vocabulary(examples), examples)
   puzzle = Puzzle {
     goals: examples.map(example => example.delivery),
     spellings: candidates.map(candidate => candidate.spelling),
@@ -66,22 +63,52 @@ pub fn learn(examples: [Example]) -> Habits {
   }
 
   all = solved else return :unknown(:no_recipe)
-  :learned(Recipes {
-    plainest: plainest(all, candidates, first.delivery),
-    lattice: all,
-    pieces: candidates.map(candidate => candidate.piece),
-    unseen,
-    languages: Set.of(examples.map(example => example.facts.target_language)),
-  })
+  pieces = candidates.map(candidate => candidate.piece)
+  picked = pick_plainest(all, candidates, first.delivery)
+  plainest = picked.map(at => pieces[at])
+  proof solution_reproduces(all.puzzle, pieces, examples, picked, plainest)
+  languages = Set.of(examples.map(example => example.facts.target_language))
+  :learned(Recipes { lattice: all, pieces, unseen, languages, plainest })
 }
 
-// Fixed text is searched one character at a time, and has to occur in every delivery path.
-fn fixed_pieces(delivery: Str) -> List<Piece> {
-  Set.of(delivery.char_list()).map(char => Piece.fixed("{char}"))
+// What recipes are made of. Fixed text is taken one character at a time, and any that's in a recipe
+// is in the first example's delivery path.
+fn vocabulary(examples: [Example]) -> List<Piece> {
+  first = examples.first() else return recipe.copied_pieces
+  recipe.copied_pieces + Set.of(first.delivery.char_list()).map(char => Piece.fixed("{char}"))
+}
+
+// Returns the pieces that occur in every delivery path, and apart from them those that are empty
+// in every example.
+fn shortlist(pieces: [Piece], examples: [Example]) -> (List<Candidate>, List<Piece>) {
+  claim every candidate in result.0 { is_spelling(candidate.spelling, candidate.piece, examples) }
+  claim every candidate in result.0 { pieces.has(candidate.piece) }
+  claim every piece in pieces { is_listed(piece, examples, result.0, result.1) }
+
+  var candidates = List<Candidate>(), unseen = List<Piece>()
+  for at, piece in pieces {
+    invariant every done in pieces[..at] { is_listed(done, examples, candidates, unseen) }
+
+    spelling = spelling_in(examples, piece) else continue
+    if spelling.all(text => text == "") {
+      unseen.push(piece)
+    } else {
+      candidates.push(Candidate { piece, spelling })
+    }
+  }
+
+  // A piece that explains more is less likely to be a coincidence, so it's shown first.
+  candidates.sort_by(candidate => -candidate.spelling.sum(text => text.size))
+  (candidates, unseen)
 }
 
 // Returns what the piece spells in each example, unless it's no part of some delivery path.
 fn spelling_in(examples: [Example], piece: Piece) -> List<Text>? {
+  claim match result {
+    some(spelling) => is_spelling(spelling, piece, examples)
+    none => not every example in examples { occurs_in(example, piece) }
+  }
+
   var spelling = List<Text>()
   for example in examples {
     text = try piece.spell(example.facts)
@@ -94,14 +121,14 @@ fn spelling_in(examples: [Example], piece: Piece) -> List<Text>? {
 
 // Chooses a recipe to show. It avoids ending a copied piece inside a word, which would show
 // "delivery" as "{target}livery".
-fn plainest(all: Lattice, candidates: [Candidate], first_delivery: Str) -> List<Piece> {
-  picked = all.pick((so_far, next) => {
+fn pick_plainest(all: Lattice, candidates: [Candidate], first_delivery: Str) -> List<Size> {
+  claim all.puzzle.is_solved_by(result)
+
+  all.pick((so_far, next) => {
     end = (so_far + [next]).sum(at => candidates[at].spelling[0].size)
     splits_word = first_delivery.bytes.slice(end - 1, end + 1) is some(['a'..='z', 'a'..='z'])
     candidates[next].piece is :fixed(_) or not splits_word
   })
-
-  picked.map(at => candidates[at].piece)
 }
 
 // Gives a path only if every surviving recipe gives that same one.
@@ -112,7 +139,32 @@ pub fn Habits.name(self, facts: Facts) -> Answer {
   }
 }
 
+// Take any recipe that reproduces the examples. If a file is given a path without a question, that
+// recipe gives it the same path.
+pub proof fn every_recipe_agrees(examples: [Example], facts: Facts, rival: List<Piece>) {
+  require recipe.reproduces(rival, examples)
+  require vocabulary(examples) returns _
+    and every piece in rival { vocabulary(examples).has(piece) }
+  claim if learn(examples) returns learned and learned.name(facts) returns :path(path) {
+    any text: Text {
+      recipe.spelled(rival, facts) == some(text.bytes) and paths.read(text) == path
+    }
+  }
+
+  if learn(examples) returns :learned(recipes) {
+    prove every text: Text {
+      if recipes.agree_on(text, facts) { recipe.spelled(rival, facts) == some(text.bytes) }
+    } by {
+      rival_agrees(recipes, examples, vocabulary(examples), rival, facts, text)
+    }
+  }
+}
+
 fn Recipes.name(self, facts: Facts) -> Answer {
+  claim if result is :path(path) {
+    any text: Text { @agree_on(text, facts) and paths.read(text) == path }
+  }
+
   outcomes = @outcomes(facts)
   choices = outcomes.filter_map(outcome => paths.read(try outcome))
   reason: Reason = if outcomes.count(outcome => outcome is not none) > 1 {
@@ -138,14 +190,28 @@ fn Recipes.is_new_language(self, language: Language) -> Bool {
 
 // Returns some of the different texts that the recipes spell, and more than one if they differ.
 fn Recipes.outcomes(self, facts: Facts) -> List<Text?> {
+  claim lattice.is_varied(result)
+  claim if result is [some(text)] { @agree_on(text, facts) }
+
   var outcomes = @lattice.outcomes(@pieces.map(piece => piece.spell(facts)), max_choices)
   usual = outcomes[0] else return outcomes
-  for piece in @unseen {
+  for at, piece in @unseen {
+    invariant lattice.is_varied(outcomes) and outcomes[0] == usual
+    invariant if outcomes.size == 1 {
+      every done in @unseen[..at] { is_blank(done, facts) }
+    }
+
     if outcomes.size >= max_choices { break }
-    outcomes.push_unique(piece.spell(facts).map(text => {
-      if piece is :copied(:extension, _) { usual + text } else { text + usual }
-    }))
+    outcomes.push_unique(with_unseen(usual, piece, facts))
   }
 
   outcomes
+}
+
+// The piece could go anywhere, so this shows it where it's likeliest to be wanted.
+fn with_unseen(usual: Text, piece: Piece, facts: Facts) -> Text? {
+  claim (result == usual) == is_blank(piece, facts)
+
+  text = try piece.spell(facts)
+  if piece is :copied(:extension, _) { usual + text } else { text + usual }
 }

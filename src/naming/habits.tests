@@ -1,4 +1,4 @@
-import ./samples { example, file }
+import ./samples { apply, example, file }
 
 fn shown(examples: [Example]) -> Text {
   :learned(recipes) = learn(examples) else panic("nothing was learned")
@@ -166,13 +166,13 @@ test "whatever a client's real recipe is, no file gets any other path" (
   var examples = List<Example>()
   for sample in samples {
     facts = sample.facts()
-    wanted = recipe.apply(real, facts)
+    wanted = apply(real, facts)
     if learn(examples).name(facts) is :path(path) { expect wanted == path }
 
     examples.push(Example { facts, delivery: wanted else continue })
     :learned(recipes) = learn(examples) else panic("the real recipe wasn't found")
     for past in examples {
-      expect recipe.apply(recipes.plainest, past.facts) == past.delivery
+      expect apply(recipes.plainest, past.facts) == past.delivery
       expect recipes.name(past.facts) == :path(past.delivery)
     }
   }

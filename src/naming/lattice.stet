@@ -16,7 +16,7 @@ pub spec fn Puzzle.is_solved_by(self, pieces: [Size]) -> Bool {
     and every at in 0..@goals.size { @spelled_for(at, pieces) == @goals[at].bytes }
 }
 
-spec fn Puzzle.spelled_for(self, goal: Int, pieces: [Size]) -> [u8] {
+pub spec fn Puzzle.spelled_for(self, goal: Int, pieces: [Size]) -> [u8] {
   piece = pieces.first() else return []
   if piece >= @spellings.size or not 0 <= goal < @goals.size { return [] }
   @spellings[piece][goal].bytes + @spelled_for(goal, pieces[1..])

@@ -190,6 +190,8 @@ proof fn ends_through(
     prove is_covered(puzzle, place, nodes[node].steps, pieces[0])
     if nodes[node].steps.first_where(step => step.piece == pieces[0]) is some(step) {
       rest_finishes(puzzle, place, pieces, nodes[step.to].place)
+
+      // The rest spells one of that step's endings, and they all join to the one that was found.
       spells_through(puzzle, nodes[step.to].place, spelling, pieces, endings[step.to], found[0])
     }
   }

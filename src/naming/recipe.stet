@@ -64,13 +64,25 @@ fn list_copied_pieces() -> List<Piece> {
   Casing.all.flat_map(casing => parts.map(part => Piece.copied(part, casing)))
 }
 
-// Returns none if the file lacks a part that the recipe copies, such as a third word.
-pub fn apply(recipe: [Piece], facts: Facts) -> Text? {
-  var path = ""
-  for piece in recipe { path.add(try piece.spell(facts)) }
-  path
+// What a recipe means: its pieces' texts in order, or none if the file lacks one of them.
+pub spec fn spelled(recipe: [Piece], facts: Facts) -> [u8]? {
+  piece = recipe.first() else return some([])
+  (try piece.text_for(facts)).bytes + (try spelled(recipe[1..], facts))
 }
 
+// The proofs hold whatever a piece spells, so they needn't look inside it.
+pub spec fn Piece.text_for(self, facts: Facts) -> Text? {
+  opaque
+  @spell(facts)
+}
+
+pub spec fn reproduces(recipe: [Piece], examples: [Example]) -> Bool {
+  every example in examples {
+    spelled(recipe, example.facts) == some(example.delivery.bytes)
+  }
+}
+
+// Returns none if the file lacks the part that this copies, such as a third word.
 pub fn Piece.spell(self, facts: Facts) -> Text? {
   match self {
     :fixed(text) => text

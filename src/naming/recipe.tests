@@ -1,6 +1,6 @@
-import ./samples { file }
+import ./samples { apply, file }
 
-fn spelled(label: Str, facts: Facts) -> Text? {
+fn copied(label: Str, facts: Facts) -> Text? {
   piece = copied_pieces.first_where(piece => describe([piece]) == "\{{label}}")
     else panic("no such piece")
   piece.spell(facts)
@@ -24,12 +24,12 @@ test "each piece copies what its label says" {
     ("target", "pt-BR"),
     ("target locale:lower", "pt_br"),
   )
-  expect spelled(label, file("en/Docs/ui/Über uns - v2_en.docx", "pt-BR")) == text
+  expect copied(label, file("en/Docs/ui/Über uns - v2_en.docx", "pt-BR")) == text
 }
 
 test "a part that the file lacks spells nothing" {
   label = each("folder 1", "folders 2 to -1", "word 2", "words 1 to -2", "ext", "target region")
-  expect spelled(label, file("README")) is none
+  expect copied(label, file("README")) is none
 }
 
 expect DatePart.all.map(part => spell_date(file("a").date, part)).join(" ")
@@ -46,7 +46,7 @@ test "no two pieces have the same label" {
 }
 
 test "the folders, the stem and the extension make up any path" (facts: Facts) {
-  expect ["folders", "stem", ".ext"].filter_map(label => spelled(label, facts)).join("")
+  expect ["folders", "stem", ".ext"].filter_map(label => copied(label, facts)).join("")
     == facts.source
   for piece in copied_pieces { _ = piece.spell(facts) }
 }

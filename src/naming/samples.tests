@@ -1,8 +1,8 @@
-// Short ways to write facts and examples in tests.
+// Short ways to write facts and examples in tests, and the plain way to follow one recipe.
 import time
 import ./language { Language }
 import ./paths { FilePath }
-import ./recipe { Example, Facts }
+import ./recipe { Example, Facts, Piece }
 
 pub fn file(source: FilePath, target: Language = "de", day: Str = "2026-03-05") -> Facts {
   date = time.Date.read(day) else panic("that isn't a date")
@@ -16,4 +16,10 @@ pub fn example(
   day: Str = "2026-03-05",
 ) -> Example {
   Example { facts: file(source, target, day), delivery }
+}
+
+pub fn apply(recipe: [Piece], facts: Facts) -> Text? {
+  var path = ""
+  for piece in recipe { path.add(try piece.spell(facts)) }
+  path
 }

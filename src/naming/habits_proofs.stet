@@ -1,0 +1,179 @@
+// Why the recipes that reproduce some examples are just the solutions of their puzzle.
+part of habits
+
+spec fn is_spelling(spelling: [Text], piece: Piece, examples: [Example]) -> Bool {
+  spelling.size == examples.size
+    and every at in 0..examples.size { piece.text_for(examples[at].facts) == some(spelling[at]) }
+}
+
+spec fn occurs_in(example: Example, piece: Piece) -> Bool {
+  piece.text_for(example.facts) is some(text) and example.delivery.bytes.contains(text.bytes)
+}
+
+spec fn is_blank(piece: Piece, facts: Facts) -> Bool {
+  piece.text_for(facts) is some(text) and text.size == 0
+}
+
+spec fn is_unseen(piece: Piece, examples: [Example], unseen: [Piece]) -> Bool {
+  unseen.has(piece) and every example in examples { is_blank(piece, example.facts) }
+}
+
+spec fn is_listed(
+  piece: Piece,
+  examples: [Example],
+  candidates: [Candidate],
+  unseen: [Piece],
+) -> Bool {
+  if every example in examples { occurs_in(example, piece) } {
+    (any candidate in candidates { candidate.piece == piece }) or is_unseen(piece, examples, unseen)
+  }
+}
+
+spec fn is_puzzle_for(puzzle: Puzzle, pieces: [Piece], examples: [Example]) -> Bool {
+  puzzle.goals.size == examples.size
+    and puzzle.spellings.size == pieces.size
+    and (every at in 0..examples.size { puzzle.goals[at] == examples[at].delivery })
+    and every at in 0..pieces.size { is_spelling(puzzle.spellings[at], pieces[at], examples) }
+}
+
+spec fn Recipes.are_all_for(self, examples: [Example], known: [Piece]) -> Bool {
+  is_puzzle_for(@lattice.puzzle, @pieces, examples) and every piece in known {
+    if every example in examples { occurs_in(example, piece) } {
+      @pieces.has(piece) or is_unseen(piece, examples, @unseen)
+    }
+  }
+}
+
+spec fn texts_for(pieces: [Piece], facts: Facts) -> [Text?] {
+  pieces.map(piece => piece.text_for(facts))
+}
+
+// Every solution spells the text, and no unseen piece would add to it.
+spec fn Recipes.agree_on(self, text: Text, facts: Facts) -> Bool {
+  (every piece in @unseen { is_blank(piece, facts) }) and every numbers: List<Size> {
+    if @lattice.puzzle.is_solved_by(numbers) {
+      lattice.spelled(texts_for(@pieces, facts), numbers) == some(text.bytes)
+    }
+  }
+}
+
+// A recipe as a solution: its pieces' numbers, without the unseen ones.
+spec fn numbered(rival: [Piece], pieces: List<Piece>) -> [Size] {
+  claim result.size <= rival.size and every number in result { number < pieces.size }
+
+  piece = rival.first() else return []
+  if pieces.find(piece) is some(number) and number <= 1 << 48 {
+    [number] + numbered(rival[1..], pieces)
+  } else {
+    numbered(rival[1..], pieces)
+  }
+}
+
+proof fn numbered_spells_the_same(rival: [Piece], pieces: List<Piece>, facts: Facts) {
+  require every piece in rival { pieces.has(piece) or is_blank(piece, facts) }
+  claim lattice.spelled(texts_for(pieces, facts), numbered(rival, pieces))
+    == recipe.spelled(rival, facts)
+
+  if rival.size > 0 { numbered_spells_the_same(rival[1..], pieces, facts) }
+}
+
+proof fn goal_is_spelled(
+  puzzle: Puzzle,
+  pieces: [Piece],
+  examples: [Example],
+  goal: Int,
+  numbers: [Size],
+) {
+  require is_puzzle_for(puzzle, pieces, examples) and 0 <= goal < examples.size
+  require every number in numbers { number < pieces.size }
+  claim lattice.spelled(texts_for(pieces, examples[goal].facts), numbers)
+    == some(puzzle.spelled_for(goal, numbers))
+
+  if numbers.size > 0 {
+    goal_is_spelled(puzzle, pieces, examples, goal, numbers[1..])
+  }
+}
+
+proof fn picked_spells_the_same(pieces: [Piece], numbers: [Size], picked: [Piece], facts: Facts) {
+  require picked.size == numbers.size and every at in 0..numbers.size {
+    numbers[at] < pieces.size and picked[at] == pieces[numbers[at]]
+  }
+
+  claim recipe.spelled(picked, facts) == lattice.spelled(texts_for(pieces, facts), numbers)
+
+  if numbers.size > 0 {
+    picked_spells_the_same(pieces, numbers[1..], picked[1..], facts)
+  }
+}
+
+proof fn solution_reproduces(
+  puzzle: Puzzle,
+  pieces: [Piece],
+  examples: [Example],
+  numbers: [Size],
+  picked: [Piece],
+) {
+  require is_puzzle_for(puzzle, pieces, examples) and puzzle.is_solved_by(numbers)
+  require picked.size == numbers.size
+    and every at in 0..numbers.size { picked[at] == pieces[numbers[at]] }
+  claim recipe.reproduces(picked, examples)
+
+  prove every goal in 0..examples.size {
+    recipe.spelled(picked, examples[goal].facts) == some(examples[goal].delivery.bytes)
+  } by {
+    goal_is_spelled(puzzle, pieces, examples, goal, numbers)
+    picked_spells_the_same(pieces, numbers, picked, examples[goal].facts)
+  }
+}
+
+// Where the piece at `index` begins in what a recipe spells.
+spec fn offset(rival: [Piece], facts: Facts, index: Int) -> Int {
+  if index <= 0 or rival.size == 0 { return 0 }
+  (rival[0].text_for(facts)?.size else 0) + offset(rival[1..], facts, index - 1)
+}
+
+proof fn piece_appears(rival: [Piece], facts: Facts, index: Int) {
+  require 0 <= index < rival.size and recipe.spelled(rival, facts) is not none
+  claim recipe.spelled(rival, facts) is some(whole)
+    and rival[index].text_for(facts) is some(text)
+    and appears_at(whole, text.bytes, offset(rival, facts, index))
+
+  if index > 0 { piece_appears(rival[1..], facts, index - 1) }
+}
+
+proof fn rival_agrees(
+  recipes: Recipes,
+  examples: [Example],
+  known: [Piece],
+  rival: List<Piece>,
+  facts: Facts,
+  text: Text,
+) {
+  require recipes.are_all_for(examples, known) and recipes.agree_on(text, facts)
+  require recipe.reproduces(rival, examples) and every piece in rival { known.has(piece) }
+  claim recipe.spelled(rival, facts) == some(text.bytes)
+
+  prove every index in 0..rival.size {
+    every example in examples { occurs_in(example, rival[index]) }
+  } by {
+    piece_appears(rival, example.facts, index)
+  }
+
+  // So the shortlist dropped none of its pieces.
+  prove every piece in rival {
+    recipes.pieces.has(piece) or is_unseen(piece, examples, recipes.unseen)
+  }
+
+  numbers = numbered(rival, recipes.pieces)
+  puzzle = recipes.lattice.puzzle
+  prove every goal in 0..examples.size {
+    puzzle.spelled_for(goal, numbers) == puzzle.goals[goal].bytes
+  } by {
+    goal_is_spelled(puzzle, recipes.pieces, examples, goal, numbers)
+    numbered_spells_the_same(rival, recipes.pieces, examples[goal].facts)
+  }
+
+  // So it's one of the solutions, which all spell the text.
+  prove puzzle.is_solved_by(numbers)
+  numbered_spells_the_same(rival, recipes.pieces, facts)
+}
