@@ -8,7 +8,7 @@ import ./access { Viewer }
 import ./files
 import ./folders
 import ./naming/paths
-import ./plan { Obstacle, Plan }
+import ./plan { Entry, Obstacle, Plan }
 import ./state { database, Delivered, DeliveredId, Folder, State }
 
 pub fn add_routes(edit router: http.Router<Text>) {
@@ -34,6 +34,16 @@ fn deliver(caller: SignedIn<Text>, request: Request, client: Str, folder: Str) -
 }
 
 fn save(edit state: State, viewer: Viewer, folder: Str, planned: Plan, now: Moment) {
+  // Every translation in the plan is saved at its planned path, so none of them was asked about.
+  claim if succeeds {
+    every at, entry in planned.job.entries {
+      planned.answers[at] is :path(path)
+        and entry.translation is some(file)
+        and state.delivered.row(id_of(viewer, folder, entry))
+          == Private(viewer.client(), Delivered { path, file })
+    }
+  }
+
   // Other folders' deliveries are left alone.
   claim every id: DeliveredId {
     (id.0 == viewer.client() and id.1 == folder)
@@ -45,17 +55,21 @@ fn save(edit state: State, viewer: Viewer, folder: Str, planned: Plan, now: Mome
     fail error.conflict("the plan has just changed, so look at it again", code: "plan_changed")
   }
 
-  client = viewer.client()
   for at, entry in planned.job.entries {
     :path(path) = planned.answers[at] else panic("an open question is an obstacle")
     file = entry.translation else panic("a missing translation is an obstacle")
-    facts = entry.wanted.facts
-    id = (client, folder, facts.source, facts.target_language)
-    state.delivered.insert(id, Private(client, Delivered { path, file }))
+    state.delivered.insert(
+      id_of(viewer, folder, entry),
+      Private(viewer.client(), Delivered { path, file }),
+    )
   }
 
   done = Folder { ..folders.find(state, viewer, folder), delivered_at: now }
   folders.save(edit state, viewer, folder, done)
+}
+
+fn id_of(viewer: Viewer, folder: Str, entry: Entry) -> DeliveredId {
+  (viewer.client(), folder, entry.wanted.facts.source, entry.wanted.facts.target_language)
 }
 
 // Whether all that the plan's paths were worked out from is still so.

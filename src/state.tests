@@ -79,3 +79,11 @@ test "a delivery is made in one change, and only removed as a whole" {
   expect not before.allows("tara", state => state.delivered.remove(("c", "f", "a", "de")))
   expect before.allows("tara", state => { _ = state.delivered.remove_range(:under(("c", "f"))) })
 }
+
+test "the store itself won't give two of a client's files one path" {
+  var state = with_one_client()
+  deliver(edit state, "a", "Web/a_de.md")
+  again = Delivered { path: each("Web/a_de.md", "WEB/A_DE.md"), file: fake_file() }
+  expect state.delivered.has_conflict(("c", "other folder", "b", "fr"), Private("c", again))
+  expect not state.delivered.has_conflict(("other", "f", "a", "de"), Private("other", again))
+}

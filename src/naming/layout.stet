@@ -9,6 +9,24 @@ pub data Wanted { facts: Facts, chosen_path: FilePath? = none }
 // Returns an answer for each file. If two would clash, both are asked about, since neither has the
 // better right. `is_taken` says whether a path's key clashes with an earlier delivery.
 pub fn arrange(learned: Habits, files: [Wanted], is_taken: pure fn(Str) -> Bool) -> List<Answer> {
+  claim result.size == files.size
+
+  // A path is the translator's choice or the recipes' own, and no earlier delivery has it.
+  claim every at, answer in result {
+    if answer is :path(path) {
+      answer == propose(learned, files[at]) and not is_taken(paths.key(path))
+    }
+  }
+
+  // No two files get the same path, even on a disk that ignores case.
+  claim every at, answer in result {
+    every earlier in 0..at {
+      if answer is :path(path) and result[earlier] is :path(other) {
+        paths.key(path) != paths.key(other)
+      }
+    }
+  }
+
   answers = files.map(file => propose(learned, file))
   keys = answers.map(answer => key_of(answer))
   clashing = clashing_keys(keys)
@@ -33,6 +51,12 @@ fn key_of(answer: Answer) -> Text? {
 
 // Returns the keys that come twice, and those where one file would be another's folder.
 fn clashing_keys(keys: [Text?]) -> Set<Text> {
+  claim every at in 0..keys.size {
+    every earlier in 0..at {
+      if keys[at] is some(key) and keys[earlier] == key { result.has(key) }
+    }
+  }
+
   var seen = Set<Text>(), clashing = Set<Text>()
   for each_key in keys {
     key = each_key else continue

@@ -10,6 +10,13 @@ pub type FilePath = Text
     "must be a relative path such as docs/guide.docx, with no colon or backslash"
 
 fn is_file_path(text: Str) -> Bool {
+  // It doesn't start at the root or at a drive, and none of its steps goes up.
+  claim if result {
+    every name in text.split('/') {
+      name != "" and name != ".." and not name.has('\\') and not name.has(':')
+    }
+  }
+
   text.size <= max_path_bytes
     and text.split('/').count() <= max_depth
     and text.split('/').all(is_name)
