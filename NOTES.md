@@ -5,6 +5,7 @@
 - **Is an example only two paths?** Here it also has its two languages and its date, since without them a code or a date can't be told from fixed text.
 - **How short is a "short" recipe?** Its pieces are whole words, folders, codes and parts of dates, and their number isn't capped. A cap could drop the right recipe and leave a wrong one unopposed.
 - **Which date goes in a name?** The folder's `date`, and not the day of delivery, so a path that the translator has looked over doesn't change at midnight.
+- **Is a delivery folder one download?** Here it's a list of files, each served at its delivery path. There's no zip.
 
 ## Rules that must always hold
 1. A recipe that's learned for my client reproduces every one of their active examples exactly.
@@ -15,3 +16,16 @@
 6. No path leads out of the delivery folder.
 
 ## Other rules
+- An example that no recipe can explain along with the active ones is refused, and so is restoring one. Retire the old examples when a client's habits change.
+- If the examples are too repetitive to search in full, every file is asked about. A part of the search is never trusted.
+- The translator is also asked if a recipe copies a part that the file lacks, or if all of the examples are for one other language, whose name might be fixed text.
+- A path that all the recipes agree on is used, even if the file is unlike the examples. If every example drops a final `_EN`, then `Plain notes.docx` loses its last word too. The plan shows this before delivery.
+- A path that's chosen by hand overrides the recipes for that one file and language, and teaches them nothing. It's kept if the source is replaced.
+- Two paths clash if they differ only in case or in spaces around a name, or if one would be the other's folder. Within one folder, both files are held.
+- Paths are put in Unicode's composed form (NFC). A name can't end in a dot or a space, or have a control character.
+- A folder's date is the day that it's made, in UTC, unless one is given. Its languages can't be changed.
+- A source can't be replaced or deleted while it has a translation.
+- A client can see which translations exist, but can't read one until it's delivered.
+- A delivered folder can't be changed. To correct it, the translator deletes the folder, which frees its paths, and delivers a new one. Delivering the same folder again does nothing.
+- A file counts against the quota of whoever uploaded it, until it's replaced or deleted.
+- Anyone may sign up, and may name any other account as their client without its consent. That only shares the new client's own folders.

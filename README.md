@@ -1,3 +1,103 @@
 # Named the Way Clients Want
 
-An HTTP delivery store that learns each client's file naming habits from examples, and arranges a translator's finished files to match.
+An HTTP delivery store for a freelance translator. It learns how each client names its files from a few past pairs of source and delivery paths, and files new translations the same way. Where the examples leave a path in doubt, it asks. Then it gives the client a complete delivery folder.
+
+## Running it
+```sh
+stet build
+tmp/main
+```
+It listens on `HOST` and `PORT` (127.0.0.1 and 8080), and keeps everything in the folder `DATA` (data). It speaks plain HTTP, so to serve other machines, put it behind a proxy with TLS and list its names in `HOSTS`.
+
+## A first delivery
+This needs bash, curl and jq.
+```sh
+server=http://127.0.0.1:8080
+join() { curl -s $server/join -d "name=$1&password=$2" | jq -r .token; }
+tara=$(join tara 'a long password') acme=$(join acme 'another long one')
+as() { curl -s -H "authorization: Bearer $1" -X "$2" "$server$3" "${@:4}"; }
+
+# Tara takes on Acme, who uploads a folder. She translates it.
+client=/clients/$(as $tara POST /clients --json '{"name":"Acme","account":"acme"}' | jq -r .id)
+folder=$client/folders/$(as $acme POST $client/folders --json \
+  '{"name":"Spring","source_language":"en","target_languages":["it"],"date":"2027-04-02"}' | jq -r .id)
+as $acme PUT $folder/sources/Terms.txt -d 'Terms of use'
+as $tara PUT $folder/translations/it/Terms.txt -d 'Termini di utilizzo'
+
+# One example leaves it in doubt, so the plan asks. This prints "recipes_disagree".
+as $tara POST $client/examples --json '{"source":"Guide.docx","delivery":"DE/Guide_2026-03.docx",
+  "source_language":"en","target_language":"de","date":"2026-03-05"}'
+as $tara GET $folder/plan | jq '.files[0].question.reason'
+
+# A second one settles it. This prints the recipe {target:upper}/{stem}_{yyyy}-{mm}{.ext}.
+as $tara POST $client/examples --json '{"source":"Price list.xlsx","delivery":"FR/Price list_2025-11.xlsx",
+  "source_language":"en","target_language":"fr","date":"2025-11-20"}'
+as $tara GET $client/recipe
+
+# Tara delivers, and Acme saves the folder, which has IT/Terms_2027-04.txt.
+as $tara PUT $folder/delivery
+as $acme GET $folder/delivery | jq -r '.files[] | "\(.url) \(.path)"' |
+  while read -r url path; do as $acme GET "$url" --create-dirs -o "Spring/$path"; done
+```
+
+## Recipes
+A recipe is a row of these pieces, and each copied one may be put in lower or upper case.
+
+| Piece | Such as |
+|-|-|
+| Fixed text | `_final`, `delivery/` |
+| The source's folders, its name's stem or its extension | `{folders}`, `{stem}`, `{.ext}`, `{ext}` |
+| One folder or word, up to the eighth from either end | `{folder 1}`, `{word -1}` |
+| A run of them, less up to three at each end | `{folders 2 to -1}`, `{words 1 to -2}` |
+| The source or target language | de-AT, de_AT, de, AT, deu, ger |
+| A part of the date | `{yyyy}`, `{yy}`, `{mm}`, `{m}`, `{dd}`, `{d}`, `{month}`, `{mon}` |
+
+Words are split at `_`, `-`, `.` and spaces. Examples teach the most when they differ in everything: name, number of words, extension, depth, language and date. For a name that no recipe can spell, choose the file's path by hand.
+
+## Routes
+`POST /join` and `POST /login` take a form with `name` and `password`, and return a bearer `token`, which `POST /logout` ends. Other bodies are JSON, apart from a file's own bytes. A refusal has an `error` code and a `message`. `GET /healthz` says whether the server is up.
+
+Below, C is `/clients/ID` and F is `C/folders/ID`. A client gets 403 from the translator's routes, and anyone else gets 404.
+
+| Route | For | What it does |
+|-|-|-|
+| `POST /clients` | anyone signed in | Takes on `{name, account}` as a client, with the caller as translator |
+| `GET /clients` | both | Lists them, 100 at a time. Pass a page's `next` as `?from=` |
+| `DELETE C` | translator | Drops a client who has no folders |
+| `POST, GET C/examples` | translator | Adds `{source, delivery, source_language, target_language, date}`, or lists them |
+| `PATCH, DELETE C/examples/ID` | translator | Retires or restores one with `{active}`, or deletes it |
+| `GET C/recipe` | translator | Shows the plainest recipe that fits, or why there's none |
+| `POST, GET C/folders` | both | Adds `{name, source_language, target_languages, date?}`, or lists them |
+| `PATCH, DELETE F` | translator | Sets its `{date}`, or deletes it with its files and its delivery |
+| `GET F/sources` | both | Lists the source files |
+| `PUT, GET, DELETE F/sources/PATH` | both | A source file |
+| `PUT, GET, DELETE F/translations/LANGUAGE/PATH` | translator | Its translation, under the source's path |
+| `GET F/plan` | translator | Says whether it's `ready`, and gives each file a `path`, or a `question` with its `reason`, `advice` and `choices` |
+| `PUT, DELETE F/paths/LANGUAGE/PATH` | translator | Chooses one file's `{path}` by hand, or takes that back |
+| `PUT F/delivery` | translator | Delivers it, or refuses with 409 and `no_sources`, `open_questions`, `untranslated` or `plan_changed` |
+| `GET F/delivery` | both | Lists the delivered files, each with its `path`, `url`, `bytes` and `sha256` |
+| `GET F/delivery/PATH` | both | A delivered file, at its delivery path |
+
+A translator may have 1,000 clients, and each of those 200 examples and 2,000 folders. A folder may have 50 languages, and 5,000 translations in all. A file may take 256 MiB, and an account may upload 3 GiB in 100,000 files. A path may be 1,024 bytes and 32 names deep, with 255 bytes in a name.
+
+## What's proved, and what's only tested
+NOTES.md lists the rules. The proofs take the store and the other libraries on trust.
+
+**Proved**
+- The recipe that's learned from some examples reproduces each of them exactly.
+- When recipes give a file a path without a question, every recipe that reproduces the examples gives it that same path. This is about recipes made from the search's list of pieces. That the list has all of those above, and what each piece spells, are only tested.
+- No two files in a plan get the same path, and each path is either the recipes' or the translator's own choice.
+- A plan is only delivered if it has no question and no missing translation, and then every file in it is saved at its planned path. That a plan covers every source in every language, and uses just the active examples, is only tested.
+- No route adds to a delivery, edits it or removes part of it.
+- Only a client's translator changes that client's examples and deliveries, and only those two change the client's folders and files.
+- A path that's accepted is relative, and has no `..`, backslash or colon to lead it out of its folder.
+
+**Checked at every change**
+- The store refuses a second delivered file at one of a client's paths, whatever its case.
+
+**Only tested**
+- A clash with an earlier delivery, or between a file and a folder, becomes a question.
+- Varied examples settle a path with no question, and a client's real recipe is always among those that are found.
+- One client's examples don't change another's plan, and no route shows or changes another client's data.
+- A delivery is whole or absent after a crash, a full disk or a race with another request.
+- The largest folder and the largest file go through the built server (test/largest.py).
