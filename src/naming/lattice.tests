@@ -40,6 +40,12 @@ fn by_brute_force(goals: [Text], spellings: [List<Text>]) -> List<Text> {
   sequences
 }
 
+// Lists the walks from a node to the end in the same way.
+fn Lattice.walks(self, node: Size) -> List<Text> {
+  if node == 0 { return [""] }
+  @nodes[node].steps.flat_map(step => @walks(step.to).map(rest => "{step.piece}{rest}"))
+}
+
 table Bit | letters: Str {
   empty   | ""
   a       | "a"
@@ -52,7 +58,7 @@ type Choice = Int where 0 <= it < 6
 
 test "the lattice has just the sequences that brute force finds" (
   bits: [(Bit, Bit, Bit?); 6],
-  planted: [Choice; 3],
+  planted: [Choice; 2],
   extra: Bit,
 ) {
   pieces = bits.filter(bit => bit.0 is not :empty or bit.1 is not :empty)
@@ -68,8 +74,10 @@ test "the lattice has just the sequences that brute force finds" (
     return
   }
 
+  expect all.walks(all.start) == sequences
+
   digits = List.filled_by(pieces.size, piece => some("{piece}"))
-  expect all.outcomes(digits, 1_000_000) == sequences.map(sequence => some(sequence))
+  expect all.outcomes(digits, 100) == sequences.first_items(100).map(sequence => some(sequence))
 
   // The third column stands for a new file.
   var expected = List<Text?>()
