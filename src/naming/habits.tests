@@ -1,3 +1,4 @@
+import ./model { Drawn, Sample, Word }
 import ./samples { apply, example, file }
 
 fn shown(examples: [Example]) -> Text {
@@ -104,69 +105,59 @@ test "examples that are too repetitive are asked about, and not searched in part
 
 expect shown([example("Guide.md", "delivery/Guide_de.md")]) == `delivery/{stem}_{target}{.ext}`
 
-// The generated files share few words, so coincidences are common.
-table Word  | text: Str {
-  de        | "de"
-  guide     | "Guide"
-  three     | "03"
-  accented  | "Éß"
-  two_words | "a_b"
+test "last year's 26 doesn't pass for fixed text" {
+  examples = [
+    example("Alpha.md", "Alpha_26.md", "de", "2026-03-05"),
+    example("Beta two.txt", "Beta two_26.txt", "fr", "2026-11-20"),
+  ]
+  expect learn(examples).name(file("Gamma.md", day: "2026-12-31")) == :path("Gamma_26.md")
+  expect question(examples, file("Gamma.md", day: "2027-01-01")).choices.sorted()
+    == ["Gamma_26.md", "Gamma_27.md"]
 }
 
-table Tongue | tag: Language {
-  german     | "de"
-  french     | "fr"
-  brazilian  | "pt-BR"
+// Each of a real recipe's items is a piece's label, or else fixed text.
+fn by_model(real: [Text], sample: Sample) -> FilePath? {
+  pieces = sample.pieces()
+  var path = "x"
+  for item in real { path.add(try (pieces.get(item) else some(item))) }
+  FilePath(path + "x")
 }
 
-table Day   | text: Str {
-  same      | "2026-03-03"
-  late      | "2026-11-26"
-  next_year | "2027-01-09"
-}
+test "no piece passes for fixed text, and varied examples settle each one" {
+  for label in model.labels() {
+    examples = model.varied.map(sample => Example {
+      facts: sample.facts(),
+      delivery: by_model([label], sample) else panic("a varied sample has every part"),
+    })
 
-data Sample {
-  folders: (Word?, Word?),
-  words: (Word, Word?),
-  extension: Word?,
-  tongue: Tongue,
-  day: Day,
-}
-
-fn Sample.facts(self) -> Facts {
-  folders = [@folders.0, @folders.1].filter_map(word => "{(try word).text}/").join("")
-  second_word = @words.1.map(word => "-{word.text}") else ""
-  extension = @extension.map(word => ".{word.text}") else ""
-  file("{folders}{@words.0.text}{second_word}{extension}", @tongue.tag, @day.text)
+    new = examples[2]
+    expect (label, question(examples[..1], new.facts).reason) == (label, :recipes_disagree)
+    expect (label, learn(examples[..2]).name(new.facts)) == (label, :path(new.delivery))
+  }
 }
 
 type Pick = word(Word) | usual(u8) | any_piece(u16)
 
-const usual_parts: List<recipe.Part> = [
-  :folders(:all_but(0, 0)),
-  :words(:all_but(0, 0)),
-  :extension,
-  :target_language(:tag),
-  :date(:mm),
-]
+const usual_labels: List<Text> = [`{folders}`, `{stem}`, `{.ext}`, `{target}`, `{mm}`]
 
-fn Pick.piece(self) -> Piece {
+fn Pick.item(self, labels: [Text]) -> Text {
   match self {
-    :word(word) => :fixed(word.text)
-    :usual(at) => :copied(usual_parts[at % usual_parts.size], :unchanged)
-    :any_piece(at) => recipe.copied_pieces[at % recipe.copied_pieces.size]
+    :word(word) => word.text
+    :usual(at) => usual_labels[at % usual_labels.size]
+    :any_piece(at) => labels[at % labels.size]
   }
 }
 
 test "whatever a client's real recipe is, no file gets any other path" (
   picks: [Pick; 3],
-  samples: [Sample; 8],
+  files: [Drawn; 8],
 ) {
-  real = [Piece.fixed("x")] + picks.map(pick => pick.piece()) + [Piece.fixed("x")]
+  labels = model.labels()
+  real = picks[..].map(pick => pick.item(labels))
   var examples = List<Example>()
-  for sample in samples {
-    facts = sample.facts()
-    wanted = apply(real, facts)
+  for drawn in files {
+    facts = drawn.sample().facts()
+    wanted = by_model(real, drawn.sample())
     if learn(examples).name(facts) is :path(path) { expect wanted == path }
 
     examples.push(Example { facts, delivery: wanted else continue })

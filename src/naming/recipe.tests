@@ -1,3 +1,4 @@
+import ./model { Drawn, Sample }
 import ./samples { apply, file }
 
 fn copied(label: Str, facts: Facts) -> Text? {
@@ -49,4 +50,28 @@ test "the folders, the stem and the extension make up any path" (facts: Facts) {
   expect ["folders", "stem", ".ext"].filter_map(label => copied(label, facts)).join("")
     == facts.source
   for piece in copied_pieces { _ = piece.spell(facts) }
+}
+
+fn expect_as_in_model(sample: Sample) {
+  var wanted = sample.pieces()
+  for piece in copied_pieces {
+    label = describe([piece])
+    expect (label, wanted.swap_remove(label)) == (label, some(piece.spell(sample.facts())))
+  }
+
+  expect wanted.keys() == []
+}
+
+test "the pieces are just those that README.md lists" {
+  for sample in model.varied { expect_as_in_model(sample) }
+}
+
+test "each piece spells what README.md says, for any file" (drawn: Drawn) {
+  expect_as_in_model(drawn.sample())
+}
+
+test "each month has its name" {
+  dates = List.filled_by(12, at => file("a", day: "2026-{(at + 1).zero_pad(2)}-01").date)
+  expect dates.map(date => spell_date(date, :month)).join(" ")
+    == "January February March April May June July August September October November December"
 }
