@@ -44,15 +44,11 @@ pub type Recipes {
 data Candidate { piece: Piece, spelling: List<Text> }
 
 pub fn learn(examples: [Example]) -> Habits {
-  claim if result is :learned(recipes) {
-    recipe.reproduces(recipes.plainest, examples)
-      and every piece in recipes.plainest { vocabulary(examples).has(piece) }
-  }
-
-  claim if result is :learned(recipes) { recipes.are_all_for(examples, vocabulary(examples)) }
+  claim if result is :learned(recipes) { recipe.reproduces(recipes.plainest, examples) }
+  claim if result is :learned(recipes) { recipes.are_all_for(examples) }
 
   first = examples.first() else return :unknown(:no_examples)
-  (candidates, unseen) = shortlist(vocabulary(examples), examples)
+  (candidates, unseen) = shortlist(vocabulary(first), examples)
   puzzle = Puzzle {
     goals: examples.map(example => example.delivery),
     spellings: candidates.map(candidate => candidate.spelling),
@@ -71,11 +67,15 @@ pub fn learn(examples: [Example]) -> Habits {
   :learned(Recipes { lattice: all, pieces, unseen, languages, plainest })
 }
 
-// What recipes are made of. Fixed text is taken one character at a time, and any that's in a recipe
-// is in the first example's delivery path.
-fn vocabulary(examples: [Example]) -> List<Piece> {
-  first = examples.first() else return recipe.copied_pieces
-  recipe.copied_pieces + Set.of(first.delivery.char_list()).map(char => Piece.fixed("{char}"))
+// What a recipe for this example could be made of.
+fn vocabulary(example: Example) -> List<Piece> {
+  claim every piece: Piece {
+    if occurs_in(example, piece) { result.has(piece) }
+  } by {
+    if piece is :fixed(char) { fixed_text_is_in_path(example, char) }
+  }
+
+  recipe.copied_pieces() + Set.of(example.delivery.char_list()).map(char => Piece.fixed(char))
 }
 
 // Returns the pieces that occur in every delivery path, and apart from them those that are empty
@@ -143,8 +143,6 @@ pub fn Habits.name(self, facts: Facts) -> Answer {
 // recipe gives it the same path.
 pub proof fn every_recipe_agrees(examples: [Example], facts: Facts, rival: List<Piece>) {
   require recipe.reproduces(rival, examples)
-  require vocabulary(examples) returns _
-    and every piece in rival { vocabulary(examples).has(piece) }
   claim if learn(examples) returns learned and learned.name(facts) returns :path(path) {
     any text: Text {
       recipe.spelled(rival, facts) == some(text.bytes) and paths.read(text) == path
@@ -155,7 +153,7 @@ pub proof fn every_recipe_agrees(examples: [Example], facts: Facts, rival: List<
     prove every text: Text {
       if recipes.agree_on(text, facts) { recipe.spelled(rival, facts) == some(text.bytes) }
     } by {
-      rival_agrees(recipes, examples, vocabulary(examples), rival, facts, text)
+      rival_agrees(recipes, examples, rival, facts, text)
     }
   }
 }

@@ -10,6 +10,32 @@ spec fn occurs_in(example: Example, piece: Piece) -> Bool {
   piece.text_for(example.facts) is some(text) and example.delivery.bytes.contains(text.bytes)
 }
 
+proof fn fixed_text_is_in_path(example: Example, char: Char) {
+  require occurs_in(example, :fixed(char))
+  claim utf8_chars(example.delivery).has(Int(char))
+
+  recipe.fixed_spells_itself(char, example.facts)
+  prove every at in 0..=example.delivery.size {
+    if appears_at(example.delivery.bytes, utf8_of(Int(char)), at) {
+      utf8_chars(example.delivery).has(Int(char))
+    }
+  } by {
+    is_character_at(example.delivery, char, at)
+  }
+}
+
+// A character's bytes can't appear in the middle of others.
+proof fn is_character_at(text: Str, char: Char, at: Int) {
+  require appears_at(text.bytes, utf8_of(Int(char)), at)
+  claim utf8_chars(text).has(Int(char))
+
+  encoded = utf8_of(Int(char))
+  utf8_one(Int(char))
+  utf8_chars_cut(text.bytes, at)
+  prove text.bytes[at..] == encoded + text.bytes[at + encoded.size..]
+  utf8_chars_join(encoded, text.bytes[at + encoded.size..])
+}
+
 spec fn is_blank(piece: Piece, facts: Facts) -> Bool {
   piece.text_for(facts) is some(text) and text.size == 0
 }
@@ -36,8 +62,8 @@ spec fn is_puzzle_for(puzzle: Puzzle, pieces: [Piece], examples: [Example]) -> B
     and every at in 0..pieces.size { is_spelling(puzzle.spellings[at], pieces[at], examples) }
 }
 
-spec fn Recipes.are_all_for(self, examples: [Example], known: [Piece]) -> Bool {
-  is_puzzle_for(@lattice.puzzle, @pieces, examples) and every piece in known {
+spec fn Recipes.are_all_for(self, examples: [Example]) -> Bool {
+  is_puzzle_for(@lattice.puzzle, @pieces, examples) and every piece: Piece {
     if every example in examples { occurs_in(example, piece) } {
       @pieces.has(piece) or is_unseen(piece, examples, @unseen)
     }
@@ -144,13 +170,12 @@ proof fn piece_appears(rival: [Piece], facts: Facts, index: Int) {
 proof fn rival_agrees(
   recipes: Recipes,
   examples: [Example],
-  known: [Piece],
   rival: List<Piece>,
   facts: Facts,
   text: Text,
 ) {
-  require recipes.are_all_for(examples, known) and recipes.agree_on(text, facts)
-  require recipe.reproduces(rival, examples) and every piece in rival { known.has(piece) }
+  require recipes.are_all_for(examples) and recipes.agree_on(text, facts)
+  require recipe.reproduces(rival, examples)
   claim recipe.spelled(rival, facts) == some(text.bytes)
 
   prove every index in 0..rival.size {

@@ -14,7 +14,8 @@ pub data Facts {
 
 pub data Example { facts: Facts, delivery: FilePath }
 
-pub type Piece = fixed(Text) | copied(Part, Casing)
+// Fixed text is a row of pieces, one for each character.
+pub type Piece = fixed(Char) | copied(Part, Casing)
 
 pub type Part =
   | folders(Span)
@@ -43,25 +44,62 @@ pub table Casing | suffix: Str {
 }
 
 // Every piece that isn't fixed text, with the plainest first.
-pub const copied_pieces: List<Piece> = list_copied_pieces()
+pub fn copied_pieces() -> List<Piece> {
+  // The search tries only these, so one that was left out would pass for fixed text.
+  claim every part: Part {
+    every casing: Casing { result.has(:copied(part, casing)) }
+  }
 
-fn list_copied_pieces() -> List<Piece> {
+  parts = all_parts()
+  Casing.all.flat_map(casing => parts.map(part => Piece.copied(part, casing)))
+}
+
+fn all_parts() -> List<Part> {
+  claim every part: Part { result.has(part) }
+
   var parts: List<Part> = [:extension, :file_type]
-  for code in Code.all {
+  for at, code in Code.all {
+    invariant parts.has(:extension) and parts.has(:file_type)
+    invariant every done in Code.all[..at] {
+      parts.has(:target_language(done)) and parts.has(:source_language(done))
+    }
+
     parts.extend([:target_language(code), :source_language(code)])
   }
 
-  for part in DatePart.all { parts.push(:date(part)) }
+  parts.append(DatePart.all.map(part => Part.date(part)))
+  parts + all_spans().flat_map(span => [Part.words(span), Part.folders(span)])
+}
+
+fn all_spans() -> List<Span> {
+  claim every span: Span { result.has(span) }
 
   var spans = List<Span>()
-  for first in 0..=max_skipped {
-    for last in 0..=max_skipped { spans.push(:all_but(first, last)) }
+  for first in 0..max_skipped + 1 {
+    invariant every done in 0..first {
+      every last in 0..=max_skipped { spans.has(:all_but(done, last)) }
+    }
+
+    for last in 0..max_skipped + 1 {
+      invariant every done in 0..last { spans.has(:all_but(first, done)) }
+
+      spans.push(:all_but(first, last))
+    }
   }
 
-  for position in 0..=max_position { spans.extend([:from_start(position), :from_end(position)]) }
-  for span in spans { parts.extend([:words(span), :folders(span)]) }
+  for position in 0..max_position + 1 {
+    invariant every done in 0..position {
+      spans.has(:from_start(done)) and spans.has(:from_end(done))
+    }
 
-  Casing.all.flat_map(casing => parts.map(part => Piece.copied(part, casing)))
+    spans.extend([:from_start(position), :from_end(position)])
+  }
+
+  spans
+}
+
+pub proof fn fixed_spells_itself(char: Char, facts: Facts) {
+  claim if Piece.fixed(char).text_for(facts) is some(text) { text.bytes == utf8_of(Int(char)) }
 }
 
 // What a recipe means: its pieces' texts in order, or none if the file lacks one of them.
@@ -85,7 +123,7 @@ pub spec fn reproduces(recipe: [Piece], examples: [Example]) -> Bool {
 // Returns none if the file lacks the part that this copies, such as a third word.
 pub fn Piece.spell(self, facts: Facts) -> Text? {
   match self {
-    :fixed(text) => text
+    :fixed(char) => "{char}"
     :copied(part, :unchanged) => part.spell(facts)
     :copied(part, :lower) => unicode.lower(try part.spell(facts))
     :copied(part, :upper) => unicode.upper(try part.spell(facts))
@@ -170,7 +208,7 @@ fn spell_date(date: time.Date, part: DatePart) -> Text {
 pub fn describe(recipe: [Piece]) -> Text {
   recipe
     .map(piece => match piece {
-      :fixed(text) => text.replace(`{`, `{{`).replace(`}`, `}}`)
+      :fixed(char) => "{char}".replace(`{`, `{{`).replace(`}`, `}}`)
       :copied(part, casing) => "\{{part.label()}{casing.suffix}}"
     })
     .join("")

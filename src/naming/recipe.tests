@@ -2,7 +2,7 @@ import ./model { Drawn, Sample }
 import ./samples { apply, file }
 
 fn copied(label: Str, facts: Facts) -> Text? {
-  piece = copied_pieces.first_where(piece => describe([piece]) == "\{{label}}")
+  piece = copied_pieces().first_where(piece => describe([piece]) == "\{{label}}")
     else panic("no such piece")
   piece.spell(facts)
 }
@@ -37,24 +37,29 @@ expect DatePart.all.map(part => spell_date(file("a").date, part)).join(" ")
   == "2026 26 03 05 3 5 March Mar"
 
 test "a recipe joins its pieces, and gives no path if one is missing" {
-  recipe: List<Piece> = [:copied(:words(:from_start(1)), :upper), :fixed(`{1}`)]
+  recipe: List<Piece> = [
+    :copied(:words(:from_start(1)), :upper),
+    :fixed('{'),
+    :fixed('1'),
+    :fixed('}'),
+  ]
   expect apply(recipe, file("a_b.txt")) == `B{1}` and apply(recipe, file("a.txt")) is none
   expect describe(recipe) == `{word 2:upper}{{1}}`
 }
 
 test "no two pieces have the same label" {
-  expect Set.of(copied_pieces.map(piece => describe([piece]))).size == copied_pieces.size
+  expect Set.of(copied_pieces().map(piece => describe([piece]))).size == copied_pieces().size
 }
 
 test "the folders, the stem and the extension make up any path" (facts: Facts) {
   expect ["folders", "stem", ".ext"].filter_map(label => copied(label, facts)).join("")
     == facts.source
-  for piece in copied_pieces { _ = piece.spell(facts) }
+  for piece in copied_pieces() { _ = piece.spell(facts) }
 }
 
 fn expect_as_in_model(sample: Sample) {
   var wanted = sample.pieces()
-  for piece in copied_pieces {
+  for piece in copied_pieces() {
     label = describe([piece])
     expect (label, wanted.swap_remove(label)) == (label, some(piece.spell(sample.facts())))
   }
