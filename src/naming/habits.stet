@@ -47,6 +47,12 @@ pub fn learn(examples: [Example]) -> Habits {
   claim if result is :learned(recipes) { recipe.reproduces(recipes.plainest, examples) }
   claim if result is :learned(recipes) { recipes.are_all_for(examples) }
 
+  // If there are examples and a recipe explains them, only the limit on steps can stop it.
+  claim (result is :unknown(:no_examples)) == examples.is_empty()
+  claim if result is :unknown(:no_recipe) { not recipe.can_explain(examples) }
+  claim result is :learned(_) | :unknown(:no_examples | :no_recipe | :too_many_recipes)
+  claim if result is :unknown(:too_many_recipes) { lattice.solve failed _ }
+
   first = examples.first() else return :unknown(:no_examples)
   (candidates, unseen) = shortlist(vocabulary(first), examples)
   puzzle = Puzzle {
@@ -54,12 +60,17 @@ pub fn learn(examples: [Example]) -> Habits {
     spellings: candidates.map(candidate => candidate.spelling),
   }
 
+  spec asked = puzzle
   solved = lattice.solve(puzzle, max_search_steps) catch lattice.TooManySteps(_) {
     return :unknown(:too_many_recipes)
   }
 
-  all = solved else return :unknown(:no_recipe)
   pieces = candidates.map(candidate => candidate.piece)
+  all = solved else {
+    proof none_reproduces(asked, pieces, unseen, examples)
+    return :unknown(:no_recipe)
+  }
+
   picked = pick_plainest(all, candidates, first.delivery)
   plainest = picked.map(at => pieces[at])
   proof solution_reproduces(all.puzzle, pieces, examples, picked, plainest)

@@ -62,12 +62,17 @@ spec fn is_puzzle_for(puzzle: Puzzle, pieces: [Piece], examples: [Example]) -> B
     and every at in 0..pieces.size { is_spelling(puzzle.spellings[at], pieces[at], examples) }
 }
 
-spec fn Recipes.are_all_for(self, examples: [Example]) -> Bool {
-  is_puzzle_for(@lattice.puzzle, @pieces, examples) and every piece: Piece {
+// No piece is left out that a recipe for the examples could have.
+spec fn has_every_piece(pieces: [Piece], unseen: [Piece], examples: [Example]) -> Bool {
+  every piece: Piece {
     if every example in examples { occurs_in(example, piece) } {
-      @pieces.has(piece) or is_unseen(piece, examples, @unseen)
+      pieces.has(piece) or is_unseen(piece, examples, unseen)
     }
   }
+}
+
+spec fn Recipes.are_all_for(self, examples: [Example]) -> Bool {
+  is_puzzle_for(@lattice.puzzle, @pieces, examples) and has_every_piece(@pieces, @unseen, examples)
 }
 
 spec fn texts_for(pieces: [Piece], facts: Facts) -> [Text?] {
@@ -167,6 +172,53 @@ proof fn piece_appears(rival: [Piece], facts: Facts, index: Int) {
   if index > 0 { piece_appears(rival[1..], facts, index - 1) }
 }
 
+proof fn rival_solves(
+  puzzle: Puzzle,
+  pieces: List<Piece>,
+  unseen: [Piece],
+  examples: [Example],
+  rival: List<Piece>,
+) {
+  require is_puzzle_for(puzzle, pieces, examples) and has_every_piece(pieces, unseen, examples)
+  require recipe.reproduces(rival, examples)
+  claim every piece in rival { pieces.has(piece) or is_unseen(piece, examples, unseen) }
+  claim puzzle.is_solved_by(numbered(rival, pieces))
+
+  prove every index in 0..rival.size {
+    every example in examples { occurs_in(example, rival[index]) }
+  } by {
+    piece_appears(rival, example.facts, index)
+  }
+
+  // So the shortlist dropped none of its pieces.
+  prove every piece in rival { pieces.has(piece) or is_unseen(piece, examples, unseen) }
+
+  numbers = numbered(rival, pieces)
+  prove every goal in 0..examples.size {
+    puzzle.spelled_for(goal, numbers) == puzzle.goals[goal].bytes
+  } by {
+    goal_is_spelled(puzzle, pieces, examples, goal, numbers)
+    numbered_spells_the_same(rival, pieces, examples[goal].facts)
+  }
+}
+
+proof fn none_reproduces(
+  puzzle: Puzzle,
+  pieces: List<Piece>,
+  unseen: [Piece],
+  examples: [Example],
+) {
+  require is_puzzle_for(puzzle, pieces, examples) and has_every_piece(pieces, unseen, examples)
+  require every numbers: List<Size> { not puzzle.is_solved_by(numbers) }
+  claim not recipe.can_explain(examples)
+
+  prove every rival: List<Piece> {
+    if recipe.reproduces(rival, examples) { false }
+  } by {
+    rival_solves(puzzle, pieces, unseen, examples, rival)
+  }
+}
+
 proof fn rival_agrees(
   recipes: Recipes,
   examples: [Example],
@@ -178,27 +230,7 @@ proof fn rival_agrees(
   require recipe.reproduces(rival, examples)
   claim recipe.spelled(rival, facts) == some(text.bytes)
 
-  prove every index in 0..rival.size {
-    every example in examples { occurs_in(example, rival[index]) }
-  } by {
-    piece_appears(rival, example.facts, index)
-  }
-
-  // So the shortlist dropped none of its pieces.
-  prove every piece in rival {
-    recipes.pieces.has(piece) or is_unseen(piece, examples, recipes.unseen)
-  }
-
-  numbers = numbered(rival, recipes.pieces)
-  puzzle = recipes.lattice.puzzle
-  prove every goal in 0..examples.size {
-    puzzle.spelled_for(goal, numbers) == puzzle.goals[goal].bytes
-  } by {
-    goal_is_spelled(puzzle, recipes.pieces, examples, goal, numbers)
-    numbered_spells_the_same(rival, recipes.pieces, examples[goal].facts)
-  }
-
-  // So it's one of the solutions, which all spell the text.
-  prove puzzle.is_solved_by(numbers)
+  // It's one of the solutions, which all spell the text.
+  rival_solves(recipes.lattice.puzzle, recipes.pieces, recipes.unseen, examples, rival)
   numbered_spells_the_same(rival, recipes.pieces, facts)
 }

@@ -120,6 +120,10 @@ pub spec fn reproduces(recipe: [Piece], examples: [Example]) -> Bool {
   }
 }
 
+pub spec fn can_explain(examples: [Example]) -> Bool {
+  any recipe: List<Piece> { reproduces(recipe, examples) }
+}
+
 // Returns none if the file lacks the part that this copies, such as a third word.
 pub fn Piece.spell(self, facts: Facts) -> Text? {
   match self {
