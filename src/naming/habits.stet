@@ -37,7 +37,8 @@ pub type Recipes {
   // These are empty in every example, as the folders are if no source had any. So they may be
   // added to a recipe anywhere, and the lattice leaves them out.
   unseen: List<Piece>,
-  languages: Set<Language>,
+  // The target language, if every example has the same one.
+  sole_language: Language?,
   pub readonly plainest: List<Piece>,
 }
 
@@ -46,6 +47,7 @@ data Candidate { piece: Piece, spelling: List<Text> }
 pub fn learn(examples: [Example]) -> Habits {
   claim if result is :learned(recipes) { recipe.reproduces(recipes.plainest, examples) }
   claim if result is :learned(recipes) { recipes.are_all_for(examples) }
+  claim if result is :learned(recipes) { recipes.are_only_for(examples) }
 
   // If there are examples and a recipe explains them, only the limit on steps can stop it.
   claim (result is :unknown(:no_examples)) == examples.is_empty()
@@ -74,8 +76,10 @@ pub fn learn(examples: [Example]) -> Habits {
   picked = pick_plainest(all, candidates, first.delivery)
   plainest = picked.map(at => pieces[at])
   proof solution_reproduces(all.puzzle, pieces, examples, picked, plainest)
-  languages = Set.of(examples.map(example => example.facts.target_language))
-  :learned(Recipes { lattice: all, pieces, unseen, languages, plainest })
+  language = first.facts.target_language
+  is_sole = examples.all(example => example.facts.target_language == language)
+  sole_language: Language? = if is_sole { language } else { none }
+  :learned(Recipes { lattice: all, pieces, unseen, sole_language, plainest })
 }
 
 // What a recipe for this example could be made of.
@@ -94,6 +98,7 @@ fn vocabulary(example: Example) -> List<Piece> {
 fn shortlist(pieces: [Piece], examples: [Example]) -> (List<Candidate>, List<Piece>) {
   claim every candidate in result.0 { is_spelling(candidate.spelling, candidate.piece, examples) }
   claim every candidate in result.0 { pieces.has(candidate.piece) }
+  claim every piece in result.1 { is_always_blank(piece, examples) }
   claim every piece in pieces { is_listed(piece, examples, result.0, result.1) }
 
   var candidates = List<Candidate>(), unseen = List<Piece>()
@@ -133,7 +138,7 @@ fn spelling_in(examples: [Example], piece: Piece) -> List<Text>? {
 // Chooses a recipe to show. It avoids ending a copied piece inside a word, which would show
 // "delivery" as "{target}livery".
 fn pick_plainest(all: Lattice, candidates: [Candidate], first_delivery: Str) -> List<Size> {
-  claim all.puzzle.is_solved_by(result)
+  claim all.puzzle.is_solved_by(result) and result.size < 1 << 48
 
   all.pick((so_far, next) => {
     end = (so_far + [next]).sum(at => candidates[at].spelling[0].size)
@@ -169,9 +174,63 @@ pub proof fn every_recipe_agrees(examples: [Example], facts: Facts, rival: List<
   }
 }
 
+// A file gets the path on which all recipes agree, unless NOTES.md has a reason to ask about it.
+pub spec fn is_right(answer: Answer, examples: [Example], facts: Facts) -> Bool {
+  match answer {
+    :path(path) =>
+      recipe.all_give(examples, facts, path) and not is_unmet(facts.target_language, examples)
+    :ask(question) => match question.reason {
+      :no_examples => examples.size == 0
+      :no_recipe => not recipe.can_explain(examples)
+      :too_many_recipes => if learn(examples) returns learned {
+        learned is :unknown(:too_many_recipes)
+      }
+      :new_language => is_unmet(facts.target_language, examples)
+      :recipes_disagree | :missing_part | :invalid_path => every path: FilePath {
+        not recipe.all_give(examples, facts, path)
+      }
+      :path_taken => false
+    }
+  }
+}
+
+// All of the examples are for one other language.
+pub spec fn is_unmet(language: Language, examples: [Example]) -> Bool {
+  every example in examples {
+    example.facts.target_language == examples[0].facts.target_language
+      and example.facts.target_language != language
+  }
+}
+
+pub proof fn every_answer_is_right(examples: [Example], facts: Facts) {
+  claim if learn(examples) returns learned and learned.name(facts) returns answer {
+    is_right(answer, examples, facts)
+  }
+
+  if learn(examples) returns :learned(recipes) {
+    prove recipe.can_explain(examples)
+    prove every text: Text {
+      recipes.agree_on(text, facts) == recipe.all_spell(examples, facts, text)
+    } by {
+      solutions_are_the_recipes(recipes, examples, facts, text)
+    }
+  }
+}
+
 fn Recipes.name(self, facts: Facts) -> Answer {
   claim if result is :path(path) {
     any text: Text { @agree_on(text, facts) and paths.read(text) == path }
+  }
+
+  claim match result {
+    :path(_) => not @is_new_language(facts.target_language)
+    :ask(question) => match question.reason {
+      :new_language => @is_new_language(facts.target_language)
+      :recipes_disagree | :missing_part | :invalid_path => every text: Text {
+        if @agree_on(text, facts) { paths.read(text) is none }
+      }
+      else => false
+    }
   }
 
   outcomes = @outcomes(facts)
@@ -194,18 +253,25 @@ fn Recipes.name(self, facts: Facts) -> Answer {
 // With examples in just one language, a word for it such as "Deutsch" passes for fixed text, and
 // every recipe would agree to put it on a French file.
 fn Recipes.is_new_language(self, language: Language) -> Bool {
-  @languages.size == 1 and not @languages.has(language)
+  @sole_language is some(sole) and sole != language
 }
 
 // Returns some of the different texts that the recipes spell, and more than one if they differ.
 fn Recipes.outcomes(self, facts: Facts) -> List<Text?> {
   claim lattice.is_varied(result)
   claim if result is [some(text)] { @agree_on(text, facts) }
+  claim every text: Text {
+    if @agree_on(text, facts) { result == [some(text)] }
+  }
 
   var outcomes = @lattice.outcomes(@pieces.map(piece => piece.spell(facts)), max_choices)
   usual = outcomes[0] else return outcomes
   for at, piece in @unseen {
     invariant lattice.is_varied(outcomes) and outcomes[0] == usual
+    invariant every text: Text {
+      if @agree_on(text, facts) { outcomes == [some(text)] }
+    }
+
     invariant if outcomes.size == 1 {
       every done in @unseen[..at] { is_blank(done, facts) }
     }

@@ -40,8 +40,12 @@ spec fn is_blank(piece: Piece, facts: Facts) -> Bool {
   piece.text_for(facts) is some(text) and text.size == 0
 }
 
+spec fn is_always_blank(piece: Piece, examples: [Example]) -> Bool {
+  every example in examples { is_blank(piece, example.facts) }
+}
+
 spec fn is_unseen(piece: Piece, examples: [Example], unseen: [Piece]) -> Bool {
-  unseen.has(piece) and every example in examples { is_blank(piece, example.facts) }
+  unseen.has(piece) and is_always_blank(piece, examples)
 }
 
 spec fn is_listed(
@@ -73,6 +77,13 @@ spec fn has_every_piece(pieces: [Piece], unseen: [Piece], examples: [Example]) -
 
 spec fn Recipes.are_all_for(self, examples: [Example]) -> Bool {
   is_puzzle_for(@lattice.puzzle, @pieces, examples) and has_every_piece(@pieces, @unseen, examples)
+}
+
+// Nothing is kept that the examples don't bear out. The plainest has room for one more piece.
+spec fn Recipes.are_only_for(self, examples: [Example]) -> Bool {
+  (every piece in @unseen { is_always_blank(piece, examples) })
+    and (every language: Language { @is_new_language(language) == is_unmet(language, examples) })
+    and @plainest.size < 1 << 48
 }
 
 spec fn texts_for(pieces: [Piece], facts: Facts) -> [Text?] {
@@ -233,4 +244,77 @@ proof fn rival_agrees(
   // It's one of the solutions, which all spell the text.
   rival_solves(recipes.lattice.puzzle, recipes.pieces, recipes.unseen, examples, rival)
   numbered_spells_the_same(rival, recipes.pieces, facts)
+}
+
+// A solution is a recipe, so it spells what they all do.
+proof fn solution_agrees(
+  recipes: Recipes,
+  examples: [Example],
+  facts: Facts,
+  text: Text,
+  numbers: List<Size>,
+) {
+  require recipes.are_all_for(examples) and recipe.all_spell(examples, facts, text)
+  require recipes.lattice.puzzle.is_solved_by(numbers)
+  claim lattice.spelled(texts_for(recipes.pieces, facts), numbers) == some(text.bytes)
+
+  picked = numbers.map(number => recipes.pieces[number])
+  solution_reproduces(recipes.lattice.puzzle, recipes.pieces, examples, numbers, picked)
+  picked_spells_the_same(recipes.pieces, numbers, picked, facts)
+  one_agrees(picked, examples, facts, text)
+}
+
+proof fn one_agrees(rival: List<Piece>, examples: [Example], facts: Facts, text: Text) {
+  require rival.size <= 1 << 48
+  require recipe.reproduces(rival, examples) and recipe.all_spell(examples, facts, text)
+  claim recipe.spelled(rival, facts) == some(text.bytes)
+}
+
+// With an unseen piece before it, the plainest still reproduces the examples.
+proof fn unseen_adds_nothing(
+  plainest: List<Piece>,
+  piece: Piece,
+  examples: [Example],
+  facts: Facts,
+  text: Text,
+) {
+  require recipe.reproduces(plainest, examples) and plainest.size < 1 << 48
+  require is_always_blank(piece, examples) and recipe.all_spell(examples, facts, text)
+  claim is_blank(piece, facts)
+
+  longer = [piece] + plainest
+  prove longer[1..] == plainest
+  one_agrees(plainest, examples, facts, text)
+  one_agrees(longer, examples, facts, text)
+}
+
+proof fn solutions_are_the_recipes(
+  recipes: Recipes,
+  examples: [Example],
+  facts: Facts,
+  text: Text,
+) {
+  require recipes.are_all_for(examples) and recipes.are_only_for(examples)
+  require recipe.reproduces(recipes.plainest, examples)
+  claim recipes.agree_on(text, facts) == recipe.all_spell(examples, facts, text)
+
+  if recipes.agree_on(text, facts) {
+    prove every rival: List<Piece> {
+      if recipe.reproduces(rival, examples) { recipe.spelled(rival, facts) == some(text.bytes) }
+    } by {
+      rival_agrees(recipes, examples, rival, facts, text)
+    }
+  } else if recipe.all_spell(examples, facts, text) {
+    prove every piece in recipes.unseen { is_blank(piece, facts) } by {
+      unseen_adds_nothing(recipes.plainest, piece, examples, facts, text)
+    }
+
+    prove every numbers: List<Size> {
+      if recipes.lattice.puzzle.is_solved_by(numbers) {
+        lattice.spelled(texts_for(recipes.pieces, facts), numbers) == some(text.bytes)
+      }
+    } by {
+      solution_agrees(recipes, examples, facts, text, numbers)
+    }
+  }
 }

@@ -127,10 +127,12 @@ fn advance(puzzle: Puzzle, place: Place, piece: Size) -> Place? {
 // Returns one of the sequences. At each node it takes the first piece that `prefers` accepts after
 // the pieces so far, or else the first that fits.
 pub fn Lattice.pick(self, prefers: pure fn([Size], Size) -> Bool) -> List<Size> {
-  claim @puzzle.is_solved_by(result)
+  claim @puzzle.is_solved_by(result) and result.size < 1 << 48
 
   var pieces = List<Size>(), node = @start
   while node > 0 {
+    invariant pieces.size + node <= @start
+
     steps = @nodes[node].steps
     step = steps.first_where(step => prefers(pieces, step.piece)) else steps[0]
     proof reaches_next(@puzzle, pieces, @nodes[node].place, step.piece, @nodes[step.to].place)
@@ -168,15 +170,28 @@ pub fn Lattice.outcomes(self, spelling: [Text?], limit: Size) -> List<Text?> {
     }
   }
 
+  // And none is made up.
+  claim every outcome in result {
+    any pieces: List<Size> {
+      @puzzle.is_solved_by(pieces) and is_spelled(outcome, spelling, pieces)
+    }
+  }
+
   var endings: List<List<Text?>> = [[some("")]]
+  proof is_real_by(@puzzle, @nodes[0].place, spelling, some(""), 0, [])
   for node in 1..@nodes.size {
     // What's claimed of the start holds for each node before it.
     invariant endings.size == node and every done in 0..node {
       are_endings(@puzzle, @nodes[done].place, spelling, endings[done])
     }
 
+    invariant every done in 0..node {
+      are_real(@puzzle, @nodes[done].place, spelling, endings[done], done)
+    }
+
     found = endings_through(@nodes[node].steps, endings, spelling, limit)
     proof ends_through(@puzzle, @nodes, node, spelling, endings, found)
+    proof real_through(@puzzle, @nodes, node, spelling, endings, found)
     endings.push(found)
   }
 
@@ -206,8 +221,11 @@ fn endings_through(
     }
   }
 
+  claim every whole in result { comes_through(steps, endings, spelling, whole) }
+
   var found = List<Text?>()
   for at, step in steps {
+    invariant every whole in found { comes_through(steps, endings, spelling, whole) }
     invariant if found.size == 0 { at == 0 } else { is_varied(found) }
     invariant if found.size == 1 {
       every done in steps[..at] {
@@ -216,6 +234,7 @@ fn endings_through(
     }
 
     for count, ending in endings[step.to] {
+      invariant every whole in found { comes_through(steps, endings, spelling, whole) }
       invariant if found.size == 0 { at == 0 and count == 0 } else { is_varied(found) }
 
       if found.size >= limit { return found }

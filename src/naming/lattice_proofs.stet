@@ -196,3 +196,124 @@ proof fn ends_through(
     }
   }
 }
+
+// Some way to finish from the place spells the ending. `most` shows that it fits in a list.
+spec fn is_real(
+  puzzle: Puzzle,
+  place: [Size],
+  spelling: [Text?],
+  ending: Text?,
+  most: Int,
+) -> Bool {
+  any pieces: List<Size> {
+    pieces.size <= most and finishes(puzzle, place, pieces) and is_spelled(ending, spelling, pieces)
+  }
+}
+
+spec fn are_real(
+  puzzle: Puzzle,
+  place: [Size],
+  spelling: [Text?],
+  endings: [Text?],
+  most: Int,
+) -> Bool {
+  every ending in endings { is_real(puzzle, place, spelling, ending, most) }
+}
+
+spec fn comes_through(
+  steps: [Step],
+  endings: [List<Text?>],
+  spelling: [Text?],
+  whole: Text?,
+) -> Bool {
+  any step in steps {
+    step.to < endings.size
+      and step.piece < spelling.size
+      and any ending in endings[step.to] { joins_to(spelling[step.piece], ending, whole) }
+  }
+}
+
+proof fn is_real_by(
+  puzzle: Puzzle,
+  place: [Size],
+  spelling: [Text?],
+  ending: Text?,
+  most: Int,
+  pieces: List<Size>,
+) {
+  require pieces.size <= most <= 1 << 48
+  require finishes(puzzle, place, pieces) and is_spelled(ending, spelling, pieces)
+  claim is_real(puzzle, place, spelling, ending, most)
+}
+
+proof fn finishes_after(puzzle: Puzzle, place: [Size], piece: Size, next: [Size], rest: [Size]) {
+  require leads_to(puzzle, place, piece, next) and finishes(puzzle, next, rest)
+  claim finishes(puzzle, place, [piece] + rest)
+}
+
+proof fn spells_after(spelling: [Text?], piece: Size, rest: [Size], ending: Text?, whole: Text?) {
+  require piece < spelling.size and joins_to(spelling[piece], ending, whole)
+  require is_spelled(ending, spelling, rest)
+  claim is_spelled(whole, spelling, [piece] + rest)
+
+  prove ([piece] + rest)[1..] == rest
+}
+
+proof fn real_after(
+  puzzle: Puzzle,
+  place: [Size],
+  step: Step,
+  next: [Size],
+  spelling: [Text?],
+  ending: Text?,
+  whole: Text?,
+  most: Int,
+) {
+  require leads_to(puzzle, place, step.piece, next) and step.to < most <= 1 << 48
+  require step.piece < spelling.size and joins_to(spelling[step.piece], ending, whole)
+  require is_real(puzzle, next, spelling, ending, step.to)
+  claim is_real(puzzle, place, spelling, whole, most)
+
+  prove every rest: List<Size> {
+    if rest.size <= step.to
+        and finishes(puzzle, next, rest)
+        and is_spelled(ending, spelling, rest) {
+      is_real(puzzle, place, spelling, whole, most)
+    }
+  } by {
+    finishes_after(puzzle, place, step.piece, next, rest)
+    spells_after(spelling, step.piece, rest, ending, whole)
+    is_real_by(puzzle, place, spelling, whole, most, [step.piece] + rest)
+  }
+}
+
+proof fn real_through(
+  puzzle: Puzzle,
+  nodes: [Node],
+  node: Int,
+  spelling: [Text?],
+  endings: [List<Text?>],
+  found: [Text?],
+) {
+  require is_graph_of(puzzle, nodes) and 0 < node < nodes.size and node <= 1 << 48
+  require endings.size == node and spelling.size == puzzle.spellings.size
+  require every done in 0..node {
+    are_real(puzzle, nodes[done].place, spelling, endings[done], done)
+  }
+
+  require every whole in found { comes_through(nodes[node].steps, endings, spelling, whole) }
+  claim are_real(puzzle, nodes[node].place, spelling, found, node)
+
+  place = nodes[node].place
+  prove every whole in found {
+    every step in nodes[node].steps {
+      every ending in endings[step.to] {
+        if joins_to(spelling[step.piece], ending, whole) {
+          is_real(puzzle, place, spelling, whole, node)
+        }
+      }
+    }
+  } by {
+    real_after(puzzle, place, step, nodes[step.to].place, spelling, ending, whole, node)
+  }
+}

@@ -124,6 +124,19 @@ pub spec fn can_explain(examples: [Example]) -> Bool {
   any recipe: List<Piece> { reproduces(recipe, examples) }
 }
 
+pub spec fn all_spell(examples: [Example], facts: Facts, text: Text) -> Bool {
+  every recipe: List<Piece> {
+    if reproduces(recipe, examples) { spelled(recipe, facts) == some(text.bytes) }
+  }
+}
+
+// Some recipe reproduces the examples, and each one that does gives the file this path.
+pub spec fn all_give(examples: [Example], facts: Facts, path: FilePath) -> Bool {
+  can_explain(examples) and any text: Text {
+    all_spell(examples, facts, text) and paths.read(text) == path
+  }
+}
+
 // Returns none if the file lacks the part that this copies, such as a third word.
 pub fn Piece.spell(self, facts: Facts) -> Text? {
   match self {
