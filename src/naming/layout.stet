@@ -18,13 +18,25 @@ pub fn arrange(learned: Habits, files: [Wanted], is_taken: pure fn(Str) -> Bool)
     }
   }
 
-  // No two files get the same path, even on a disk that ignores case.
+  // No two files get the same path, even on a disk that ignores case, and none is another's folder.
   claim every at, answer in result {
     every earlier in 0..at {
       if answer is :path(path) and result[earlier] is :path(other) {
-        paths.key(path) != paths.key(other)
+        not paths.clash(paths.key(path), paths.key(other))
       }
     }
+  }
+
+  // A file is only held back from its own answer by a real clash.
+  claim every at, answer in result {
+    answer == propose(learned, files[at])
+      or (propose(learned, files[at]) is :path(path)
+        and answer == :ask(Question { reason: :path_taken, choices: [path] })
+        and (is_taken(paths.key(path)) or any other in 0..files.size {
+          other != at
+            and propose(learned, files[other]) is :path(rival)
+            and paths.clash(paths.key(path), paths.key(rival))
+        }))
   }
 
   answers = files.map(file => propose(learned, file))
@@ -52,25 +64,87 @@ fn key_of(answer: Answer) -> Text? {
 // Returns the keys that come twice, and those where one file would be another's folder.
 fn clashing_keys(keys: [Text?]) -> Set<Text> {
   claim every at in 0..keys.size {
-    every earlier in 0..at {
-      if keys[at] is some(key) and keys[earlier] == key { result.has(key) }
-    }
-  }
-
-  var seen = Set<Text>(), clashing = Set<Text>()
-  for each_key in keys {
-    key = each_key else continue
-    if not seen.add(key) { clashing.add(key) }
-  }
-
-  for key in seen {
-    for parent in paths.parents(key) {
-      if seen.has(parent) {
-        clashing.add(parent)
-        clashing.add(key)
+    if keys[at] is some(key) {
+      result.has(key) == any other in 0..keys.size {
+        other != at and keys[other] is some(rival) and paths.clash(key, rival)
       }
     }
   }
 
+  var seen = Set<Text>(), clashing = Set<Text>()
+  for at, each_key in keys {
+    invariant every key: Text { seen.has(key) == keys[..at].has(some(key)) }
+    invariant every key: Text { clashing.has(key) == is_repeated(key, keys[..at]) }
+
+    key = each_key else continue
+    if not seen.add(key) { clashing.add(key) }
+  }
+
+  prove every at in 0..keys.size {
+    if keys[at] is some(key) { seen.has(key) }
+  }
+
+  prove every at in 0..keys.size {
+    every other in 0..keys.size {
+      if other != at and keys[at] is some(key) and keys[other] == some(key) {
+        is_repeated(key, keys)
+      }
+    }
+  } by {
+    cases other < at
+  }
+
+  clashing.add_all(nested_keys(seen))
   clashing
+}
+
+spec fn is_repeated(key: Text, keys: [Text?]) -> Bool {
+  any at in 0..keys.size {
+    any earlier in 0..at { keys[at] == some(key) and keys[earlier] == some(key) }
+  }
+}
+
+// Returns the keys that are inside another, or that have another inside them.
+fn nested_keys(keys: Set<Text>) -> Set<Text> {
+  claim every key in keys {
+    every folder in keys {
+      if paths.is_inside(key, folder) { result.has(key) and result.has(folder) }
+    }
+  }
+
+  claim every key in result { is_nested(key, keys) }
+
+  var nested = Set<Text>()
+  for key in keys {
+    invariant every done in keys {
+      if not _rest.has(done) {
+        every folder in keys {
+          if paths.is_inside(done, folder) { nested.has(done) and nested.has(folder) }
+        }
+      }
+    }
+
+    invariant every found in nested { is_nested(found, keys) }
+
+    spec before = nested
+    parents = paths.parents(key)
+    for at, parent in parents {
+      invariant every found in nested { is_nested(found, keys) }
+      invariant every found in before { nested.has(found) }
+      invariant every done in parents[..at] {
+        if keys.has(done) { nested.has(done) and nested.has(key) }
+      }
+
+      if keys.has(parent) {
+        nested.add(parent)
+        nested.add(key)
+      }
+    }
+  }
+
+  nested
+}
+
+spec fn is_nested(key: Text, keys: Set<Text>) -> Bool {
+  any other in keys { paths.is_inside(key, other) or paths.is_inside(other, key) }
 }

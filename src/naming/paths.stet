@@ -51,10 +51,30 @@ pub fn key(path: Str) -> Text {
   path.split('/').map(name => unicode.name_key(name)).join("/")
 }
 
+pub spec fn is_inside(path: [u8], folder: [u8]) -> Bool {
+  folder.size < path.size and path[..folder.size] == folder and path[folder.size] == '/'
+}
+
+// Files with these keys can't both be saved: they're one file, or one would be the other's folder.
+pub spec fn clash(key: [u8], other: [u8]) -> Bool {
+  key == other or is_inside(key, other) or is_inside(other, key)
+}
+
 // For "a/b/c" these are "a/b" and "a".
 pub fn parents(path: Str) -> List<Str> {
+  claim every folder in result { is_inside(path, folder) }
+  claim every folder: Text {
+    if is_inside(path, folder) { result.has(folder) }
+  }
+
   var found = List<Str>(), rest: Str = path
   while rest.find_last('/') is some(slash) {
+    invariant rest.size <= path.size and rest.bytes == path.bytes[..rest.size]
+    invariant every folder in found { is_inside(path, folder) }
+    invariant every folder: Text {
+      if is_inside(path, folder) and folder.size >= rest.size { found.has(folder) }
+    }
+
     rest = rest[..slash]
     found.push(rest)
   }
