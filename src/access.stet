@@ -40,8 +40,12 @@ pub fn writer_for(state: State, tx: Tx, client: Str, audience: Audience) -> View
 // The id of the client whose rows the viewer may read.
 pub fn Viewer.client(self) -> Str { @reader.owner }
 
+// What's in a row, for claims. It's none if there's no row, or if it's another client's.
+pub spec fn Viewer.sees<T: Copy>(self, stored: Private<T>?) -> T? { (try stored).read(@reader) }
+
 pub fn Viewer.open<T: Copy>(self, stored: Private<T>) -> T {
   claim stored.owner == @client()
+  claim identical(@sees(stored), some(result))
 
   stored.read(@reader) else panic("a row is only looked up under its own client's id")
 }

@@ -24,11 +24,73 @@ pub fn add_routes(edit router: http.Router<Text>) {
 
 // Recipes aren't stored. They're learned from these at each use, so they can't be out of date.
 pub fn active(state: State, viewer: Viewer) -> List<Example> {
-  saved = state.examples.all().under(viewer.client()).map(row => viewer.open(row.value()))
+  // It has each of this client's active examples, and no retired one or other client's.
+  claim every example in result { is_active(state, viewer, example) }
+  claim every id: Text {
+    if viewer.sees(state.examples.row((viewer.client(), id))) is some(saved) and saved.is_active {
+      result.has(saved.example)
+    }
+  }
+
+  only_active(load(state, viewer))
+}
+
+fn only_active(saved: [SavedExample]) -> List<Example> {
   saved.filter(row => row.is_active).map(row => row.example)
 }
 
+fn load(state: State, viewer: Viewer) -> List<SavedExample> {
+  spec keys = state.examples.keys_in(:under(viewer.client()))
+  claim result.size == keys.size and every at, key in keys {
+    identical(viewer.sees(state.examples.row(key)), some(result[at]))
+  }
+
+  claim every saved in result {
+    any id: Text {
+      viewer.sees(state.examples.row((viewer.client(), id))) == saved
+    }
+  }
+
+  claim every id: Text {
+    if viewer.sees(state.examples.row((viewer.client(), id))) is some(saved) { result.has(saved) }
+  }
+
+  ids = state.examples.keys_in(:under(viewer.client()))
+  all = ids.map(key => viewer.open(state.examples.get(key) else panic("its key was just listed")))
+  prove every at, key in ids {
+    key.0 == viewer.client()
+      and identical(viewer.sees(state.examples.row((viewer.client(), key.1))), some(all[at]))
+  }
+
+  prove every id: Text {
+    if state.examples.row((viewer.client(), id)) is not none { ids.has((viewer.client(), id)) }
+  }
+
+  all
+}
+
+spec fn is_active(state: State, viewer: Viewer, example: Example) -> Bool {
+  any id: Text {
+    viewer.sees(state.examples.row((viewer.client(), id))) is some(saved)
+      and saved.is_active
+      and saved.example == example
+  }
+}
+
 fn save(edit state: State, viewer: Viewer, id: Str, saved: SavedExample) {
+  // It's refused just if no recipe explains the active ones, as far as the search can tell.
+  claim if fails {
+    saved.is_active and not recipe.can_explain(active(state, viewer))
+  }
+
+  claim if succeeds and saved.is_active {
+    recipe.can_explain(active(state, viewer))
+      or habits.learn(active(state, viewer)) is :unknown(:too_many_recipes)
+  }
+
+  claim state.examples.row((viewer.client(), id)) == Private(viewer.client(), saved)
+  claim state.examples.differs_only_at((old state).examples, (viewer.client(), id))
+
   state.examples.put((viewer.client(), id), Private(viewer.client(), saved))
   if saved.is_active and habits.learn(active(state, viewer)) is :unknown(:no_recipe) {
     fail error.conflict(
