@@ -9,6 +9,7 @@ import ./files
 import ./folders
 import ./naming/paths
 import ./plan { Entry, Obstacle, Plan }
+import ./taken
 import ./state { database, Delivered, DeliveredId, Folder, State }
 
 pub fn add_routes(edit router: http.Router<Text>) {
@@ -76,7 +77,8 @@ fn id_of(viewer: Viewer, folder: Str, entry: Entry) -> DeliveredId {
 fn is_current(state: State, viewer: Viewer, folder: Str, planned: Plan) -> Bool {
   plan.load_job(state, viewer, folder) == planned.job
     and not planned.answers.any(
-      answer => answer is :path(path) and plan.is_taken(state, viewer, paths.key(path))
+      answer => answer is :path(path)
+        and taken.has(state.delivered, viewer.client(), paths.key(path))
     )
 }
 

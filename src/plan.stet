@@ -14,6 +14,7 @@ import ./naming/language { Language }
 import ./naming/layout { Wanted }
 import ./naming/paths { FilePath }
 import ./naming/recipe { Example, Facts }
+import ./taken
 import ./state { database, State }
 
 pub fn add_routes(edit router: http.Router<Text>) {
@@ -60,16 +61,14 @@ pub fn make(state: State, viewer: Viewer, folder: Str) -> Plan {
   job = load_job(state, viewer, folder)
   wanted = job.entries.map(entry => entry.wanted)
   learned = habits.learn(job.examples)
-  Plan { job, answers: layout.arrange(learned, wanted, key => is_taken(state, viewer, key)) }
-}
-
-// Whether a file that the client has been given is at this `paths.key`, above it or below it.
-pub fn is_taken(state: State, viewer: Viewer, key: Str) -> Bool {
-  client = viewer.client()
-  state.delivered.all_by(it => it.path).with_prefix((client, "{key}/")).count() > 0
-    or ([key] + paths.parents(key)).any(
-      above => state.delivered.count_by(it => it.path, (client, above)) > 0
-    )
+  Plan {
+    job,
+    answers: layout.arrange(
+      learned,
+      wanted,
+      key => taken.has(state.delivered, viewer.client(), key),
+    ),
+  }
 }
 
 // Why a folder can't be delivered yet.
