@@ -24,15 +24,24 @@ pub fn add_routes(edit router: http.Router<Text>) {
 
 // Recipes aren't stored. They're learned from these at each use, so they can't be out of date.
 pub fn active(state: State, viewer: Viewer) -> List<Example> {
-  // It has each of this client's active examples, and no retired one or other client's.
-  claim every example in result { is_active(state, viewer, example) }
-  claim every id: Text {
-    if viewer.sees(state.examples.row((viewer.client(), id))) is some(saved) and saved.is_active {
-      result.has(saved.example)
-    }
-  }
+  claim are_active(result, state, viewer)
 
   only_active(load(state, viewer))
+}
+
+// The list has each of this client's active examples, and no retired one or other client's.
+pub spec fn are_active(examples: [Example], state: State, viewer: Viewer) -> Bool {
+  (every example in examples {
+    any id: Text { active_at(state, viewer, id) == example }
+  })
+    and every id: Text {
+      if active_at(state, viewer, id) is some(example) { examples.has(example) }
+    }
+}
+
+spec fn active_at(state: State, viewer: Viewer, id: Str) -> Example? {
+  saved = try viewer.sees(state.examples.row((viewer.client(), id)))
+  if saved.is_active { saved.example } else { none }
 }
 
 fn only_active(saved: [SavedExample]) -> List<Example> {
@@ -67,14 +76,6 @@ fn load(state: State, viewer: Viewer) -> List<SavedExample> {
   }
 
   all
-}
-
-spec fn is_active(state: State, viewer: Viewer, example: Example) -> Bool {
-  any id: Text {
-    viewer.sees(state.examples.row((viewer.client(), id))) is some(saved)
-      and saved.is_active
-      and saved.example == example
-  }
 }
 
 fn save(edit state: State, viewer: Viewer, id: Str, saved: SavedExample) {

@@ -18,7 +18,17 @@ pub fn add_routes(edit router: http.Router<Text>) {
   router.write("DELETE /clients/:client/folders/:folder", delete)
 }
 
+pub spec fn stored(state: State, viewer: Viewer, id: Str) -> Folder? {
+  viewer.sees(state.folders.row((viewer.client(), id)))
+}
+
 pub fn find(state: State, viewer: Viewer, id: Str) -> Folder {
+  claim if succeeds {
+    stored(state, viewer, id) == result
+  } else {
+    stored(state, viewer, id) is none
+  }
+
   viewer.open(error.found(state.folders.get((viewer.client(), id))))
 }
 

@@ -1,9 +1,13 @@
 // A folder's plan says where each translation will go, and asks the translator about the rest.
+part plan_claims
+
 import error
 import json { Json }
 import time
 import server/attachments { File }
 import server/http { Request, Response, Rest, SignedIn }
+import server/private_rows { Private }
+import server/store
 import server/verbs { Verbs }
 import ./access { Viewer }
 import ./examples
@@ -15,7 +19,7 @@ import ./naming/layout { Wanted }
 import ./naming/paths { FilePath }
 import ./naming/recipe { Example, Facts }
 import ./taken
-import ./state { database, State }
+import ./state { database, Folder, Source, State }
 
 pub fn add_routes(edit router: http.Router<Text>) {
   // The largest plan takes a second or two, which is more than a request usually gets.
@@ -36,25 +40,68 @@ pub data Job { examples: List<Example>, entries: List<Entry> }
 // It has an answer for each of the job's entries.
 pub data Plan { job: Job, answers: List<Answer> } where answers.size == job.entries.size
 
-pub fn load_job(state: State, viewer: Viewer, id: Str) -> Job {
-  folder = folders.find_undelivered(state, viewer, id)
-  var entries = List<Entry>()
-  for row in state.sources.all().under((viewer.client(), id)) {
-    source = viewer.open(row.value())
-    for target_language in folder.target_languages {
-      facts = Facts {
-        source: row.key().2,
-        source_language: folder.source_language,
-        target_language,
-        date: folder.date,
-      }
+pub type Sources = store.Table<(Text, Text, Text), Private<Source>>
 
-      wanted = Wanted { facts, chosen_path: source.chosen_paths.get(target_language) }
-      entries.push(Entry { wanted, translation: source.translations.get(target_language) })
+pub fn load_job(state: State, viewer: Viewer, id: Str) -> Job {
+  claim succeeds
+    == (folders.stored(state, viewer, id) is some(folder) and folder.delivered_at is none)
+  claim if succeeds { result.is_for(state, viewer, id) }
+
+  folder = folders.find_undelivered(state, viewer, id)
+  Job {
+    examples: examples.active(state, viewer),
+    entries: load_entries(state.sources, viewer, id, folder),
+  }
+}
+
+fn load_entries(sources: Sources, viewer: Viewer, id: Str, folder: Folder) -> List<Entry> {
+  claim are_all_from(result, sources, viewer, id, folder)
+  claim miss_nothing(result, sources, viewer, id, folder)
+  claim are_distinct(result)
+
+  var entries = List<Entry>()
+  keys = sources.keys_in(:under((viewer.client(), id)))
+  for at, key in keys {
+    invariant are_all_from(entries, sources, viewer, id, folder)
+    invariant every done in keys[..at] { has_every_language(entries, done.2, folder) }
+    invariant are_distinct(entries)
+    invariant every entry in entries {
+      every later in keys[at..] { entry.wanted.facts.source != later.2 }
+    }
+
+    source = viewer.open(sources.get(key) else panic("its key was just listed"))
+    prove key.0 == viewer.client() and key.1 == id
+    entries.append(entries_of(key.2, source, folder))
+  }
+
+  prove every path: Text {
+    if sources.row((viewer.client(), id, path)) is not none {
+      keys.has((viewer.client(), id, path))
     }
   }
 
-  Job { examples: examples.active(state, viewer), entries }
+  entries
+}
+
+fn entries_of(path: FilePath, source: Source, folder: Folder) -> List<Entry> {
+  claim every entry in result {
+    entry.wanted.facts.source == path and entry.is_from(source, folder)
+  }
+
+  claim has_every_language(result, path, folder)
+  claim are_distinct(result)
+
+  folder.target_languages.map(target_language => {
+    facts = Facts {
+      source: path,
+      source_language: folder.source_language,
+      target_language,
+      date: folder.date,
+    }
+
+    wanted = Wanted { facts, chosen_path: source.chosen_paths.get(target_language) }
+    Entry { wanted, translation: source.translations.get(target_language) }
+  })
 }
 
 pub fn make(state: State, viewer: Viewer, folder: Str) -> Plan {

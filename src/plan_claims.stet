@@ -1,0 +1,65 @@
+// What it means for a job to be a folder's, and for a plan to be right for its job.
+part of plan
+
+// The job has the client's active examples, and the folder's files as they are now.
+pub spec fn Job.is_for(self, state: State, viewer: Viewer, id: Str) -> Bool {
+  examples.are_active(@examples, state, viewer)
+    and folders.stored(state, viewer, id) is some(folder)
+    and are_all_from(@entries, state.sources, viewer, id, folder)
+    and miss_nothing(@entries, state.sources, viewer, id, folder)
+    and are_distinct(@entries)
+}
+
+// Each has the folder's date and languages, and its own source's translation and chosen path.
+pub spec fn are_all_from(
+  entries: [Entry],
+  sources: Sources,
+  viewer: Viewer,
+  id: Str,
+  folder: Folder,
+) -> Bool {
+  every entry in entries {
+    viewer.sees(sources.row((viewer.client(), id, entry.wanted.facts.source))) is some(source)
+      and entry.is_from(source, folder)
+  }
+}
+
+pub spec fn Entry.is_from(self, source: Source, folder: Folder) -> Bool {
+  facts = @wanted.facts
+  facts.date == folder.date
+    and facts.source_language == folder.source_language
+    and folder.target_languages.has(facts.target_language)
+    and @wanted.chosen_path == source.chosen_paths.get(facts.target_language)
+    and @translation == source.translations.get(facts.target_language)
+}
+
+pub spec fn miss_nothing(
+  entries: [Entry],
+  sources: Sources,
+  viewer: Viewer,
+  id: Str,
+  folder: Folder,
+) -> Bool {
+  every path: Text {
+    if sources.row((viewer.client(), id, path)) is not none {
+      has_every_language(entries, path, folder)
+    }
+  }
+}
+
+pub spec fn has_every_language(entries: [Entry], path: Str, folder: Folder) -> Bool {
+  every language in folder.target_languages {
+    any entry in entries {
+      entry.wanted.facts.source == path and entry.wanted.facts.target_language == language
+    }
+  }
+}
+
+pub spec fn are_distinct(entries: [Entry]) -> Bool {
+  every at, entry in entries {
+    every earlier in entries[..at] {
+      entry.wanted.facts.source != earlier.wanted.facts.source
+        or entry.wanted.facts.target_language != earlier.wanted.facts.target_language
+    }
+  }
+}
