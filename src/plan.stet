@@ -18,7 +18,7 @@ import ./naming/language { Language }
 import ./naming/layout { Wanted }
 import ./naming/paths { FilePath }
 import ./naming/recipe { Example, Facts }
-import ./taken
+import ./taken { Deliveries }
 import ./state { database, Folder, Source, State }
 
 pub fn add_routes(edit router: http.Router<Text>) {
@@ -38,7 +38,12 @@ pub data Entry { wanted: Wanted, translation: File? }
 pub data Job { examples: List<Example>, entries: List<Entry> }
 
 // It has an answer for each of the job's entries.
-pub data Plan { job: Job, answers: List<Answer> } where answers.size == job.entries.size
+pub type Plan { pub readonly job: Job, pub readonly answers: List<Answer> }
+  where answers.size == job.entries.size
+  claim every at, entry in @job.entries {
+    entry.is_answered_by(unheld(@answers[at]), @job.examples)
+  }
+  claim are_apart(@answers)
 
 pub type Sources = store.Table<(Text, Text, Text), Private<Source>>
 
@@ -105,17 +110,30 @@ fn entries_of(path: FilePath, source: Source, folder: Folder) -> List<Entry> {
 }
 
 pub fn make(state: State, viewer: Viewer, folder: Str) -> Plan {
-  job = load_job(state, viewer, folder)
+  claim succeeds
+    == (folders.stored(state, viewer, folder) is some(found) and found.delivered_at is none)
+  claim if succeeds { result.job.is_for(state, viewer, folder) }
+  claim if succeeds {
+    holds_just_clashes(result.answers, state.delivered, viewer.client())
+  }
+
+  settle(load_job(state, viewer, folder), state.delivered, viewer.client())
+}
+
+fn settle(take job: Job, delivered: Deliveries, client: Str) -> Plan {
+  claim identical(result.job, job)
+  claim holds_just_clashes(result.answers, delivered, client)
+
   wanted = job.entries.map(entry => entry.wanted)
   learned = habits.learn(job.examples)
-  Plan {
-    job,
-    answers: layout.arrange(
-      learned,
-      wanted,
-      key => taken.has(state.delivered, viewer.client(), key),
-    ),
+  answers = layout.arrange(learned, wanted, key => taken.has(delivered, client, key))
+  prove every at, entry in job.entries {
+    entry.is_answered_by(unheld(answers[at]), job.examples)
+  } by {
+    habits.every_answer_is_right(job.examples, entry.wanted.facts)
   }
+
+  Plan { job, answers }
 }
 
 // Why a folder can't be delivered yet.

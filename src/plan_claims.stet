@@ -63,3 +63,49 @@ pub spec fn are_distinct(entries: [Entry]) -> Bool {
     }
   }
 }
+
+// A path that's chosen by hand overrides the recipes.
+pub spec fn Entry.is_answered_by(self, answer: Answer, examples: [Example]) -> Bool {
+  if @wanted.chosen_path is some(path) {
+    answer == :path(path)
+  } else {
+    habits.is_right(answer, examples, @wanted.facts)
+  }
+}
+
+// What the answer would be if no other file were in the way.
+pub spec fn unheld(answer: Answer) -> Answer {
+  if answer is :ask(habits.Question { reason: :path_taken, choices: [path] }) {
+    :path(path)
+  } else {
+    answer
+  }
+}
+
+pub spec fn are_apart(answers: [Answer]) -> Bool {
+  every at, answer in answers {
+    every earlier in 0..at {
+      if answer is :path(path) and answers[earlier] is :path(other) {
+        not paths.clash(paths.key(path), paths.key(other))
+      }
+    }
+  }
+}
+
+// A file is held if its path clashes with one that the client has been given. Otherwise, it's only
+// held for a clash with another file in this plan.
+pub spec fn holds_just_clashes(answers: [Answer], delivered: Deliveries, client: Str) -> Bool {
+  every at, answer in answers {
+    if unheld(answer) is :path(path) {
+      if answer is :path(_) {
+        not taken.clashes(delivered, client, paths.key(path))
+      } else {
+        taken.clashes(delivered, client, paths.key(path)) or any other in 0..answers.size {
+          other != at
+            and unheld(answers[other]) is :path(rival)
+            and paths.clash(paths.key(path), paths.key(rival))
+        }
+      }
+    }
+  }
+}
