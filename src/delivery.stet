@@ -45,6 +45,32 @@ fn save(edit state: State, viewer: Viewer, folder: Str, planned: Plan, now: Mome
     }
   }
 
+  // The plan is right for the folder and the examples as they are now, and not just as they were.
+  claim if succeeds { planned.job.is_for(old state, viewer, folder) }
+
+  // So the client gets each source in each language, and nothing else.
+  claim if succeeds {
+    folders.stored(old state, viewer, folder) is some(found) and every path: Text {
+      if viewer.sees((old state).sources.row((viewer.client(), folder, path))) is some(source) {
+        every language in found.target_languages {
+          viewer.sees(state.delivered.row((viewer.client(), folder, path, language))) is some(saved)
+            and source.translations.get(language) == saved.file
+        }
+      }
+    }
+  }
+
+  claim every id: DeliveredId {
+    identical(state.delivered.row(id), (old state).delivered.row(id))
+      or any entry in planned.job.entries { id == id_of(viewer, folder, entry) }
+  }
+
+  // A plan that's settled and still current is never refused.
+  claim if planned.obstacle() is none
+      and is_current(old state, viewer, folder, planned) returns true {
+    succeeds
+  }
+
   // Other folders' deliveries are left alone.
   claim every id: DeliveredId {
     (id.0 == viewer.client() and id.1 == folder)
@@ -75,6 +101,16 @@ fn id_of(viewer: Viewer, folder: Str, entry: Entry) -> DeliveredId {
 
 // Whether all that the plan's paths were worked out from is still so.
 fn is_current(state: State, viewer: Viewer, folder: Str, planned: Plan) -> Bool {
+  claim if succeeds and result { planned.job.is_for(state, viewer, folder) }
+  claim if succeeds {
+    result
+      == (plan.load_job(state, viewer, folder) == planned.job and every answer in planned.answers {
+        if answer is :path(path) {
+          not taken.clashes(state.delivered, viewer.client(), paths.key(path))
+        }
+      })
+  }
+
   plan.load_job(state, viewer, folder) == planned.job
     and not planned.answers.any(
       answer => answer is :path(path)

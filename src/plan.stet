@@ -140,6 +140,11 @@ fn settle(take job: Job, delivered: Deliveries, client: Str) -> Plan {
 pub type Obstacle = no_sources | open_questions | untranslated
 
 pub fn Plan.obstacle(self) -> Obstacle? {
+  claim (result is none)
+    == (@answers.size > 0 and every at, entry in @job.entries {
+      @answers[at] is :path(_) and entry.translation is not none
+    })
+
   if @answers.is_empty() { return :no_sources }
   if @answers.any(answer => answer is :ask(_)) { return :open_questions }
   if @job.entries.any(entry => entry.translation is none) { return :untranslated }
