@@ -7,9 +7,10 @@ import server/verbs { Verbs }
 import ./access { Viewer }
 import ./files
 import ./folders
+import ./naming/habits { Answer }
 import ./naming/paths
 import ./plan { Entry, Obstacle, Plan }
-import ./taken
+import ./taken { Deliveries }
 import ./state { database, Delivered, DeliveredId, Folder, State }
 
 pub fn add_routes(edit router: http.Router<Text>) {
@@ -65,6 +66,9 @@ fn save(edit state: State, viewer: Viewer, folder: Str, planned: Plan, now: Mome
       or any entry in planned.job.entries { id == id_of(viewer, folder, entry) }
   }
 
+  // None of its files is at, above or below another of the client's, new or old.
+  claim if succeeds { new_rows_are_apart((old state).delivered, state.delivered) }
+
   // A plan that's settled and still current is never refused.
   claim if planned.obstacle() is none
       and is_current(old state, viewer, folder, planned) returns true {
@@ -91,8 +95,63 @@ fn save(edit state: State, viewer: Viewer, folder: Str, planned: Plan, now: Mome
     )
   }
 
+  proof stay_apart(
+    (old state).delivered,
+    state.delivered,
+    viewer.client(),
+    planned.answers,
+    planned.job.entries.map(entry => id_of(viewer, folder, entry)),
+  )
   done = Folder { ..folders.find(state, viewer, folder), delivered_at: now }
   folders.save(edit state, viewer, folder, done)
+}
+
+spec fn new_rows_are_apart(before: Deliveries, after: Deliveries) -> Bool {
+  every id: DeliveredId {
+    every other: DeliveredId {
+      if other != id
+          and other.0 == id.0
+          and not identical(after.row(id), before.row(id))
+          and after.row(id) is some(row)
+          and after.row(other) is some(rival) {
+        not paths.clash(taken.key_of(row), taken.key_of(rival))
+      }
+    }
+  }
+}
+
+proof fn stay_apart(
+  before: Deliveries,
+  after: Deliveries,
+  client: Str,
+  answers: [Answer],
+  ids: [DeliveredId],
+) {
+  require ids.size == answers.size and plan.are_apart(answers)
+  require every id: DeliveredId { identical(after.row(id), before.row(id)) or ids.has(id) }
+  require every at, id in ids {
+    id.0 == client
+      and answers[at] is :path(path)
+      and after.row(id) is some(row)
+      and taken.path_of(row) == path
+      and not taken.clashes(before, client, paths.key(path))
+  }
+
+  claim new_rows_are_apart(before, after)
+
+  prove every id: DeliveredId {
+    every other: DeliveredId {
+      if other != id
+          and other.0 == id.0
+          and not identical(after.row(id), before.row(id))
+          and after.row(id) is some(row)
+          and after.row(other) is some(rival) {
+        not paths.clash(taken.key_of(row), taken.key_of(rival))
+      }
+    }
+  } by {
+    if ids.find(id) is some(at) and ids.find(other) is some(other_at) { cases at < other_at }
+  }
 }
 
 fn id_of(viewer: Viewer, folder: Str, entry: Entry) -> DeliveredId {

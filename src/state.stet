@@ -4,9 +4,11 @@ import server/attachments { File }
 import server/private_rows { Private }
 import server/saved_state { Tx }
 import server/store
+import ./access
 import ./naming/language { Language }
 import ./naming/paths { FilePath }
 import ./naming/recipe { Example }
+import ./taken
 
 pub type Label = Text where 1 <= it.size <= 200
 
@@ -135,5 +137,15 @@ pub State is saved_state.Stored {
     kept_is_whole =
       tx.keeps_rule("a delivery is made in one change, and only removed as a whole", is_whole)
     proved require kept_is_whole
+
+    // The index refuses two files at one path, but it can't see that one is inside another.
+    is_apart = delivered.all_changes(before.delivered, ((client, _, _, _), _, row) => {
+      stored = row else return true
+      viewer = access.writer_for(before, tx, client, :translator) catch _ { return false }
+      not taken.is_nested(delivered, client, paths.key(viewer.open(stored).path))
+    })
+
+    kept_is_apart = tx.keeps_rule("no delivered file is where another's folder is", is_apart)
+    proved require kept_is_apart
   }
 }

@@ -87,3 +87,24 @@ test "the store itself won't give two of a client's files one path" {
   expect state.delivered.has_conflict(("c", "other folder", "b", "fr"), Private("c", again))
   expect not state.delivered.has_conflict(("other", "f", "a", "de"), Private("other", again))
 }
+
+test "no delivered file is where another's folder is" {
+  var before = with_one_client()
+  deliver(edit before, "a", "Web/a_de.md")
+  (path, is_allowed) = each(
+    ("web", false),
+    ("Web/A_de.md/b", false),
+    ("Web/a_de.md/b/c", false),
+    ("Web/a_de", true),
+    ("Web/b_de.md", true),
+    ("Website", true),
+  )
+
+  later = Private("c", Delivered { path: FilePath(path), file: fake_file() })
+  expect before.allows("tara", state => state.delivered.put(("c", "later", "b", "de"), later))
+    == is_allowed
+  expect is_allowed == with_one_client().allows("tara", state => {
+    deliver(edit state, "a", "Web/a_de.md")
+    deliver(edit state, "b", FilePath(path))
+  })
+}
