@@ -61,6 +61,7 @@ fn save(edit state: State, viewer: Viewer, folder: Str, planned: Plan, now: Mome
     }
   }
 
+  claim if succeeds { not (old state).has_delivery(viewer.client(), folder) }
   claim every id: DeliveredId {
     identical(state.delivered.row(id), (old state).delivered.row(id))
       or any entry in planned.job.entries { id == id_of(viewer, folder, entry) }

@@ -22,6 +22,10 @@ pub spec fn stored(state: State, viewer: Viewer, id: Str) -> Folder? {
   viewer.sees(state.folders.row((viewer.client(), id)))
 }
 
+pub spec fn is_open(state: State, viewer: Viewer, id: Str) -> Bool {
+  stored(state, viewer, id) is not none and not state.has_delivery(viewer.client(), id)
+}
+
 pub fn find(state: State, viewer: Viewer, id: Str) -> Folder {
   claim if succeeds {
     stored(state, viewer, id) == result
@@ -34,7 +38,7 @@ pub fn find(state: State, viewer: Viewer, id: Str) -> Folder {
 
 pub fn find_undelivered(state: State, viewer: Viewer, id: Str) -> Folder {
   folder = find(state, viewer, id)
-  if folder.delivered_at is not none {
+  if state.has_delivery(viewer.client(), id) {
     fail error.conflict("this folder has been delivered", code: "delivered")
   }
 

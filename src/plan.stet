@@ -48,8 +48,7 @@ pub type Plan { pub readonly job: Job, pub readonly answers: List<Answer> }
 pub type Sources = store.Table<(Text, Text, Text), Private<Source>>
 
 pub fn load_job(state: State, viewer: Viewer, id: Str) -> Job {
-  claim succeeds
-    == (folders.stored(state, viewer, id) is some(folder) and folder.delivered_at is none)
+  claim succeeds == folders.is_open(state, viewer, id)
   claim if succeeds { result.is_for(state, viewer, id) }
 
   folder = folders.find_undelivered(state, viewer, id)
@@ -110,8 +109,7 @@ fn entries_of(path: FilePath, source: Source, folder: Folder) -> List<Entry> {
 }
 
 pub fn make(state: State, viewer: Viewer, folder: Str) -> Plan {
-  claim succeeds
-    == (folders.stored(state, viewer, folder) is some(found) and found.delivered_at is none)
+  claim succeeds == folders.is_open(state, viewer, folder)
   claim if succeeds { result.job.is_for(state, viewer, folder) }
   claim if succeeds {
     holds_just_clashes(result.answers, state.delivered, viewer.client())

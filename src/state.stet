@@ -138,6 +138,14 @@ pub State is saved_state.Stored {
       tx.keeps_rule("a delivery is made in one change, and only removed as a whole", is_whole)
     proved require kept_is_whole
 
+    // Or a delivery that was complete would lack a source that came later.
+    is_closed = sources.all_changes(
+      before.sources,
+      ((client, folder, _), _, _) => not after.has_delivery(client, folder),
+    )
+    kept_is_closed = tx.keeps_rule("a delivered folder's files don't change", is_closed)
+    proved require kept_is_closed
+
     // The index refuses two files at one path, but it can't see that one is inside another.
     is_apart = delivered.all_changes(before.delivered, ((client, _, _, _), _, row) => {
       stored = row else return true

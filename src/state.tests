@@ -108,3 +108,18 @@ test "no delivered file is where another's folder is" {
     deliver(edit state, "b", FilePath(path))
   })
 }
+
+test "a delivered folder's files don't change" {
+  source = Private("c", Source { file: fake_file() })
+  var before = with_one_client()
+  before.sources.put(("c", "f", "a"), source)
+  deliver(edit before, "a", "a_de")
+
+  expect not before.allows("acme", state => state.sources.put(("c", "f", "b"), source))
+  expect not before.allows("tara", state => state.sources.remove(("c", "f", "a")))
+  expect before.allows("acme", state => state.sources.put(("c", "next", "a"), source))
+  expect before.allows("tara", state => {
+    state.sources.remove(("c", "f", "a"))
+    state.delivered.remove(("c", "f", "a", "de"))
+  })
+}
