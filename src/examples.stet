@@ -48,7 +48,7 @@ fn only_active(saved: [SavedExample]) -> List<Example> {
   saved.filter(row => row.is_active).map(row => row.example)
 }
 
-fn load(state: State, viewer: Viewer) -> List<SavedExample> {
+pub fn load(state: State, viewer: Viewer) -> List<SavedExample> {
   spec keys = state.examples.keys_in(:under(viewer.client()))
   claim result.size == keys.size and every at, key in keys {
     identical(viewer.sees(state.examples.row(key)), some(result[at]))

@@ -17,6 +17,7 @@ import ./delivery
 import ./examples
 import ./files
 import ./folders
+import ./isolation
 import ./plan
 import ./state { database }
 

@@ -1,0 +1,42 @@
+// Proves that one client's examples never affect another's. Nothing calls this code.
+import error
+import server/private_rows { Private }
+import ./access { Viewer }
+import ./examples
+import ./plan { Plan }
+import ./state { SavedExample, State }
+
+type Outcome = planned(Plan) | refused(error.Error)
+
+fn plan_for(state: State, viewer: Viewer, folder: Str) -> Outcome {
+  :planned(plan.make(state, viewer, folder) catch refusal { return :refused(refusal) })
+}
+
+// Adding, changing or deleting another client's example makes no difference to what this client's
+// recipes are learned from, or to any of their plans. That includes a refusal to make one.
+pub fn others_examples_change_nothing(
+  edit state: State,
+  viewer: Viewer,
+  folder: Str,
+  key: (Text, Text),
+  row: Private<SavedExample>?,
+) -> ProofOnly<Bool> fails nothing {
+  claim result
+
+  if key.0 == viewer.client() { return proof_only(true) }
+  was = copy state
+  if row is some(stored) { state.examples.put(key, stored) } else { state.examples.remove(key) }
+
+  // The same rows are listed, and in the same order.
+  keys = state.examples.keys_in(:under(viewer.client()))
+  old_keys = was.examples.keys_in(:under(viewer.client()))
+  prove every own in keys { old_keys.has(own) }
+  prove every own in old_keys { keys.has(own) }
+  proof same_members_sorted(keys, old_keys, (a, b) => a < b)
+  saved = (examples.load(was, viewer), examples.load(state, viewer))
+  prove identical(saved.0, saved.1)
+
+  active = (examples.active(was, viewer), examples.active(state, viewer))
+  plans = (plan_for(was, viewer, folder), plan_for(state, viewer, folder))
+  proof_only(identical(active.0, active.1) and identical(plans.0, plans.1))
+}
