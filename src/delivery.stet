@@ -1,4 +1,6 @@
 // The routes by which a translator delivers a folder, and the client collects it.
+part delivery_proofs
+
 import error
 import json { Json }
 import server/http { Request, Response, Rest, SignedIn, Stream }
@@ -10,8 +12,8 @@ import ./folders
 import ./naming/habits { Answer }
 import ./naming/paths
 import ./plan { Entry, Obstacle, Plan }
-import ./taken { Deliveries }
 import ./state { database, Delivered, DeliveredId, Folder, State }
+import ./taken { Deliveries }
 
 pub fn add_routes(edit router: http.Router<Text>) {
   router.write("PUT /clients/:client/folders/:folder/delivery", deliver)
@@ -105,54 +107,6 @@ fn save(edit state: State, viewer: Viewer, folder: Str, planned: Plan, now: Mome
   )
   done = Folder { ..folders.find(state, viewer, folder), delivered_at: now }
   folders.save(edit state, viewer, folder, done)
-}
-
-spec fn new_rows_are_apart(before: Deliveries, after: Deliveries) -> Bool {
-  every id: DeliveredId {
-    every other: DeliveredId {
-      if other != id
-          and other.0 == id.0
-          and not identical(after.row(id), before.row(id))
-          and after.row(id) is some(row)
-          and after.row(other) is some(rival) {
-        not paths.clash(taken.key_of(row), taken.key_of(rival))
-      }
-    }
-  }
-}
-
-proof fn stay_apart(
-  before: Deliveries,
-  after: Deliveries,
-  client: Str,
-  answers: [Answer],
-  ids: [DeliveredId],
-) {
-  require ids.size == answers.size and plan.are_apart(answers)
-  require every id: DeliveredId { identical(after.row(id), before.row(id)) or ids.has(id) }
-  require every at, id in ids {
-    id.0 == client
-      and answers[at] is :path(path)
-      and after.row(id) is some(row)
-      and taken.path_of(row) == path
-      and not taken.clashes(before, client, paths.key(path))
-  }
-
-  claim new_rows_are_apart(before, after)
-
-  prove every id: DeliveredId {
-    every other: DeliveredId {
-      if other != id
-          and other.0 == id.0
-          and not identical(after.row(id), before.row(id))
-          and after.row(id) is some(row)
-          and after.row(other) is some(rival) {
-        not paths.clash(taken.key_of(row), taken.key_of(rival))
-      }
-    }
-  } by {
-    if ids.find(id) is some(at) and ids.find(other) is some(other_at) { cases at < other_at }
-  }
 }
 
 fn id_of(viewer: Viewer, folder: Str, entry: Entry) -> DeliveredId {

@@ -48,6 +48,7 @@ fn only_active(saved: [SavedExample]) -> List<Example> {
   saved.filter(row => row.is_active).map(row => row.example)
 }
 
+// The client's examples, retired or not, in the order of their ids.
 pub fn load(state: State, viewer: Viewer) -> List<SavedExample> {
   spec keys = state.examples.keys_in(:under(viewer.client()))
   claim result.size == keys.size and every at, key in keys {
@@ -65,17 +66,7 @@ pub fn load(state: State, viewer: Viewer) -> List<SavedExample> {
   }
 
   ids = state.examples.keys_in(:under(viewer.client()))
-  all = ids.map(key => viewer.open(state.examples.get(key) else panic("its key was just listed")))
-  prove every at, key in ids {
-    key.0 == viewer.client()
-      and identical(viewer.sees(state.examples.row((viewer.client(), key.1))), some(all[at]))
-  }
-
-  prove every id: Text {
-    if state.examples.row((viewer.client(), id)) is not none { ids.has((viewer.client(), id)) }
-  }
-
-  all
+  ids.map(key => viewer.open(state.examples.get(key) else panic("its key was just listed")))
 }
 
 fn save(edit state: State, viewer: Viewer, id: Str, saved: SavedExample) {

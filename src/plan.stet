@@ -18,8 +18,8 @@ import ./naming/language { Language }
 import ./naming/layout { Wanted }
 import ./naming/paths { FilePath }
 import ./naming/recipe { Example, Facts }
-import ./taken { Deliveries }
 import ./state { database, Folder, Source, State }
+import ./taken { Deliveries }
 
 pub fn add_routes(edit router: http.Router<Text>) {
   // The largest plan takes a second or two, which is more than a request usually gets.
@@ -58,6 +58,7 @@ pub fn load_job(state: State, viewer: Viewer, id: Str) -> Job {
   }
 }
 
+// This and `settle` take one table each, so that isolation.stet's proof needn't look inside them.
 fn load_entries(sources: Sources, viewer: Viewer, id: Str, folder: Folder) -> List<Entry> {
   claim are_all_from(result, sources, viewer, id, folder)
   claim miss_nothing(result, sources, viewer, id, folder)

@@ -69,16 +69,7 @@ fn has_folder(delivered: Deliveries, client: Str, key: Str) -> Bool {
     if delivered.row(id) is some(row) { sorts_inside(key_of(row), key, start, end) }
   }
 
-  ids = ids_between(delivered, client, start, end)
-  prove if ids.size > 0 {
-    delivered.row(ids[0]) is some(row) and start <= key_of(row) < end
-  }
-
-  prove if ids.size > 0 {
-    delivered.row(ids[0]) is some(row) and paths.is_inside(key_of(row), key)
-  }
-
-  ids.size > 0
+  ids_between(delivered, client, start, end).size > 0
 }
 
 proof fn sorts_inside(other: [u8], key: [u8], start: [u8], end: [u8]) {
@@ -89,11 +80,9 @@ proof fn sorts_inside(other: [u8], key: [u8], start: [u8], end: [u8]) {
   if other[..shared] == key[..shared] {
     less_past(other, start, shared)
     less_past(other, end, shared)
-    if paths.is_inside(other, key) { less_past(other, start, shared + 1) }
   } else {
     less_before(other, start, shared)
     less_before(other, end, shared)
-    prove start[..shared] == end[..shared]
   }
 }
 

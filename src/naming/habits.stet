@@ -208,7 +208,6 @@ pub proof fn every_answer_is_right(examples: [Example], facts: Facts) {
   }
 
   if learn(examples) returns :learned(recipes) {
-    prove recipe.can_explain(examples)
     prove every text: Text {
       recipes.agree_on(text, facts) == recipe.all_spell(examples, facts, text)
     } by {

@@ -14,7 +14,6 @@ proof fn fixed_text_is_in_path(example: Example, char: Char) {
   require occurs_in(example, :fixed(char))
   claim utf8_chars(example.delivery).has(Int(char))
 
-  recipe.fixed_spells_itself(char, example.facts)
   prove every at in 0..=example.delivery.size {
     if appears_at(example.delivery.bytes, utf8_of(Int(char)), at) {
       utf8_chars(example.delivery).has(Int(char))
@@ -29,11 +28,7 @@ proof fn is_character_at(text: Str, char: Char, at: Int) {
   require appears_at(text.bytes, utf8_of(Int(char)), at)
   claim utf8_chars(text).has(Int(char))
 
-  encoded = utf8_of(Int(char))
-  utf8_one(Int(char))
   utf8_chars_cut(text.bytes, at)
-  prove text.bytes[at..] == encoded + text.bytes[at + encoded.size..]
-  utf8_chars_join(encoded, text.bytes[at + encoded.size..])
 }
 
 spec fn is_blank(piece: Piece, facts: Facts) -> Bool {
@@ -261,13 +256,6 @@ proof fn solution_agrees(
   picked = numbers.map(number => recipes.pieces[number])
   solution_reproduces(recipes.lattice.puzzle, recipes.pieces, examples, numbers, picked)
   picked_spells_the_same(recipes.pieces, numbers, picked, facts)
-  one_agrees(picked, examples, facts, text)
-}
-
-proof fn one_agrees(rival: List<Piece>, examples: [Example], facts: Facts, text: Text) {
-  require rival.size <= 1 << 48
-  require recipe.reproduces(rival, examples) and recipe.all_spell(examples, facts, text)
-  claim recipe.spelled(rival, facts) == some(text.bytes)
 }
 
 // With an unseen piece before it, the plainest still reproduces the examples.
@@ -284,8 +272,6 @@ proof fn unseen_adds_nothing(
 
   longer = [piece] + plainest
   prove longer[1..] == plainest
-  one_agrees(plainest, examples, facts, text)
-  one_agrees(longer, examples, facts, text)
 }
 
 proof fn solutions_are_the_recipes(

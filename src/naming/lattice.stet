@@ -178,7 +178,6 @@ pub fn Lattice.outcomes(self, spelling: [Text?], limit: Size) -> List<Text?> {
   }
 
   var endings: List<List<Text?>> = [[some("")]]
-  proof is_real_by(@puzzle, @nodes[0].place, spelling, some(""), 0, [])
   for node in 1..@nodes.size {
     // What's claimed of the start holds for each node before it.
     invariant endings.size == node and every done in 0..node {
@@ -225,7 +224,6 @@ fn endings_through(
 
   var found = List<Text?>()
   for at, step in steps {
-    invariant every whole in found { comes_through(steps, endings, spelling, whole) }
     invariant if found.size == 0 { at == 0 } else { is_varied(found) }
     invariant if found.size == 1 {
       every done in steps[..at] {
@@ -234,7 +232,6 @@ fn endings_through(
     }
 
     for count, ending in endings[step.to] {
-      invariant every whole in found { comes_through(steps, endings, spelling, whole) }
       invariant if found.size == 0 { at == 0 and count == 0 } else { is_varied(found) }
 
       if found.size >= limit { return found }

@@ -233,30 +233,9 @@ spec fn comes_through(
   }
 }
 
-proof fn is_real_by(
-  puzzle: Puzzle,
-  place: [Size],
-  spelling: [Text?],
-  ending: Text?,
-  most: Int,
-  pieces: List<Size>,
-) {
-  require pieces.size <= most <= 1 << 48
-  require finishes(puzzle, place, pieces) and is_spelled(ending, spelling, pieces)
-  claim is_real(puzzle, place, spelling, ending, most)
-}
-
 proof fn finishes_after(puzzle: Puzzle, place: [Size], piece: Size, next: [Size], rest: [Size]) {
   require leads_to(puzzle, place, piece, next) and finishes(puzzle, next, rest)
   claim finishes(puzzle, place, [piece] + rest)
-}
-
-proof fn spells_after(spelling: [Text?], piece: Size, rest: [Size], ending: Text?, whole: Text?) {
-  require piece < spelling.size and joins_to(spelling[piece], ending, whole)
-  require is_spelled(ending, spelling, rest)
-  claim is_spelled(whole, spelling, [piece] + rest)
-
-  prove ([piece] + rest)[1..] == rest
 }
 
 proof fn real_after(
@@ -282,8 +261,6 @@ proof fn real_after(
     }
   } by {
     finishes_after(puzzle, place, step.piece, next, rest)
-    spells_after(spelling, step.piece, rest, ending, whole)
-    is_real_by(puzzle, place, spelling, whole, most, [step.piece] + rest)
   }
 }
 

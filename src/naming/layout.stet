@@ -84,16 +84,6 @@ fn clashing_keys(keys: [Text?]) -> Set<Text> {
     if keys[at] is some(key) { seen.has(key) }
   }
 
-  prove every at in 0..keys.size {
-    every other in 0..keys.size {
-      if other != at and keys[at] is some(key) and keys[other] == some(key) {
-        is_repeated(key, keys)
-      }
-    }
-  } by {
-    cases other < at
-  }
-
   clashing.add_all(nested_keys(seen))
   clashing
 }
@@ -123,8 +113,6 @@ fn nested_keys(keys: Set<Text>) -> Set<Text> {
         }
       }
     }
-
-    invariant every found in nested { is_nested(found, keys) }
 
     spec before = nested
     parents = paths.parents(key)

@@ -70,7 +70,6 @@ pub fn parents(path: Str) -> List<Str> {
   var found = List<Str>(), rest: Str = path
   while rest.find_last('/') is some(slash) {
     invariant rest.size <= path.size and rest.bytes == path.bytes[..rest.size]
-    invariant every folder in found { is_inside(path, folder) }
     invariant every folder: Text {
       if is_inside(path, folder) and folder.size >= rest.size { found.has(folder) }
     }

@@ -58,12 +58,7 @@ fn all_parts() -> List<Part> {
   claim every part: Part { result.has(part) }
 
   var parts: List<Part> = [:extension, :file_type]
-  for at, code in Code.all {
-    invariant parts.has(:extension) and parts.has(:file_type)
-    invariant every done in Code.all[..at] {
-      parts.has(:target_language(done)) and parts.has(:source_language(done))
-    }
-
+  for code in Code.all {
     parts.extend([:target_language(code), :source_language(code)])
   }
 
@@ -75,31 +70,13 @@ fn all_spans() -> List<Span> {
   claim every span: Span { result.has(span) }
 
   var spans = List<Span>()
-  for first in 0..max_skipped + 1 {
-    invariant every done in 0..first {
-      every last in 0..=max_skipped { spans.has(:all_but(done, last)) }
-    }
-
-    for last in 0..max_skipped + 1 {
-      invariant every done in 0..last { spans.has(:all_but(first, done)) }
-
-      spans.push(:all_but(first, last))
-    }
+  for first in 0..=max_skipped {
+    for last in 0..=max_skipped { spans.push(:all_but(first, last)) }
   }
 
-  for position in 0..max_position + 1 {
-    invariant every done in 0..position {
-      spans.has(:from_start(done)) and spans.has(:from_end(done))
-    }
-
-    spans.extend([:from_start(position), :from_end(position)])
-  }
+  for position in 0..=max_position { spans.extend([:from_start(position), :from_end(position)]) }
 
   spans
-}
-
-pub proof fn fixed_spells_itself(char: Char, facts: Facts) {
-  claim if Piece.fixed(char).text_for(facts) is some(text) { text.bytes == utf8_of(Int(char)) }
 }
 
 // What a recipe means: its pieces' texts in order, or none if the file lacks one of them.
