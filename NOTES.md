@@ -10,14 +10,14 @@
 ## Rules that must always hold
 1. A recipe that's learned for my client reproduces every one of their active examples exactly.
 2. If the surviving recipes give different paths for a file, I'm asked before it's delivered.
-3. No two files that are delivered to a client have the same path.
+3. No two files that are delivered to a client have the same path, and none is where another's folder is.
 4. One client's examples never affect another's paths, and no client sees another's files.
 5. A delivery is complete: it has every source file in every language that was asked for, and it doesn't change afterward.
 6. No path leads out of the delivery folder.
 
 ## Other rules
 - An example that no recipe can explain along with the active ones is refused, and so is restoring one. Retire the old examples when a client's habits change.
-- If the examples are too repetitive to search in full, every file is asked about. A part of the search is never trusted.
+- If the examples are too repetitive to search in full, a new one is accepted unchecked, and every file without a chosen path is asked about. A part of the search is never trusted.
 - The translator is also asked if a recipe copies a part that the file lacks, or if all of the examples are for one other language, whose name might be fixed text.
 - A path that all the recipes agree on is used, even if the file is unlike the examples. If every example drops a final `_EN`, then `Plain notes.docx` loses its last word too. The plan shows this before delivery.
 - A path that's chosen by hand overrides the recipes for that one file and language, and teaches them nothing. It's kept if the source is replaced.

@@ -81,23 +81,36 @@ Below, C is `/clients/ID` and F is `C/folders/ID`. A client gets 403 from the tr
 A translator may have 1,000 clients, and each of those 200 examples and 2,000 folders. A folder may have 50 languages, and 5,000 translations in all. A file may take 256 MiB, and an account may upload 3 GiB in 100,000 files. A path may be 1,024 bytes and 32 names deep, with 255 bytes in a name.
 
 ## What's proved, and what's only tested
-NOTES.md lists the rules. The proofs take the store and the other libraries on trust.
+NOTES.md lists the rules. The proofs take the store and the other libraries on trust, and they cover the calls that finish without a panic.
 
-**Proved**
+**Proved of recipes,** where a recipe is any row of the program's pieces
 - The recipe that's learned from some examples reproduces each of them exactly.
-- When recipes give a file a path without a question, every recipe that reproduces the examples gives it that same path. This is about recipes made from the search's list of pieces. That the list has all of those above, and what each piece spells, are only tested.
-- No two files in a plan get the same path, and each path is either the recipes' or the translator's own choice.
-- A plan is only delivered if it has no question and no missing translation, and then every file in it is saved at its planned path. That a plan covers every source in every language, and uses just the active examples, is only tested.
-- No route adds to a delivery, edits it or removes part of it.
-- Only a client's translator changes that client's examples and deliveries, and only those two change the client's folders and files.
+- When recipes give a file a path without a question, every recipe that reproduces the examples gives it that same path. The search leaves out no piece.
+- If all of those recipes spell the same usable path, they give it to the file. The exceptions are a language that's new to the examples, and a search that ran out of steps.
+- An example that passes the route's checks of caller, form and number is only refused if no recipe explains it along with the active ones.
+
+These stop at the pieces. That they're the ones in the table above, and what each spells, are only tested. So is that ordinary examples don't make the search run out of steps.
+
+**Proved of plans and deliveries**
+- A plan has each source once in each wanted language, with its folder's date and languages, and its own translation and chosen path. Each path in it is the translator's choice, or else the recipes'.
+- A plan's recipes come from all of that client's active examples, and from no others. Adding, changing or deleting another client's example changes nothing in it.
+- A file is held if its path clashes with another in the plan or with one that the client has been given, and only then. Two paths clash if they're the same, or if one would be the other's folder.
+- A plan is only delivered if it has no question and no missing translation, and still fits the folder and the examples. Then each source's translation into each language is saved at its planned path, and no other file is. Such a plan is only refused if it's out of date.
 - A path that's accepted is relative, and has no `..`, backslash or colon to lead it out of its folder.
+
+These stop at what's planned and saved. That a route saves what it was sent, and replies with what's saved, is only tested. So is which differences of case and spacing make two paths the same.
+
+**Proved for every route,** and also checked at every change
+- No route adds to a delivery, edits it or removes part of it, and none changes a delivered folder's sources or translations.
+- No route delivers a file where another's folder is, or inside another file.
+- Only a client's translator changes that client's examples and deliveries, and only those two change the client's folders and files.
 
 **Checked at every change**
 - The store refuses a second delivered file at one of a client's paths, whatever its case.
 
 **Only tested**
-- A clash with an earlier delivery, or between a file and a folder, becomes a question.
-- Varied examples settle a path with no question, and a client's real recipe is always among those that are found.
-- One client's examples don't change another's plan, and no route shows or changes another client's data.
+- The pieces are those in the table, and spell what a plain model of it does, for files of up to 11 folders and 11 words (src/naming/model.tests). Varied examples settle each one.
+- The server's plans, refusals and downloads agree with a plain model over drawn steps, and no step for one client changes another's replies (src/model.tests).
+- No route shows another client's data, and a client's replies don't depend on the translator's examples until a folder is delivered.
 - A delivery is whole or absent after a crash, a full disk or a race with another request.
 - The largest folder and the largest file go through the built server (test/largest.py).
