@@ -86,8 +86,8 @@ NOTES.md lists the rules. The proofs take the store and the other libraries on t
 **Proved of recipes,** where a recipe is any row of the program's pieces
 - The recipe that's learned from some examples reproduces each of them exactly.
 - When recipes give a file a path without a question, every recipe that reproduces the examples gives it that same path. The search leaves out no piece.
-- If all of those recipes spell the same usable path, they give it to the file. The exceptions are a language that's new to the examples, and a search that ran out of steps.
-- An example that passes the route's checks of caller, form and number is only refused if no recipe explains it along with the active ones.
+- If all of those recipes spell the same usable path, they give it to the file, unless there are no examples, they're all for one other language, or the search ran out of steps.
+- The check of a new or restored example refuses it only if no recipe explains it along with the active ones.
 
 These stop at the pieces. That they're the ones in the table above, and what each spells, are only tested. So is that ordinary examples don't make the search run out of steps.
 
@@ -98,7 +98,7 @@ These stop at the pieces. That they're the ones in the table above, and what eac
 - A plan is only delivered if it has no question and no missing translation, and still fits the folder and the examples. Then each source's translation into each language is saved at its planned path, and no other file is. Such a plan is only refused if it's out of date.
 - A path that's accepted is relative, and has no `..`, backslash or colon to lead it out of its folder.
 
-These stop at what's planned and saved. That a route saves what it was sent, and replies with what's saved, is only tested. So is which differences of case and spacing make two paths the same.
+These stop at what's planned and saved. That a route accepts a valid request, saves what it was sent and replies with what's saved is only tested. So is which differences of case and spacing make two paths the same.
 
 **Proved for every route,** and also checked at every change
 - No route adds to a delivery, edits it or removes part of it, and none changes a delivered folder's sources or translations.
