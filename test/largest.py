@@ -61,8 +61,9 @@ def upload(token, url, contents, status=204):
 
 
 def source(number):
-    folders = "".join(f"Üb{number:03}-{depth:02}-{'x' * 21}/" for depth in range(31))
-    return f"{folders}File {number:03} {'y' * 15}.docx"
+    # This letter is among the slowest to compare without regard to case.
+    folders = "".join(f"{number:04}-{depth:02}{'ΐ' * 12}/" for depth in range(31))
+    return f"{folders}File {number:04} {'y' * 14}.docx"
 
 
 def delivery(number, language):
