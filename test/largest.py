@@ -1,5 +1,5 @@
 #!/usr/bin/env python3
-"""Takes the largest folder and the largest file through the built server, across a restart."""
+"""Takes the largest folders and the largest file through the built server, across a restart."""
 import hashlib
 import http.client
 import json
@@ -13,7 +13,7 @@ from urllib.parse import quote
 PORT = int(os.environ["PORT"])
 MAX_EXAMPLES = 200
 LANGUAGES = [first + second for first in "bcdfg" for second in "abcdefghij"]
-MAX_SOURCES = 5000 // len(LANGUAGES)
+MAX_TRANSLATIONS = 5000
 MAX_FILE_BYTES = 256 << 20
 
 # The paths' numbers could be parts of this date, so the recipes would disagree about any other.
@@ -82,22 +82,24 @@ def add_example(number, status):
     call(translator, "POST", f"{acme}/examples", example, status)
 
 
-def translate(folder, number):
+def translate(folder, number, languages):
     upload(client, f"{folder}/sources/{source(number)}", "source")
-    for language in LANGUAGES:
+    for language in languages:
         upload(translator, f"{folder}/translations/{language}/{source(number)}", f"{number} {language}")
 
 
-def deliver_largest_folder():
+def add_most_examples():
     assert len(delivery(0, "ba").encode()) == 1024
     for number in range(MAX_EXAMPLES):
         add_example(number, 201)
     add_example(MAX_EXAMPLES, 409)
 
-    folder = new_folder(LANGUAGES)
-    numbers = range(300, 300 + MAX_SOURCES)
+
+def deliver_largest_folder(languages, first_number):
+    folder = new_folder(languages)
+    numbers = range(first_number, first_number + MAX_TRANSLATIONS // len(languages))
     with ThreadPoolExecutor(8) as pool:
-        list(pool.map(lambda number: translate(folder, number), numbers))
+        list(pool.map(lambda number: translate(folder, number, languages), numbers))
     upload(client, f"{folder}/sources/one-too-many", "source", 409)
 
     assert call(translator, "GET", f"{folder}/plan")["ready"]
@@ -105,7 +107,7 @@ def deliver_largest_folder():
     return folder, {
         delivery(number, language): f"{number} {language}".encode()
         for number in numbers
-        for language in LANGUAGES
+        for language in languages
     }
 
 
@@ -133,7 +135,14 @@ server = start_server()
 try:
     translator, client = sign_up("tara"), sign_up("acme")
     acme = "/clients/" + call(translator, "POST", "/clients", {"name": "Acme", "account": "acme"}, 201)["id"]
-    deliveries = [deliver_largest_folder(), deliver_largest_file()]
+    add_most_examples()
+
+    # One folder has the most languages, and the other has the most sources.
+    deliveries = [
+        deliver_largest_folder(LANGUAGES, 300),
+        deliver_largest_folder(LANGUAGES[:1], 1000),
+        deliver_largest_file(),
+    ]
 
     server.kill()
     server.wait()
