@@ -16,7 +16,10 @@ import ./state { database, Delivered, DeliveredId, Folder, State }
 import ./taken { Deliveries }
 
 pub fn add_routes(edit router: http.Router<Text>) {
-  router.write("PUT /clients/:client/folders/:folder/delivery", deliver)
+  router.with(folders.whole_folder, group => {
+    group.write("PUT /clients/:client/folders/:folder/delivery", deliver)
+  })
+
   router.read("GET /clients/:client/folders/:folder/delivery", list)
   router.stream("GET /clients/:client/folders/:folder/delivery/*", download)
 }

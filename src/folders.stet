@@ -11,11 +11,15 @@ import ./state { database, Folder, Label, Languages, State }
 
 const max_folders = 2_000
 
+// For a route that saves or removes all of a folder's files, which can take over a second. Unless a
+// route has a time limit of its own, its change is stopped by then.
+pub const whole_folder = http.Options { time_limit: 1m }
+
 pub fn add_routes(edit router: http.Router<Text>) {
   router.write("POST /clients/:client/folders", create)
   router.read("GET /clients/:client/folders", list)
   router.write("PATCH /clients/:client/folders/:folder", set_date)
-  router.write("DELETE /clients/:client/folders/:folder", delete)
+  router.with(whole_folder, group => group.write("DELETE /clients/:client/folders/:folder", delete))
 }
 
 pub spec fn stored(state: State, viewer: Viewer, id: Str) -> Folder? {
