@@ -1,16 +1,14 @@
 #!/usr/bin/env python3
 """Takes the largest folders and the largest file through the built server, across a restart."""
 import hashlib
-import http.client
-import json
 import os
-import socket
-import subprocess
-import time
+import sys
 from concurrent.futures import ThreadPoolExecutor
 from urllib.parse import quote
 
-PORT = int(os.environ["PORT"])
+sys.dont_write_bytecode = True
+from served import call, sign_up, start_server
+
 MAX_EXAMPLES = 200
 LANGUAGES = [first + second for first in "bcdfg" for second in "abcdefghij"]
 MAX_TRANSLATIONS = 5000
@@ -18,37 +16,6 @@ MAX_FILE_BYTES = 256 << 20
 
 # The paths' numbers could be parts of this date, so the recipes would disagree about any other.
 DATE = "2026-03-05"
-
-
-def start_server():
-    with open("server.log", "a") as log:
-        server = subprocess.Popen([os.environ["PROGRAM"]], stdout=log, stderr=log)
-    for _ in range(600):
-        try:
-            socket.create_connection(("127.0.0.1", PORT)).close()
-            return server
-        except ConnectionRefusedError:
-            time.sleep(0.1)
-    server.kill()
-    raise SystemExit("the server didn't start")
-
-
-def call(token, method, url, body=None, status=200, media_type="application/json"):
-    headers = {"content-type": media_type}
-    if token:
-        headers["authorization"] = f"Bearer {token}"
-    connection = http.client.HTTPConnection("127.0.0.1", PORT, timeout=120)
-    connection.request(method, url, json.dumps(body) if isinstance(body, dict) else body, headers)
-    reply = connection.getresponse()
-    contents = reply.read()
-    connection.close()
-    assert reply.status == status, (method, url[:200], reply.status, contents[:200])
-    return json.loads(contents) if "json" in reply.getheader("content-type", "") else contents
-
-
-def sign_up(name):
-    form = f"name={name}&password={name}+long+password"
-    return call(None, "POST", "/join", form, 200, "application/x-www-form-urlencoded")["token"]
 
 
 def new_folder(languages):
@@ -124,10 +91,11 @@ def deliver_largest_file():
 def collect_and_delete(folder, expected):
     files = call(client, "GET", f"{folder}/delivery")["files"]
     assert [file["path"] for file in files] == sorted(expected)
-    for file in files:
-        contents = call(client, "GET", file["url"])
-        assert contents == expected[file["path"]], file["path"]
-        assert hashlib.sha256(contents).hexdigest() == file["sha256"]
+    with ThreadPoolExecutor(8) as pool:
+        downloads = pool.map(lambda file: call(client, "GET", file["url"]), files)
+        for file, contents in zip(files, downloads):
+            assert contents == expected[file["path"]], file["path"]
+            assert hashlib.sha256(contents).hexdigest() == file["sha256"]
     call(translator, "DELETE", folder, status=204)
 
 
@@ -138,17 +106,18 @@ try:
     add_most_examples()
 
     # One folder has the most languages, and the other has the most sources.
-    deliveries = [
-        deliver_largest_folder(LANGUAGES, 300),
-        deliver_largest_folder(LANGUAGES[:1], 1000),
-        deliver_largest_file(),
-    ]
+    with ThreadPoolExecutor(3) as pool:
+        deliveries = [
+            pool.submit(deliver_largest_folder, LANGUAGES, 300),
+            pool.submit(deliver_largest_folder, LANGUAGES[:1], 1000),
+            pool.submit(deliver_largest_file),
+        ]
 
     server.kill()
     server.wait()
     server = start_server()
-    for folder, expected in deliveries:
-        collect_and_delete(folder, expected)
+    for delivered in deliveries:
+        collect_and_delete(*delivered.result())
 finally:
     server.kill()
     server.wait()
