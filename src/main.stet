@@ -10,6 +10,7 @@ import server/http
 import server/members
 import server/private_rows
 import server/saved_state
+import server/slots
 import ./access
 import ./accounts
 import ./clients
@@ -23,6 +24,9 @@ import ./state { database }
 
 // A client's rows can only be read for that client or their translator.
 claim never uses private_rows.read_as except [access.admit]
+
+// A plan can take seconds and much memory, so no route makes one without waiting for a slot.
+claim before plan.make(_, _, _) inside slots.run_when_free { true }
 
 fn add_routes(edit router: http.Router<Text>) {
   accounts.add_routes(edit router)

@@ -36,7 +36,9 @@ os.environ["STET_MEMORY"] = "512M"
 server = start_server()
 try:
     translator, client = sign_up("tara"), sign_up("acme")
-    burst("PUT", f"{new_costly_folder()}/delivery", 409)
+    folder = new_costly_folder()
+    burst("PUT", f"{folder}/delivery", 409)
+    burst("GET", f"{folder}/plan", 200)
 finally:
     server.kill()
     server.wait()
