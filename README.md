@@ -78,7 +78,7 @@ Below, C is `/clients/ID` and F is `C/folders/ID`. A client gets 403 from the tr
 | `GET F/delivery` | both | Lists the delivered files, each with its `path`, `url`, `bytes` and `sha256` |
 | `GET F/delivery/PATH` | both | A delivered file, at its delivery path |
 
-A translator may have 1,000 clients, and each of those 200 examples and 2,000 folders. A folder may have 50 languages, and 5,000 translations in all. A file may take 256 MiB, and an account may upload 3 GiB in 100,000 files. A path may be 1,024 bytes and 32 names deep, with 255 bytes in a name.
+A translator may have 1,000 clients, and each of those 200 examples and 2,000 folders. A folder may have 50 languages, and 5,000 translations in all. A file may take 256 MiB, and an account may upload 3 GiB in 100,000 files. A path may be 1,024 bytes and 32 names deep, with 255 bytes in a name. An account's plans and deliveries are worked out two at a time, and one that has waited 20 seconds for its turn gets 429 and `busy`.
 
 ## What's proved, and what's only tested
 NOTES.md lists the rules. The proofs take the store and the other libraries on trust, and they cover the calls that finish without a panic.
@@ -113,4 +113,4 @@ These stop at what's planned and saved. That a route accepts a valid request, sa
 - The server's plans, refusals and downloads agree with a plain model over drawn steps, and no step for one client changes another's replies (src/model.tests).
 - No route shows another client's data, and a client's replies don't depend on the translator's examples until a folder is delivered.
 - A delivery is whole or absent after a crash, a full disk or a race with another request.
-- The largest folder and the largest file go through the built server (test/largest.py).
+- The largest folders and the largest file go through the built server (test/largest.py), and a burst of one account's plans doesn't use up its memory (test/burst.py).

@@ -27,10 +27,10 @@ pub fn add_routes(edit router: http.Router<Text>) {
 // Delivering a folder again does nothing, so it's safe to retry.
 fn deliver(caller: SignedIn<Text>, request: Request, client: Str, folder: Str) -> Response {
   // Every other writer waits for a change, so the recipes are searched and applied before it.
-  pending: Plan? = database.read(request, state => {
+  pending: Plan? = plan.in_turn(caller, () => database.read(request, state => {
     viewer = access.viewer_for(state, caller, client, :translator)
     if state.has_delivery(client, folder) { none } else { plan.make(state, viewer, folder) }
-  })
+  }))
 
   planned = pending else return http.empty(204)
   database.write(request, caller, (state, tx) => {

@@ -7,6 +7,7 @@ import time
 import server/attachments { File }
 import server/http { Request, Response, Rest, SignedIn }
 import server/private_rows { Private }
+import server/slots
 import server/store
 import server/verbs { Verbs }
 import ./access { Viewer }
@@ -20,6 +21,8 @@ import ./naming/paths { FilePath }
 import ./naming/recipe { Example, Facts }
 import ./state { database, Folder, Source, State }
 import ./taken { Deliveries }
+
+const max_plans_at_once = 2
 
 pub fn add_routes(edit router: http.Router<Text>) {
   // The largest plan takes a second or two, which is more than a request usually gets.
@@ -188,10 +191,15 @@ fn Entry.view(self, answer: Answer) -> EntryView {
 }
 
 fn show(caller: SignedIn<Text>, request: Request, client: Str, folder: Str) -> PlanView {
-  database.read(
-    request,
-    state => make(state, access.viewer_for(state, caller, client, :translator), folder).view(),
-  )
+  in_turn(caller, () => database.read(request, state => {
+    make(state, access.viewer_for(state, caller, client, :translator), folder).view()
+  }))
+}
+
+// Each account has its own slots, so one that asks for many plans only keeps itself waiting.
+pub fn in_turn<R>(caller: SignedIn<Text>, work: fn() -> R fails error.Error) -> R {
+  slots.run_when_free("plans of {caller.id}", () => max_plans_at_once, 20s, work)
+    else fail error.new(429, "your other plans are still being worked out", code: "busy")
 }
 
 data Choice is Json { path: FilePath }
