@@ -12,8 +12,9 @@ import ./state { database, Folder, Label, Languages, State }
 const max_folders = 2_000
 
 // For a route that saves or removes all of a folder's files, which can take over a second. Unless a
-// route has a time limit of its own, its change is stopped by then.
-pub const whole_folder = http.Options { time_limit: 1m }
+// route has a time limit of its own, its change is stopped by then. The whole request may use 40
+// times `cpu`.
+pub const whole_folder = http.Options { time_limit: 1m, cpu: 1s }
 
 pub fn add_routes(edit router: http.Router<Text>) {
   router.write("POST /clients/:client/folders", create)
