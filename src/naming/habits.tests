@@ -87,6 +87,16 @@ test "a French file isn't called Deutsch without asking" {
   expect question(examples, file("Gamma.md", "fr")).reason == :new_language
 }
 
+test "nor when the examples are for two kinds of German" {
+  examples = [
+    example("Alpha.md", "Deutsch/Alpha.md", "de-DE"),
+    example("Beta.txt", "Deutsch/Beta.txt", "de-AT"),
+  ]
+  expect learn(examples).name(file("Gamma.md", "de-CH")) == :path("Deutsch/Gamma.md")
+  expect learn(examples).name(file("Gamma.md", "fr"))
+    == :ask(Question { reason: :new_language, choices: ["Deutsch/Gamma.md"] })
+}
+
 test "a recipe can't spell a way out of the folder, or a name that's too long" {
   examples = [example("Alpha one.md", "Alpha one/x"), example("Beta.txt", "Beta/x")]
   expect question(examples, file("...md")) == Question { reason: :invalid_path }
