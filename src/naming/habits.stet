@@ -194,12 +194,19 @@ pub spec fn is_right(answer: Answer, examples: [Example], facts: Facts) -> Bool 
   }
 }
 
-// All of the examples are for one other language.
-pub spec fn is_unmet(language: Language, examples: [Example]) -> Bool {
-  every example in examples {
+// All of the examples are for one other tag, or share a language, script or region that this lacks.
+pub spec fn is_unmet(target: Language, examples: [Example]) -> Bool {
+  (every example in examples {
     example.facts.target_language == examples[0].facts.target_language
-      and example.facts.target_language != language
-  }
+      and example.facts.target_language != target
+  })
+    or any subtag: Text {
+      all_have(subtag, examples) and not language.subtags(target).has(subtag)
+    }
+}
+
+spec fn all_have(subtag: Text, examples: [Example]) -> Bool {
+  every example in examples { language.subtags(example.facts.target_language).has(subtag) }
 }
 
 pub proof fn every_answer_is_right(examples: [Example], facts: Facts) {

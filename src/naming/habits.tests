@@ -97,6 +97,33 @@ test "nor when the examples are for two kinds of German" {
     == :ask(Question { reason: :new_language, choices: ["Deutsch/Gamma.md"] })
 }
 
+// What a client might call each one's language, script and region, if its tag has them. No piece
+// spells these.
+table Audience | tag: Language | names: [Str; 3] {
+  german       | "de"          | ["Deutsch", "", ""]
+  austrian     | "de-AT"       | ["Deutsch", "", "Austria"]
+  swiss_german | "de-CH"       | ["Deutsch", "", "Swiss"]
+  swiss_french | "fr-CH"       | ["French", "", "Swiss"]
+  mainland     | "zh-Hans-CN"  | ["Chinese", "Simplified", "Mainland"]
+  taiwanese    | "zh-Hant-TW"  | ["Chinese", "Traditional", "Taiwan"]
+  hong_kong    | "zh-Hant-HK"  | ["Chinese", "Traditional", "Hong Kong"]
+}
+
+test "no file is put under another language's, script's or region's name" {
+  (kind, first, second) = (each(0..3), each(Audience.all), each(Audience.all))
+  if first.names[kind] == "" or second.names[kind] == "" { return }
+  learned = learn([
+    example("Alpha.md", FilePath("{first.names[kind]}/Alpha.md"), first.tag),
+    example("Beta.txt", FilePath("{second.names[kind]}/Beta.txt"), second.tag),
+  ])
+
+  for new in Audience.all {
+    if learned.name(file("Gamma.md", new.tag)) is :path(path) {
+      expect path == "{new.names[kind]}/Gamma.md"
+    }
+  }
+}
+
 test "a recipe can't spell a way out of the folder, or a name that's too long" {
   examples = [example("Alpha one.md", "Alpha one/x"), example("Beta.txt", "Beta/x")]
   expect question(examples, file("...md")) == Question { reason: :invalid_path }

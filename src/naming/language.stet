@@ -20,6 +20,9 @@ fn is_region(part: [u8]) -> Bool {
   part is ['A'..='Z', 'A'..='Z'] | ['0'..='9', '0'..='9', '0'..='9']
 }
 
+// For zh-Hant-TW these are its language zh, its script Hant and its region TW.
+pub fn subtags(tag: Language) -> List<Text> { tag.split('-').map(part => Text(part)) }
+
 // For de-AT these are de-AT, de_AT, de, AT, deu and ger.
 pub type Code = tag | locale | language | region | iso3 | iso3b
 
