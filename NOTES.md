@@ -18,7 +18,7 @@
 ## Other rules
 - An example that no recipe can explain along with the active ones is refused, and so is restoring one. Retire the old examples when a client's habits change.
 - If the examples are too repetitive to search in full, a new one is accepted unchecked, and every file without a chosen path is asked about. A part of the search is never trusted.
-- The translator is also asked if a recipe copies a part that the file lacks, or if all of the examples are for one other language, whose name might be fixed text.
+- The translator is also asked if a recipe copies a part that the file lacks, or if all of the examples are for one other language, script or region, whose name might be fixed text. So examples for de-DE and de-AT name a de-CH file but not a French one, and examples for de alone name only de.
 - A path that all the recipes agree on is used, even if the file is unlike the examples. If every example drops a final `_EN`, then `Plain notes.docx` loses its last word too. The plan shows this before delivery.
 - A path that's chosen by hand overrides the recipes for that one file and language, and teaches them nothing. It's kept if the source is replaced.
 - Two paths clash if they differ only in case or in spaces around a name, or if one would be the other's folder. Within one folder, both files are held.

@@ -86,7 +86,7 @@ NOTES.md lists the rules. The proofs take the store and the other libraries on t
 **Proved of recipes,** where a recipe is any row of the program's pieces
 - The recipe that's learned from some examples reproduces each of them exactly.
 - When recipes give a file a path without a question, every recipe that reproduces the examples gives it that same path. The search leaves out no piece.
-- If all of those recipes spell the same usable path, they give it to the file, unless there are no examples, they're all for one other language, or the search ran out of steps.
+- If all of those recipes spell the same usable path, they give it to the file, unless there are no examples, they're all for one other language, script or region, or the search ran out of steps.
 - The check of a new or restored example refuses it only if no recipe explains it along with the active ones.
 
 These stop at the pieces. That they're the ones in the table above, and what each spells, are only tested. So is that ordinary examples don't make the search run out of steps.

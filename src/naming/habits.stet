@@ -17,7 +17,7 @@ pub table Reason   | advice: Str {
   too_many_recipes | "The examples are too repetitive to search. Add one with more varied names."
   recipes_disagree | "The recipes give different paths. Add this file as an example."
   missing_part     | "A recipe copies a part that this file lacks. Add it as an example, or choose its path."
-  new_language     | "Every example is for one other language. Add this file as an example."
+  new_language     | "Every example is for one other language, script or region. Add this file as an example."
   invalid_path     | "The recipes give a path that can't be used. Choose this file's path."
   path_taken       | "Another file has this path. Choose a path for one of them, or mend the examples."
 }
@@ -39,6 +39,8 @@ pub type Recipes {
   unseen: List<Piece>,
   // The target language, if every example has the same one.
   sole_language: Language?,
+  // The language, script or region that's in every example's target.
+  shared_subtags: List<Text>,
   pub readonly plainest: List<Piece>,
 }
 
@@ -76,10 +78,20 @@ pub fn learn(examples: [Example]) -> Habits {
   picked = pick_plainest(all, candidates, first.delivery)
   plainest = picked.map(at => pieces[at])
   proof solution_reproduces(all.puzzle, pieces, examples, picked, plainest)
-  language = first.facts.target_language
-  is_sole = examples.all(example => example.facts.target_language == language)
-  sole_language: Language? = if is_sole { language } else { none }
-  :learned(Recipes { lattice: all, pieces, unseen, sole_language, plainest })
+  target = first.facts.target_language
+  is_sole = examples.all(example => example.facts.target_language == target)
+  sole_language: Language? = if is_sole { target } else { none }
+  shared_subtags = subtags_in_all(examples)
+  :learned(Recipes { lattice: all, pieces, unseen, sole_language, shared_subtags, plainest })
+}
+
+fn subtags_in_all(examples: [Example]) -> List<Text> {
+  require not examples.is_empty()
+  claim every subtag: Text { result.has(subtag) == all_have(subtag, examples) }
+
+  language.subtags(examples[0].facts.target_language).filter(subtag => {
+    examples.all(example => language.subtags(example.facts.target_language).has(subtag))
+  })
 }
 
 // What a recipe for this example could be made of.
@@ -201,12 +213,12 @@ pub spec fn is_unmet(target: Language, examples: [Example]) -> Bool {
       and example.facts.target_language != target
   })
     or any subtag: Text {
-      all_have(subtag, examples) and not language.subtags(target).has(subtag)
+      all_have(subtag, examples) and not language.has_subtag(target, subtag)
     }
 }
 
 spec fn all_have(subtag: Text, examples: [Example]) -> Bool {
-  every example in examples { language.subtags(example.facts.target_language).has(subtag) }
+  every example in examples { language.has_subtag(example.facts.target_language, subtag) }
 }
 
 pub proof fn every_answer_is_right(examples: [Example], facts: Facts) {
@@ -229,9 +241,9 @@ fn Recipes.name(self, facts: Facts) -> Answer {
   }
 
   claim match result {
-    :path(_) => not @is_new_language(facts.target_language)
+    :path(_) => not @has_not_met(facts.target_language)
     :ask(question) => match question.reason {
-      :new_language => @is_new_language(facts.target_language)
+      :new_language => @has_not_met(facts.target_language)
       :recipes_disagree | :missing_part | :invalid_path => every text: Text {
         if @agree_on(text, facts) { paths.read(text) is none }
       }
@@ -257,9 +269,12 @@ fn Recipes.name(self, facts: Facts) -> Answer {
 }
 
 // With examples in just one language, a word for it such as "Deutsch" passes for fixed text, and
-// every recipe would agree to put it on a French file.
-fn Recipes.is_new_language(self, language: Language) -> Bool {
-  @sole_language is some(sole) and sole != language
+// every recipe would agree to put it on a French file. So does a word for a script or a region.
+fn Recipes.is_new_language(self, target: Language) -> Bool {
+  claim result == @has_not_met(target)
+
+  (@sole_language is some(sole) and sole != target)
+    or not @shared_subtags.all(subtag => language.subtags(target).has(subtag))
 }
 
 // Returns some of the different texts that the recipes spell, and more than one if they differ.

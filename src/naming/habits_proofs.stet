@@ -77,8 +77,13 @@ spec fn Recipes.are_all_for(self, examples: [Example]) -> Bool {
 // Nothing is kept that the examples don't bear out. The plainest has room for one more piece.
 spec fn Recipes.are_only_for(self, examples: [Example]) -> Bool {
   (every piece in @unseen { is_always_blank(piece, examples) })
-    and (every language: Language { @is_new_language(language) == is_unmet(language, examples) })
+    and (every target: Language { @has_not_met(target) == is_unmet(target, examples) })
     and @plainest.size < 1 << 48
+}
+
+spec fn Recipes.has_not_met(self, target: Language) -> Bool {
+  (@sole_language is some(sole) and sole != target)
+    or any subtag in @shared_subtags { not language.has_subtag(target, subtag) }
 }
 
 spec fn texts_for(pieces: [Piece], facts: Facts) -> [Text?] {

@@ -23,6 +23,11 @@ fn is_region(part: [u8]) -> Bool {
 // For zh-Hant-TW these are its language zh, its script Hant and its region TW.
 pub fn subtags(tag: Language) -> List<Text> { tag.split('-').map(part => Text(part)) }
 
+pub spec fn has_subtag(tag: Language, subtag: Text) -> Bool {
+  opaque
+  subtags(tag).has(subtag)
+}
+
 // For de-AT these are de-AT, de_AT, de, AT, deu and ger.
 pub type Code = tag | locale | language | region | iso3 | iso3b
 
