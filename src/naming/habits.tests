@@ -142,6 +142,11 @@ test "examples that are too repetitive are asked about, and not searched in part
 
 expect shown([example("Guide.md", "delivery/Guide_de.md")]) == `delivery/{stem}_{target}{.ext}`
 
+test "a name in capitals doesn't pass for fixed text because of its accents" {
+  examples = [example("Μαΐου.txt", "ΜΑ\u{3aa}\u{301}ΟΥ.txt")]
+  expect learn(examples).name(file("Terms.txt")) is :ask(Question { reason: :recipes_disagree, .. })
+}
+
 test "last year's 26 doesn't pass for fixed text" {
   examples = [
     example("Alpha.md", "Alpha_26.md", "de", "2026-03-05"),
