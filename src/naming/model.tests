@@ -87,8 +87,8 @@ pub fn Sample.pieces(self) -> Map<Text, Text?> {
   var all = Map<Text, Text?>()
   for label, text in plain {
     all["\{{label}}"] = text
-    all["\{{label}:lower}"] = text.map(it => unicode.lower(it))
-    all["\{{label}:upper}"] = text.map(it => unicode.upper(it))
+    all["\{{label}:lower}"] = text.map(it => unicode.nfc(unicode.lower(it)))
+    all["\{{label}:upper}"] = text.map(it => unicode.nfc(unicode.upper(it)))
   }
 
   all
@@ -144,6 +144,7 @@ pub table Word | text: Str {
   guide        | "Guide"
   three        | "03"
   accented     | "Éß"
+  greek        | "ΐ"
   letter       | "a"
 }
 

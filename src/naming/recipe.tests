@@ -80,3 +80,17 @@ test "each month has its name" {
   expect dates.map(date => spell_date(date, :month)).join(" ")
     == "January February March April May June July August September October November December"
 }
+
+// Examples are stored in this form, so a piece that spelled another could match none of them.
+test "a piece spells a letter as a stored path does, in either case" {
+  casing = each(Casing.all)
+  for code in 0x41..0x2200 {
+    letter = Char.of(u32(code)) else panic("surrogates come later")
+    for accent in ["", "\u{301}", "\u{30c}"] {
+      source = paths.read("x{letter}{accent}") else continue
+      text = Piece.copied(:words(:all_but(0, 0)), casing).spell(file(source))
+        else panic("every file has a stem")
+      expect paths.read(text) == text
+    }
+  }
+}
