@@ -114,13 +114,14 @@ pub spec fn all_give(examples: [Example], facts: Facts, path: FilePath) -> Bool 
   }
 }
 
-// Returns none if the file lacks the part that this copies, such as a third word.
+// Returns none if the file lacks the part that this copies, such as a third word. A change of case
+// can part a letter from its accent, and the examples' paths have them composed.
 pub fn Piece.spell(self, facts: Facts) -> Text? {
   match self {
     :fixed(char) => "{char}"
     :copied(part, :unchanged) => part.spell(facts)
-    :copied(part, :lower) => unicode.lower(try part.spell(facts))
-    :copied(part, :upper) => unicode.upper(try part.spell(facts))
+    :copied(part, :lower) => unicode.nfc(unicode.lower(try part.spell(facts)))
+    :copied(part, :upper) => unicode.nfc(unicode.upper(try part.spell(facts)))
   }
 }
 
