@@ -45,6 +45,14 @@ test "the client gets every file in every language, at the paths that they like"
   })
 }
 
+test "a path that no address can have isn't accepted" {
+  with_server(() => {
+    pair = taught_pair()
+    folder = pair.translated_folder(["a.md"])
+    expect pair.translator.put("{folder}/paths/de/a.md", `{"path":"..;old/a.md"}`).status() == 400
+  })
+}
+
 test "nothing is delivered while a question is open or a translation is missing" {
   with_server(() => {
     pair = new_pair()
