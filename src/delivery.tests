@@ -1,3 +1,4 @@
+import json
 import tasks
 import server/scenarios { power_loss, start }
 import ./scenes { Pair, new_pair, take_on, with_server }
@@ -50,6 +51,31 @@ test "a path that no address can have isn't accepted" {
     pair = taught_pair()
     folder = pair.translated_folder(["a.md"])
     expect pair.translator.put("{folder}/paths/de/a.md", `{"path":"..;old/a.md"}`).status() == 400
+  })
+}
+
+// Each of these means something in an address.
+const marks: List<Text> = [".", ";", "%2e", "%2f", "?#", " ", "+&="]
+
+test "whatever path is accepted, the client can collect the file at it" {
+  set_time_limit(2m)
+  first = each(marks)
+  with_server(() => {
+    pair = taught_pair()
+    folder = pair.translated_folder(["a.md"])
+    var wanted: List<Text> = ["a_de.md: a.md in de", "a_fr.md: a.md in fr"]
+    for at, rest in marks.flat_map(second => marks.map(third => second + third)) {
+      pair.translate(folder, "{at}.md")
+      chosen = "{at}/{first}{rest}x/a"
+      body = json.object().put("path", chosen).finish()
+      status = pair.translator.put("{folder}/paths/de/{at}.md", body).status()
+      expect status == 204 or (status == 400 and chosen.contains(".;"))
+      wanted.push("{if status == 204 { chosen } else { "{at}_de.md" }}: {at}.md in de")
+      wanted.push("{at}_fr.md: {at}.md in fr")
+    }
+
+    expect pair.deliver(folder).status() == 204
+    expect pair.collect(folder) == wanted.sorted()
   })
 }
 
