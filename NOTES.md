@@ -22,7 +22,7 @@
 - A path that all the recipes agree on is used, even if the file is unlike the examples. If every example drops a final `_EN`, then `Plain notes.docx` loses its last word too. The plan shows this before delivery.
 - A path that's chosen by hand overrides the recipes for that one file and language, and teaches them nothing. It's kept if the source is replaced.
 - Two paths clash if they differ only in case or in spaces around a name, or if one would be the other's folder. Within one folder, both files are held.
-- Paths are put in Unicode's composed form (NFC). A name can't end in a dot or a space, or have a control character.
+- Paths are put in Unicode's composed form (NFC). A name can't end in a dot or a space, or have a control character. Nor can a part of it between semicolons be `.` or `..`, as in `..;old`.
 - A folder's date is the day that it's made, in UTC, unless one is given. Its languages can't be changed.
 - A source can't be replaced or deleted while it has a translation.
 - A client can see which translations exist, but can't read one until it's delivered.

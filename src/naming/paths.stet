@@ -33,7 +33,16 @@ fn is_name(name: Str) -> Bool {
 }
 
 // Some systems send "é" as two characters, and the same name has to match however it came.
-pub fn read(text: Str) -> FilePath? { FilePath.of(unicode.nfc(text)) }
+pub fn read(text: Str) -> FilePath? {
+  path = try FilePath.of(unicode.nfc(text))
+  if fits_in_address(path) { path } else { none }
+}
+
+// The router takes "..;x" for "..", as some servers do, so such a file couldn't be downloaded.
+// This isn't in FilePath's own rule, which the paths that are already stored have to pass.
+fn fits_in_address(path: Str) -> Bool {
+  path.split_in(ascii_set("/;")).all(part => part != "." and part != "..")
+}
 
 // Returns the folders, with their final slash, and the file's own name.
 pub fn split(path: Str) -> (Str, Str) {

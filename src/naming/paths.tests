@@ -8,6 +8,8 @@ test "a path can't lead out of its folder, or have two spellings" {
     "../a",
     "a/../b",
     "./a",
+    "..;x/a",
+    "a;.;b",
     `..\a`,
     "C:a",
     "a.",
@@ -18,7 +20,7 @@ test "a path can't lead out of its folder, or have two spellings" {
 }
 
 test "ordinary names are kept as they are" {
-  good = each("a", ".profile", "Q3 report (final).docx", "docs/手册.pdf", "a..b/c")
+  good = each("a", ".profile", "Q3 report (final).docx", "docs/手册.pdf", "a..b/c", "Co.; Ltd;.md")
   expect read(good) == good
 }
 
