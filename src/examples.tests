@@ -1,4 +1,5 @@
 import tasks
+import unicode
 import server/scenarios
 import ./scenes { Pair, new_pair, take_on, with_server }
 
@@ -62,5 +63,12 @@ test "a bad path or language is refused by its field's name" {
     pair = new_pair()
     expect pair.add_example("a", "../a").text_at("field") == "delivery"
     expect pair.add_example("a", "a", "German").text_at("field") == "target_language"
+  })
+}
+
+test "a long Korean name from a Mac can be an example" {
+  with_server(() => {
+    name = unicode.nfd("한글".repeat(15) + ".hwp")
+    expect new_pair().add_example(name, name).status() == 201
   })
 }
