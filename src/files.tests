@@ -1,5 +1,7 @@
+import json
+import unicode
 import server/scenarios { power_loss, start }
-import ./scenes { new_pair, with_server }
+import ./scenes { new_pair, take_on, with_server }
 
 with scenarios
 
@@ -17,6 +19,33 @@ test "a source is kept byte for byte through a power loss, however its name is s
     expect pair.translator.get("{folder}/sources").text_at("sources.0.path") == "a b/é.bin"
     expect pair.translator.get("{folder}/sources/a%20b/%C3%A9.bin").bytes() == contents
     expect pair.client.put("{folder}/sources/C:evil", "", :text).status() == 400
+  })
+}
+
+test "every route takes the same paths, however they're spelled" {
+  (path, is_usable) = each(
+    ("é".repeat(127) + "a", true),
+    ("é".repeat(128), false),
+    ("{"é".repeat(101)}a/".repeat(5) + "éé", true),
+    ("{"é".repeat(101)}a/".repeat(5) + "ééa", false),
+    ("a:é", false),
+  )
+
+  spelled = if each(false, true) { unicode.nfd(path) } else { path }
+  with_server(() => {
+    pair = new_pair()
+    folder = pair.new_folder()
+    pair.translate(folder, "a")
+    address = spelled.percent_encode(ascii_set("/ae"))
+    choice = json.object().put("path", spelled).finish()
+    statuses = [
+      pair.client.put("{folder}/sources/{address}", "", :text).status(),
+      pair.translator.put("{folder}/paths/de/a", choice).status(),
+      pair.add_example(spelled, "b").status(),
+      take_on(pair.translator, "bolt").add_example("b", spelled).status(),
+    ]
+
+    expect statuses == if is_usable { [204, 204, 201, 201] } else { [400, 400, 400, 400] }
   })
 }
 
