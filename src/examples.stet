@@ -6,9 +6,9 @@ import server/http { Created, Reply, Request, Response, SignedIn }
 import server/private_rows { Private }
 import server/verbs { Verbs }
 import ./access { Viewer }
+import ./files
 import ./naming/habits { Reason }
 import ./naming/language { Language }
-import ./naming/paths { FilePath }
 import ./naming/recipe { Example, Facts }
 import ./state { database, SavedExample, State }
 
@@ -117,8 +117,8 @@ fn view(id: Str, saved: SavedExample) -> ExampleView {
 }
 
 data NewExample is Json {
-  source: FilePath,
-  delivery: FilePath,
+  source: Text,
+  delivery: Text,
   source_language: Language,
   target_language: Language,
   date: time.Date,
@@ -126,8 +126,8 @@ data NewExample is Json {
 
 fn create(caller: SignedIn<Text>, request: Request, client: Str, new: NewExample) -> Response {
   NewExample { source_language, target_language, date, .. } = new
-  source = error.check_field("source", paths.read(new.source), "isn't a usable path")
-  delivery = error.check_field("delivery", paths.read(new.delivery), "isn't a usable path")
+  source = files.path_in_field("source", new.source)
+  delivery = files.path_in_field("delivery", new.delivery)
   facts = Facts { source, source_language, target_language, date }
   saved = SavedExample { example: Example { facts, delivery }, is_active: true }
 

@@ -51,6 +51,15 @@ pub fn path_in(rest: Rest) -> FilePath {
     else fail error.bad_request("that isn't a usable file path", code: "bad_path")
 }
 
+// A body's field is plain text until here, since a path's size only counts once it's composed.
+pub fn path_in_field(field: Str, text: Str) -> FilePath {
+  error.check_field(
+    field,
+    paths.read(text),
+    "must be a relative path such as docs/guide.docx, with no colon or backslash",
+  )
+}
+
 fn find(state: State, viewer: Viewer, folder: Str, path: FilePath) -> Source? {
   viewer.open(try state.sources.get((viewer.client(), folder, path)))
 }

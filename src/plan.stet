@@ -202,7 +202,7 @@ pub fn in_turn<R>(caller: SignedIn<Text>, work: fn() -> R fails error.Error) -> 
     else fail error.new(429, "your other plans are still being worked out", code: "busy")
 }
 
-data Choice is Json { path: FilePath }
+data Choice is Json { path: Text }
 
 // For a file that no recipe could explain, or one of two that a correct recipe gives the same path.
 fn choose_path(
@@ -215,7 +215,7 @@ fn choose_path(
   choice: Choice,
 ) -> Response {
   path = files.path_in(rest)
-  chosen = error.check_field("path", paths.read(choice.path), "isn't a usable path")
+  chosen = files.path_in_field("path", choice.path)
   database.write(request, caller, (state, tx) => {
     viewer = access.writer_for(state, tx, client, :translator)
     var source = files.find_to_translate(state, viewer, folder, path, language)
