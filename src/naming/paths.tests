@@ -15,6 +15,7 @@ test "a path can't lead out of its folder, or have two spellings" {
     "a.",
     "a /b",
     "a\nb",
+    "a\u{9b}2J",
   )
   expect read(bad) is none
 }
