@@ -25,6 +25,14 @@ test "ordinary names are kept as they are" {
   expect read(good) == good
 }
 
+test "a character is refused just if it's a control character, a colon or a backslash" {
+  for code in 0..0x2100 {
+    char = Char.of(u32(code)) else panic("surrogates come later")
+    is_refused = unicode.category(char) is :control or char is ':' | '\\'
+    expect (code, read("a{char}b") is none) == (code, is_refused)
+  }
+}
+
 test "sizes are limited" {
   expect read("a".repeat(255)) is not none and read("a".repeat(256)) is none
   expect read("a/".repeat(31) + "a") is not none and read("a/".repeat(32) + "a") is none
