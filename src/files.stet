@@ -46,9 +46,10 @@ pub fn add_routes(edit router: http.Router<Text>) {
   )
 }
 
-pub fn path_in(rest: Rest) -> FilePath {
-  paths.read(rest.text)
-    else fail error.bad_request("that isn't a usable file path", code: "bad_path")
+pub fn path_in(rest: Rest) -> FilePath { paths.read_existing(rest.text) else fail bad_path() }
+
+fn bad_path() -> error.Error {
+  error.bad_request("that isn't a usable file path", code: "bad_path")
 }
 
 // A body's field is plain text until here, since a path's size only counts once it's composed.
@@ -103,7 +104,7 @@ fn upload_source(
   folder: Str,
   rest: Rest,
 ) {
-  path = path_in(rest)
+  path = paths.read(rest.text) else fail bad_path()
   attachments.receive(
     request,
     rules.caller(caller),

@@ -29,6 +29,7 @@ test "every route takes the same paths, however they're spelled" {
     ("{"é".repeat(101)}a/".repeat(5) + "éé", true),
     ("{"é".repeat(101)}a/".repeat(5) + "ééa", false),
     ("a:é", false),
+    ("a\u{85}é", false),
   )
 
   spelled = if each(false, true) { unicode.nfd(path) } else { path }

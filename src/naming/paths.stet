@@ -31,15 +31,22 @@ fn is_name(name: Str) -> Bool {
 }
 
 // Some systems send "é" as two characters, and the same name has to match however it came.
+pub fn read_existing(text: Str) -> FilePath? { FilePath.of(unicode.nfc(text)) }
+
+// Reads a path that's to be stored. A further limit goes here and not in FilePath, so that the
+// files that are already stored can still be loaded and found.
 pub fn read(text: Str) -> FilePath? {
-  path = try FilePath.of(unicode.nfc(text))
-  if fits_in_address(path) { path } else { none }
+  path = try read_existing(text)
+  if fits_in_address(path) and not has_control_character(path) { path } else { none }
 }
 
 // The router takes "..;x" for "..", as some servers do, so such a file couldn't be downloaded.
-// This isn't in FilePath's own rule, which the paths that are already stored have to pass.
 fn fits_in_address(path: Str) -> Bool {
   path.split_in(ascii_set("/;")).all(part => part != "." and part != "..")
+}
+
+fn has_control_character(path: Str) -> Bool {
+  path.chars.any(char => unicode.category(char) is :control)
 }
 
 // Returns the folders, with their final slash, and the file's own name.
