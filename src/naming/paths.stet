@@ -5,7 +5,9 @@ const max_path_bytes = 1_024
 const max_name_bytes = 255
 const max_depth = 32
 
-pub type FilePath = Text where is_file_path(it)
+pub type FilePath = Text
+  where is_file_path(it),
+    "must be a relative path such as docs/guide.docx, with no colon or backslash"
 
 fn is_file_path(text: Str) -> Bool {
   // It doesn't start at the root or at a drive, and none of its steps goes up.
