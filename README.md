@@ -113,4 +113,4 @@ These stop at what's planned and saved. That a route accepts a valid request, sa
 - The server's plans, refusals and downloads agree with a plain model over drawn steps, and no step for one client changes another's replies (src/model.tests).
 - No route shows another client's data, and a client's replies don't depend on the translator's examples until a folder is delivered.
 - A delivery is whole or absent after a crash, a full disk or a race with another request.
-- The largest folders and the largest file go through the built server (test/largest.py), and a burst of one account's plans doesn't use up its memory (test/burst.py).
+- The most clients and folders, the largest folders and the largest file go through the built server (test/largest.py), and a burst of one account's plans doesn't use up its memory (test/burst.py).

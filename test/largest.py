@@ -9,6 +9,8 @@ from urllib.parse import quote
 sys.dont_write_bytecode = True
 from served import call, sign_up, start_server
 
+MAX_CLIENTS = 1000
+MAX_FOLDERS = 2000
 MAX_EXAMPLES = 200
 LANGUAGES = [first + second for first in "bcdfg" for second in "abcdefghij"]
 MAX_TRANSLATIONS = 5000
@@ -88,6 +90,26 @@ def deliver_largest_file():
     return folder, {"Film.mp4": contents}
 
 
+def add_most_clients_and_folders():
+    busy = sign_up("busy")
+    new_client = {"name": "Acme", "account": "acme"}
+    ids = [call(busy, "POST", "/clients", new_client, 201)["id"] for _ in range(MAX_CLIENTS)]
+    call(busy, "POST", "/clients", new_client, 409)
+
+    listed, page = [], {"next": ""}
+    while "next" in page:
+        page = call(busy, "GET", f"/clients?from={page['next']}")
+        listed += [row["id"] for row in page["clients"]]
+    assert sorted(listed) == sorted(ids)
+
+    folders = f"/clients/{ids[0]}/folders"
+    body = {"name": "Job", "source_language": "en", "target_languages": LANGUAGES}
+    for _ in range(MAX_FOLDERS):
+        call(client, "POST", folders, body, 201)
+    call(client, "POST", folders, body, 409)
+    assert len(call(client, "GET", folders)["folders"]) == MAX_FOLDERS
+
+
 def collect_and_delete(folder, expected):
     files = call(client, "GET", f"{folder}/delivery")["files"]
     assert [file["path"] for file in files] == sorted(expected)
@@ -103,6 +125,7 @@ server = start_server()
 try:
     translator, client = sign_up("tara"), sign_up("acme")
     acme = "/clients/" + call(translator, "POST", "/clients", {"name": "Acme", "account": "acme"}, 201)["id"]
+    add_most_clients_and_folders()
     add_most_examples()
 
     # One folder has the most languages, and the other has the most sources.
