@@ -6,6 +6,12 @@
 - **How short is a "short" recipe?** Its pieces are whole words, folders, codes and parts of dates, and their number isn't capped. A cap could drop the right recipe and leave a wrong one unopposed.
 - **Which date goes in a name?** The folder's `date`, and not the day of delivery, so a path that the translator has looked over doesn't change at midnight.
 - **Is a delivery folder one download?** Here it's a list of files, each served at its delivery path. There's no zip.
+- **Should a new month or source language be asked about, as a new target language is?** Here it isn't. If every example is from March and ends in `_März`, so does July's file. Asking would cost a question for each client whose first examples share a month.
+- **Should a recipe be able to replace separators?** Here it can't, so `Price list` to `Price_list` and `Terms of use` to `Terms_of_use` are refused together, and such a client's paths are chosen by hand.
+- **Should an example be refused when the search can't check it?** Here it's accepted, even if it contradicts another, and no recipe names a file until the search can finish. Refusing it would be stricter, but could turn away a true example.
+- **Must a path be one that Windows can save?** Here `CON`, `nul.txt` and names with `*?"<>|` are accepted, though Windows refuses them or takes them for devices. Refusing them would turn away sources that other systems allow.
+- **What if a source is replaced while it's being translated?** Here the translation of the old text is accepted, since an upload doesn't say which text it's for. It could be made to name the source's `sha256`.
+- **Who may sign up, and may a client say no?** Here anyone may, and a client can't leave a translator or free the quota that their translated sources take. Nothing limits the number of accounts, so strangers could fill the disk or the memory, or keep the cores busy with plans. The alternative is sign-up by invitation.
 
 ## Rules that must always hold
 1. A recipe that's learned for my client reproduces every one of their active examples exactly.
@@ -21,7 +27,7 @@
 - The translator is also asked if a recipe copies a part that the file lacks, or if all of the examples are for one other language, script or region, whose name might be fixed text. So examples for de-DE and de-AT name a de-CH file but not a French one, and examples for de alone name only de.
 - A path that all the recipes agree on is used, even if the file is unlike the examples. If every example drops a final `_EN`, then `Plain notes.docx` loses its last word too. The plan shows this before delivery.
 - A path that's chosen by hand overrides the recipes for that one file and language, and teaches them nothing. It's kept if the source is replaced.
-- Two paths clash if they differ only in case or in spaces around a name, or if one would be the other's folder. Within one folder, both files are held.
+- Two paths clash if they differ only in case or in spaces around a name, or if one would be the other's folder. Within one folder, both files are held. Case follows Unicode's default rules and not Turkish ones, so `ışık` and `IŞIK` don't clash.
 - Paths are put in Unicode's composed form (NFC). A name can't end in a dot or a space, or have a control character. Nor can a part of it between semicolons be `.` or `..`, as in `..;old`.
 - A folder's date is the day that it's made, in UTC, unless one is given. Its languages can't be changed.
 - A source can't be replaced or deleted while it has a translation.

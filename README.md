@@ -81,7 +81,7 @@ Below, C is `/clients/ID` and F is `C/folders/ID`. A client gets 403 from the tr
 A translator may have 1,000 clients, and each of those 200 examples and 2,000 folders. A folder may have 50 languages, and 5,000 translations in all. A file may take 256 MiB, and an account may upload 3 GiB in 100,000 files. A path may be 1,024 bytes and 32 names deep, with 255 bytes in a name. An account's plans and deliveries are worked out two at a time, and one that has waited 20 seconds for its turn gets 429 and `busy`.
 
 ## What's proved, and what's only tested
-NOTES.md lists the rules. The proofs take the store and the other libraries on trust, and they cover the calls that finish without a panic.
+NOTES.md lists the rules. The proofs take the store and the other libraries on trust, and they cover the calls that finish without a panic, and within their time and memory.
 
 **Proved of recipes,** where a recipe is any row of the program's pieces
 - The recipe that's learned from some examples reproduces each of them exactly.
@@ -97,20 +97,24 @@ These stop at the pieces. That they're the ones in the table above, and what eac
 - A file is held if its path clashes with another in the plan or with one that the client has been given, and only then. Two paths clash if they're the same, or if one would be the other's folder.
 - A plan is only delivered if it has no question and no missing translation, and still fits the folder and the examples. Then each source's translation into each language is saved at its planned path, and no other file is. Such a plan is only refused if it's out of date.
 - A path that's accepted is relative, and has no `..`, backslash or colon to lead it out of its folder.
+- No route makes a plan without waiting for a slot. The limit on slots is only tested.
 
-These stop at what's planned and saved. That a route accepts a valid request, saves what it was sent and replies with what's saved is only tested. So is which differences of case and spacing make two paths the same.
+These stop at what's planned and saved. That a route accepts a valid request, saves what it was sent and replies with what's saved is only tested. Paths are compared with their case and spacing evened out, and that step is only tested too, including that it keeps each folder.
 
 **Proved for every route,** and also checked at every change
 - No route adds to a delivery, edits it or removes part of it, and none changes a delivered folder's sources or translations.
 - No route delivers a file where another's folder is, or inside another file.
 - Only a client's translator changes that client's examples and deliveries, and only those two change the client's folders and files.
 
+These rules don't look at the plan, or at which part of a file's row changes. So it's only tested that no other route delivers a folder, and that a client can't change a translation or a chosen path.
+
 **Checked at every change**
-- The store refuses a second delivered file at one of a client's paths, whatever its case.
+- The store refuses a second delivered file at one of a client's paths, whatever its case (NOTES.md says which letters count as one).
 
 **Only tested**
 - The pieces are those in the table, and spell what a plain model of it does, for files of up to 11 folders and 11 words (src/naming/model.tests). Varied examples settle each one.
 - The server's plans, refusals and downloads agree with a plain model over drawn steps, and no step for one client changes another's replies (src/model.tests).
 - No route shows another client's data, and a client's replies don't depend on the translator's examples until a folder is delivered.
+- A delivered file can be downloaded, whichever of the marks that mean something in an address are in its name.
 - A delivery is whole or absent after a crash, a full disk or a race with another request.
 - The most clients and folders, the largest folders and the largest file go through the built server (test/largest.py), and a burst of one account's plans doesn't use up its memory (test/burst.py).
