@@ -89,7 +89,7 @@ NOTES.md lists the rules. The proofs take the store and the other libraries on t
 - If all of those recipes spell the same usable path, they give it to the file, unless there are no examples, they're all for one other language, script or region, or the search ran out of steps.
 - The check of a new or restored example refuses it only if no recipe explains it along with the active ones.
 
-These stop at the pieces. That they're the ones in the table above, and what each spells, are only tested. So is that ordinary examples don't make the search run out of steps.
+These stop at the pieces. That they're the ones in the table above, and what each spells, are only tested. So are how a tag is split into its language, script and region, and that ordinary examples don't make the search run out of steps.
 
 **Proved of plans and deliveries**
 - A plan has each source once in each wanted language, with its folder's date and languages, and its own translation and chosen path. Each path in it is the translator's choice, or else the recipes'.
