@@ -1,7 +1,8 @@
 import json
+import tasks
 import unicode
-import server/scenarios { power_loss, start }
-import ./scenes { new_pair, take_on, with_server }
+import server/scenarios { TestClient, power_loss, start, wait }
+import ./scenes { Pair, new_pair, take_on, with_server }
 
 with scenarios
 
@@ -92,5 +93,82 @@ test "a deleted folder's files are gone" {
     pair.translate(folder, "a.md")
     expect pair.translator.delete(folder).status() == 204
     expect pair.translator.get("{folder}/sources/a.md").status() == 404
+  })
+}
+
+const old_terms = "Pay in 30 days"
+const new_terms = "Pay in 14 days"
+const old_hash = "9f826f4a12f5cc2092afc318162ff448ae78a26cb187247ca0473b8e045f29c2"
+const new_hash = "c9a1c7afb06e8d42afdb902394733b47160fe673a1cb560cac93bfdbba07cab9"
+
+fn Pair.put_terms(self, folder: Str, text: Str) {
+  expect @client.put("{folder}/sources/Terms.txt", text, :text).status() == 204
+}
+
+fn translate_terms(caller: TestClient, folder: Str, hash: Str, text: Str) -> scenarios.Reply {
+  caller.put("{folder}/translations/de/Terms.txt?source_sha256={hash}", text, :text)
+}
+
+fn is_source_changed(reply: scenarios.Reply) -> Bool {
+  reply.status() == 409 and reply.text_at("error") == "source_changed"
+}
+
+test "a translation of a source's old text is refused, and an earlier one stays" {
+  with_server(() => {
+    pair = new_pair()
+    folder = pair.new_folder()
+    pair.put_terms(folder, old_terms)
+    pair.put_terms(folder, new_terms)
+    expect is_source_changed(translate_terms(pair.translator, folder, old_hash, "30 Tage"))
+    expect pair.translator.get("{folder}/plan").json_at("files.0.translated") == "false"
+    expect translate_terms(pair.translator, folder, new_hash, "14 Tage").status() == 204
+
+    draft = "{folder}/translations/de/Terms.txt"
+    expect is_source_changed(translate_terms(pair.translator, folder, old_hash, "30 Tage"))
+    expect pair.translator.get(draft).body == "14 Tage"
+    expect translate_terms(pair.client, folder, old_hash, "30 Tage").status() == 403
+    expect pair.translator.put(draft, "unchecked", :text).status() == 204
+  })
+}
+
+test "a source that's uploaded again with the same text hasn't changed" {
+  with_server(() => {
+    pair = new_pair()
+    folder = pair.new_folder()
+    pair.put_terms(folder, old_terms)
+    pair.put_terms(folder, old_terms)
+    expect translate_terms(pair.translator, folder, old_hash, "30 Tage").status() == 204
+  })
+}
+
+test "a translation is refused if its source is replaced during the upload" {
+  with_server(() => {
+    pair = new_pair()
+    folder = pair.new_folder()
+    pair.put_terms(folder, old_terms)
+    (reply, _) = tasks.all(
+      () => translate_terms(pair.translator.with_slow_body(10s), folder, old_hash, "30 Tage"),
+      () => {
+        wait(5s)
+        pair.put_terms(folder, new_terms)
+      },
+    )
+
+    expect is_source_changed(reply)
+    expect pair.translator.get("{folder}/translations/de/Terms.txt").status() == 404
+  })
+}
+
+test "a source's hash is 64 lower-case hex digits" {
+  with_server(() => {
+    pair = new_pair()
+    folder = pair.new_folder()
+    pair.put_terms(folder, old_terms)
+    short = old_hash[1..]
+    for hash in ["abc", "", short, "{old_hash}0", "{short}g", old_hash.upper_ascii()] {
+      expect translate_terms(pair.translator, folder, hash, "30 Tage").status() == 400
+    }
+
+    expect pair.translator.get("{folder}/translations/de/Terms.txt").status() == 404
   })
 }
