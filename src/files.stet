@@ -126,6 +126,14 @@ fn upload_source(
   )
 }
 
+type Sha256 = Text
+  where it.size == 64 and it.bytes.all(byte => byte is '0'..='9' | 'a'..='f'),
+    "must be 64 lower-case hex digits"
+
+// Which text a translation is for. An empty value is refused, since it would turn the check off.
+data Original { source_sha256: Sha256? }
+Original is http.Query { null_is_none = false }
+
 fn upload_translation(
   caller: SignedIn<Text>,
   edit out: Stream,
@@ -134,7 +142,13 @@ fn upload_translation(
   folder: Str,
   language: Language,
   rest: Rest,
+  original: Original,
 ) {
+  // A translation that names a hash is only saved beside a source that has it.
+  claim before save(_, _, _, _, source) {
+    if original.source_sha256 is some(named) { source.file.sha256 == named }
+  }
+
   path = path_in(rest)
   attachments.receive(
     request,

@@ -1,7 +1,9 @@
 import json
 import tasks
 import unicode
-import server/scenarios { TestClient, power_loss, start, wait }
+import server/scenarios {
+  TestClient, becomes_true, count_files_containing, power_loss, start, wait,
+}
 import ./scenes { Pair, new_pair, take_on, with_server }
 
 with scenarios
@@ -156,6 +158,66 @@ test "a translation is refused if its source is replaced during the upload" {
 
     expect is_source_changed(reply)
     expect pair.translator.get("{folder}/translations/de/Terms.txt").status() == 404
+  })
+}
+
+test "whatever the client does during an upload, it's judged by the source as it is at the end" {
+  (first, is_deleted) = (each(old_terms, new_terms), each(false, true))
+  last: Text? = each(none, some(Text(old_terms)), some(Text(new_terms)))
+  with_server(() => {
+    pair = new_pair()
+    folder = pair.new_folder()
+    pair.put_terms(folder, first)
+    (reply, _) = tasks.all(
+      () => translate_terms(pair.translator.with_slow_body(10s), folder, old_hash, "30 Tage"),
+      () => {
+        wait(5s)
+        if is_deleted {
+          expect pair.client.delete("{folder}/sources/Terms.txt").status() == 204
+        }
+
+        if last is some(text) { pair.put_terms(folder, text) }
+      },
+    )
+
+    source = pair.client.get("{folder}/sources/Terms.txt")
+    saved = pair.translator.get("{folder}/translations/de/Terms.txt")
+    if source.status() == 404 {
+      expect reply.status() == 404 and saved.status() == 404
+    } else if source.body == old_terms {
+      expect reply.status() == 204 and saved.body == "30 Tage"
+    } else {
+      expect is_source_changed(reply) and saved.status() == 404
+    }
+  })
+}
+
+test "of a translation and a new source that are sent at once, one is refused" {
+  with_server(() => {
+    pair = new_pair()
+    folder = pair.new_folder()
+    pair.put_terms(folder, old_terms)
+    statuses = simulate(only: [], () => tasks.map_index(2, i => {
+      if i == 0 {
+        return translate_terms(pair.translator, folder, old_hash, "30 Tage").status()
+      }
+
+      pair.client.put("{folder}/sources/Terms.txt", new_terms, :text).status()
+    }))
+
+    expect statuses.sorted() == [204, 409]
+  })
+}
+
+test "a refused translation isn't kept on the disk" {
+  with_server(() => {
+    pair = new_pair()
+    folder = pair.new_folder()
+    pair.put_terms(folder, new_terms)
+    expect translate_terms(pair.translator, folder, new_hash, "14 Tage").status() == 204
+    expect is_source_changed(translate_terms(pair.translator, folder, old_hash, "30 Tage"))
+    expect becomes_true(1m, () => count_files_containing("30 Tage") == 0)
+    expect count_files_containing("14 Tage") == 1
   })
 }
 

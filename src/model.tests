@@ -1,7 +1,9 @@
 // Runs drawn steps on the server and on a plain model, for two clients of one translator. The
 // proofs stop at what's saved, so this covers what the routes save and what they send. The model
 // takes a file's name from `habits`, which has a model of its own.
+import codec
 import json
+import sha256
 import server/scenarios { kill, start }
 import ./naming/habits
 import ./naming/language { Language }
@@ -31,6 +33,11 @@ table Target | tag: Language {
   french     | "fr"
 }
 
+// What a source says.
+type Wording = draft | final
+
+fn Wording.hash(self) -> Text { codec.hex(sha256.sha256(@name)) }
+
 // The first two teach {folders}{stem}_{target}{.ext}, and the others a recipe with a date.
 const lessons = [
   samples.example("Guide.docx", "Guide_de.docx"),
@@ -46,8 +53,9 @@ type Step =
   | teach(Lesson)
   | toggle(Lesson)
   | forget(Lesson)
-  | add_source(Name)
+  | add_source(Name, Wording)
   | translate(Name)
+  | translate_wording(Name, Target, Wording)
   | untranslate(Name, Target)
   | choose(Name, Target, Spot)
   | set_date
@@ -56,7 +64,15 @@ type Step =
   | crash
 
 data Taught { id: Text, example: Example, is_active: Bool }
-data Wish { source: FilePath, language: Language, contents: Text? = none, chosen: FilePath? = none }
+
+data Wish {
+  source: FilePath,
+  wording: Wording,
+  language: Language,
+  contents: Text? = none,
+  chosen: FilePath? = none,
+}
+
 data Given { path: Text, contents: Text }
 
 data Job { url: Text, day: Text = "2027-03-01", wishes: List<Wish> = [], given: List<Given> = [] }
@@ -170,13 +186,18 @@ fn Customer.deliver(edit self, which: Which) {
   }
 }
 
-fn Job.add_source(edit self, pair: Pair, source: FilePath) {
+fn Job.add_source(edit self, pair: Pair, source: FilePath, wording: Wording) {
   is_fixed = not @given.is_empty()
     or @wishes.any(wish => wish.source == source and wish.contents is not none)
-  reply = pair.client.put("{@url}/sources/{source.replace(" ", "%20")}", "source", :text)
+  reply = pair.client.put("{@url}/sources/{source.replace(" ", "%20")}", wording.name, :text)
   expect reply.status() == if is_fixed { 409 } else { 204 }
-  if is_fixed or @wishes.any(wish => wish.source == source) { return }
-  for target in Target.all { @wishes.push(Wish { source, language: target.tag }) }
+  if is_fixed { return }
+  for edit wish in @wishes {
+    if wish.source == source { wish.wording = wording }
+  }
+
+  if @wishes.any(wish => wish.source == source) { return }
+  for target in Target.all { @wishes.push(Wish { source, wording, language: target.tag }) }
   @wishes.sort_by(wish => wish.source[..])
 }
 
@@ -199,6 +220,30 @@ fn Job.change(
   expect status == if is_made { 204 } else { 404 }
 }
 
+// Uploads a translation that says which wording it's for.
+fn Job.translate_wording(
+  edit self,
+  pair: Pair,
+  source: FilePath,
+  target: Target,
+  wording: Wording,
+) {
+  contents = "{@url} {source} {target.tag} {wording.name}"
+  file = "{target.tag}/{source.replace(" ", "%20")}?source_sha256={wording.hash()}"
+  reply = pair.translator.put("{@url}/translations/{file}", contents, :text)
+  at = @wishes.find_where(wish => wish.source == source and wish.language == target.tag)
+  match at {
+    _ if not @given.is_empty() => expect reply.text_at("error") == "delivered"
+    none => expect reply.status() == 404
+    some(found) if @wishes[found].wording != wording =>
+      expect reply.status() == 409 and reply.text_at("error") == "source_changed"
+    some(found) => {
+      expect reply.status() == 204
+      @wishes[found].contents = contents
+    }
+  }
+}
+
 // `count` makes each translation differ from every other.
 fn Customer.take_step(edit self, which: Which, step: Step, count: Int) {
   pair = copy @pair
@@ -209,9 +254,9 @@ fn Customer.take_step(edit self, which: Which, step: Step, count: Int) {
     :forget(at) => if at < @taught.size {
       expect pair.translator.delete("{pair.url}/examples/{@taught.remove(at).id}").status() == 204
     }
-    :add_source(name) => @jobs[which].add_source(pair, name.path)
+    :add_source(name, wording) => @jobs[which].add_source(pair, name.path, wording)
     :translate(name) => {
-      @jobs[which].add_source(pair, name.path)
+      @jobs[which].add_source(pair, name.path, :draft)
       for target in Target.all {
         contents = "{url} {name.path} {target.tag} {count}"
         @jobs[which].change(
@@ -225,6 +270,8 @@ fn Customer.take_step(edit self, which: Which, step: Step, count: Int) {
         )
       }
     }
+    :translate_wording(name, target, wording) =>
+      @jobs[which].translate_wording(pair, name.path, target, wording)
     :untranslate(name, target) => @jobs[which].change(
       name.path,
       target,

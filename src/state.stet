@@ -122,6 +122,17 @@ pub State is saved_state.Stored {
       tx.keeps_rule("only a client and their translator change that client's files", own_sources)
     proved require kept_own_sources
 
+    // An upload's hash is checked when it's saved, and this keeps it true afterward.
+    same_text = sources.all_changes(before.sources, ((client, _, _), old_row, new_row) => {
+      (some(old_source), some(new_source)) = (old_row, new_row) else return true
+      viewer = access.writer_for(before, tx, client, :both) catch _ { return false }
+      source = viewer.open(new_source)
+      source.translations.is_empty() or source.file.sha256 == viewer.open(old_source).file.sha256
+    })
+
+    kept_same_text = tx.keeps_rule("a source's text doesn't change under a translation", same_text)
+    proved require kept_same_text
+
     own_deliveries = delivered.all_changes(before.delivered, ((client, _, _, _), _, _) => {
       before.role(tx.user_id, client) == :translator
     })

@@ -60,6 +60,20 @@ test "only a client and their translator change that client's folders and files"
   expect before.allows(user, state => state.sources.put(("c", "f", "a"), source)) == is_allowed
 }
 
+fn put_source(edit state: State, text: Str, is_translated: Bool) {
+  var source = Source { file: fake_file(text) }
+  if is_translated { source.translations["de"] = fake_file() }
+  state.sources.put(("c", "f", "a"), Private("c", source))
+}
+
+test "a source's text doesn't change under a translation" {
+  var before = with_one_client()
+  put_source(edit before, "old", is_translated: each(false, true))
+  expect before.allows("tara", state => put_source(edit state, "old", is_translated: true))
+  expect before.allows("tara", state => put_source(edit state, "new", is_translated: false))
+  expect not before.allows("tara", state => put_source(edit state, "new", is_translated: true))
+}
+
 fn deliver(edit state: State, source: Str, path: FilePath) {
   state.delivered.put(("c", "f", source, "de"), Private("c", Delivered { path, file: fake_file() }))
 }
