@@ -10,7 +10,6 @@
 - **Should a recipe be able to replace separators?** Here it can't, so `Price list` to `Price_list` and `Terms of use` to `Terms_of_use` are refused together, and such a client's paths are chosen by hand.
 - **Should an example be refused when the search can't check it?** Here it's accepted, even if it contradicts another, and no recipe names a file until the search can finish. Refusing it would be stricter, but could turn away a true example.
 - **Must a path be one that Windows can save?** Here `CON`, `nul.txt` and names with `*?"<>|` are accepted, though Windows refuses them or takes them for devices. Refusing them would turn away sources that other systems allow.
-- **What if a source is replaced while it's being translated?** Here the translation of the old text is accepted, since an upload doesn't say which text it's for. It could be made to name the source's `sha256`.
 - **Who may sign up, and may a client say no?** Here anyone may, and a client can't leave a translator or free the quota that their translated sources take. Nothing limits the number of accounts, so strangers could fill the disk or the memory, or keep the cores busy with plans. The alternative is sign-up by invitation.
 
 ## Rules that must always hold
@@ -20,6 +19,7 @@
 4. One client's examples never affect another's paths, and no client sees another's files.
 5. A delivery is complete: it has every source file in every language that was asked for, and it doesn't change afterward.
 6. No path leads out of the delivery folder.
+7. A translation that names its source's hash is only ever saved beside a source with exactly that hash.
 
 ## Other rules
 - An example that no recipe can explain along with the active ones is refused, and so is restoring one. Retire the old examples when a client's habits change.
@@ -31,6 +31,7 @@
 - Paths are put in Unicode's composed form (NFC). A name can't end in a dot or a space, or have a control character. Nor can a part of it between semicolons be `.` or `..`, as in `..;old`.
 - A folder's date is the day that it's made, in UTC, unless one is given. Its languages can't be changed.
 - A source can't be replaced or deleted while it has a translation.
+- Only a source's bytes count toward `source_changed`, so one that's uploaded again with the same text hasn't changed. An upload's other refusals come first.
 - A client can see which translations exist, but can't read one until it's delivered.
 - A delivered folder can't be changed. To correct it, the translator deletes the folder, which frees its paths, and delivers a new one. Delivering the same folder again does nothing.
 - A file counts against the quota of whoever uploaded it, until it's replaced or deleted.

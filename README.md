@@ -10,19 +10,21 @@ tmp/main
 It listens on `HOST` and `PORT` (127.0.0.1 and 8080), and keeps everything in the folder `DATA` (data). It speaks plain HTTP, so to serve other machines, put it behind a proxy with TLS and list its names in `HOSTS`.
 
 ## A first delivery
-This needs bash, curl and jq.
+This needs bash, curl, jq and sha256sum.
 ```sh
 server=http://127.0.0.1:8080
 join() { curl -s $server/join -d "name=$1&password=$2" | jq -r .token; }
 tara=$(join tara 'a long password') acme=$(join acme 'another long one')
 as() { curl -s -H "authorization: Bearer $1" -X "$2" "$server$3" "${@:4}"; }
 
-# Tara takes on Acme, who uploads a folder. She translates it.
+# Tara takes on Acme, who uploads a folder. She translates it, and says which text it's for.
 client=/clients/$(as $tara POST /clients --json '{"name":"Acme","account":"acme"}' | jq -r .id)
 folder=$client/folders/$(as $acme POST $client/folders --json \
   '{"name":"Spring","source_language":"en","target_languages":["it"],"date":"2027-04-02"}' | jq -r .id)
 as $acme PUT $folder/sources/Terms.txt -d 'Terms of use'
-as $tara PUT $folder/translations/it/Terms.txt -d 'Termini di utilizzo'
+as $tara GET $folder/sources/Terms.txt -o Terms.txt
+hash=$(sha256sum Terms.txt | cut -c -64)
+as $tara PUT "$folder/translations/it/Terms.txt?source_sha256=$hash" -d 'Termini di utilizzo'
 
 # One example leaves it in doubt, so the plan asks. This prints "recipes_disagree".
 as $tara POST $client/examples --json '{"source":"Guide.docx","delivery":"DE/Guide_2026-03.docx",
@@ -78,6 +80,8 @@ Below, C is `/clients/ID` and F is `C/folders/ID`. A client gets 403 from the tr
 | `GET F/delivery` | both | Lists the delivered files, each with its `path`, `url`, `bytes` and `sha256` |
 | `GET F/delivery/PATH` | both | A delivered file, at its delivery path |
 
+A translation's `PUT` can say which text it's for, with `?source_sha256=` and the SHA-256 of the source's bytes, in 64 lower-case hex digits. Anything else there gets 400. If the source has another hash when the upload ends, it gets 409 and `source_changed`, and nothing changes. **An upload without it is unchecked,** so it's accepted even if the client has replaced the text that was translated.
+
 A translator may have 1,000 clients, and each of those 200 examples and 2,000 folders. A folder may have 50 languages, and 5,000 translations in all. A file may take 256 MiB, and an account may upload 3 GiB in 100,000 files. A path may be 1,024 bytes and 32 names deep, with 255 bytes in a name. An account's plans and deliveries are worked out two at a time, and one that has waited 20 seconds for its turn gets 429 and `busy`.
 
 ## What's proved, and what's only tested
@@ -101,7 +105,11 @@ These stop at the pieces. That they're the ones in the table above, and what eac
 
 These stop at what's planned and saved. That a route accepts a valid request, saves what it was sent and replies with what's saved is only tested. Paths are compared with their case and spacing evened out, and that step is only tested too, including that it keeps each folder.
 
+**Proved of uploads**
+- A translation that names a hash is only saved beside a source that has exactly that hash. That it's accepted when they match, and that a refusal leaves nothing behind, are only tested.
+
 **Proved for every route,** and also checked at every change
+- No route changes a source's text and leaves a translation beside it.
 - No route adds to a delivery, edits it or removes part of it, and none changes a delivered folder's sources or translations.
 - No route delivers a file where another's folder is, or inside another file.
 - Only a client's translator changes that client's examples and deliveries, and only those two change the client's folders and files.

@@ -165,6 +165,12 @@ fn upload_translation(
     (state, tx, file) => {
       viewer = access.writer_for(state, tx, client, :translator)
       var source = find_to_translate(state, viewer, folder, path, language)
+
+      // The hash isn't checked any sooner, since the source can change while the body arrives.
+      if original.source_sha256 is some(named) and named != source.file.sha256 {
+        fail error.conflict("the source has changed, so download it again", code: "source_changed")
+      }
+
       source.translations[language] = file
       save(edit state, viewer, folder, path, source)
       http.empty(204)
