@@ -31,7 +31,7 @@
 - Paths are put in Unicode's composed form (NFC). A name can't end in a dot or a space, or have a control character. Nor can a part of it between semicolons be `.` or `..`, as in `..;old`.
 - A folder's date is the day that it's made, in UTC, unless one is given. Its languages can't be changed.
 - A source can't be replaced or deleted while it has a translation.
-- Only a source's bytes count toward `source_changed`, so one that's uploaded again with the same text hasn't changed. An upload's other refusals come first.
+- Only a source's bytes count toward `source_changed`, so one that's uploaded again with the same text hasn't changed. An upload's other refusals come first, apart from the store's 507 for too many files or a failed write, which it only gives as it saves.
 - A client can see which translations exist, but can't read one until it's delivered.
 - A delivered folder can't be changed. To correct it, the translator deletes the folder, which frees its paths, and delivers a new one. Delivering the same folder again does nothing.
 - A file counts against the quota of whoever uploaded it, until it's replaced or deleted.

@@ -126,3 +126,4 @@ These rules don't look at the plan, or at which part of a file's row changes. So
 - A delivered file can be downloaded, whichever of the marks that mean something in an address are in its name.
 - A delivery is whole or absent after a crash, a full disk or a race with another request.
 - The most clients and folders, the largest folders and the largest file go through the built server (test/largest.py), and a burst of one account's plans doesn't use up its memory (test/burst.py).
+- A translation of an old text uses no quota, and gets `over_quota` first if it wouldn't fit (test/quota.py, which writes 3 GiB).

@@ -168,7 +168,8 @@ fn upload_translation(
 
       // The hash isn't checked any sooner, since the source can change while the body arrives.
       if original.source_sha256 is some(named) and named != source.file.sha256 {
-        fail error.conflict("the source has changed, so download it again", code: "source_changed")
+        replaced = source.translations.get(language)?.blob.size else 0
+        fail stale_refusal(tx.files.bytes_used_by(tx.user_id) - replaced + file.blob.size)
       }
 
       source.translations[language] = file
@@ -176,6 +177,16 @@ fn upload_translation(
       http.empty(204)
     },
   )
+}
+
+// Other refusals come before `source_changed`, but the store only looks at the quota of a change
+// that it's saving. So this gives its answer for it.
+fn stale_refusal(bytes_if_saved: Int) -> error.Error {
+  if bytes_if_saved > quota.max_bytes_per_owner {
+    return error.forbidden("over_quota", code: "over_quota")
+  }
+
+  error.conflict("the source has changed, so download it again", code: "source_changed")
 }
 
 fn delete_source(
