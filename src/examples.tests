@@ -72,3 +72,49 @@ test "a long Korean name from a Mac can be an example" {
     expect new_pair().add_example(name, name).status() == 201
   })
 }
+
+// Alone, an example that delivers this source at this path is too repetitive to search.
+const repetitive_source = "a_a_a_a_a_a_a_a.a"
+const repetitive_path = "a_".repeat(100) + "a"
+
+fn is_too_many_recipes(reply: scenarios.Reply) -> Bool {
+  reply.status() == 409 and reply.text_at("error") == "too_many_recipes"
+}
+
+test "an example that's too repetitive to check is refused, and so is one that contradicts it" {
+  with_server(() => {
+    pair = new_pair()
+    for delivery in [repetitive_path, "a_".repeat(100) + "b"] {
+      reply = pair.add_example(repetitive_source, delivery)
+      expect is_too_many_recipes(reply)
+      expect reply.contains("add a more varied example first or retire the repetitive ones")
+    }
+
+    expect pair.translator.get("{pair.url}/examples").int_at("examples.size") == 0
+    expect pair.translator.get("{pair.url}/recipe").text_at("reason") == "no_examples"
+  })
+}
+
+fn Pair.set_active(self, id: Str, is_active: Bool) -> scenarios.Reply {
+  @translator.patch("{@url}/examples/{id}", "\{\"active\":{is_active}}")
+}
+
+test "a repetitive example can always be retired, but only restored beside a varied one" {
+  with_server(() => {
+    pair = new_pair()
+    first = pair.add_example("Guide.docx", repetitive_path, "fr", "2025-11-20")
+    second = pair.add_example(repetitive_source, repetitive_path)
+    expect first.status() == 201 and second.status() == 201
+    (varied, repetitive) = (first.text_at("id"), second.text_at("id"))
+
+    expect pair.set_active(varied, false).status() == 200
+    expect pair.translator.get("{pair.url}/recipe").text_at("reason") == "too_many_recipes"
+    expect pair.set_active(repetitive, false).status() == 200
+    expect is_too_many_recipes(pair.set_active(repetitive, true))
+    expect pair.translator.get("{pair.url}/examples").json_at("examples.1.active") == "false"
+
+    expect pair.set_active(varied, true).status() == 200
+    expect pair.set_active(repetitive, true).status() == 200
+    expect pair.translator.delete("{pair.url}/examples/{varied}").status() == 204
+  })
+}

@@ -24,13 +24,13 @@ pub fn take_on(translator: TestClient, name: Str) -> Pair {
 
 pub fn new_pair() -> Pair { take_on(sign_up("tara"), "acme") }
 
-pub fn Pair.add_example(self, source: Str, delivery: Str, language: Str = "de") -> scenarios.Reply {
+pub fn Pair.add_example(self, source: Str, delivery: Str, language: Str = "de", day: Str = "2026-03-05") -> scenarios.Reply {
   body = json.object()
     .put("source", source)
     .put("delivery", delivery)
     .put("source_language", "en")
     .put("target_language", language)
-    .put("date", "2026-03-05")
+    .put("date", day)
   @translator.post("{@url}/examples", body.finish())
 }
 
