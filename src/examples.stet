@@ -75,9 +75,9 @@ fn save(edit state: State, viewer: Viewer, id: Str, saved: SavedExample) {
     saved.is_active and not recipe.can_explain(active(state, viewer))
   }
 
+  // A recipe reproduces it and every other active example.
   claim if succeeds and saved.is_active {
-    recipe.can_explain(active(state, viewer))
-      or habits.learn(active(state, viewer)) is :unknown(:too_many_recipes)
+    active(state, viewer).has(saved.example) and recipe.can_explain(active(state, viewer))
   }
 
   claim state.examples.row((viewer.client(), id)) == Private(viewer.client(), saved)

@@ -8,9 +8,10 @@ import server/auth
 import server/config
 import server/http
 import server/members
-import server/private_rows
+import server/private_rows { Private }
 import server/saved_state
 import server/slots
+import server/store
 import ./access
 import ./accounts
 import ./clients
@@ -20,13 +21,18 @@ import ./files
 import ./folders
 import ./isolation
 import ./plan
-import ./state { database }
+import ./state { database, SavedExample }
 
 // A client's rows can only be read for that client or their translator.
 claim never uses private_rows.read_as except [access.admit]
 
 // A plan can take seconds and much memory, so no route makes one without waiting for a slot.
 claim before plan.make(_, _, _) inside slots.run_when_free { true }
+
+// Only the function that looks for an example's recipe puts one in the table.
+claim before store.Table<(Text, Text), Private<SavedExample>>.put(_, _, _) inside examples.save {
+  true
+}
 
 fn add_routes(edit router: http.Router<Text>) {
   accounts.add_routes(edit router)

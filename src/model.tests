@@ -38,15 +38,19 @@ type Wording = draft | final
 
 fn Wording.hash(self) -> Text { codec.hex(sha256.sha256(@name)) }
 
-// The first two teach {folders}{stem}_{target}{.ext}, and the others a recipe with a date.
+// The first two teach {folders}{stem}_{target}{.ext}, and the next two a recipe with a date. The
+// last two contradict each other, and each is too repetitive to search without the one before them.
 const lessons = [
   samples.example("Guide.docx", "Guide_de.docx"),
   samples.example("Old/Shop/Price list.xlsx", "Old/Shop/Price list_fr.xlsx", "fr"),
   samples.example("Guide.docx", "DE/26 Guide.docx"),
   samples.example("Old/Price list.xlsx", "FR/25 Price list.xlsx", "fr", "2025-11-20"),
+  samples.example("Guide.docx", FilePath("a_".repeat(100) + "a"), "fr", "2025-11-20"),
+  samples.example("a_a_a_a_a_a_a_a.a", FilePath("a_".repeat(100) + "a")),
+  samples.example("a_a_a_a_a_a_a_a.a", FilePath("a_".repeat(100) + "b")),
 ]
 
-type Lesson = Int where 0 <= it < 4
+type Lesson = Int where 0 <= it < 7
 type Which = Int where 0 <= it < 2
 
 type Step =
@@ -143,8 +147,12 @@ fn Customer.obstacle(self, job: Job) -> Text? {
   none
 }
 
-fn Customer.accepts(self, example: Example) -> Bool {
-  habits.learn(@active() + [example]) is :learned(_)
+// Why this can't be added or restored. It can only if the search finishes and finds a recipe.
+fn Customer.refusal(self, example: Example) -> Text? {
+  match habits.learn(@active() + [example]) {
+    :learned(_) => none
+    :unknown(reason) => reason.name
+  }
 }
 
 fn Customer.teach(edit self, example: Example) {
@@ -155,19 +163,24 @@ fn Customer.teach(edit self, example: Example) {
     .put("target_language", example.facts.target_language)
     .put("date", "{example.facts.date}")
   reply = @pair.translator.post("{@pair.url}/examples", body.finish())
-  expect reply.status() == if @accepts(example) { 201 } else { 409 }
-  if @accepts(example) {
+  if @refusal(example) is some(code) {
+    expect reply.status() == 409 and reply.text_at("error") == code
+  } else {
+    expect reply.status() == 201
     @taught.push(Taught { id: reply.text_at("id"), example, is_active: true })
   }
 }
 
 fn Customer.toggle(edit self, at: Size) {
   row = copy @taught.get(at) else return
-  is_accepted = row.is_active or @accepts(row.example)
   body = json.object().put("active", not row.is_active).finish()
-  expect @pair.translator.patch("{@pair.url}/examples/{row.id}", body).status()
-    == if is_accepted { 200 } else { 409 }
-  if is_accepted { @taught[at].is_active = not row.is_active }
+  reply = @pair.translator.patch("{@pair.url}/examples/{row.id}", body)
+  if not row.is_active and @refusal(row.example) is some(code) {
+    expect reply.status() == 409 and reply.text_at("error") == code
+  } else {
+    expect reply.status() == 200
+    @taught[at].is_active = not row.is_active
+  }
 }
 
 fn Customer.deliver(edit self, which: Which) {
@@ -346,6 +359,30 @@ test "the server agrees with a plain model, and no step shows in another client'
       if turn.then_deliver { customer.deliver(turn.folder) }
       customer.expect_as_in_model()
       expect other.replies_to(acme.translator) == before
+    }
+  })
+}
+
+// The test above begins with two varied examples, so it seldom gets to ones that stop the search.
+test "the server agrees with the model about repetitive examples" (choices: [u8; 12]) {
+  steps: List<Step> = [
+    :teach(4),
+    :teach(5),
+    :teach(6),
+    :toggle(0),
+    :toggle(1),
+    :toggle(2),
+    :forget(0),
+    :forget(1),
+  ]
+
+  with_server(() => {
+    pair = new_pair()
+    var customer = Customer { pair, jobs: [Job { url: pair.new_folder() }] }
+    customer.take_step(0, :translate(:faq), 0)
+    for choice in choices {
+      customer.take_step(0, steps[choice % steps.size], 0)
+      customer.expect_as_in_model()
     }
   })
 }

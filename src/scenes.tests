@@ -24,7 +24,13 @@ pub fn take_on(translator: TestClient, name: Str) -> Pair {
 
 pub fn new_pair() -> Pair { take_on(sign_up("tara"), "acme") }
 
-pub fn Pair.add_example(self, source: Str, delivery: Str, language: Str = "de", day: Str = "2026-03-05") -> scenarios.Reply {
+pub fn Pair.add_example(
+  self,
+  source: Str,
+  delivery: Str,
+  language: Str = "de",
+  day: Str = "2026-03-05",
+) -> scenarios.Reply {
   body = json.object()
     .put("source", source)
     .put("delivery", delivery)
