@@ -8,7 +8,6 @@
 - **Is a delivery folder one download?** Here it's a list of files, each served at its delivery path. There's no zip.
 - **Should a new month or source language be asked about, as a new target language is?** Here it isn't. If every example is from March and ends in `_März`, so does July's file. Asking would cost a question for each client whose first examples share a month.
 - **Should a recipe be able to replace separators?** Here it can't, so `Price list` to `Price_list` and `Terms of use` to `Terms_of_use` are refused together, and such a client's paths are chosen by hand.
-- **Should an example be refused when the search can't check it?** Here it's accepted, even if it contradicts another, and no recipe names a file until the search can finish. Refusing it would be stricter, but could turn away a true example.
 - **Must a path be one that Windows can save?** Here `CON`, `nul.txt` and names with `*?"<>|` are accepted, though Windows refuses them or takes them for devices. Refusing them would turn away sources that other systems allow.
 - **Who may sign up, and may a client say no?** Here anyone may, and a client can't leave a translator or free the quota that their translated sources take. Nothing limits the number of accounts, so strangers could fill the disk or the memory, or keep the cores busy with plans. The alternative is sign-up by invitation.
 
@@ -20,10 +19,12 @@
 5. A delivery is complete: it has every source file in every language that was asked for, and it doesn't change afterward.
 6. No path leads out of the delivery folder.
 7. A translation that names its source's hash is only ever saved beside a source with exactly that hash.
+8. Whenever an example is added or restored, a recipe reproduces it and every other active example.
 
 ## Other rules
 - An example that no recipe can explain along with the active ones is refused, and so is restoring one. Retire the old examples when a client's habits change.
-- If the examples are too repetitive to search in full, a new one is accepted unchecked, and every file without a chosen path is asked about. A part of the search is never trusted.
+- If an example and the active ones are too repetitive to search in full, adding or restoring it is refused with `too_many_recipes`. Setting `active` to true counts as restoring, even if it's true already.
+- Retiring or deleting an example is never refused for what it leaves. If the rest are too repetitive to search, every file without a chosen path is asked about. A part of the search is never trusted.
 - The translator is also asked if a recipe copies a part that the file lacks, or if all of the examples are for one other language, script or region, whose name might be fixed text. So examples for de-DE and de-AT name a de-CH file but not a French one, and examples for de alone name only de.
 - A path that all the recipes agree on is used, even if the file is unlike the examples. If every example drops a final `_EN`, then `Plain notes.docx` loses its last word too. The plan shows this before delivery.
 - A path that's chosen by hand overrides the recipes for that one file and language, and teaches them nothing. It's kept if the source is replaced.

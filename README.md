@@ -56,6 +56,8 @@ A recipe is a row of these pieces, and each copied one may be put in lower or up
 
 Words are split at `_`, `-`, `.` and spaces. Examples teach the most when they differ in everything: name, number of words, extension, depth, language and date. For a name that no recipe can spell, choose the file's path by hand.
 
+An example is only added or restored if the search finds a recipe for it and the active ones together. Otherwise it gets 409, with `no_recipe` if there's none, or `too_many_recipes` if they're too repetitive to search. For the second, add a more varied example first, or retire the repetitive ones. Retiring or deleting a varied one can leave the recipe and the plan with that reason too.
+
 ## Routes
 `POST /join` and `POST /login` take a form with `name` and `password`, and return a bearer `token`, which `POST /logout` ends. Other bodies are JSON, apart from a file's own bytes. A refusal has an `error` code and a `message`. `GET /healthz` says whether the server is up.
 
@@ -91,9 +93,9 @@ NOTES.md lists the rules. The proofs take the store and the other libraries on t
 - The recipe that's learned from some examples reproduces each of them exactly.
 - When recipes give a file a path without a question, every recipe that reproduces the examples gives it that same path. The search leaves out no piece.
 - If all of those recipes spell the same usable path, they give it to the file, unless there are no examples, they're all for one other language, script or region, or the search ran out of steps.
-- The check of a new or restored example refuses it only if no recipe explains it along with the active ones.
+- The check of a new or restored example passes it only if a recipe reproduces it and every other active example. It refuses it only if there's no such recipe, or the search ran out of steps, and it never refuses to retire one.
 
-These stop at the pieces. That they're the ones in the table above, and what each spells, are only tested. So are how a tag is split into its language, script and region, and that ordinary examples don't make the search run out of steps.
+These stop at the pieces. That they're the ones in the table above, and what each spells, are only tested. So are how a tag is split into its language, script and region, that ordinary examples don't make the search run out of steps, and which code a refusal has. Every `put` of an example is proved to be in the function with that check, but the store's other ways to edit a row aren't covered.
 
 **Proved of plans and deliveries**
 - A plan has each source once in each wanted language, with its folder's date and languages, and its own translation and chosen path. Each path in it is the translator's choice, or else the recipes'.

@@ -70,9 +70,10 @@ pub fn load(state: State, viewer: Viewer) -> List<SavedExample> {
 }
 
 fn save(edit state: State, viewer: Viewer, id: Str, saved: SavedExample) {
-  // It's refused just if no recipe explains the active ones, as far as the search can tell.
-  claim if fails {
-    saved.is_active and not recipe.can_explain(active(state, viewer))
+  // Retiring is never refused. An active one is only if there's no recipe, or the search gives up.
+  claim if fails { saved.is_active }
+  claim if fails and recipe.can_explain(active(state, viewer)) {
+    habits.learn(active(state, viewer)) is :unknown(:too_many_recipes)
   }
 
   // A recipe reproduces it and every other active example.
@@ -84,8 +85,16 @@ fn save(edit state: State, viewer: Viewer, id: Str, saved: SavedExample) {
   claim state.examples.differs_only_at((old state).examples, (viewer.client(), id))
 
   state.examples.put((viewer.client(), id), Private(viewer.client(), saved))
-  if saved.is_active and habits.learn(active(state, viewer)) is :unknown(:no_recipe) {
-    fail error.conflict(
+  if not saved.is_active { return }
+
+  prove active_at(state, viewer, id) == saved.example
+  match habits.learn(active(state, viewer)) {
+    :learned(_) => {}
+    :unknown(:too_many_recipes) => fail error.conflict(
+      "the examples are too repetitive to check, so add a more varied example first or retire the repetitive ones",
+      code: "too_many_recipes",
+    )
+    :unknown(_) => fail error.conflict(
       "no recipe explains both this and the active examples, so correct it or retire others",
       code: "no_recipe",
     )
