@@ -51,7 +51,7 @@ A recipe is a row of these pieces, and each copied one may be put in lower or up
 | The source's folders, its name's stem or its extension | `{folders}`, `{stem}`, `{.ext}`, `{ext}` |
 | One folder or word, up to the eighth from either end | `{folder 1}`, `{word -1}` |
 | A run of them, less up to three at each end | `{folders 2 to -1}`, `{words 1 to -2}` |
-| The source or target language | de-AT, de_AT, de, AT, deu, ger |
+| The source or target language | de-AT, de_AT, de, AT, deu, ger. A region may be three digits, as in es-419 |
 | A part of the date | `{yyyy}`, `{yy}`, `{mm}`, `{m}`, `{dd}`, `{d}`, `{month}`, `{mon}` |
 
 Words are split at `_`, `-`, `.` and spaces. Examples teach the most when they differ in everything: name, number of words, extension, depth, language and date. For a name that no recipe can spell, choose the file's path by hand.
@@ -123,6 +123,7 @@ These rules don't look at the plan, or at which part of a file's row changes. So
 
 **Only tested**
 - The pieces are those in the table, and spell what a plain model of it does, for files of up to 11 folders and 11 words (src/naming/model.tests). Varied examples settle each one.
+- Every shape of language tag is split and spelled rightly: two or three letters, with or without a script, and with no region or one of letters or of digits (src/naming/language.tests).
 - The server's plans, refusals and downloads agree with a plain model over drawn steps, and no step for one client changes another's replies (src/model.tests).
 - No route shows another client's data, and a client's replies don't depend on the translator's examples until a folder is delivered.
 - A delivered file can be downloaded, whichever of the marks that mean something in an address are in its name.

@@ -67,3 +67,22 @@ test "a client who replaces a source doesn't undo the translator's choice of pat
     expect pair.translator.get("{folder}/plan").text_at("files.0.path") == "AGB.pdf"
   })
 }
+
+test "a region of three digits names a file as one of two letters does" {
+  with_server(() => {
+    pair = new_pair()
+    for (source, delivery, language, day) in [
+      ("Guide.docx", "AT/Guide.docx", "de-AT", "2026-03-05"),
+      ("Price list.xlsx", "BR/Price list.xlsx", "pt-BR", "2025-11-20"),
+      ("Terms of use.pdf", "CA/Terms of use.pdf", "fr-CA", "2026-07-14"),
+    ] {
+      expect pair.add_example(source, delivery, language, day).status() == 201
+    }
+
+    body =
+      `{"name":"Menus","source_language":"en","target_languages":["es-419"],"date":"2027-01-09"}`
+    folder = "{pair.url}/folders/{pair.client.post("{pair.url}/folders", body).text_at("id")}"
+    expect pair.client.put("{folder}/sources/Menu.txt", "Soup", :text).status() == 204
+    expect pair.translator.get("{folder}/plan").text_at("files.0.path") == "419/Menu.txt"
+  })
+}

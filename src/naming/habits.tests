@@ -107,6 +107,8 @@ table Audience | tag: Language | names: [Str; 3] {
   mainland     | "zh-Hans-CN"  | ["Chinese", "Simplified", "Mainland"]
   taiwanese    | "zh-Hant-TW"  | ["Chinese", "Traditional", "Taiwan"]
   hong_kong    | "zh-Hant-HK"  | ["Chinese", "Traditional", "Hong Kong"]
+  spanish      | "es-419"      | ["Spanish", "", "Latin America"]
+  portuguese   | "pt-419"      | ["Portuguese", "", "Latin America"]
 }
 
 test "no file is put under another language's, script's or region's name" {

@@ -15,6 +15,9 @@ pub table Tongue | codes: [Str; 6] {
   taiwanese      | ["zh-Hant-TW", "zh_Hant_TW", "zh", "TW", "zho", "chi"]
   belgian        | ["nl-BE", "nl_BE", "nl", "BE", "nld", "dut"]
   filipino       | ["fil", "fil", "fil", "", "fil", "fil"]
+  latin_american | ["es-419", "es_419", "es", "419", "spa", "spa"]
+  serbian        | ["sr-Latn", "sr_Latn", "sr", "", "srp", "srp"]
+  cantonese      | ["yue-Hant-030", "yue_Hant_030", "yue", "030", "yue", "yue"]
   zulu           | ["zu", "zu", "zu", "", "", ""]
 }
 
