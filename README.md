@@ -43,7 +43,7 @@ as $acme GET $folder/delivery | jq -r '.files[] | "\(.url) \(.path)"' |
 ```
 
 ## Recipes
-A recipe is a row of these pieces, and each copied one may be put in lower or upper case.
+A recipe is a row of any number of these pieces, and each copied one may be put in lower or upper case.
 
 | Piece | Such as |
 |-|-|
@@ -56,7 +56,17 @@ A recipe is a row of these pieces, and each copied one may be put in lower or up
 
 Words are split at `_`, `-`, `.` and spaces. Examples teach the most when they differ in everything: name, number of words, extension, depth, language and date. For a name that no recipe can spell, choose the file's path by hand.
 
-An example is only added or restored if the search finds a recipe for it and the active ones together. Otherwise it gets 409, with `no_recipe` if there's none, or `too_many_recipes` if they're too repetitive to search. For the second, add a more varied example first, or retire the repetitive ones. Retiring or deleting a varied one can leave the recipe and the plan with that reason too.
+An example is only added or restored if the search finds a recipe for it and the active ones together. Otherwise it gets 409, with `no_recipe` if there's none, or `too_many_recipes` if they're too repetitive to search. For the first, correct it, or retire the old examples if the client's habits have changed. For the second, add a more varied example first, or retire the repetitive ones. Retiring or deleting a varied one can leave the recipe and the plan with `too_many_recipes` too.
+
+## Limits that you could trip on
+- **Text that all the examples share passes for fixed text,** unless a piece could have spelled it. If every example ends in `_März`, or has the same order number, then so will July's file, and you won't be asked. The same goes for a name for the source language. A new month or source language isn't a reason to ask, as a new target language is. So vary the examples, and read the plan before you deliver.
+- **An example needs its two languages and its date,** or a code or a date in its path couldn't be told from fixed text.
+- **A name takes the folder's `date`,** and not the day of delivery. Set it with `PATCH` if they should be the same.
+- **Recipes don't replace separators.** `Price list` to `Price_list` and `Terms of use` to `Terms_of_use` are refused together, so choose such a client's paths by hand.
+- **No two files have the same path across all of a client's deliveries,** so they can be unpacked into one place. A second `newsletter.docx` is held until you choose another path or delete the older folder. Different clients may have equal paths.
+- **A delivery is a list of files,** each served at its path. There's no zip.
+- **Names that Windows can't save are accepted,** such as `CON`, `nul.txt` and those with `*?"<>|`.
+- **Sign-up is open.** Anyone who can reach the server may join, and may name any other account as their client without its consent. That only shares the folders that are then made for that pair. A client can't leave a translator, or free the quota that their translated sources take. Nothing limits the number of accounts, so strangers could fill the disk or the memory, or keep the cores busy with plans.
 
 ## Routes
 `POST /join` and `POST /login` take a form with `name` and `password`, and return a bearer `token`, which `POST /logout` ends. Other bodies are JSON, apart from a file's own bytes. A refusal has an `error` code and a `message`. `GET /healthz` says whether the server is up.
@@ -116,7 +126,7 @@ These stop at what's planned and saved. That a route accepts a valid request, sa
 - No route delivers a file where another's folder is, or inside another file.
 - Only a client's translator changes that client's examples and deliveries, and only those two change the client's folders and files.
 
-These rules don't look at the plan, or at which part of a file's row changes. So it's only tested that no other route delivers a folder, and that a client can't change a translation or a chosen path.
+These rules don't look at the plan, or at who changes which part of a file's row. So it's only tested that no other route delivers a folder, and that a client can't change a translation or a chosen path.
 
 **Checked at every change**
 - The store refuses a second delivered file at one of a client's paths, whatever its case (NOTES.md says which letters count as one).
