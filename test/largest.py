@@ -84,7 +84,9 @@ def deliver_largest_file():
     folder = new_folder(["de"])
     contents = os.urandom(MAX_FILE_BYTES)
     upload(client, f"{folder}/sources/film.mp4", contents)
-    upload(translator, f"{folder}/translations/de/film.mp4", contents)
+    for original, status in [(b"an earlier cut", 409), (contents, 204)]:
+        url = f"{folder}/translations/de/film.mp4?source_sha256={hashlib.sha256(original).hexdigest()}"
+        call(translator, "PUT", url, contents, status, "application/octet-stream")
     call(translator, "PUT", f"{folder}/paths/de/film.mp4", {"path": "Film.mp4"}, 204)
     call(translator, "PUT", f"{folder}/delivery", status=204)
     return folder, {"Film.mp4": contents}
