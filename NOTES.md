@@ -4,16 +4,21 @@
 1. A recipe that's learned for my client reproduces every one of their active examples exactly.
 2. If the surviving recipes give different paths for a file, I'm asked before it's delivered.
 3. No two files that are delivered to a client have the same path, and none is where another's folder is.
-4. One client's examples never affect another's paths, and no client sees another's files.
+4. One client's examples and names for languages never affect another's paths, and no client sees another's files.
 5. A delivery is complete: it has every source file in every language that was asked for, and it doesn't change afterward.
 6. No path leads out of the delivery folder.
 7. A translation that names its source's hash is only ever saved beside a source with exactly that hash.
 8. Whenever an example is added or restored, a recipe reproduces it and every other active example.
+9. No accepted change to a client's names or an active example's details leaves active examples that no recipe reproduces.
+10. Recipes never name a file unasked if its folder has a detail that an active example lacks.
 
 ## Other rules
-- Setting an example's `active` to true is checked as restoring it is, even if it's true already.
-- Retiring or deleting an example is never refused for what it leaves. If the rest are too repetitive to search, every file without a chosen path is asked about. A part of the search is never trusted.
+- If an example would be active after its `PATCH`, it's checked as restoring it is, even if nothing about it changes. So is a list of names that's sent again.
+- Retiring or deleting an example is never refused for what it leaves, even if its details change too. If the rest are too repetitive to search, every file without a chosen path is asked about. A part of the search is never trusted.
 - The translator is also asked if a recipe copies a part that the file lacks, or if all of the examples are for one other language, script or region, whose name might be fixed text. So examples for de-DE and de-AT name a de-CH file but not a French one, and examples for de alone name only de.
+- If there are several reasons to ask about a file, it gets the first of `recipes_disagree`, `missing_part`, `new_language`, `new_detail`, `invalid_path` and `path_taken`. So `new_detail` has no choice if the recipes' path can't be used.
+- A `null` for `details`, or for any field of a `PATCH`, gets 400. To take off every detail, send `{}` for them.
+- A delivery uses the details and names as they are when it's saved. If one that its plan was made from changes meanwhile, it gets `plan_changed`, even if the paths would be the same.
 - A path that all the recipes agree on is used, even if the file is unlike the examples. If every example drops a final `_EN`, then `Plain notes.docx` loses its last word too. The plan shows this before delivery.
 - A path that's chosen by hand overrides the recipes for that one file and language, and teaches them nothing. It's kept if the source is replaced.
 - Two paths clash if they differ only in case or in spaces around a name, or if one would be the other's folder. Within one folder, both files are held. Case follows Unicode's default rules and not Turkish ones, so `ışık` and `IŞIK` don't clash.
