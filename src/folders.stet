@@ -6,6 +6,7 @@ import server/http { Created, Reply, Request, Response, SignedIn }
 import server/private_rows { Private }
 import server/verbs { Verbs }
 import ./access { Viewer }
+import ./naming/given { DetailKey, Details }
 import ./naming/language { Language }
 import ./state { database, Folder, Label, Languages, State }
 
@@ -19,7 +20,7 @@ pub const whole_folder = http.Options { time_limit: 1m, cpu: 1s }
 pub fn add_routes(edit router: http.Router<Text>) {
   router.write("POST /clients/:client/folders", create)
   router.read("GET /clients/:client/folders", list)
-  router.write("PATCH /clients/:client/folders/:folder", set_date)
+  router.write("PATCH /clients/:client/folders/:folder", change)
   router.with(whole_folder, group => group.write("DELETE /clients/:client/folders/:folder", delete))
 }
 
@@ -60,12 +61,21 @@ data FolderView is Json {
   source_language: Language,
   target_languages: Languages,
   date: time.Date,
+  details: Details,
   delivered_at: Moment?,
 }
 
 fn view(id: Str, folder: Folder) -> FolderView {
-  Folder { name, source_language, target_languages, date, delivered_at } = folder
-  FolderView { id, name, source_language, target_languages, date, delivered_at }
+  Folder { name, source_language, target_languages, date, details, delivered_at } = folder
+  FolderView { id, name, source_language, target_languages, date, details, delivered_at }
+}
+
+pub fn details_in_field(sent: Map<DetailKey, Text>) -> Details {
+  error.check_field(
+    "details",
+    given.read_details(sent),
+    "must be at most 8 values of 1 to 100 bytes, with no control character, slash, backslash or colon",
+  )
 }
 
 data NewFolder is Json {
@@ -73,17 +83,26 @@ data NewFolder is Json {
   source_language: Language,
   target_languages: Languages,
   date: time.Date?,
+  details: Map<DetailKey, Text> = Map(),
 }
 
 fn create(caller: SignedIn<Text>, request: Request, client: Str, new: NewFolder) -> Response {
+  details = details_in_field(new.details)
   database.write(request, caller, (state, tx) => {
     viewer = access.writer_for(state, tx, client, :both)
     if state.folders.count_under(client) >= max_folders {
       fail error.conflict("a client has at most {max_folders} folders", code: "too_many")
     }
 
-    NewFolder { name, source_language, target_languages, date } = new
-    folder = Folder { name, source_language, target_languages, date: date else time.date(tx.now) }
+    NewFolder { name, source_language, target_languages, date, .. } = new
+    folder = Folder {
+      name,
+      source_language,
+      target_languages,
+      date: date else time.date(tx.now),
+      details,
+    }
+
     id = tx.new_id()
     save(edit state, viewer, id, folder)
     Created(view(id, folder)).respond()
@@ -100,20 +119,29 @@ fn list(caller: SignedIn<Text>, request: Request, client: Str) -> FolderList {
   })
 }
 
-data NewDate is Json { date: time.Date }
+data FolderChanges { date: time.Date?, details: Map<DetailKey, Text>? }
+FolderChanges is Json { null_is_none = false }
 
-fn set_date(
+fn change(
   caller: SignedIn<Text>,
   request: Request,
   client: Str,
   folder: Str,
-  new: NewDate,
+  changes: FolderChanges,
 ) -> Response {
+  error.check(changes.date is not none or changes.details is not none, "send date, details or both")
+  details = changes.details.map(sent => details_in_field(sent))
   database.write(request, caller, (state, tx) => {
     viewer = access.writer_for(state, tx, client, :translator)
-    dated = Folder { ..find_undelivered(state, viewer, folder), date: new.date }
-    save(edit state, viewer, folder, dated)
-    http.json_of(200, view(folder, dated))
+    found = find_undelivered(state, viewer, folder)
+    changed = Folder {
+      ..found,
+      date: changes.date else found.date,
+      details: details else found.details,
+    }
+
+    save(edit state, viewer, folder, changed)
+    http.json_of(200, view(folder, changed))
   })
 }
 

@@ -53,6 +53,42 @@ pub fn Pair.new_folder(self) -> Text {
   "{@url}/folders/{@client.post("{@url}/folders", body).text_at("id")}"
 }
 
+// The client adds a folder for 2027-01-09. Its details and languages are given as JSON.
+pub fn Pair.add_folder(self, details: Str, languages: Str = `["es"]`) -> scenarios.Reply {
+  start = `{"name":"Menus","source_language":"en","date":"2027-01-09","target_languages":`
+  @client.post("{@url}/folders", start + languages + `,"details":` + details + "}")
+}
+
+pub fn Pair.set_details(self, url: Str, details: Str) -> scenarios.Reply {
+  @translator.patch(url, `{"details":` + details + "}")
+}
+
+// Details with this many keys of 20 letters, whose values have 100 bytes.
+pub fn longest_details(count: Size) -> Text {
+  json.encode(
+    Map.of("abcdefghi"[..count].char_list(), key => ("{key}".repeat(20), "{key}".repeat(100)))
+  )
+}
+
+pub fn bad_details() -> List<Text> {
+  [
+    `{"Order":"PO4411"}`,
+    `{"abcdefghijklmnopqrstu":"PO4411"}`,
+    `{"":"PO4411"}`,
+    longest_details(9),
+    `{"order":""}`,
+    `{"order":"` + "x".repeat(101) + `"}`,
+    `{"order":"2027/14"}`,
+    `{"order":"PO\u0085"}`,
+    `{"order":4411}`,
+    `{"order":null}`,
+    `{"order":"PO1","order":"PO2"}`,
+    `[["order","PO4411"]]`,
+    `[]`,
+    `null`,
+  ]
+}
+
 // Uploads a source, and its translations, whose contents are such as "a.md in de".
 pub fn Pair.translate(self, folder: Str, path: Str) {
   expect @client.put("{folder}/sources/{path}", "{path} in en", :text).status() == 204

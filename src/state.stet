@@ -5,6 +5,7 @@ import server/private_rows { Private }
 import server/saved_state { Tx }
 import server/store
 import ./access
+import ./naming/given { Details }
 import ./naming/language { Language }
 import ./naming/paths { FilePath }
 import ./naming/recipe { Example }
@@ -22,13 +23,14 @@ pub data SavedExample { example: Example, is_active: Bool }
 pub type Languages = List<Language>
   where 1 <= it.size <= 50 and Set.of(it).size == it.size, "must be 1 to 50 different languages"
 
-// One job: a folder of source files, each of which is wanted in every target language. `date` is
-// the one that goes in its delivery paths.
+// One job: a folder of source files, each of which is wanted in every target language. `date` and
+// `details` are what goes in its delivery paths.
 pub data Folder {
   name: Label,
   source_language: Language,
   target_languages: Languages,
   date: time.Date,
+  details: Details = Map(),
   delivered_at: Moment? = none,
 }
 

@@ -47,8 +47,8 @@ fn fits_in_address(path: Str) -> Bool {
   path.split_in(ascii_set("/;")).all(part => part != "." and part != "..")
 }
 
-fn has_control_character(path: Str) -> Bool {
-  path.chars.any(char => unicode.category(char) is :control)
+pub fn has_control_character(text: Str) -> Bool {
+  text.chars.any(char => unicode.category(char) is :control)
 }
 
 // Returns the folders, with their final slash, and the file's own name.
