@@ -7,6 +7,8 @@ import server/private_rows { Private }
 import server/verbs { Verbs }
 import ./access { Viewer }
 import ./files
+import ./folders
+import ./naming/given { DetailKey, Details }
 import ./naming/habits { Reason }
 import ./naming/language { Language }
 import ./naming/recipe { Example, Facts }
@@ -17,7 +19,7 @@ const max_examples = 200
 pub fn add_routes(edit router: http.Router<Text>) {
   router.write("POST /clients/:client/examples", create)
   router.read("GET /clients/:client/examples", list)
-  router.write("PATCH /clients/:client/examples/:id", set_active)
+  router.write("PATCH /clients/:client/examples/:id", change)
   router.write("DELETE /clients/:client/examples/:id", delete)
   router.read("GET /clients/:client/recipe", show_recipe)
 }
@@ -108,6 +110,7 @@ data ExampleView is Json {
   source_language: Text,
   target_language: Text,
   date: time.Date,
+  details: Details,
   active: Bool,
 }
 
@@ -121,6 +124,7 @@ fn view(id: Str, saved: SavedExample) -> ExampleView {
     source_language,
     target_language,
     date,
+    details: saved.details,
     active: saved.is_active,
   }
 }
@@ -131,14 +135,16 @@ data NewExample is Json {
   source_language: Language,
   target_language: Language,
   date: time.Date,
+  details: Map<DetailKey, Text> = Map(),
 }
 
 fn create(caller: SignedIn<Text>, request: Request, client: Str, new: NewExample) -> Response {
   NewExample { source_language, target_language, date, .. } = new
   source = files.path_in_field("source", new.source)
   delivery = files.path_in_field("delivery", new.delivery)
+  details = folders.details_in_field(new.details)
   facts = Facts { source, source_language, target_language, date }
-  saved = SavedExample { example: Example { facts, delivery }, is_active: true }
+  saved = SavedExample { example: Example { facts, delivery }, details, is_active: true }
 
   database.write(request, caller, (state, tx) => {
     viewer = access.writer_for(state, tx, client, :translator)
@@ -162,19 +168,26 @@ fn list(caller: SignedIn<Text>, request: Request, client: Str) -> ExampleList {
   })
 }
 
-data Activation is Json { active: Bool }
+data ExampleChanges { active: Bool?, details: Map<DetailKey, Text>? }
+ExampleChanges is Json { null_is_none = false }
 
-fn set_active(
+fn change(
   caller: SignedIn<Text>,
   request: Request,
   client: Str,
   id: Str,
-  wanted: Activation,
+  changes: ExampleChanges,
 ) -> Response {
+  error.check(
+    changes.active is not none or changes.details is not none,
+    "send active, details or both",
+  )
+  details = changes.details.map(sent => folders.details_in_field(sent))
   database.write(request, caller, (state, tx) => {
     viewer = access.writer_for(state, tx, client, :translator)
     var saved = viewer.open(error.found(state.examples.get((client, id))))
-    saved.is_active = wanted.active
+    saved.is_active = changes.active else saved.is_active
+    saved.details = details else saved.details
     save(edit state, viewer, id, saved)
     http.json_of(200, view(id, saved))
   })

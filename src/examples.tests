@@ -1,7 +1,7 @@
 import tasks
 import unicode
 import server/scenarios
-import ./scenes { Pair, new_pair, take_on, with_server }
+import ./scenes { Pair, bad_details, longest_details, new_pair, take_on, with_server }
 
 with scenarios
 
@@ -116,5 +116,53 @@ test "a repetitive example can always be retired, but only restored beside a var
     expect pair.set_active(varied, true).status() == 200
     expect pair.set_active(repetitive, true).status() == 200
     expect pair.translator.delete("{pair.url}/examples/{varied}").status() == 204
+  })
+}
+
+test "an example's details can be replaced, and what a change leaves out stays" {
+  with_server(() => {
+    pair = new_pair()
+    expect pair.add_example("Faq.md", "Faq_de.md").json_at("details") == `{}`
+    added = pair.add_example("News.md", "News_de.md", details: `{"order":"PO1"}`)
+    expect added.json_at("details") == `{"order":"PO1"}`
+
+    for (body, active, details) in [
+      (`{"details":{"project":"Ze\u0301ro"}}`, "true", `{"project":"Zéro"}`),
+      (`{"active":false}`, "false", `{"project":"Zéro"}`),
+      (`{"details":{"order":"PO2"}}`, "false", `{"order":"PO2"}`),
+      (`{"active":true,"details":{}}`, "true", `{}`),
+    ] {
+      reply = pair.translator.patch("{pair.url}/examples/{added.text_at("id")}", body)
+      expect reply.json_at("active") == active and reply.json_at("details") == details
+      expect pair.translator.get("{pair.url}/examples").json_at("examples.1") == reply.body
+    }
+  })
+}
+
+test "bad details or an empty change get 400, and change no example" {
+  with_server(() => {
+    pair = new_pair()
+    added = pair.add_example("Faq.md", "Faq_de.md", details: longest_details(8))
+    expect added.status() == 201 and added.json_at("details") == longest_details(8)
+    example = "{pair.url}/examples/{added.text_at("id")}"
+    before = pair.translator.get("{pair.url}/examples").body
+
+    for details in bad_details() {
+      expect (details, pair.add_example("Faq.md", "Faq_de.md", details: details).status())
+        == (details, 400)
+      expect (details, pair.set_details(example, details).status()) == (details, 400)
+    }
+
+    for body in [
+      `{}`,
+      `{"active":null}`,
+      `{"active":null,"details":{}}`,
+      `{"active":false,"details":{"a":""}}`,
+    ] {
+      expect pair.translator.patch(example, body).status() == 400
+    }
+
+    expect pair.client.patch(example, `{"details":{}}`).status() == 403
+    expect pair.translator.get("{pair.url}/examples").body == before
   })
 }

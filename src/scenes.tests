@@ -30,13 +30,15 @@ pub fn Pair.add_example(
   delivery: Str,
   language: Str = "de",
   day: Str = "2026-03-05",
+  details: Str? = none,
 ) -> scenarios.Reply {
-  body = json.object()
+  var body = json.object()
     .put("source", source)
     .put("delivery", delivery)
     .put("source_language", "en")
     .put("target_language", language)
     .put("date", day)
+  if details is some(text) { body = body.raw("details", text) }
   @translator.post("{@url}/examples", body.finish())
 }
 

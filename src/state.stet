@@ -18,7 +18,7 @@ pub type Role = translator | client
 // One translator's dealings with one client. A company that hires two translators is two Clients.
 pub data Client { name: Label, translator_id: Text, account_id: Text }
 
-pub data SavedExample { example: Example, is_active: Bool }
+pub data SavedExample { example: Example, details: Details = Map(), is_active: Bool }
 
 pub type Languages = List<Language>
   where 1 <= it.size <= 50 and Set.of(it).size == it.size, "must be 1 to 50 different languages"
