@@ -12,7 +12,7 @@ import ./naming/given { DetailKey, Details }
 import ./naming/habits { Reason }
 import ./naming/language { Language }
 import ./naming/recipe { Example, Facts }
-import ./state { database, SavedExample, State }
+import ./state { database, PastFile, PastPair, SavedExample, State }
 
 const max_examples = 200
 
@@ -43,11 +43,17 @@ pub spec fn are_active(examples: [Example], state: State, viewer: Viewer) -> Boo
 
 spec fn active_at(state: State, viewer: Viewer, id: Str) -> Example? {
   saved = try viewer.sees(state.examples.row((viewer.client(), id)))
-  if saved.is_active { saved.example } else { none }
+  if saved.is_active { example_of(saved) } else { none }
 }
 
 fn only_active(saved: [SavedExample]) -> List<Example> {
-  saved.filter(row => row.is_active).map(row => row.example)
+  saved.filter(row => row.is_active).map(row => example_of(row))
+}
+
+fn example_of(saved: SavedExample) -> Example {
+  PastFile { source, source_language, target_language, date } = saved.example.facts
+  facts = Facts { source, source_language, target_language, date, details: saved.details }
+  Example { facts, delivery: saved.example.delivery }
 }
 
 // The client's examples, retired or not, in the order of their ids.
@@ -80,7 +86,7 @@ fn save(edit state: State, viewer: Viewer, id: Str, saved: SavedExample) {
 
   // A recipe reproduces it and every other active example.
   claim if succeeds and saved.is_active {
-    active(state, viewer).has(saved.example) and recipe.can_explain(active(state, viewer))
+    active(state, viewer).has(example_of(saved)) and recipe.can_explain(active(state, viewer))
   }
 
   claim state.examples.row((viewer.client(), id)) == Private(viewer.client(), saved)
@@ -89,7 +95,7 @@ fn save(edit state: State, viewer: Viewer, id: Str, saved: SavedExample) {
   state.examples.put((viewer.client(), id), Private(viewer.client(), saved))
   if not saved.is_active { return }
 
-  prove active_at(state, viewer, id) == saved.example
+  prove active_at(state, viewer, id) == example_of(saved)
   match habits.learn(active(state, viewer)) {
     :learned(_) => {}
     :unknown(:too_many_recipes) => fail error.conflict(
@@ -115,7 +121,7 @@ data ExampleView is Json {
 }
 
 fn view(id: Str, saved: SavedExample) -> ExampleView {
-  Example { facts: Facts { source, source_language, target_language, date }, delivery } =
+  PastPair { facts: PastFile { source, source_language, target_language, date }, delivery } =
     saved.example
   ExampleView {
     id,
@@ -143,8 +149,8 @@ fn create(caller: SignedIn<Text>, request: Request, client: Str, new: NewExample
   source = files.path_in_field("source", new.source)
   delivery = files.path_in_field("delivery", new.delivery)
   details = folders.details_in_field(new.details)
-  facts = Facts { source, source_language, target_language, date }
-  saved = SavedExample { example: Example { facts, delivery }, details, is_active: true }
+  facts = PastFile { source, source_language, target_language, date }
+  saved = SavedExample { example: PastPair { facts, delivery }, details, is_active: true }
 
   database.write(request, caller, (state, tx) => {
     viewer = access.writer_for(state, tx, client, :translator)

@@ -1,7 +1,7 @@
 import tasks
 import unicode
 import server/scenarios
-import ./scenes { Pair, bad_details, longest_details, new_pair, take_on, with_server }
+import ./scenes { Pair, bad_details, longest_details, new_pair, order, take_on, with_server }
 
 with scenarios
 
@@ -164,5 +164,41 @@ test "bad details or an empty change get 400, and change no example" {
 
     expect pair.client.patch(example, `{"details":{}}`).status() == 403
     expect pair.translator.get("{pair.url}/examples").body == before
+  })
+}
+
+test "details that no recipe could explain are refused, unless the example is retired" {
+  with_server(() => {
+    pair = new_pair()
+    guide = pair.teach_orders()[0]
+    expect pair.recipe() == `{detail order}_{stem}_{target}{.ext}`
+
+    before = pair.translator.get("{pair.url}/examples").body
+    for details in [order("PO9"), `{}`, `{"job":"PO4411"}`] {
+      refused = pair.set_details(guide, details)
+      expect refused.status() == 409 and refused.text_at("error") == "no_recipe"
+      expect pair.translator.get("{pair.url}/examples").body == before
+    }
+
+    expect pair.translator.patch(guide, `{"active":false,"details":{"order":"PO9"}}`).status()
+      == 200
+    refused = pair.translator.patch(guide, `{"active":true}`)
+    expect refused.status() == 409 and refused.text_at("error") == "no_recipe"
+    expect pair.set_details(guide, order("PO10")).status() == 200
+    expect pair.translator.patch(guide, `{"active":true,"details":{"order":"PO4411"}}`).status()
+      == 200
+    expect pair.translator.get("{pair.url}/examples").body == before
+  })
+}
+
+test "details that make an example too repetitive to check are refused" {
+  with_server(() => {
+    pair = new_pair()
+    added = pair.add_example("Guide.docx", "x".repeat(200) + "/" + "x".repeat(200))
+    expect added.status() == 201
+    example = "{pair.url}/examples/{added.text_at("id")}"
+    details = `{"a":"x","b":"x","c":"x","d":"x","e":"x","f":"x","g":"x","h":"x"}`
+    expect is_too_many_recipes(pair.set_details(example, details))
+    expect pair.translator.get("{pair.url}/examples").json_at("examples.0") == added.body
   })
 }

@@ -14,6 +14,7 @@ import ./access { Viewer }
 import ./examples
 import ./files
 import ./folders
+import ./naming/given { Details }
 import ./naming/habits { Answer, Reason }
 import ./naming/language { Language }
 import ./naming/layout { Wanted }
@@ -105,6 +106,7 @@ fn entries_of(path: FilePath, source: Source, folder: Folder) -> List<Entry> {
       source_language: folder.source_language,
       target_language,
       date: folder.date,
+      details: folder.details,
     }
 
     wanted = Wanted { facts, chosen_path: source.chosen_paths.get(target_language) }
@@ -155,12 +157,13 @@ pub fn Plan.obstacle(self) -> Obstacle? {
 
 data QuestionView { reason: Reason, advice: Text, choices: List<FilePath> }
 
-// Its first four fields are what a new example needs, besides its delivery path.
+// Its first five fields are what a new example needs, besides its delivery path.
 data EntryView {
   source: Text,
   source_language: Text,
   target_language: Text,
   date: time.Date,
+  details: Details,
   translated: Bool,
   chosen_by_hand: Bool,
   path: Text? = none,
@@ -177,10 +180,19 @@ fn Plan.view(self) -> PlanView {
 }
 
 fn Entry.view(self, answer: Answer) -> EntryView {
-  Facts { source, source_language, target_language, date } = @wanted.facts
+  Facts { source, source_language, target_language, date, details } = @wanted.facts
   translated = @translation is not none
   chosen_by_hand = @wanted.chosen_path is not none
-  view = EntryView { source, source_language, target_language, date, translated, chosen_by_hand }
+  view = EntryView {
+    source,
+    source_language,
+    target_language,
+    date,
+    details,
+    translated,
+    chosen_by_hand,
+  }
+
   match answer {
     :path(path) => EntryView { ..view, path }
     :ask(habits.Question { reason, choices }) => EntryView {

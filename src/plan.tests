@@ -1,5 +1,5 @@
 import server/scenarios
-import ./scenes { new_pair, take_on, with_server }
+import ./scenes { new_pair, order, take_on, with_server }
 
 with scenarios
 
@@ -84,5 +84,22 @@ test "a region of three digits names a file as one of two letters does" {
     folder = "{pair.url}/folders/{pair.client.post("{pair.url}/folders", body).text_at("id")}"
     expect pair.client.put("{folder}/sources/Menu.txt", "Soup", :text).status() == 204
     expect pair.translator.get("{folder}/plan").text_at("files.0.path") == "419/Menu.txt"
+  })
+}
+
+test "a file is named by its folder's order number" {
+  with_server(() => {
+    pair = new_pair()
+    _ = pair.teach_orders()
+    folder = pair.menu_folder(order("PO6003"))
+    expect pair.planned(folder) == ["PO6003_Menu_es.txt"]
+    expect pair.translator.get("{folder}/plan").json_at("files.0.details") == order("PO6003")
+
+    bare = pair.menu_folder()
+    expect pair.planned(bare) == ["missing_part []"]
+    expect pair.translator.get("{bare}/plan").json_at("files.0.details") == `{}`
+
+    expect pair.planned(pair.menu_folder(order("po6003")))
+      == [`recipes_disagree ["po6003_Menu_es.txt","PO6003_Menu_es.txt"]`]
   })
 }

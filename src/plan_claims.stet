@@ -10,7 +10,8 @@ pub spec fn Job.is_for(self, state: State, viewer: Viewer, id: Str) -> Bool {
     and are_distinct(@entries)
 }
 
-// Each has the folder's date and languages, and its own source's translation and chosen path.
+// Each has the folder's date, details and languages, and its own source's translation and chosen
+// path.
 pub spec fn are_all_from(
   entries: [Entry],
   sources: Sources,
@@ -27,6 +28,7 @@ pub spec fn are_all_from(
 pub spec fn Entry.is_from(self, source: Source, folder: Folder) -> Bool {
   facts = @wanted.facts
   facts.date == folder.date
+    and facts.details == folder.details
     and facts.source_language == folder.source_language
     and folder.target_languages.has(facts.target_language)
     and @wanted.chosen_path == source.chosen_paths.get(facts.target_language)

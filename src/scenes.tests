@@ -49,6 +49,34 @@ pub fn Pair.teach_suffixes(self) {
     == 201
 }
 
+// The source, language and date of three examples that differ in everything.
+const varied: [(Str, Str, Str); 3] = [
+  ("Guide.docx", "de", "2026-03-05"),
+  ("Price list.xlsx", "fr", "2025-11-20"),
+  ("Terms of use.pdf", "it", "2026-07-14"),
+]
+
+// Adds those with these deliveries and any orders, and returns their addresses.
+pub fn Pair.teach(self, deliveries: [Str; 3], orders: [Str] = []) -> List<Text> {
+  List.filled_by(3, at => {
+    (source, language, day) = varied[at]
+    details = orders.get(at).map(number => order(number))
+    reply = @add_example(source, deliveries[at], language, day, details)
+    expect reply.status() == 201
+    "{@url}/examples/{reply.text_at("id")}"
+  })
+}
+
+// Teaches the recipe {detail order}_{stem}_{target}{.ext}.
+pub fn Pair.teach_orders(self) -> List<Text> {
+  @teach(
+    ["PO4411_Guide_de.docx", "PO5520_Price list_fr.xlsx", "B-77_Terms of use_it.pdf"],
+    ["PO4411", "PO5520", "B-77"],
+  )
+}
+
+pub fn order(number: Str) -> Text { json.object().put("order", number).finish() }
+
 // Returns the address of a new folder, which is wanted in German and French.
 pub fn Pair.new_folder(self) -> Text {
   body = `{"name":"Spring","source_language":"en","target_languages":["de","fr"]}`
@@ -59,6 +87,22 @@ pub fn Pair.new_folder(self) -> Text {
 pub fn Pair.add_folder(self, details: Str, languages: Str = `["es"]`) -> scenarios.Reply {
   start = `{"name":"Menus","source_language":"en","date":"2027-01-09","target_languages":`
   @client.post("{@url}/folders", start + languages + `,"details":` + details + "}")
+}
+
+// Returns the address of such a folder, whose one source is Menu.txt.
+pub fn Pair.menu_folder(self, details: Str = `{}`, languages: Str = `["es"]`) -> Text {
+  folder = "{@url}/folders/{@add_folder(details, languages).text_at("id")}"
+  expect @client.put("{folder}/sources/Menu.txt", "Soup", :text).status() == 204
+  folder
+}
+
+// Each file's path in the plan, or else why it's asked about and the choices.
+pub fn Pair.planned(self, folder: Str) -> List<Text> {
+  plan = @translator.get("{folder}/plan")
+  json.parse(plan.body).at("files").items().map(file => {
+    question = file.at("question")
+    file.at("path").opt_text() else "{question.at("reason").text()} {question.at("choices").json()}"
+  })
 }
 
 pub fn Pair.set_details(self, url: Str, details: Str) -> scenarios.Reply {

@@ -8,7 +8,6 @@ import ./access
 import ./naming/given { Details }
 import ./naming/language { Language }
 import ./naming/paths { FilePath }
-import ./naming/recipe { Example }
 import ./taken
 
 pub type Label = Text where 1 <= it.size <= 200
@@ -18,7 +17,16 @@ pub type Role = translator | client
 // One translator's dealings with one client. A company that hires two translators is two Clients.
 pub data Client { name: Label, translator_id: Text, account_id: Text }
 
-pub data SavedExample { example: Example, details: Details = Map(), is_active: Bool }
+// An example as it was given. examples.stet turns it into the facts that recipes see.
+pub data PastFile {
+  source: FilePath,
+  source_language: Language,
+  target_language: Language,
+  date: time.Date,
+}
+
+pub data PastPair { facts: PastFile, delivery: FilePath }
+pub data SavedExample { example: PastPair, details: Details = Map(), is_active: Bool }
 
 pub type Languages = List<Language>
   where 1 <= it.size <= 50 and Set.of(it).size == it.size, "must be 1 to 50 different languages"

@@ -32,7 +32,9 @@ test "nobody gains a role with an existing client" {
 }
 
 fn put_example(edit state: State, owner: Str) {
-  saved = SavedExample { example: samples.example("a", "b"), is_active: true }
+  date = samples.file("a").date
+  facts = PastFile { source: "a", source_language: "en", target_language: "de", date }
+  saved = SavedExample { example: PastPair { facts, delivery: "b" }, is_active: true }
   state.examples.put(("c", "e"), Private(owner, saved))
 }
 

@@ -102,7 +102,8 @@ fn vocabulary(example: Example) -> List<Piece> {
     if piece is :fixed(char) { fixed_text_is_in_path(example, char) }
   }
 
-  recipe.copied_pieces() + Set.of(example.delivery.char_list()).map(char => Piece.fixed(char))
+  recipe.copied_pieces(example.facts.details)
+    + Set.of(example.delivery.char_list()).map(char => Piece.fixed(char))
 }
 
 // Returns the pieces that occur in every delivery path, and apart from them those that are empty

@@ -2,6 +2,7 @@
 // one apart, and it shares no list with the code, so a piece can't leave both by one slip.
 import time
 import unicode
+import ./given { Details }
 import ./paths { FilePath }
 import ./recipe { Facts }
 
@@ -41,15 +42,21 @@ pub data Sample {
   source: Tongue,
   target: Tongue,
   day: Day,
+  order: Text?,
+  project: Text?,
 }
 
 pub fn Sample.facts(self) -> Facts {
   [year, _, month, _, day, ..] = @day.parts
+  var details = Details()
+  if @order is some(text) { details["order"] = text }
+  if @project is some(text) { details["project"] = text }
   Facts {
     source: FilePath(as_folders(@folders) + @words.join("") + @dot_extension()),
     source_language: @source.codes[0],
     target_language: @target.codes[0],
     date: time.Date.read("{year}-{month}-{day}") else panic("that isn't a date"),
+    details,
   }
 }
 
@@ -62,6 +69,8 @@ pub fn Sample.pieces(self) -> Map<Text, Text?> {
   var plain = Map<Text, Text?>()
   plain[".ext"] = @dot_extension()
   plain["ext"] = @extension
+  plain["detail order"] = @order
+  plain["detail project"] = @project
 
   for count in 1..=8 {
     for (noun, names) in [("folder", @folders), ("word", @words.map(bare))] {
@@ -118,6 +127,8 @@ pub const varied: List<Sample> = [
     source: :brazilian,
     target: :austrian,
     day: :same,
+    order: "Po4411",
+    project: "Alps",
   },
   Sample {
     folders: numbered("Print", 9),
@@ -126,6 +137,8 @@ pub const varied: List<Sample> = [
     source: :belgian,
     target: :taiwanese,
     day: :far,
+    order: "B-77 ext",
+    project: "Große Seen",
   },
   Sample {
     folders: numbered("Old", 11),
@@ -134,6 +147,8 @@ pub const varied: List<Sample> = [
     source: :austrian,
     target: :belgian,
     day: :next_year,
+    order: "Job 9",
+    project: "Río",
   },
 ]
 
@@ -171,6 +186,8 @@ pub data Drawn {
   source: Tongue,
   target: Tongue,
   day: Day,
+  order: Word?,
+  project: Word?,
 }
 
 pub fn Drawn.sample(self) -> Sample {
@@ -188,6 +205,8 @@ pub fn Drawn.sample(self) -> Sample {
     source: @source,
     target: @target,
     day: @day,
+    order: @order.map(word => copy word.text),
+    project: @project.map(word => copy word.text),
   }
 }
 

@@ -1,6 +1,7 @@
 // A recipe is a list of pieces, which spell a delivery path from the facts about one file.
 import time
 import unicode
+import ./given { DetailKey, Details }
 import ./language { Code, Language }
 import ./paths { FilePath }
 
@@ -10,6 +11,7 @@ pub data Facts {
   source_language: Language,
   target_language: Language,
   date: time.Date,
+  details: Details,
 }
 
 pub data Example { facts: Facts, delivery: FilePath }
@@ -25,6 +27,7 @@ pub type Part =
   | source_language(Code)
   | target_language(Code)
   | date(DatePart)
+  | detail(DetailKey)
 
 const max_position = 7
 const max_skipped = 3
@@ -43,19 +46,25 @@ pub table Casing | suffix: Str {
   upper          | ":upper"
 }
 
-// Every piece that isn't fixed text, with the plainest first.
-pub fn copied_pieces() -> List<Piece> {
+// Every piece that isn't fixed text, for a file with these details. The plainest come first.
+pub fn copied_pieces(details: Details) -> List<Piece> {
   // The search tries only these, so one that was left out would pass for fixed text.
   claim every part: Part {
-    every casing: Casing { result.has(:copied(part, casing)) }
+    every casing: Casing {
+      part.is_lacking_in(details) or result.has(:copied(part, casing))
+    }
   }
 
-  parts = all_parts()
+  parts = details.keys().map(key => Part.detail(key)) + usual_parts()
   Casing.all.flat_map(casing => parts.map(part => Piece.copied(part, casing)))
 }
 
-fn all_parts() -> List<Part> {
-  claim every part: Part { result.has(part) }
+pub spec fn Part.is_lacking_in(self, details: Details) -> Bool {
+  self is :detail(key) and not details.has(key)
+}
+
+fn usual_parts() -> List<Part> {
+  claim every part: Part { part is :detail(_) or result.has(part) }
 
   var parts: List<Part> = [:extension, :file_type]
   for code in Code.all {
@@ -136,6 +145,7 @@ fn Part.spell(self, facts: Facts) -> Text? {
     :source_language(code) => language.spell(facts.source_language, code)
     :target_language(code) => language.spell(facts.target_language, code)
     :date(part) => spell_date(facts.date, part)
+    :detail(key) => try facts.details.get(key)
   }
 }
 
@@ -222,6 +232,7 @@ fn Part.label(self) -> Text {
     :target_language(:tag) => "target"
     :target_language(code) => "target {code.name}"
     :date(part) => part.name
+    :detail(key) => "detail {key}"
   }
 }
 

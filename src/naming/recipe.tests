@@ -1,9 +1,12 @@
 import ./model { Drawn, Sample }
 import ./samples { apply, file }
 
+// These are for a file that has both of the model's details.
+const all_pieces = copied_pieces(model.varied[0].facts().details)
+
 fn copied(label: Str, facts: Facts) -> Text? {
-  piece = copied_pieces().first_where(piece => describe([piece]) == "\{{label}}")
-    else panic("no such piece")
+  piece =
+    all_pieces.first_where(piece => describe([piece]) == "\{{label}}") else panic("no such piece")
   piece.spell(facts)
 }
 
@@ -29,7 +32,15 @@ test "each piece copies what its label says" {
 }
 
 test "a part that the file lacks spells nothing" {
-  label = each("folder 1", "folders 2 to -1", "word 2", "words 1 to -2", "ext", "target region")
+  label = each(
+    "folder 1",
+    "folders 2 to -1",
+    "word 2",
+    "words 1 to -2",
+    "ext",
+    "target region",
+    "detail order",
+  )
   expect copied(label, file("README")) is none
 }
 
@@ -48,18 +59,18 @@ test "a recipe joins its pieces, and gives no path if one is missing" {
 }
 
 test "no two pieces have the same label" {
-  expect Set.of(copied_pieces().map(piece => describe([piece]))).size == copied_pieces().size
+  expect Set.of(all_pieces.map(piece => describe([piece]))).size == all_pieces.size
 }
 
 test "the folders, the stem and the extension make up any path" (facts: Facts) {
   expect ["folders", "stem", ".ext"].filter_map(label => copied(label, facts)).join("")
     == facts.source
-  for piece in copied_pieces() { _ = piece.spell(facts) }
+  for piece in copied_pieces(facts.details) { _ = piece.spell(facts) }
 }
 
 fn expect_as_in_model(sample: Sample) {
   var wanted = sample.pieces()
-  for piece in copied_pieces() {
+  for piece in all_pieces {
     label = describe([piece])
     expect (label, wanted.swap_remove(label)) == (label, some(piece.spell(sample.facts())))
   }

@@ -1,12 +1,18 @@
 // Short ways to write facts and examples in tests, and the plain way to follow one recipe.
 import time
+import ./given { Details }
 import ./language { Language }
 import ./paths { FilePath }
 import ./recipe { Example, Facts, Piece }
 
-pub fn file(source: FilePath, target: Language = "de", day: Str = "2026-03-05") -> Facts {
+pub fn file(
+  source: FilePath,
+  target: Language = "de",
+  day: Str = "2026-03-05",
+  details: Details = Map(),
+) -> Facts {
   date = time.Date.read(day) else panic("that isn't a date")
-  Facts { source, source_language: "en", target_language: target, date }
+  Facts { source, source_language: "en", target_language: target, date, details }
 }
 
 pub fn example(
@@ -14,8 +20,9 @@ pub fn example(
   delivery: FilePath,
   target: Language = "de",
   day: Str = "2026-03-05",
+  details: Details = Map(),
 ) -> Example {
-  Example { facts: file(source, target, day), delivery }
+  Example { facts: file(source, target, day, details), delivery }
 }
 
 pub fn apply(recipe: [Piece], facts: Facts) -> Text? {
