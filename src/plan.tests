@@ -101,5 +101,66 @@ test "a file is named by its folder's order number" {
 
     expect pair.planned(pair.menu_folder(order("po6003")))
       == [`recipes_disagree ["po6003_Menu_es.txt","PO6003_Menu_es.txt"]`]
+    expect pair.planned(pair.menu_folder(`{"order":"PO6003","project":"Alps"}`))
+      == [`new_detail ["PO6003_Menu_es.txt"]`]
+  })
+}
+
+const from_one_job: [Str; 3] = [
+  "PO4411_Guide_de.docx",
+  "PO4411_Price list_fr.xlsx",
+  "PO4411_Terms of use_it.pdf",
+]
+
+test "one job's order number doesn't go on the next job unasked" {
+  with_server(() => {
+    pair = new_pair()
+    taught = pair.teach(from_one_job)
+    folder = pair.menu_folder()
+    expect pair.planned(folder) == ["PO4411_Menu_es.txt"]
+
+    expect pair.set_details(folder, order("PO6003")).text_at("date") == "2027-01-09"
+    expect pair.translator.get("{folder}/plan")
+      .text_at("files.0.question.advice")
+      .contains("Give the examples that detail, or take it off the folder")
+    for example in taught {
+      expect pair.planned(folder) == [`new_detail ["PO4411_Menu_es.txt"]`]
+      expect pair.set_details(example, order("PO4411")).status() == 200
+    }
+
+    expect pair.planned(folder) == [`recipes_disagree ["PO6003_Menu_es.txt","PO4411_Menu_es.txt"]`]
+    added = pair.add_example("Menu.txt", "PO6003_Menu_es.txt", "es", "2027-01-09", order("PO6003"))
+    expect added.status() == 201 and pair.planned(folder) == ["PO6003_Menu_es.txt"]
+  })
+}
+
+test "a new detail holds a delivery until a path is chosen by hand, and hides a clash" {
+  with_server(() => {
+    pair = new_pair()
+    _ = pair.teach(["Guide.docx", "Price list.xlsx", "Terms of use.pdf"])
+    folder = pair.menu_folder(order("PO6003"), `["es","nl"]`)
+    for language in ["es", "nl"] {
+      expect pair.translator.put("{folder}/translations/{language}/Menu.txt", "Sopa", :text)
+          .status()
+        == 204
+    }
+
+    expect pair.planned(folder) == [`new_detail ["Menu.txt"]`, `new_detail ["Menu.txt"]`]
+    pair.choose_path(folder, "es", "Menu.txt", "Menu.txt")
+    expect pair.planned(folder) == ["Menu.txt", `new_detail ["Menu.txt"]`]
+    expect pair.deliver(folder).text_at("error") == "open_questions"
+
+    pair.choose_path(folder, "nl", "Menu.txt", "Kaart.txt")
+    expect pair.deliver(folder).status() == 204
+  })
+}
+
+test "a retired example needn't have the folder's details" {
+  with_server(() => {
+    pair = new_pair()
+    old_style = "{pair.url}/examples/{pair.add_example("Faq.md", "de/Faq.md").text_at("id")}"
+    expect pair.translator.patch(old_style, `{"active":false}`).status() == 200
+    _ = pair.teach_orders()
+    expect pair.planned(pair.menu_folder(order("PO6003"))) == ["PO6003_Menu_es.txt"]
   })
 }

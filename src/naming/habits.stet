@@ -1,6 +1,7 @@
 // Learns one client's habits from their examples, and names a new file or asks about it.
 part habits_proofs
 
+import ./given { DetailKey, Details }
 import ./language { Language }
 import ./lattice { Lattice, Puzzle }
 import ./paths { FilePath }
@@ -18,6 +19,7 @@ pub table Reason   | advice: Str {
   recipes_disagree | "The recipes give different paths. Add this file as an example."
   missing_part     | "A recipe copies a part that this file lacks. Add it as an example, or choose its path."
   new_language     | "Every example is for one other language, script or region. Add this file as an example."
+  new_detail       | "The folder has a detail that an example lacks. Give the examples that detail, or take it off the folder."
   invalid_path     | "The recipes give a path that can't be used. Choose this file's path."
   path_taken       | "Another file has this path. Choose a path for one of them, or mend the examples."
 }
@@ -41,6 +43,8 @@ pub type Recipes {
   sole_language: Language?,
   // The language, script or region that's in every example's target.
   shared_subtags: List<Text>,
+  // The details that every example has.
+  shared_keys: List<DetailKey>,
   pub readonly plainest: List<Piece>,
 }
 
@@ -82,7 +86,16 @@ pub fn learn(examples: [Example]) -> Habits {
   is_sole = examples.all(example => example.facts.target_language == target)
   sole_language: Language? = if is_sole { target } else { none }
   shared_subtags = subtags_in_all(examples)
-  :learned(Recipes { lattice: all, pieces, unseen, sole_language, shared_subtags, plainest })
+  shared_keys = keys_in_all(examples)
+  :learned(Recipes {
+    lattice: all,
+    pieces,
+    unseen,
+    sole_language,
+    shared_subtags,
+    shared_keys,
+    plainest,
+  })
 }
 
 fn subtags_in_all(examples: [Example]) -> List<Text> {
@@ -92,6 +105,14 @@ fn subtags_in_all(examples: [Example]) -> List<Text> {
   language.subtags(examples[0].facts.target_language).filter(subtag => {
     examples.all(example => language.subtags(example.facts.target_language).has(subtag))
   })
+}
+
+fn keys_in_all(examples: [Example]) -> List<DetailKey> {
+  require not examples.is_empty()
+  claim every key: DetailKey { result.has(key) == all_have_detail(key, examples) }
+
+  examples[0].facts.details.keys()
+    .filter(key => examples.all(example => example.facts.details.has(key)))
 }
 
 // What a recipe for this example could be made of.
@@ -190,8 +211,9 @@ pub proof fn every_recipe_agrees(examples: [Example], facts: Facts, rival: List<
 // A file gets the path on which all recipes agree, unless NOTES.md has a reason to ask about it.
 pub spec fn is_right(answer: Answer, examples: [Example], facts: Facts) -> Bool {
   match answer {
-    :path(path) =>
-      recipe.all_give(examples, facts, path) and not is_unmet(facts.target_language, examples)
+    :path(path) => recipe.all_give(examples, facts, path)
+      and not is_unmet(facts.target_language, examples)
+      and not has_new_detail(facts.details, examples)
     :ask(question) => match question.reason {
       :no_examples => examples.size == 0
       :no_recipe => not recipe.can_explain(examples)
@@ -199,6 +221,7 @@ pub spec fn is_right(answer: Answer, examples: [Example], facts: Facts) -> Bool 
         learned is :unknown(:too_many_recipes)
       }
       :new_language => is_unmet(facts.target_language, examples)
+      :new_detail => has_new_detail(facts.details, examples)
       :recipes_disagree | :missing_part | :invalid_path => every path: FilePath {
         not recipe.all_give(examples, facts, path)
       }
@@ -222,6 +245,15 @@ spec fn all_have(subtag: Text, examples: [Example]) -> Bool {
   every example in examples { language.has_subtag(example.facts.target_language, subtag) }
 }
 
+// Some example lacks one of these details.
+pub spec fn has_new_detail(details: Details, examples: [Example]) -> Bool {
+  any key: DetailKey { details.has(key) and not all_have_detail(key, examples) }
+}
+
+spec fn all_have_detail(key: DetailKey, examples: [Example]) -> Bool {
+  every example in examples { example.facts.details.has(key) }
+}
+
 pub proof fn every_answer_is_right(examples: [Example], facts: Facts) {
   claim if learn(examples) returns learned and learned.name(facts) returns answer {
     is_right(answer, examples, facts)
@@ -242,9 +274,10 @@ fn Recipes.name(self, facts: Facts) -> Answer {
   }
 
   claim match result {
-    :path(_) => not @has_not_met(facts.target_language)
+    :path(_) => not @has_not_met(facts.target_language) and not @lacks_one_of(facts.details)
     :ask(question) => match question.reason {
       :new_language => @has_not_met(facts.target_language)
+      :new_detail => @lacks_one_of(facts.details)
       :recipes_disagree | :missing_part | :invalid_path => every text: Text {
         if @agree_on(text, facts) { paths.read(text) is none }
       }
@@ -260,6 +293,8 @@ fn Recipes.name(self, facts: Facts) -> Answer {
     :missing_part
   } else if @is_new_language(facts.target_language) {
     :new_language
+  } else if @is_any_detail_new(facts.details) {
+    :new_detail
   } else if choices is [path] {
     return :path(path)
   } else {
@@ -276,6 +311,14 @@ fn Recipes.is_new_language(self, target: Language) -> Bool {
 
   (@sole_language is some(sole) and sole != target)
     or not @shared_subtags.all(subtag => language.subtags(target).has(subtag))
+}
+
+// An example that lacks a detail may have its old value as fixed text, such as the last job's order
+// number, and every recipe would agree to put that on this file.
+fn Recipes.is_any_detail_new(self, details: Details) -> Bool {
+  claim result == @lacks_one_of(details)
+
+  details.any((key, _) => not @shared_keys.has(key))
 }
 
 // Returns some of the different texts that the recipes spell, and more than one if they differ.

@@ -126,6 +126,36 @@ test "no file is put under another language's, script's or region's name" {
   }
 }
 
+fn with_order(number: Str?) -> Details {
+  if number is some(text) { Map.of_pairs([("order", text)]) } else { Map() }
+}
+
+test "no file gets the last job's order number, whichever examples name it" {
+  numbers = [each(none, "PO4411"), each(none, "PO4411")]
+  examples = [
+    example("Alpha.md", "PO4411 Alpha.md", details: with_order(numbers[0])),
+    example("Beta two.txt", "PO4411 Beta two.txt", details: with_order(numbers[1])),
+  ]
+
+  asked = question(examples, file("Gamma.md", details: with_order("PO6003")))
+  expect asked.reason == if numbers.has(none) { :new_detail } else { :recipes_disagree }
+}
+
+test "a new detail comes after the doubts about the recipes, and before an unusable path" {
+  examples = [
+    example("Web/Alpha one.md", "Web/Alpha one"),
+    example("Print/Old/Beta.txt", "Print/Beta"),
+  ]
+
+  details = with_order("PO1")
+  expect question(suffixed[..1], file("Terms.docx", details: details)).reason == :recipes_disagree
+  expect question(examples, file("Gamma.md", details: details)).reason == :missing_part
+  expect question(examples, file("Web/Gamma.md", "fr", details: details)).reason == :new_language
+
+  expect question(examples, file("Web/...md")).reason == :invalid_path
+  expect question(examples, file("Web/...md", details: details)) == Question { reason: :new_detail }
+}
+
 test "a recipe can't spell a way out of the folder, or a name that's too long" {
   examples = [example("Alpha one.md", "Alpha one/x"), example("Beta.txt", "Beta/x")]
   expect question(examples, file("...md")) == Question { reason: :invalid_path }
@@ -208,7 +238,13 @@ test "whatever a client's real recipe is, no file gets any other path" (
     :learned(recipes) = learn(examples) else panic("the real recipe wasn't found")
     for past in examples {
       expect apply(recipes.plainest, past.facts) == past.delivery
-      expect recipes.name(past.facts) == :path(past.delivery)
+      is_in_all = past.facts.details.all((key, _) => examples.all(it => it.facts.details.has(key)))
+      expect recipes.name(past.facts)
+        == if is_in_all {
+          :path(past.delivery)
+        } else {
+          :ask(Question { reason: :new_detail, choices: [past.delivery] })
+        }
     }
   }
 }

@@ -78,12 +78,17 @@ spec fn Recipes.are_all_for(self, examples: [Example]) -> Bool {
 spec fn Recipes.are_only_for(self, examples: [Example]) -> Bool {
   (every piece in @unseen { is_always_blank(piece, examples) })
     and (every target: Language { @has_not_met(target) == is_unmet(target, examples) })
+    and (every key: DetailKey { @shared_keys.has(key) == all_have_detail(key, examples) })
     and @plainest.size < 1 << 48
 }
 
 spec fn Recipes.has_not_met(self, target: Language) -> Bool {
   (@sole_language is some(sole) and sole != target)
     or any subtag in @shared_subtags { not language.has_subtag(target, subtag) }
+}
+
+spec fn Recipes.lacks_one_of(self, details: Details) -> Bool {
+  any key: DetailKey { details.has(key) and not @shared_keys.has(key) }
 }
 
 spec fn texts_for(pieces: [Piece], facts: Facts) -> [Text?] {
