@@ -76,6 +76,7 @@ fn delete(caller: SignedIn<Text>, request: Request, client: Str) -> Response {
     state.roles.remove((removed.translator_id, client))
     state.roles.remove((removed.account_id, client))
     state.clients.remove(client)
+    state.names.remove(client)
     _ = state.examples.remove_range(:under(client))
     http.empty(204)
   })

@@ -20,6 +20,7 @@ import ./examples
 import ./files
 import ./folders
 import ./isolation
+import ./languages
 import ./plan
 import ./state { database, SavedExample }
 
@@ -37,6 +38,7 @@ claim before store.Table<(Text, Text), Private<SavedExample>>.put(_, _, _) insid
 fn add_routes(edit router: http.Router<Text>) {
   accounts.add_routes(edit router)
   clients.add_routes(edit router)
+  languages.add_routes(edit router)
   examples.add_routes(edit router)
   folders.add_routes(edit router)
   files.add_routes(edit router)

@@ -1,8 +1,9 @@
 // These tests run the real server on a simulated network, disk and clock.
+import json
 import server/access_test { Customer }
 import server/request_search
 import server/scenarios { kill, start }
-import ./scenes { log_in, new_pair, sign_up, take_on, with_server }
+import ./scenes { four_names, log_in, new_pair, sign_up, take_on, with_server }
 
 with scenarios
 
@@ -13,6 +14,8 @@ fn set_up_customer(name: Str) -> Customer {
   // A leak is known by a word that has the other customer's name in it and that the caller didn't
   // send. So this recipe has the name as fixed text, and makes no new words from a source's name.
   for source in ["{name}.md", "Guide.md"] { _ = pair.add_example(source, "for_{name}/de/{source}") }
+  names = json.object().put("de", "{name}-german").put("fr", "{name}-french").finish()
+  expect pair.set_names(names).status() == 204
   folder = pair.new_folder()
   pair.translate(folder, "{name}.md")
   pair.choose_path(folder, "fr", "{name}.md", "chosen-by-{name}.md")
@@ -67,6 +70,7 @@ test "a translator can drop a client who has no folders" {
   with_server(() => {
     pair = new_pair()
     pair.teach_suffixes()
+    expect pair.set_names(four_names).status() == 204
     folder = pair.new_folder()
     expect pair.translator.delete(pair.url).text_at("error") == "has_folders"
     expect pair.translator.delete(folder).status() == 204
@@ -74,5 +78,6 @@ test "a translator can drop a client who has no folders" {
     expect pair.translator.delete(pair.url).status() == 204
     expect pair.client.get("/clients").int_at("clients.size") == 0
     expect pair.translator.get("{pair.url}/examples").status() == 404
+    expect pair.translator.get("{pair.url}/languages").status() == 404
   })
 }

@@ -75,6 +75,12 @@ pub fn Pair.teach_orders(self) -> List<Text> {
   )
 }
 
+pub const four_names = `{"de":"German","fr":"French","it":"Italian","es":"Spanish"}`
+
+pub fn Pair.set_names(self, names: Str) -> scenarios.Reply {
+  @translator.put("{@url}/languages", `{"names":` + names + "}")
+}
+
 pub fn order(number: Str) -> Text { json.object().put("order", number).finish() }
 
 // Returns the address of a new folder, which is wanted in German and French.

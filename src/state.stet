@@ -5,7 +5,7 @@ import server/private_rows { Private }
 import server/saved_state { Tx }
 import server/store
 import ./access
-import ./naming/given { Details }
+import ./naming/given { Details, Names }
 import ./naming/language { Language }
 import ./naming/paths { FilePath }
 import ./taken
@@ -67,6 +67,8 @@ pub type State {
   // By member and client.
   pub roles: store.Table<(Text, Text), Role> = store.Table(),
   pub clients: store.Table<Text, Private<Client>> = store.Table(),
+  // By client.
+  pub names: store.Table<Text, Private<Names>> = store.Table(),
   // By client and id.
   pub examples: store.Table<(Text, Text), Private<SavedExample>> = store.Table(),
   pub folders: store.Table<(Text, Text), Private<Folder>> = store.Table(),
@@ -96,7 +98,7 @@ pub State is saved_state.Stored {
 
   fn rules(before: State, after: State, edit tx: Tx) {
     // A new table won't compile until it's listed here.
-    State { roles, clients: _, examples, folders, sources, delivered } = after
+    State { roles, clients, names, examples, folders, sources, delivered } = after
 
     roles_are_fixed = roles.all_changes(before.roles, ((_, client), _, role) => {
       role is none or not before.clients.has(client)
@@ -105,6 +107,24 @@ pub State is saved_state.Stored {
     kept_roles_are_fixed =
       tx.keeps_rule("nobody gains a role with an existing client", roles_are_fixed)
     proved require kept_roles_are_fixed
+
+    own_names = names.all_changes(before.names, (client, _, row) => {
+      before.role(tx.user_id, client) == :translator and (row?.owner else client) == client
+    })
+
+    kept_own_names = tx.keeps_rule(
+      "a list of names is one client's, and only their translator changes it",
+      own_names,
+    )
+    proved require kept_own_names
+
+    names_have_clients = clients.all_changes(before.clients, (client, _, _) => {
+      clients.has(client) or not names.has(client)
+    })
+
+    kept_names_have_clients =
+      tx.keeps_rule("a client's names go when they're dropped", names_have_clients)
+    proved require kept_names_have_clients
 
     own_examples = examples.all_changes(before.examples, ((client, _), _, row) => {
       before.role(tx.user_id, client) == :translator and (row?.owner else client) == client

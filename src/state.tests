@@ -31,6 +31,25 @@ test "nobody gains a role with an existing client" {
   expect not before.allows("acme", state => state.roles.put(("acme", "c"), :translator))
 }
 
+fn put_names(edit state: State, owner: Str) { state.names.put("c", Private(owner, Names())) }
+
+test "a list of names is one client's, and only their translator changes it" {
+  before = with_one_client()
+  expect before.allows("tara", state => put_names(edit state, "c"))
+  expect not before.allows("tara", state => put_names(edit state, "other"))
+  expect not before.allows(each("acme", "eve"), state => put_names(edit state, "c"))
+}
+
+test "a client's names go when they're dropped" {
+  var before = with_one_client()
+  put_names(edit before, "c")
+  expect not before.allows("tara", state => state.clients.remove("c"))
+  expect before.allows("tara", state => {
+    state.clients.remove("c")
+    state.names.remove("c")
+  })
+}
+
 fn put_example(edit state: State, owner: Str) {
   date = samples.file("a").date
   facts = PastFile { source: "a", source_language: "en", target_language: "de", date }

@@ -1,0 +1,52 @@
+// The routes for a client's own names for languages, such as "German" for de.
+import error
+import json { Json }
+import server/http { Request, Response, SignedIn }
+import server/private_rows { Private }
+import server/verbs { Verbs }
+import ./access { Viewer }
+import ./naming/given { Names }
+import ./naming/language { Language }
+import ./state { database, State }
+
+pub fn add_routes(edit router: http.Router<Text>) {
+  // The longest list takes 185 KB if its letters are sent decomposed and escaped.
+  router.with(http.Options { max_body: 256 << 10 }, group => {
+    group.write("PUT /clients/:client/languages", replace_names)
+  })
+
+  router.read("GET /clients/:client/languages", show)
+}
+
+// A client has no row until their list is first set.
+pub fn load(state: State, viewer: Viewer) -> Names {
+  viewer.open(state.names.get(viewer.client()) else return Map())
+}
+
+fn save(edit state: State, viewer: Viewer, names: Names) {
+  state.names.put(viewer.client(), Private(viewer.client(), names))
+}
+
+data NewNames is Json { names: Map<Language, Text> }
+
+fn replace_names(caller: SignedIn<Text>, request: Request, client: Str, new: NewNames) -> Response {
+  names = error.check_field(
+    "names",
+    given.read_names(new.names),
+    "must be at most 200 names of 1 to 100 bytes, with no control character, slash, backslash or colon",
+  )
+
+  database.write(request, caller, (state, tx) => {
+    viewer = access.writer_for(state, tx, client, :translator)
+    save(edit state, viewer, names)
+    http.empty(204)
+  })
+}
+
+data NamesView is Json { names: Names }
+
+fn show(caller: SignedIn<Text>, request: Request, client: Str) -> NamesView {
+  database.read(request, state => {
+    NamesView { names: load(state, access.viewer_for(state, caller, client, :translator)) }
+  })
+}
