@@ -8,7 +8,8 @@ import server/verbs { Verbs }
 import ./access { Viewer }
 import ./files
 import ./folders
-import ./naming/given { DetailKey, Details }
+import ./languages
+import ./naming/given { DetailKey, Details, Names }
 import ./naming/habits { Reason }
 import ./naming/language { Language }
 import ./naming/recipe { Example, Facts }
@@ -28,10 +29,11 @@ pub fn add_routes(edit router: http.Router<Text>) {
 pub fn active(state: State, viewer: Viewer) -> List<Example> {
   claim are_active(result, state, viewer)
 
-  only_active(load(state, viewer))
+  only_active(load(state, viewer), languages.load(state, viewer))
 }
 
-// The list has each of this client's active examples, and no retired one or other client's.
+// The list has each of this client's active examples, and no retired one or other client's. They
+// have the client's present names for their languages.
 pub spec fn are_active(examples: [Example], state: State, viewer: Viewer) -> Bool {
   (every example in examples {
     any id: Text { active_at(state, viewer, id) == example }
@@ -43,16 +45,25 @@ pub spec fn are_active(examples: [Example], state: State, viewer: Viewer) -> Boo
 
 spec fn active_at(state: State, viewer: Viewer, id: Str) -> Example? {
   saved = try viewer.sees(state.examples.row((viewer.client(), id)))
-  if saved.is_active { example_of(saved) } else { none }
+  if saved.is_active { example_of(saved, languages.load(state, viewer)) } else { none }
 }
 
-fn only_active(saved: [SavedExample]) -> List<Example> {
-  saved.filter(row => row.is_active).map(row => example_of(row))
+fn only_active(saved: [SavedExample], names: Names) -> List<Example> {
+  saved.filter(row => row.is_active).map(row => example_of(row, names))
 }
 
-fn example_of(saved: SavedExample) -> Example {
+fn example_of(saved: SavedExample, names: Names) -> Example {
   PastFile { source, source_language, target_language, date } = saved.example.facts
-  facts = Facts { source, source_language, target_language, date, details: saved.details }
+  facts = Facts {
+    source,
+    source_language,
+    target_language,
+    date,
+    details: saved.details,
+    source_name: names.get(source_language),
+    target_name: names.get(target_language),
+  }
+
   Example { facts, delivery: saved.example.delivery }
 }
 
@@ -86,7 +97,8 @@ fn save(edit state: State, viewer: Viewer, id: Str, saved: SavedExample) {
 
   // A recipe reproduces it and every other active example.
   claim if succeeds and saved.is_active {
-    active(state, viewer).has(example_of(saved)) and recipe.can_explain(active(state, viewer))
+    active(state, viewer).has(example_of(saved, languages.load(state, viewer)))
+      and recipe.can_explain(active(state, viewer))
   }
 
   claim state.examples.row((viewer.client(), id)) == Private(viewer.client(), saved)
@@ -95,7 +107,7 @@ fn save(edit state: State, viewer: Viewer, id: Str, saved: SavedExample) {
   state.examples.put((viewer.client(), id), Private(viewer.client(), saved))
   if not saved.is_active { return }
 
-  prove active_at(state, viewer, id) == example_of(saved)
+  prove active_at(state, viewer, id) == example_of(saved, languages.load(state, viewer))
   match habits.learn(active(state, viewer)) {
     :learned(_) => {}
     :unknown(:too_many_recipes) => fail error.conflict(

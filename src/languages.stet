@@ -5,7 +5,9 @@ import server/http { Request, Response, SignedIn }
 import server/private_rows { Private }
 import server/verbs { Verbs }
 import ./access { Viewer }
+import ./examples
 import ./naming/given { Names }
+import ./naming/habits
 import ./naming/language { Language }
 import ./state { database, State }
 
@@ -25,6 +27,17 @@ pub fn load(state: State, viewer: Viewer) -> Names {
 
 fn save(edit state: State, viewer: Viewer, names: Names) {
   state.names.put(viewer.client(), Private(viewer.client(), names))
+  match habits.learn(examples.active(state, viewer)) {
+    :learned(_) | :unknown(:no_examples) => {}
+    :unknown(:too_many_recipes) => fail error.conflict(
+      "with these names the examples are too repetitive to check, so add a more varied example first or retire the repetitive ones",
+      code: "too_many_recipes",
+    )
+    :unknown(_) => fail error.conflict(
+      "no recipe explains the active examples with these names, so correct the names or retire examples",
+      code: "no_recipe",
+    )
+  }
 }
 
 data NewNames is Json { names: Map<Language, Text> }

@@ -1,3 +1,4 @@
+import tasks
 import server/scenarios
 import ./scenes { Pair, four_names, new_pair, sign_up, take_on, with_server }
 
@@ -64,5 +65,91 @@ test "the longest list is accepted, even if it's sent decomposed and escaped" {
     pair = new_pair()
     expect pair.set_names(many_names(200, `\u03b9\u0308\u0301`.repeat(50))).status() == 204
     expect pair.names() == many_names(200, "\u{390}".repeat(50))
+  })
+}
+
+const by_name: [Str; 3] = [
+  "German/Guide.docx",
+  "French/Price list.xlsx",
+  "Italian/Terms of use.pdf",
+]
+
+fn is_refused(reply: scenarios.Reply, code: Str) -> Bool {
+  reply.status() == 409 and reply.text_at("error") == code
+}
+
+test "a file is named by its own client's name for its exact tag" {
+  with_server(() => {
+    acme = new_pair()
+    expect acme.set_names(four_names).status() == 204
+    _ = acme.teach(by_name)
+    expect acme.translator.get("{acme.url}/recipe").text_at("recipe")
+      == `{target name}/{stem}{.ext}`
+    expect acme.planned(acme.menu_folder(languages: `["es","de-AT","nl"]`))
+      == ["Spanish/Menu.txt", "missing_part []", "missing_part []"]
+
+    bolt = take_on(acme.translator, "bolt")
+    expect bolt.add_example("Guide.docx", by_name[0]).status() == 201
+    expect is_refused(
+      bolt.add_example("Price list.xlsx", by_name[1], "fr", "2025-11-20"),
+      "no_recipe",
+    )
+  })
+}
+
+test "the source language's name can be copied too" {
+  with_server(() => {
+    pair = new_pair()
+    expect pair.set_names(`{"en":"Anglais","pt":"Portugais"}`).status() == 204
+    _ = pair.teach(["anglais-de/Guide", "anglais-fr/Price list", "anglais-it/Terms of use"])
+    body = `{"name":"Menus","source_language":"pt","target_languages":["es"]}`
+    folder = "{pair.url}/folders/{pair.client.post("{pair.url}/folders", body).text_at("id")}"
+    expect pair.client.put("{folder}/sources/Menu.txt", "Sopa", :text).status() == 204
+    expect pair.planned(folder) == [`recipes_disagree ["portugais-es/Menu","anglais-es/Menu"]`]
+  })
+}
+
+test "a new list applies to the folders and the examples that are already there" {
+  with_server(() => {
+    pair = new_pair()
+    expect pair.set_names(four_names).status() == 204
+    guide = pair.teach(by_name)[0]
+    folder = pair.menu_folder(languages: `["es","es-419"]`)
+
+    five_names = four_names.replace("}", `,"es-419":"Spanish"}`)
+    expect pair.set_names(five_names).status() == 204
+    expect pair.planned(folder) == List.filled(2, Text(`path_taken ["Spanish/Menu.txt"]`))
+
+    renamed = four_names.replace("German", "Deutsch")
+    expect is_refused(pair.set_names(renamed), "no_recipe")
+    expect is_refused(pair.set_names(`{}`), "no_recipe")
+    expect pair.names() == five_names
+
+    expect pair.translator.patch(guide, `{"active":false}`).status() == 200
+    expect pair.set_names(renamed).status() == 204
+    expect is_refused(pair.translator.patch(guide, `{"active":true}`), "no_recipe")
+  })
+}
+
+test "names that make the examples too repetitive to check are refused" {
+  with_server(() => {
+    pair = new_pair()
+    expect pair.add_example("Guide.docx", List.filled(4, "x".repeat(250)).join("/")).status() == 201
+    expect is_refused(pair.set_names(`{"de":"x","en":"x"}`), "too_many_recipes")
+    expect pair.names() == `{}`
+  })
+}
+
+test "of an example and a list that contradicts it, sent at once, one is kept" {
+  with_server(() => {
+    pair = new_pair()
+    expect pair.set_names(four_names).status() == 204
+    expect pair.add_example("Guide.docx", by_name[0]).status() == 201
+    statuses = simulate(only: [], () => tasks.map_index(2, i => {
+      if i == 0 { return pair.set_names(`{}`).status() }
+      pair.add_example("Price list.xlsx", by_name[1], "fr").status()
+    }))
+
+    expect statuses == [204, 409] or statuses == [409, 201]
   })
 }

@@ -14,7 +14,8 @@ import ./access { Viewer }
 import ./examples
 import ./files
 import ./folders
-import ./naming/given { Details }
+import ./languages
+import ./naming/given { Details, Names }
 import ./naming/habits { Answer, Reason }
 import ./naming/language { Language }
 import ./naming/layout { Wanted }
@@ -58,20 +59,26 @@ pub fn load_job(state: State, viewer: Viewer, id: Str) -> Job {
   folder = folders.find_undelivered(state, viewer, id)
   Job {
     examples: examples.active(state, viewer),
-    entries: load_entries(state.sources, viewer, id, folder),
+    entries: load_entries(state.sources, viewer, id, folder, languages.load(state, viewer)),
   }
 }
 
 // This and `settle` take one table each, so that isolation.stet's proof needn't look inside them.
-fn load_entries(sources: Sources, viewer: Viewer, id: Str, folder: Folder) -> List<Entry> {
-  claim are_all_from(result, sources, viewer, id, folder)
+fn load_entries(
+  sources: Sources,
+  viewer: Viewer,
+  id: Str,
+  folder: Folder,
+  names: Names,
+) -> List<Entry> {
+  claim are_all_from(result, sources, viewer, id, folder, names)
   claim miss_nothing(result, sources, viewer, id, folder)
   claim are_distinct(result)
 
   var entries = List<Entry>()
   keys = sources.keys_in(:under((viewer.client(), id)))
   for at, key in keys {
-    invariant are_all_from(entries, sources, viewer, id, folder)
+    invariant are_all_from(entries, sources, viewer, id, folder, names)
     invariant every done in keys[..at] { has_every_language(entries, done.2, folder) }
     invariant are_distinct(entries)
     invariant every entry in entries {
@@ -80,7 +87,7 @@ fn load_entries(sources: Sources, viewer: Viewer, id: Str, folder: Folder) -> Li
 
     source = viewer.open(sources.get(key) else panic("its key was just listed"))
     prove key.0 == viewer.client() and key.1 == id
-    entries.append(entries_of(key.2, source, folder))
+    entries.append(entries_of(key.2, source, folder, names))
   }
 
   prove every path: Text {
@@ -92,9 +99,9 @@ fn load_entries(sources: Sources, viewer: Viewer, id: Str, folder: Folder) -> Li
   entries
 }
 
-fn entries_of(path: FilePath, source: Source, folder: Folder) -> List<Entry> {
+fn entries_of(path: FilePath, source: Source, folder: Folder, names: Names) -> List<Entry> {
   claim every entry in result {
-    entry.wanted.facts.source == path and entry.is_from(source, folder)
+    entry.wanted.facts.source == path and entry.is_from(source, folder, names)
   }
 
   claim has_every_language(result, path, folder)
@@ -107,6 +114,8 @@ fn entries_of(path: FilePath, source: Source, folder: Folder) -> List<Entry> {
       target_language,
       date: folder.date,
       details: folder.details,
+      source_name: names.get(folder.source_language),
+      target_name: names.get(target_language),
     }
 
     wanted = Wanted { facts, chosen_path: source.chosen_paths.get(target_language) }
@@ -180,7 +189,7 @@ fn Plan.view(self) -> PlanView {
 }
 
 fn Entry.view(self, answer: Answer) -> EntryView {
-  Facts { source, source_language, target_language, date, details } = @wanted.facts
+  Facts { source, source_language, target_language, date, details, .. } = @wanted.facts
   translated = @translation is not none
   chosen_by_hand = @wanted.chosen_path is not none
   view = EntryView {

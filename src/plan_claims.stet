@@ -1,36 +1,40 @@
 // What it means for a job to be a folder's, and for a plan to be right for its job.
 part of plan
 
-// The job has the client's active examples, and the folder's files as they are now.
+// The job has the client's active examples, and the folder's files and the client's names as they
+// are now.
 pub spec fn Job.is_for(self, state: State, viewer: Viewer, id: Str) -> Bool {
   examples.are_active(@examples, state, viewer)
     and folders.stored(state, viewer, id) is some(folder)
-    and are_all_from(@entries, state.sources, viewer, id, folder)
+    and are_all_from(@entries, state.sources, viewer, id, folder, languages.load(state, viewer))
     and miss_nothing(@entries, state.sources, viewer, id, folder)
     and are_distinct(@entries)
 }
 
-// Each has the folder's date, details and languages, and its own source's translation and chosen
-// path.
+// Each has the folder's date, details and languages, the client's names for those, and its own
+// source's translation and chosen path.
 pub spec fn are_all_from(
   entries: [Entry],
   sources: Sources,
   viewer: Viewer,
   id: Str,
   folder: Folder,
+  names: Names,
 ) -> Bool {
   every entry in entries {
     viewer.sees(sources.row((viewer.client(), id, entry.wanted.facts.source))) is some(source)
-      and entry.is_from(source, folder)
+      and entry.is_from(source, folder, names)
   }
 }
 
-pub spec fn Entry.is_from(self, source: Source, folder: Folder) -> Bool {
+pub spec fn Entry.is_from(self, source: Source, folder: Folder, names: Names) -> Bool {
   facts = @wanted.facts
   facts.date == folder.date
     and facts.details == folder.details
     and facts.source_language == folder.source_language
     and folder.target_languages.has(facts.target_language)
+    and facts.source_name == names.get(facts.source_language)
+    and facts.target_name == names.get(facts.target_language)
     and @wanted.chosen_path == source.chosen_paths.get(facts.target_language)
     and @translation == source.translations.get(facts.target_language)
 }

@@ -2,7 +2,7 @@
 // one apart, and it shares no list with the code, so a piece can't leave both by one slip.
 import time
 import unicode
-import ./given { Details }
+import ./given { Details, Value }
 import ./paths { FilePath }
 import ./recipe { Facts }
 
@@ -44,6 +44,8 @@ pub data Sample {
   day: Day,
   order: Text?,
   project: Text?,
+  source_name: Text?,
+  target_name: Text?,
 }
 
 pub fn Sample.facts(self) -> Facts {
@@ -57,6 +59,8 @@ pub fn Sample.facts(self) -> Facts {
     target_language: @target.codes[0],
     date: time.Date.read("{year}-{month}-{day}") else panic("that isn't a date"),
     details,
+    source_name: @source_name.map(name => Value(name)),
+    target_name: @target_name.map(name => Value(name)),
   }
 }
 
@@ -71,6 +75,8 @@ pub fn Sample.pieces(self) -> Map<Text, Text?> {
   plain["ext"] = @extension
   plain["detail order"] = @order
   plain["detail project"] = @project
+  plain["source name"] = @source_name
+  plain["target name"] = @target_name
 
   for count in 1..=8 {
     for (noun, names) in [("folder", @folders), ("word", @words.map(bare))] {
@@ -129,6 +135,8 @@ pub const varied: List<Sample> = [
     day: :same,
     order: "Po4411",
     project: "Alps",
+    source_name: "Português",
+    target_name: "Austrian",
   },
   Sample {
     folders: numbered("Print", 9),
@@ -139,6 +147,8 @@ pub const varied: List<Sample> = [
     day: :far,
     order: "B-77 ext",
     project: "Große Seen",
+    source_name: "Flemish",
+    target_name: "Chinese (Taiwan)",
   },
   Sample {
     folders: numbered("Old", 11),
@@ -149,6 +159,8 @@ pub const varied: List<Sample> = [
     day: :next_year,
     order: "Job 9",
     project: "Río",
+    source_name: "Austrian",
+    target_name: "Flemish",
   },
 ]
 
@@ -188,6 +200,8 @@ pub data Drawn {
   day: Day,
   order: Word?,
   project: Word?,
+  source_name: Word?,
+  target_name: Word?,
 }
 
 pub fn Drawn.sample(self) -> Sample {
@@ -207,6 +221,8 @@ pub fn Drawn.sample(self) -> Sample {
     day: @day,
     order: @order.map(word => copy word.text),
     project: @project.map(word => copy word.text),
+    source_name: @source_name.map(word => copy word.text),
+    target_name: @target_name.map(word => copy word.text),
   }
 }
 

@@ -1,7 +1,7 @@
 // A recipe is a list of pieces, which spell a delivery path from the facts about one file.
 import time
 import unicode
-import ./given { DetailKey, Details }
+import ./given { DetailKey, Details, Value }
 import ./language { Code, Language }
 import ./paths { FilePath }
 
@@ -12,6 +12,9 @@ pub data Facts {
   target_language: Language,
   date: time.Date,
   details: Details,
+  // The client's own names for the two languages.
+  source_name: Value?,
+  target_name: Value?,
 }
 
 pub data Example { facts: Facts, delivery: FilePath }
@@ -26,6 +29,8 @@ pub type Part =
   | file_type  // The extension without its dot.
   | source_language(Code)
   | target_language(Code)
+  | source_name
+  | target_name
   | date(DatePart)
   | detail(DetailKey)
 
@@ -71,6 +76,7 @@ fn usual_parts() -> List<Part> {
     parts.extend([:target_language(code), :source_language(code)])
   }
 
+  parts.extend([:target_name, :source_name])
   parts.append(DatePart.all.map(part => Part.date(part)))
   parts + all_spans().flat_map(span => [Part.words(span), Part.folders(span)])
 }
@@ -144,6 +150,8 @@ fn Part.spell(self, facts: Facts) -> Text? {
     :file_type => try extension.strip_prefix(".")
     :source_language(code) => language.spell(facts.source_language, code)
     :target_language(code) => language.spell(facts.target_language, code)
+    :source_name => try facts.source_name
+    :target_name => try facts.target_name
     :date(part) => spell_date(facts.date, part)
     :detail(key) => try facts.details.get(key)
   }
@@ -231,6 +239,8 @@ fn Part.label(self) -> Text {
     :source_language(code) => "source {code.name}"
     :target_language(:tag) => "target"
     :target_language(code) => "target {code.name}"
+    :source_name => "source name"
+    :target_name => "target name"
     :date(part) => part.name
     :detail(key) => "detail {key}"
   }

@@ -40,6 +40,8 @@ test "a part that the file lacks spells nothing" {
     "ext",
     "target region",
     "detail order",
+    "source name",
+    "target name",
   )
   expect copied(label, file("README")) is none
 }

@@ -12,7 +12,15 @@ pub fn file(
   details: Details = Map(),
 ) -> Facts {
   date = time.Date.read(day) else panic("that isn't a date")
-  Facts { source, source_language: "en", target_language: target, date, details }
+  Facts {
+    source,
+    source_language: "en",
+    target_language: target,
+    date,
+    details,
+    source_name: none,
+    target_name: none,
+  }
 }
 
 pub fn example(
