@@ -1,7 +1,7 @@
 import json
 import tasks
 import server/scenarios { power_loss, start }
-import ./scenes { Pair, new_pair, take_on, with_server }
+import ./scenes { Pair, four_names, new_pair, order, take_on, with_server }
 
 with scenarios
 
@@ -179,5 +179,69 @@ test "whatever fails, a folder is delivered whole or not at all" {
     }
 
     expect pair.collect(folder) == ["a_de.md: a.md in de", "a_fr.md: a.md in fr"]
+  })
+}
+
+// Its recipe is {detail order}/{target name:upper}/{stem}{.ext}.
+fn pair_with_orders_and_names() -> Pair {
+  pair = new_pair()
+  expect pair.set_names(four_names).status() == 204
+  _ = pair.teach(
+    ["PO4411/GERMAN/Guide.docx", "PO5520/FRENCH/Price list.xlsx", "B-77/ITALIAN/Terms of use.pdf"],
+    ["PO4411", "PO5520", "B-77"],
+  )
+
+  pair
+}
+
+fn Pair.translated_menu(self, number: Str) -> Text {
+  folder = @menu_folder(order(number))
+  expect @translator.put("{folder}/translations/es/Menu.txt", "Sopa", :text).status() == 204
+  folder
+}
+
+const renamed = four_names.replace("Spanish", "Español")
+
+test "a delivery keeps the details and names that it was saved with" {
+  with_server(() => {
+    pair = pair_with_orders_and_names()
+    folder = pair.translated_menu("..")
+    expect pair.planned(folder) == ["invalid_path []"]
+    expect pair.set_details(folder, order("PO6003")).status() == 200
+    expect pair.deliver(folder).status() == 204
+    before = pair.client.get("{folder}/delivery").body
+
+    refused = pair.set_details(folder, order("PO6004"))
+    expect refused.status() == 409 and refused.text_at("error") == "delivered"
+    expect pair.set_names(renamed).status() == 204
+
+    power_loss()
+    start([])
+    expect pair.client.get("{folder}/delivery").body == before
+    expect pair.collect(folder) == ["PO6003/SPANISH/Menu.txt: Sopa"]
+    expect pair.planned(pair.menu_folder(order("PO6004"))) == ["PO6004/ESPAÑOL/Menu.txt"]
+  })
+}
+
+test "a delivery never uses a detail or a name that was replaced before it was saved" {
+  is_name = each(false, true)
+  with_server(() => {
+    pair = pair_with_orders_and_names()
+    folder = pair.translated_menu("PO6003")
+    replies = simulate(only: [], () => tasks.map_index(2, i => {
+      if i == 0 { return pair.deliver(folder) }
+      _ = if is_name { pair.set_names(renamed) } else { pair.set_details(folder, order("PO6004")) }
+      pair.client.get("{folder}/delivery")
+    }))
+
+    if replies[0].status() != 204 {
+      expect replies[0].text_at("error") == "plan_changed"
+      expect pair.deliver(folder).status() == 204
+    }
+
+    // Only a delivery that was there once the change had its reply can have come before it.
+    new_path = if is_name { "PO6003/ESPAÑOL/Menu.txt" } else { "PO6004/SPANISH/Menu.txt" }
+    path = pair.client.get("{folder}/delivery").text_at("files.0.path")
+    expect path == new_path or (path == "PO6003/SPANISH/Menu.txt" and replies[1].status() == 200)
   })
 }
