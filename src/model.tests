@@ -5,10 +5,11 @@ import codec
 import json
 import sha256
 import server/scenarios { kill, start }
+import ./naming/given { Details, Names }
 import ./naming/habits
 import ./naming/language { Language }
 import ./naming/paths { FilePath }
-import ./naming/recipe { Example }
+import ./naming/recipe { Example, Facts }
 import ./naming/samples
 import ./scenes { Pair, new_pair, take_on, with_server }
 
@@ -38,8 +39,29 @@ type Wording = draft | final
 
 fn Wording.hash(self) -> Text { codec.hex(sha256.sha256(@name)) }
 
+// The details that a folder or an example may be given.
+table Tagging  | sent: Str {
+  untagged     | `{}`
+  first_order  | `{"order":"PO1"}`
+  second_order | `{"order":"B-77"}`
+  with_project | `{"project":"Alps","order":"PO1"}`
+}
+
+fn Tagging.details(self) -> Details {
+  json.decode<Details>(@sent) catch _ { panic("those aren't details") }
+}
+
+// The lists of names that a client may be given.
+table Naming  | sent: Str {
+  unnamed     | `{}`
+  english     | `{"de":"German","fr":"French"}`
+  just_german | `{"de":"German","fr-CA":"French"}`
+  shared_name | `{"fr":"German","de":"German","en":"French"}`
+}
+
 // The first two teach {folders}{stem}_{target}{.ext}, and the next two a recipe with a date. The
-// last two contradict each other, and each is too repetitive to search without the one before them.
+// sixth and seventh contradict each other, and each is too repetitive to search without the fifth.
+// The last two teach a recipe with an order number and a language's name.
 const lessons = [
   samples.example("Guide.docx", "Guide_de.docx"),
   samples.example("Old/Shop/Price list.xlsx", "Old/Shop/Price list_fr.xlsx", "fr"),
@@ -48,9 +70,16 @@ const lessons = [
   samples.example("Guide.docx", FilePath("a_".repeat(100) + "a"), "fr", "2025-11-20"),
   samples.example("a_a_a_a_a_a_a_a.a", FilePath("a_".repeat(100) + "a")),
   samples.example("a_a_a_a_a_a_a_a.a", FilePath("a_".repeat(100) + "b")),
+  samples.example("Guide.docx", "PO1/German/Guide.docx", details: Tagging.first_order.details()),
+  samples.example(
+    "Old/Shop/Price list.xlsx",
+    "B-77/French/Old/Shop/Price list.xlsx",
+    "fr",
+    details: Tagging.second_order.details(),
+  ),
 ]
 
-type Lesson = Int where 0 <= it < 7
+type Lesson = Int where 0 <= it < 9
 type Which = Int where 0 <= it < 2
 
 type Step =
@@ -63,6 +92,9 @@ type Step =
   | untranslate(Name, Target)
   | choose(Name, Target, Spot)
   | set_date
+  | tag_folder(Tagging)
+  | tag_example(Lesson, Tagging)
+  | set_names(Naming)
   | deliver
   | replace_folder
   | crash
@@ -79,12 +111,24 @@ data Wish {
 
 data Given { path: Text, contents: Text }
 
-data Job { url: Text, day: Text = "2027-03-01", wishes: List<Wish> = [], given: List<Given> = [] }
+data Job {
+  url: Text,
+  day: Text = "2027-03-01",
+  details: Details = Map(),
+  wishes: List<Wish> = [],
+  given: List<Given> = [],
+}
 
-data Customer { pair: Pair, taught: List<Taught> = [], jobs: List<Job> = [] }
+data Customer { pair: Pair, names: Names = Map(), taught: List<Taught> = [], jobs: List<Job> = [] }
+
+fn Customer.named(self, facts: Facts) -> Facts {
+  Facts { ..facts, source_name: @names.get("en"), target_name: @names.get(facts.target_language) }
+}
 
 fn Customer.active(self) -> List<Example> {
-  @taught.filter(row => row.is_active).map(row => row.example)
+  @taught
+    .filter(row => row.is_active)
+    .map(row => Example { ..row.example, facts: @named(row.example.facts) })
 }
 
 fn overlap(path: Str, other: Str) -> Bool {
@@ -97,7 +141,7 @@ fn Customer.plan(self, job: Job) -> List<Text> {
   learned = habits.learn(@active())
   proposed = job.wishes.map(wish => {
     if wish.chosen is some(path) { return Text(path) }
-    match learned.name(samples.file(wish.source, wish.language, job.day)) {
+    match learned.name(@named(samples.file(wish.source, wish.language, job.day, job.details))) {
       :path(path) => path
       :ask(question) => "?{question.reason.name}"
     }
@@ -111,6 +155,13 @@ fn Customer.plan(self, job: Job) -> List<Text> {
 }
 
 fn Customer.expect_as_in_model(self) {
+  expect @pair.translator.get("{@pair.url}/languages").json_at("names") == json.encode(@names)
+  examples = @pair.translator.get("{@pair.url}/examples")
+  for at, row in @taught {
+    expect examples.json_at("examples.{at}.details") == json.encode(row.example.facts.details)
+    expect examples.json_at("examples.{at}.active") == "{row.is_active}"
+  }
+
   for job in @jobs {
     listed = @pair.client.get("{job.url}/delivery")
     shown = @pair.translator.get("{job.url}/plan")
@@ -121,6 +172,7 @@ fn Customer.expect_as_in_model(self) {
         expect shown.text_at("files.{at}.source") == wish.source
         expect shown.text_at("files.{at}.target_language") == wish.language
         expect shown.text_at("files.{at}.date") == job.day
+        expect shown.json_at("files.{at}.details") == json.encode(job.details)
         expect shown.json_at("files.{at}.translated") == "{wish.contents is not none}"
         if path.strip_prefix("?") is some(reason) {
           expect shown.text_at("files.{at}.question.reason") == reason
@@ -147,11 +199,23 @@ fn Customer.obstacle(self, job: Job) -> Text? {
   none
 }
 
-// Why this can't be added or restored. It can only if the search finishes and finds a recipe.
-fn Customer.refusal(self, example: Example) -> Text? {
-  match habits.learn(@active() + [example]) {
+// Why a change that's checked can't leave the client like this. If there are active examples, the
+// search has to finish and find a recipe.
+fn Customer.refusal(self) -> Text? {
+  if @active().is_empty() { return none }
+  match habits.learn(@active()) {
     :learned(_) => none
     :unknown(reason) => reason.name
+  }
+}
+
+// Takes on a change that's checked, unless it should have been refused.
+fn Customer.settle(edit self, take changed: Customer, reply: scenarios.Reply, status: Int) {
+  if changed.refusal() is some(code) {
+    expect reply.status() == 409 and reply.text_at("error") == code
+  } else {
+    expect reply.status() == status
+    self = changed
   }
 }
 
@@ -162,24 +226,27 @@ fn Customer.teach(edit self, example: Example) {
     .put("source_language", "en")
     .put("target_language", example.facts.target_language)
     .put("date", "{example.facts.date}")
+    .put("details", example.facts.details)
   reply = @pair.translator.post("{@pair.url}/examples", body.finish())
-  if @refusal(example) is some(code) {
-    expect reply.status() == 409 and reply.text_at("error") == code
-  } else {
-    expect reply.status() == 201
-    @taught.push(Taught { id: reply.text_at("id"), example, is_active: true })
-  }
+  id = if reply.status() == 201 { reply.text_at("id") } else { "" }
+  @settle(
+    Customer { ..self, taught: @taught + [Taught { id, example, is_active: true }] },
+    reply,
+    201,
+  )
 }
 
-fn Customer.toggle(edit self, at: Size) {
-  row = copy @taught.get(at) else return
-  body = json.object().put("active", not row.is_active).finish()
-  reply = @pair.translator.patch("{@pair.url}/examples/{row.id}", body)
-  if not row.is_active and @refusal(row.example) is some(code) {
-    expect reply.status() == 409 and reply.text_at("error") == code
+// `make_edit` changes the model's example, and returns the request's body.
+fn Customer.patch_example(edit self, at: Size, make_edit: fn(edit Taught) -> Text) {
+  if at >= @taught.size { return }
+  var changed = copy self
+  body = make_edit(edit changed.taught[at])
+  reply = @pair.translator.patch("{@pair.url}/examples/{@taught[at].id}", body)
+  if changed.taught[at].is_active {
+    @settle(changed, reply, 200)
   } else {
     expect reply.status() == 200
-    @taught[at].is_active = not row.is_active
+    self = changed
   }
 }
 
@@ -263,7 +330,19 @@ fn Customer.take_step(edit self, which: Which, step: Step, count: Int) {
   url = copy @jobs[which].url
   match step {
     :teach(lesson) => @teach(lessons[lesson])
-    :toggle(at) => @toggle(at)
+    :toggle(at) => @patch_example(at, row => {
+      row.is_active = not row.is_active
+      json.object().put("active", row.is_active).finish()
+    })
+    :tag_example(at, tagging) => @patch_example(at, row => {
+      row.example.facts.details = tagging.details()
+      json.object().raw("details", tagging.sent).finish()
+    })
+    :set_names(naming) => @settle(
+      Customer { ..self, names: json.decode<Names>(naming.sent) },
+      pair.set_names(naming.sent),
+      204,
+    )
     :forget(at) => if at < @taught.size {
       expect pair.translator.delete("{pair.url}/examples/{@taught.remove(at).id}").status() == 204
     }
@@ -310,6 +389,11 @@ fn Customer.take_step(edit self, which: Which, step: Step, count: Int) {
         == if is_open { 200 } else { 409 }
       if is_open { @jobs[which].day = day }
     }
+    :tag_folder(tagging) => {
+      is_open = @jobs[which].given.is_empty()
+      expect pair.set_details(url, tagging.sent).status() == if is_open { 200 } else { 409 }
+      if is_open { @jobs[which].details = tagging.details() }
+    }
     :deliver => @deliver(which)
     :replace_folder => {
       expect pair.translator.delete(url).status() == 204
@@ -335,7 +419,7 @@ fn new_customer(take pair: Pair, first_lesson: Int) -> Customer {
 }
 
 fn Customer.replies_to(self, reader: scenarios.TestClient) -> List<Text> {
-  urls = ["examples", "recipe", "folders"].map(route => "{@pair.url}/{route}")[..]
+  urls = ["examples", "languages", "recipe", "folders"].map(route => "{@pair.url}/{route}")[..]
     + @jobs.flat_map(job => ["plan", "sources", "delivery"].map(route => "{job.url}/{route}"))
   urls.map(url => reader.get(url).body)
 }
@@ -387,11 +471,61 @@ test "the server agrees with the model about repetitive examples" (choices: [u8;
   })
 }
 
-test "a client can't tell that the translator has another example" {
+// Nor does it often get to recipes that copy details and names. Here both clients begin with one.
+test "the server agrees with the model about details and names" (choices: [(Which, u8); 12]) {
+  var steps: List<Step> = [
+    :teach(7),
+    :teach(8),
+    :toggle(0),
+    :toggle(1),
+    :deliver,
+    :replace_folder,
+    :translate(:faq),
+    :crash,
+  ]
+  for naming in Naming.all { steps.push(:set_names(naming)) }
+  for tagging in Tagging.all {
+    steps.extend([:tag_folder(tagging), :tag_example(0, tagging), :tag_example(1, tagging)])
+  }
+
+  set_time_limit(2m)
+  with_server(() => {
+    acme = new_pair()
+    var customers = [acme, take_on(acme.translator, "bolt")].map(pair => Customer {
+      pair,
+      jobs: [Job { url: pair.new_folder() }],
+    })
+
+    for edit customer in customers {
+      for step in [
+        Step.set_names(:english),
+        :teach(7),
+        :teach(8),
+        :translate(:faq),
+        :tag_folder(:first_order),
+      ] {
+        customer.take_step(0, step, 0)
+      }
+    }
+
+    for at, (which, choice) in choices {
+      customers[which].take_step(0, steps[choice % steps.size], at + 1)
+      for customer in customers { customer.expect_as_in_model() }
+    }
+  })
+}
+
+test "a client can't tell that the translator has another example, or other names" {
   with_server(() => {
     var customer = new_customer(new_pair(), 0)
     before = customer.replies_to(customer.pair.client)
-    for step in [Step.toggle(0), :forget(1), :teach(2)] {
+    for step in [
+      Step.toggle(0),
+      :forget(1),
+      :teach(2),
+      :set_names(:english),
+      :tag_example(0, :first_order),
+    ] {
       customer.take_step(0, step, 0)
       expect customer.replies_to(customer.pair.client) == before
     }
