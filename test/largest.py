@@ -19,9 +19,12 @@ MAX_FILE_BYTES = 256 << 20
 # The paths' numbers could be parts of this date, so the recipes would disagree about any other.
 DATE = "2026-03-05"
 
+# Every folder and example carries the most details. most_details.py has recipes that copy them.
+DETAILS = {letter * 20: letter * 100 for letter in "abcdefgh"}
+
 
 def new_folder(languages):
-    body = {"name": "Job", "source_language": "en", "target_languages": languages, "date": DATE}
+    body = {"name": "Job", "source_language": "en", "target_languages": languages, "date": DATE, "details": DETAILS}
     return f"{acme}/folders/" + call(client, "POST", f"{acme}/folders", body, 201)["id"]
 
 
@@ -47,6 +50,7 @@ def add_example(number, status):
         "source_language": "en",
         "target_language": language,
         "date": DATE,
+        "details": DETAILS,
     }
     call(translator, "POST", f"{acme}/examples", example, status)
 
@@ -105,7 +109,7 @@ def add_most_clients_and_folders():
     assert sorted(listed) == sorted(ids)
 
     folders = f"/clients/{ids[0]}/folders"
-    body = {"name": "Job", "source_language": "en", "target_languages": LANGUAGES}
+    body = {"name": "Job", "source_language": "en", "target_languages": LANGUAGES, "details": DETAILS}
     for _ in range(MAX_FOLDERS):
         call(client, "POST", folders, body, 201)
     call(client, "POST", folders, body, 409)
