@@ -128,7 +128,9 @@ fn is_current(state: State, viewer: Viewer, folder: Str, planned: Plan) -> Bool 
       })
   }
 
-  plan.load_job(state, viewer, folder) == planned.job
+  job = plan.load_job(state, viewer, folder)
+  proof plan.equal_job_is_for(job, planned.job, state, viewer, folder)
+  job == planned.job
     and not planned.answers.any(
       answer => answer is :path(path)
         and taken.has(state.delivered, viewer.client(), paths.key(path))

@@ -43,9 +43,31 @@ pub spec fn are_active(examples: [Example], state: State, viewer: Viewer) -> Boo
     }
 }
 
+pub proof fn equal_are_active(
+  loaded: List<Example>,
+  others: List<Example>,
+  state: State,
+  viewer: Viewer,
+) {
+  require are_active(loaded, state, viewer) and loaded == others
+  claim are_active(others, state, viewer)
+}
+
 spec fn active_at(state: State, viewer: Viewer, id: Str) -> Example? {
   saved = try viewer.sees(state.examples.row((viewer.client(), id)))
-  if saved.is_active { example_of(saved, languages.load(state, viewer)) } else { none }
+  if not saved.is_active { return none }
+  past = saved.example.facts
+  facts = Facts {
+    source: past.source,
+    source_language: past.source_language,
+    target_language: past.target_language,
+    date: past.date,
+    details: saved.details,
+    source_name: languages.stored(state, viewer).get(past.source_language),
+    target_name: languages.stored(state, viewer).get(past.target_language),
+  }
+
+  Example { facts, delivery: saved.example.delivery }
 }
 
 fn only_active(saved: [SavedExample], names: Names) -> List<Example> {
@@ -97,7 +119,8 @@ fn save(edit state: State, viewer: Viewer, id: Str, saved: SavedExample) {
 
   // A recipe reproduces it and every other active example.
   claim if succeeds and saved.is_active {
-    active(state, viewer).has(example_of(saved, languages.load(state, viewer)))
+    active_at(state, viewer, id) is some(example)
+      and active(state, viewer).has(example)
       and recipe.can_explain(active(state, viewer))
   }
 
@@ -107,7 +130,6 @@ fn save(edit state: State, viewer: Viewer, id: Str, saved: SavedExample) {
   state.examples.put((viewer.client(), id), Private(viewer.client(), saved))
   if not saved.is_active { return }
 
-  prove active_at(state, viewer, id) == example_of(saved, languages.load(state, viewer))
   match habits.learn(active(state, viewer)) {
     :learned(_) => {}
     :unknown(:too_many_recipes) => fail error.conflict(

@@ -1,8 +1,9 @@
-// Proves that one client's examples never affect another's. Nothing calls this code.
+// Proves that one client's examples and names never affect another's. Nothing calls this code.
 import error
 import server/private_rows { Private }
 import ./access { Viewer }
 import ./examples
+import ./naming/given { Names }
 import ./plan { Plan }
 import ./state { SavedExample, State }
 
@@ -33,6 +34,28 @@ pub fn others_examples_change_nothing(
   prove every own in keys { old_keys.has(own) }
   prove every own in old_keys { keys.has(own) }
   proof same_members_sorted(keys, old_keys, (a, b) => a < b)
+  saved = (examples.load(was, viewer), examples.load(state, viewer))
+  prove identical(saved.0, saved.1)
+
+  active = (examples.active(was, viewer), examples.active(state, viewer))
+  plans = (plan_for(was, viewer, folder), plan_for(state, viewer, folder))
+  proof_only(identical(active.0, active.1) and identical(plans.0, plans.1))
+}
+
+// Nor does setting or removing another client's names for languages.
+pub fn others_names_change_nothing(
+  edit state: State,
+  viewer: Viewer,
+  folder: Str,
+  other: Text,
+  row: Private<Names>?,
+) -> ProofOnly<Bool> fails nothing {
+  claim result
+
+  if other == viewer.client() { return proof_only(true) }
+  was = copy state
+  if row is some(stored) { state.names.put(other, stored) } else { state.names.remove(other) }
+
   saved = (examples.load(was, viewer), examples.load(state, viewer))
   prove identical(saved.0, saved.1)
 

@@ -9,6 +9,7 @@ import ./examples
 import ./naming/given { Names }
 import ./naming/habits
 import ./naming/language { Language }
+import ./naming/recipe
 import ./state { database, State }
 
 pub fn add_routes(edit router: http.Router<Text>) {
@@ -21,11 +22,31 @@ pub fn add_routes(edit router: http.Router<Text>) {
 }
 
 // A client has no row until their list is first set.
+pub spec fn stored(state: State, viewer: Viewer) -> Names {
+  viewer.sees(state.names.row(viewer.client())) else Map()
+}
+
 pub fn load(state: State, viewer: Viewer) -> Names {
+  claim identical(result, stored(state, viewer))
+
   viewer.open(state.names.get(viewer.client()) else return Map())
 }
 
 fn save(edit state: State, viewer: Viewer, names: Names) {
+  // With these names, a recipe reproduces every active example, if there are any.
+  claim identical(stored(state, viewer), names)
+  claim if succeeds {
+    examples.active(state, viewer).is_empty() or recipe.can_explain(examples.active(state, viewer))
+  }
+
+  // It's only refused if there's an active example, and no recipe or the search gives up.
+  claim if fails { not examples.active(state, viewer).is_empty() }
+  claim if fails and recipe.can_explain(examples.active(state, viewer)) {
+    habits.learn(examples.active(state, viewer)) is :unknown(:too_many_recipes)
+  }
+
+  claim state.names.differs_only_at((old state).names, viewer.client())
+
   state.names.put(viewer.client(), Private(viewer.client(), names))
   match habits.learn(examples.active(state, viewer)) {
     :learned(_) | :unknown(:no_examples) => {}

@@ -21,6 +21,7 @@ import ./files
 import ./folders
 import ./isolation
 import ./languages
+import ./naming/given { Names }
 import ./plan
 import ./state { database, SavedExample }
 
@@ -34,6 +35,9 @@ claim before plan.make(_, _, _) inside slots.run_when_free { true }
 claim before store.Table<(Text, Text), Private<SavedExample>>.put(_, _, _) inside examples.save {
   true
 }
+
+// The same goes for a client's names, which change what the examples' recipes spell.
+claim before store.Table<Text, Private<Names>>.put(_, _, _) inside languages.save { true }
 
 fn add_routes(edit router: http.Router<Text>) {
   accounts.add_routes(edit router)

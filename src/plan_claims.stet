@@ -6,9 +6,20 @@ part of plan
 pub spec fn Job.is_for(self, state: State, viewer: Viewer, id: Str) -> Bool {
   examples.are_active(@examples, state, viewer)
     and folders.stored(state, viewer, id) is some(folder)
-    and are_all_from(@entries, state.sources, viewer, id, folder, languages.load(state, viewer))
+    and are_all_from(@entries, state.sources, viewer, id, folder, languages.stored(state, viewer))
     and miss_nothing(@entries, state.sources, viewer, id, folder)
     and are_distinct(@entries)
+}
+
+// Equal jobs may have their details in different orders, which makes no difference to that.
+pub proof fn equal_job_is_for(loaded: Job, planned: Job, state: State, viewer: Viewer, id: Str) {
+  require loaded.is_for(state, viewer, id)
+  claim if loaded == planned { planned.is_for(state, viewer, id) }
+
+  if loaded == planned {
+    examples.equal_are_active(loaded.examples, planned.examples, state, viewer)
+    prove every at, entry in planned.entries { loaded.entries[at] == entry }
+  }
 }
 
 // Each has the folder's date, details and languages, the client's names for those, and its own

@@ -121,6 +121,7 @@ fn vocabulary(example: Example) -> List<Piece> {
     if occurs_in(example, piece) { result.has(piece) }
   } by {
     if piece is :fixed(char) { fixed_text_is_in_path(example, char) }
+    if piece is :copied(part, casing) { recipe.needs_its_detail(part, casing, example.facts) }
   }
 
   recipe.copied_pieces(example.facts.details)
