@@ -108,11 +108,7 @@ pub spec fn Piece.text_for(self, facts: Facts) -> Text? {
 
 // So no recipe for an example can copy a detail that it lacks, and the search needn't try one.
 pub proof fn needs_its_detail(part: Part, casing: Casing, facts: Facts) {
-  claim if part.is_lacking_in(facts.details) {
-    Piece.copied(part, casing).text_for(facts) is none
-  } by {
-    unfold Piece.copied(part, casing).text_for(facts)
-  }
+  claim if part.is_lacking_in(facts.details) { Piece.copied(part, casing).text_for(facts) is none }
 }
 
 pub spec fn reproduces(recipe: [Piece], examples: [Example]) -> Bool {
