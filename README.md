@@ -42,6 +42,36 @@ as $acme GET $folder/delivery | jq -r '.files[] | "\(.url) \(.path)"' |
   while read -r url path; do as $acme GET "$url" --create-dirs -o "Spring/$path"; done
 ```
 
+## Order numbers, and a client's names for languages
+This goes on in the same shell, for a client who wants `PO4411/German/Guide.docx`.
+```sh
+agency=$(join agency 'a third long one')
+client=/clients/$(as $tara POST /clients --json '{"name":"Agency","account":"agency"}' | jq -r .id)
+as $tara PUT $client/languages --json '{"names":{"de":"German","fr":"French","es":"Spanish"}}'
+
+# Each example says which order it was for. This prints {detail order}/{target name}/{stem}{.ext}.
+as $tara POST $client/examples --json '{"source":"Guide.docx","delivery":"PO4411/German/Guide.docx",
+  "source_language":"en","target_language":"de","date":"2026-03-05","details":{"order":"PO4411"}}'
+as $tara POST $client/examples --json '{"source":"Price list.xlsx","delivery":"B-77/French/Price list.xlsx",
+  "source_language":"en","target_language":"fr","date":"2025-11-20","details":{"order":"B-77"}}'
+as $tara GET $client/recipe
+
+# The agency gives the new job's number. This prints "PO6003/Spanish/Menu.txt".
+folder=$client/folders/$(as $agency POST $client/folders --json \
+  '{"name":"Menus","source_language":"en","target_languages":["es"],"details":{"order":"PO6003"}}' | jq -r .id)
+as $agency PUT $folder/sources/Menu.txt -d 'Soup'
+as $tara GET $folder/plan | jq '.files[0].path'
+
+# The examples don't say what their project was, so the plan asks. This prints "new_detail".
+as $tara PATCH $folder --json '{"details":{"order":"PO6003","project":"Alps"}}'
+as $tara GET $folder/plan | jq '.files[0].question.reason'
+```
+A folder or an example may have 8 `details`, each under a key of 1 to 20 letters from a to z. A client may have names for 200 language tags. Only the exact tag counts, so de's name doesn't serve de-AT, but two tags may share a name. A value or a name is put in NFC, and must then be 1 to 100 bytes, with no control character, `/`, `\` or `:`.
+
+A recipe that copies a detail or a name only fits examples that have it, and a file that lacks it gets `missing_part`. If a folder has a detail that any active example lacks, that example may hide an old value as fixed text, so the folder's files get `new_detail`. Give the examples that detail, take it off the folder, or choose the paths by hand.
+
+The present names apply to all of the client's examples and undelivered folders. A delivery keeps the paths that it was saved with.
+
 ## Recipes
 A recipe is a row of any number of these pieces, and each copied one may be put in lower or upper case.
 
@@ -52,14 +82,23 @@ A recipe is a row of any number of these pieces, and each copied one may be put 
 | One folder or word, up to the eighth from either end | `{folder 1}`, `{word -1}` |
 | A run of them, less up to three at each end | `{folders 2 to -1}`, `{words 1 to -2}` |
 | The source or target language | de-AT, de_AT, de, AT, deu, ger. A region may be three digits, as in es-419 |
+| The client's name for either | `{source name}`, `{target name}` |
+| A detail of the job, by its key | `{detail order}` |
 | A part of the date | `{yyyy}`, `{yy}`, `{mm}`, `{m}`, `{dd}`, `{d}`, `{month}`, `{mon}` |
 
-Words are split at `_`, `-`, `.` and spaces. Examples teach the most when they differ in everything: name, number of words, extension, depth, language and date. For a name that no recipe can spell, choose the file's path by hand.
+Words are split at `_`, `-`, `.` and spaces. Examples teach the most when they differ in everything: name, number of words, extension, depth, language, date and details. For a name that no recipe can spell, choose the file's path by hand.
 
 An example is only added or restored if the search finds a recipe for it and the active ones together. Otherwise it gets 409, with `no_recipe` if there's none, or `too_many_recipes` if they're too repetitive to search. For the first, correct it, or retire the old examples if the client's habits have changed. For the second, add a more varied example first, or retire the repetitive ones. Retiring or deleting a varied one can leave the recipe and the plan with `too_many_recipes` too.
 
+New details for an active example are checked in the same way, and so is a new list of names if there are active examples. A refusal changes nothing.
+
 ## Limits that you could trip on
-- **Text that all the examples share passes for fixed text,** unless a piece could have spelled it. If every example ends in `_März`, or has the same order number, then so will July's file, and you won't be asked. The same goes for a name for the source language. A new month or source language isn't a reason to ask, as a new target language is. So vary the examples, and read the plan before you deliver.
+- **Text that all the examples share passes for fixed text,** unless a piece could have spelled it. If every example ends in `_März`, then so will July's file, and you won't be asked. A new month or source language isn't a reason to ask, as a new target language or detail is. These still pass for fixed text too:
+  - An order number that all the examples share, if neither they nor the folder have it as a detail.
+  - One that they spell differently from their detail, apart from putting it all in lower or upper case, such as `4411` for `PO4411`. A detail is only copied whole.
+  - A word for the source language that isn't the client's name for its exact tag.
+
+  So vary the examples, and read the plan before you deliver.
 - **An example needs its two languages and its date,** or a code or a date in its path couldn't be told from fixed text.
 - **A name takes the folder's `date`,** and not the day of delivery. Set it with `PATCH` if they should be the same.
 - **Recipes don't replace separators.** `Price list` to `Price_list` and `Terms of use` to `Terms_of_use` are refused together, so choose such a client's paths by hand.
@@ -77,16 +116,17 @@ Below, C is `/clients/ID` and F is `C/folders/ID`. A client gets 403 from the tr
 |-|-|-|
 | `POST /clients` | anyone signed in | Takes on `{name, account}` as a client, with the caller as translator |
 | `GET /clients` | both | Lists them, 100 at a time. Pass a page's `next` as `?from=` |
-| `DELETE C` | translator | Drops a client who has no folders |
-| `POST, GET C/examples` | translator | Adds `{source, delivery, source_language, target_language, date}`, or lists them |
-| `PATCH, DELETE C/examples/ID` | translator | Retires or restores one with `{active}`, or deletes it |
+| `DELETE C` | translator | Drops a client who has no folders, with their examples and names |
+| `PUT, GET C/languages` | translator | Replaces the client's whole list of `{names}` by language tag, or shows it |
+| `POST, GET C/examples` | translator | Adds `{source, delivery, source_language, target_language, date, details?}`, or lists them |
+| `PATCH, DELETE C/examples/ID` | translator | Retires or restores one with `{active}`, replaces its `{details}` or does both. Or deletes it |
 | `GET C/recipe` | translator | Shows the plainest recipe that fits, or why there's none |
-| `POST, GET C/folders` | both | Adds `{name, source_language, target_languages, date?}`, or lists them |
-| `PATCH, DELETE F` | translator | Sets its `{date}`, or deletes it with its files and its delivery |
+| `POST, GET C/folders` | both | Adds `{name, source_language, target_languages, date?, details?}`, or lists them |
+| `PATCH, DELETE F` | translator | Sets its `{date}`, replaces its `{details}` or does both. Or deletes it with its files and its delivery |
 | `GET F/sources` | both | Lists the source files |
 | `PUT, GET, DELETE F/sources/PATH` | both | A source file |
 | `PUT, GET, DELETE F/translations/LANGUAGE/PATH` | translator | Its translation, under the source's path |
-| `GET F/plan` | translator | Says whether it's `ready`, and gives each file a `path`, or a `question` with its `reason`, `advice` and `choices` |
+| `GET F/plan` | translator | Says whether it's `ready`, and gives each file its `details` and a `path`, or a `question` with its `reason`, `advice` and `choices` |
 | `PUT, DELETE F/paths/LANGUAGE/PATH` | translator | Chooses one file's `{path}` by hand, or takes that back |
 | `PUT F/delivery` | translator | Delivers it, or refuses with 409 and `no_sources`, `open_questions`, `untranslated` or `plan_changed` |
 | `GET F/delivery` | both | Lists the delivered files, each with its `path`, `url`, `bytes` and `sha256` |
@@ -101,21 +141,23 @@ NOTES.md lists the rules. The proofs take the store and the other libraries on t
 
 **Proved of recipes,** where a recipe is any row of the program's pieces
 - The recipe that's learned from some examples reproduces each of them exactly.
-- When recipes give a file a path without a question, every recipe that reproduces the examples gives it that same path. The search leaves out no piece.
-- If all of those recipes spell the same usable path, they give it to the file, unless there are no examples, they're all for one other language, script or region, or the search ran out of steps.
-- The check of a new or restored example passes it only if a recipe reproduces it and every other active example. It refuses it only if there's no such recipe, or the search ran out of steps, and it never refuses to retire one.
+- When recipes give a file a path without a question, every recipe that reproduces the examples gives it that same path. The search leaves out no piece, whichever detail it copies.
+- If all of those recipes spell the same usable path, they give it to the file, unless there are no examples, they're all for one other language, script or region, the folder has a detail that one of them lacks, or the search ran out of steps.
+- Recipes never give a file a path without a question if its folder has a detail that an active example lacks.
+- The check of an example that's added, restored or given new details while active passes it only if a recipe reproduces it and every other active example. It refuses it only if there's no such recipe, or the search ran out of steps, and it never refuses to retire one.
+- The check of a new list of names passes it only if a recipe reproduces every active example under it, or there's no active example. It refuses it only if there's no such recipe, or the search ran out of steps.
 
-These stop at the pieces. That they're the ones in the table above, and what each spells, are only tested. So are how a tag is split into its language, script and region, that ordinary examples don't make the search run out of steps, and which code a refusal has. Every `put` of an example is proved to be in the function with that check, but the store's other ways to edit a row aren't covered.
+These stop at the pieces. That they're the ones in the table above, and what each spells, are only tested. So are how a tag is split into its language, script and region, that ordinary examples don't make the search run out of steps, which code a refusal has, and which reason comes first. Every `put` of an example or of a list of names is proved to be in the function with its check, but the store's other ways to edit a row aren't covered.
 
 **Proved of plans and deliveries**
-- A plan has each source once in each wanted language, with its folder's date and languages, and its own translation and chosen path. Each path in it is the translator's choice, or else the recipes'.
-- A plan's recipes come from all of that client's active examples, and from no others. Adding, changing or deleting another client's example changes nothing in it.
+- A plan has each source once in each wanted language, with its folder's date, details and languages, the client's present names for those, and its own translation and chosen path. Each path in it is the translator's choice, or else the recipes'.
+- A plan's recipes come from all of that client's active examples, with their details and the client's present names, and from no others. Adding, changing or deleting another client's example or names changes nothing in it.
 - A file is held if its path clashes with another in the plan or with one that the client has been given, and only then. Two paths clash if they're the same, or if one would be the other's folder.
-- A plan is only delivered if it has no question and no missing translation, and still fits the folder and the examples. Then each source's translation into each language is saved at its planned path, and no other file is. Such a plan is only refused if it's out of date.
+- A plan is only delivered if it has no question and no missing translation, and still fits the folder, the examples and the names. Then each source's translation into each language is saved at its planned path, and no other file is. Such a plan is only refused if it's out of date.
 - A path that's accepted is relative, and has no `..`, backslash or colon to lead it out of its folder.
 - No route makes a plan without waiting for a slot. The limit on slots is only tested.
 
-These stop at what's planned and saved. That a route accepts a valid request, saves what it was sent and replies with what's saved is only tested. Paths are compared with their case and spacing evened out, and that step is only tested too, including that it keeps each folder.
+These stop at what's planned and saved. That a route accepts a valid request, refuses a bad detail or name, saves what it was sent and replies with what's saved is only tested. Paths are compared with their case and spacing evened out, and that step is only tested too, including that it keeps each folder.
 
 **Proved of uploads**
 - A translation that names a hash is only saved beside a source that has exactly that hash. That it's accepted when they match, and that a refusal leaves nothing behind, are only tested.
@@ -124,9 +166,10 @@ These stop at what's planned and saved. That a route accepts a valid request, sa
 - No route changes a source's text and leaves a translation beside it.
 - No route adds to a delivery, edits it or removes part of it, and none changes a delivered folder's sources or translations.
 - No route delivers a file where another's folder is, or inside another file.
-- Only a client's translator changes that client's examples and deliveries, and only those two change the client's folders and files.
+- Only a client's translator changes that client's examples, names and deliveries, and only those two change the client's folders and files.
+- No route drops a client and leaves their names.
 
-These rules don't look at the plan, or at who changes which part of a file's row. So it's only tested that no other route delivers a folder, and that a client can't change a translation or a chosen path.
+These rules don't look at the plan, or at who changes which part of a file's row. So it's only tested that no other route delivers a folder, and that a client can't change a translation, a chosen path or a folder's details.
 
 **Checked at every change**
 - The store refuses a second delivered file at one of a client's paths, whatever its case (NOTES.md says which letters count as one).
@@ -135,8 +178,8 @@ These rules don't look at the plan, or at who changes which part of a file's row
 - The pieces are those in the table, and spell what a plain model of it does, for files of up to 11 folders and 11 words (src/naming/model.tests). Varied examples settle each one.
 - Every shape of language tag is split and spelled rightly: two or three letters, with or without a script, and with no region or one of letters or of digits (src/naming/language.tests).
 - The server's plans, refusals and downloads agree with a plain model over drawn steps, and no step for one client changes another's replies (src/model.tests).
-- No route shows another client's data, and a client's replies don't depend on the translator's examples until a folder is delivered.
+- No route shows another client's data, and a client's replies don't depend on the translator's examples or names until a folder is delivered.
 - A delivered file can be downloaded, whichever of the marks that mean something in an address are in its name.
 - A delivery is whole or absent after a crash, a full disk or a race with another request.
-- The most clients and folders, the largest folders and the largest file go through the built server (test/largest.py), and a burst of one account's plans doesn't use up its memory (test/burst.py).
+- The most clients and folders, the largest folders and the largest file go through the built server (test/largest.py), as does a recipe that copies the most details and the longest names (test/most_details.py), and a burst of one account's plans doesn't use up its memory (test/burst.py).
 - A translation of an old text uses no quota, and gets `over_quota` first if it wouldn't fit (test/quota.py, which writes 3 GiB).
