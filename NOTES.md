@@ -1,16 +1,20 @@
 # Notes
 
+## Open questions about the spec
+- **Should a setting for spaces be refused if no recipe fits the active examples under it,** as a list of names is? Here it gets 204, as the ticket says, and rule 1 still holds: an example's path is never respelled to fit. So after a change to `underscore`, an example that was delivered as `Price list_fr.xlsx` leaves the client with no recipe. Every file without a chosen path then gets `no_recipe`, until that example is retired or the setting is put back.
+
 ## Rules that must always hold
 1. A recipe that's learned for my client reproduces every one of their active examples exactly.
 2. If the surviving recipes give different paths for a file, I'm asked before it's delivered.
 3. No two files that are delivered to a client have the same path, and none is where another's folder is.
-4. One client's examples and names for languages never affect another's paths, and no client sees another's files.
+4. One client's examples, names for languages and setting for spaces never affect another's paths, and no client sees another's files.
 5. A delivery is complete: it has every source file in every language that was asked for, and it doesn't change afterward.
 6. No path leads out of the delivery folder.
 7. A translation that names its source's hash is only ever saved beside a source with exactly that hash.
 8. Whenever an example is added or restored, a recipe reproduces it and every other active example.
 9. No accepted change to a client's names or an active example's details leaves active examples that no recipe reproduces.
 10. Recipes never name a file unasked if its folder has a detail that an active example lacks.
+11. While a client's setting is `underscore` or `hyphen`, no file of theirs is planned or newly delivered at a path with a space.
 
 ## Other rules
 - If an example would be active after its `PATCH`, it's checked as restoring it is, even if nothing about it changes. So is a list of names that's sent again.
@@ -18,9 +22,10 @@
 - The translator is also asked if a recipe copies a part that the file lacks, or if all of the examples are for one other language, script or region, whose name might be fixed text. So examples for de-DE and de-AT name a de-CH file but not a French one, and examples for de alone name only de.
 - If there are several reasons to ask about a file, it gets the first of `recipes_disagree`, `missing_part`, `new_language`, `new_detail`, `invalid_path` and `path_taken`. So `new_detail` has no choice if the recipes' path can't be used.
 - A `null` for `details`, or for any field of a `PATCH`, gets 400. To take off every detail, send `{}` for them.
-- A delivery uses the details and names as they are when it's saved. If one that its plan was made from changes meanwhile, it gets `plan_changed`, even if the paths would be the same.
+- A delivery uses the details, the names and the setting for spaces as they are when it's saved. If one that its plan was made from changes meanwhile, it gets `plan_changed`, even if the paths would be the same.
 - A path that all the recipes agree on is used, even if the file is unlike the examples. If every example drops a final `_EN`, then `Plain notes.docx` loses its last word too. The plan shows this before delivery.
-- A path that's chosen by hand overrides the recipes for that one file and language, and teaches them nothing. It's kept if the source is replaced.
+- A path that's chosen by hand overrides the recipes for that one file and language, and teaches them nothing. It's kept if the source is replaced. It has to be usable as it's typed, whatever the setting for spaces, so `Final /a.txt` always gets 400.
+- Paths are checked and compared once their spaces are written as marks. So with `underscore`, `a b.txt` and `a_b.txt` clash, and neither clashes with an `a b.txt` that was delivered earlier.
 - Two paths clash if they differ only in case or in spaces around a name, or if one would be the other's folder. Within one folder, both files are held. Case follows Unicode's default rules and not Turkish ones, so `ışık` and `IŞIK` don't clash.
 - Paths are put in Unicode's composed form (NFC). A name can't end in a dot or a space, or have a control character. Nor can a part of it between semicolons be `.` or `..`, as in `..;old`.
 - A folder's date is the day that it's made, in UTC, unless one is given. Its languages can't be changed.
