@@ -1,12 +1,13 @@
-// The routes by which a translator takes on a client.
+// The routes by which a translator takes on a client, and says what they want for spaces.
 import error
 import json { Json }
 import server/http { Created, Reply, Request, Response, SignedIn }
 import server/members { Members }
 import server/private_rows { Private }
 import server/verbs { Verbs }
-import ./access
-import ./state { Client, database, Label, Role }
+import ./access { Viewer }
+import ./naming/paths { Spaces }
+import ./state { Client, database, Label, Role, State }
 
 const max_clients = 1_000
 const page_size = 100
@@ -15,6 +16,12 @@ pub fn add_routes(edit router: http.Router<Text>) {
   router.write("POST /clients", create)
   router.read("GET /clients", list)
   router.write("DELETE /clients/:client", delete)
+  router.write("PUT /clients/:client/spaces", set_spaces)
+  router.read("GET /clients/:client/spaces", show_spaces)
+}
+
+pub fn load(state: State, viewer: Viewer) -> Client {
+  viewer.open(state.clients.get(viewer.client()) else panic("a role is removed with its client"))
 }
 
 data ClientView is Json { id: Text, name: Text, translator: Text, account: Text, your_role: Role }
@@ -58,8 +65,7 @@ fn list(caller: SignedIn<Text>, cursor: Cursor) -> ClientPage {
   state = database.state()
   everyone = database.members()
   page = state.roles.all().under(caller.id).page(cursor.from, page_size, ((_, id), role) => {
-    stored = state.clients.get(id) else panic("a role is removed with its client")
-    view(id, access.viewer_for(state, caller, id, :both).open(stored), role, everyone)
+    view(id, load(state, access.viewer_for(state, caller, id, :both)), role, everyone)
   })
 
   ClientPage { clients: page.items, next: page.next }
@@ -72,12 +78,29 @@ fn delete(caller: SignedIn<Text>, request: Request, client: Str) -> Response {
       fail error.conflict("delete this client's folders first", code: "has_folders")
     }
 
-    removed = viewer.open(state.clients.get(client) else panic("a role is removed with its client"))
+    removed = load(state, viewer)
     state.roles.remove((removed.translator_id, client))
     state.roles.remove((removed.account_id, client))
     state.clients.remove(client)
     state.names.remove(client)
     _ = state.examples.remove_range(:under(client))
     http.empty(204)
+  })
+}
+
+data Setting is Json { spaces: Spaces }
+
+// The examples aren't checked. If no recipe fits them any more, the plans ask.
+fn set_spaces(caller: SignedIn<Text>, request: Request, client: Str, new: Setting) -> Response {
+  database.write(request, caller, (state, tx) => {
+    viewer = access.writer_for(state, tx, client, :translator)
+    state.clients.put(client, Private(client, Client { ..load(state, viewer), spaces: new.spaces }))
+    http.empty(204)
+  })
+}
+
+fn show_spaces(caller: SignedIn<Text>, request: Request, client: Str) -> Setting {
+  database.read(request, state => {
+    Setting { spaces: load(state, access.viewer_for(state, caller, client, :translator)).spaces }
   })
 }

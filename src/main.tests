@@ -16,6 +16,7 @@ fn set_up_customer(name: Str) -> Customer {
   for source in ["{name}.md", "Guide.md"] { _ = pair.add_example(source, "for_{name}/de/{source}") }
   names = json.object().put("de", "{name}-german").put("fr", "{name}-french").finish()
   expect pair.set_names(names).status() == 204
+  pair.set_spaces("hyphen")
   folder = pair.new_folder()
   pair.translate(folder, "{name}.md")
   pair.choose_path(folder, "fr", "{name}.md", "chosen-by-{name}.md")

@@ -81,6 +81,13 @@ pub fn Pair.set_names(self, names: Str) -> scenarios.Reply {
   @translator.put("{@url}/languages", `{"names":` + names + "}")
 }
 
+pub fn Pair.set_spaces(self, spaces: Str) {
+  body = json.object().put("spaces", spaces).finish()
+  expect @translator.put("{@url}/spaces", body).status() == 204
+}
+
+pub fn Pair.spaces(self) -> Text { @translator.get("{@url}/spaces").text_at("spaces") }
+
 pub fn order(number: Str) -> Text { json.object().put("order", number).finish() }
 
 // Returns the address of a new folder, which is wanted in German and French.

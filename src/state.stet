@@ -7,7 +7,7 @@ import server/store
 import ./access
 import ./naming/given { Details, Names }
 import ./naming/language { Language }
-import ./naming/paths { FilePath }
+import ./naming/paths { FilePath, Spaces }
 import ./taken
 
 pub type Label = Text where 1 <= it.size <= 200
@@ -15,7 +15,7 @@ pub type Label = Text where 1 <= it.size <= 200
 pub type Role = translator | client
 
 // One translator's dealings with one client. A company that hires two translators is two Clients.
-pub data Client { name: Label, translator_id: Text, account_id: Text }
+pub data Client { name: Label, translator_id: Text, account_id: Text, spaces: Spaces = :keep }
 
 // An example as it was given. examples.stet turns it into the facts that recipes see.
 pub data PastFile {
@@ -107,6 +107,14 @@ pub State is saved_state.Stored {
     kept_roles_are_fixed =
       tx.keeps_rule("nobody gains a role with an existing client", roles_are_fixed)
     proved require kept_roles_are_fixed
+
+    own_clients = clients.all_changes(before.clients, (client, old_row, _) => {
+      old_row is none or before.role(tx.user_id, client) == :translator
+    })
+
+    kept_own_clients =
+      tx.keeps_rule("only a client's translator changes their setting or drops them", own_clients)
+    proved require kept_own_clients
 
     own_names = names.all_changes(before.names, (client, _, row) => {
       before.role(tx.user_id, client) == :translator and (row?.owner else client) == client

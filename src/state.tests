@@ -31,6 +31,18 @@ test "nobody gains a role with an existing client" {
   expect not before.allows("acme", state => state.roles.put(("acme", "c"), :translator))
 }
 
+fn set_spaces(edit state: State, spaces: Spaces) {
+  client = Client { name: "Acme", translator_id: "tara", account_id: "acme", spaces }
+  state.clients.put("c", Private("c", client))
+}
+
+test "only a client's translator changes their setting or drops them" {
+  before = with_one_client()
+  (user, is_allowed) = each(("tara", true), ("acme", false), ("eve", false))
+  expect before.allows(user, state => set_spaces(edit state, :hyphen)) == is_allowed
+  expect before.allows(user, state => state.clients.remove("c")) == is_allowed
+}
+
 fn put_names(edit state: State, owner: Str) { state.names.put("c", Private(owner, Names())) }
 
 test "a list of names is one client's, and only their translator changes it" {

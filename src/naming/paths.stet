@@ -51,6 +51,9 @@ pub fn has_control_character(text: Str) -> Bool {
   text.chars.any(char => unicode.category(char) is :control)
 }
 
+// What a client wants for each space in a delivery path.
+pub type Spaces = keep | underscore | hyphen
+
 // Returns the folders, with their final slash, and the file's own name.
 pub fn split(path: Str) -> (Str, Str) {
   slash = path.find_last('/') else return ("", path)
