@@ -20,6 +20,10 @@ pub fn add_routes(edit router: http.Router<Text>) {
   router.read("GET /clients/:client/spaces", show_spaces)
 }
 
+pub spec fn spaces_of(state: State, viewer: Viewer) -> Spaces? {
+  viewer.sees(state.clients.row(viewer.client()))?.spaces
+}
+
 pub fn load(state: State, viewer: Viewer) -> Client {
   viewer.open(state.clients.get(viewer.client()) else panic("a role is removed with its client"))
 }

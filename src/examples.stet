@@ -6,12 +6,14 @@ import server/http { Created, Reply, Request, Response, SignedIn }
 import server/private_rows { Private }
 import server/verbs { Verbs }
 import ./access { Viewer }
+import ./clients
 import ./files
 import ./folders
 import ./languages
 import ./naming/given { DetailKey, Details, Names }
 import ./naming/habits { Reason }
 import ./naming/language { Language }
+import ./naming/paths { Spaces }
 import ./naming/recipe { Example, Facts }
 import ./state { database, PastFile, PastPair, SavedExample, State }
 
@@ -29,11 +31,15 @@ pub fn add_routes(edit router: http.Router<Text>) {
 pub fn active(state: State, viewer: Viewer) -> List<Example> {
   claim are_active(result, state, viewer)
 
-  only_active(load(state, viewer), languages.load(state, viewer))
+  only_active(
+    load(state, viewer),
+    languages.load(state, viewer),
+    clients.load(state, viewer).spaces,
+  )
 }
 
 // The list has each of this client's active examples, and no retired one or other client's. They
-// have the client's present names for their languages.
+// have the client's present names for their languages, and present setting for spaces.
 pub spec fn are_active(examples: [Example], state: State, viewer: Viewer) -> Bool {
   (every example in examples {
     any id: Text { active_at(state, viewer, id) == example }
@@ -65,16 +71,17 @@ spec fn active_at(state: State, viewer: Viewer, id: Str) -> Example? {
     details: saved.details,
     source_name: languages.stored(state, viewer).get(past.source_language),
     target_name: languages.stored(state, viewer).get(past.target_language),
+    spaces: try clients.spaces_of(state, viewer),
   }
 
   Example { facts, delivery: saved.example.delivery }
 }
 
-fn only_active(saved: [SavedExample], names: Names) -> List<Example> {
-  saved.filter(row => row.is_active).map(row => example_of(row, names))
+fn only_active(saved: [SavedExample], names: Names, spaces: Spaces) -> List<Example> {
+  saved.filter(row => row.is_active).map(row => example_of(row, names, spaces))
 }
 
-fn example_of(saved: SavedExample, names: Names) -> Example {
+fn example_of(saved: SavedExample, names: Names, spaces: Spaces) -> Example {
   PastFile { source, source_language, target_language, date } = saved.example.facts
   facts = Facts {
     source,
@@ -84,6 +91,7 @@ fn example_of(saved: SavedExample, names: Names) -> Example {
     details: saved.details,
     source_name: names.get(source_language),
     target_name: names.get(target_language),
+    spaces,
   }
 
   Example { facts, delivery: saved.example.delivery }

@@ -11,6 +11,7 @@ import server/slots
 import server/store
 import server/verbs { Verbs }
 import ./access { Viewer }
+import ./clients
 import ./examples
 import ./files
 import ./folders
@@ -19,7 +20,7 @@ import ./naming/given { Details, Names }
 import ./naming/habits { Answer, Reason }
 import ./naming/language { Language }
 import ./naming/layout { Wanted }
-import ./naming/paths { FilePath }
+import ./naming/paths { FilePath, Spaces }
 import ./naming/recipe { Example, Facts }
 import ./state { database, Folder, Source, State }
 import ./taken { Deliveries }
@@ -57,9 +58,11 @@ pub fn load_job(state: State, viewer: Viewer, id: Str) -> Job {
   claim if succeeds { result.is_for(state, viewer, id) }
 
   folder = folders.find_undelivered(state, viewer, id)
+  names = languages.load(state, viewer)
+  spaces = clients.load(state, viewer).spaces
   Job {
     examples: examples.active(state, viewer),
-    entries: load_entries(state.sources, viewer, id, folder, languages.load(state, viewer)),
+    entries: load_entries(state.sources, viewer, id, folder, names, spaces),
   }
 }
 
@@ -70,15 +73,16 @@ fn load_entries(
   id: Str,
   folder: Folder,
   names: Names,
+  spaces: Spaces,
 ) -> List<Entry> {
-  claim are_all_from(result, sources, viewer, id, folder, names)
+  claim are_all_from(result, sources, viewer, id, folder, names, spaces)
   claim miss_nothing(result, sources, viewer, id, folder)
   claim are_distinct(result)
 
   var entries = List<Entry>()
   keys = sources.keys_in(:under((viewer.client(), id)))
   for at, key in keys {
-    invariant are_all_from(entries, sources, viewer, id, folder, names)
+    invariant are_all_from(entries, sources, viewer, id, folder, names, spaces)
     invariant every done in keys[..at] { has_every_language(entries, done.2, folder) }
     invariant are_distinct(entries)
     invariant every entry in entries {
@@ -87,7 +91,7 @@ fn load_entries(
 
     source = viewer.open(sources.get(key) else panic("its key was just listed"))
     prove key.0 == viewer.client() and key.1 == id
-    entries.append(entries_of(key.2, source, folder, names))
+    entries.append(entries_of(key.2, source, folder, names, spaces))
   }
 
   prove every path: Text {
@@ -99,9 +103,15 @@ fn load_entries(
   entries
 }
 
-fn entries_of(path: FilePath, source: Source, folder: Folder, names: Names) -> List<Entry> {
+fn entries_of(
+  path: FilePath,
+  source: Source,
+  folder: Folder,
+  names: Names,
+  spaces: Spaces,
+) -> List<Entry> {
   claim every entry in result {
-    entry.wanted.facts.source == path and entry.is_from(source, folder, names)
+    entry.wanted.facts.source == path and entry.is_from(source, folder, names, spaces)
   }
 
   claim has_every_language(result, path, folder)
@@ -116,6 +126,7 @@ fn entries_of(path: FilePath, source: Source, folder: Folder, names: Names) -> L
       details: folder.details,
       source_name: names.get(folder.source_language),
       target_name: names.get(target_language),
+      spaces,
     }
 
     wanted = Wanted { facts, chosen_path: source.chosen_paths.get(target_language) }

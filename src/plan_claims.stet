@@ -1,12 +1,21 @@
 // What it means for a job to be a folder's, and for a plan to be right for its job.
 part of plan
 
-// The job has the client's active examples, and the folder's files and the client's names as they
-// are now.
+// The job has the client's active examples, and the folder's files and the client's names and
+// setting for spaces as they are now.
 pub spec fn Job.is_for(self, state: State, viewer: Viewer, id: Str) -> Bool {
   examples.are_active(@examples, state, viewer)
     and folders.stored(state, viewer, id) is some(folder)
-    and are_all_from(@entries, state.sources, viewer, id, folder, languages.stored(state, viewer))
+    and clients.spaces_of(state, viewer) is some(spaces)
+    and are_all_from(
+      @entries,
+      state.sources,
+      viewer,
+      id,
+      folder,
+      languages.stored(state, viewer),
+      spaces,
+    )
     and miss_nothing(@entries, state.sources, viewer, id, folder)
     and are_distinct(@entries)
 }
@@ -22,8 +31,8 @@ pub proof fn equal_job_is_for(loaded: Job, planned: Job, state: State, viewer: V
   }
 }
 
-// Each has the folder's date, details and languages, the client's names for those, and its own
-// source's translation and chosen path.
+// Each has the folder's date, details and languages, the client's names for those and their setting
+// for spaces, and its own source's translation and chosen path.
 pub spec fn are_all_from(
   entries: [Entry],
   sources: Sources,
@@ -31,14 +40,21 @@ pub spec fn are_all_from(
   id: Str,
   folder: Folder,
   names: Names,
+  spaces: Spaces,
 ) -> Bool {
   every entry in entries {
     viewer.sees(sources.row((viewer.client(), id, entry.wanted.facts.source))) is some(source)
-      and entry.is_from(source, folder, names)
+      and entry.is_from(source, folder, names, spaces)
   }
 }
 
-pub spec fn Entry.is_from(self, source: Source, folder: Folder, names: Names) -> Bool {
+pub spec fn Entry.is_from(
+  self,
+  source: Source,
+  folder: Folder,
+  names: Names,
+  spaces: Spaces,
+) -> Bool {
   facts = @wanted.facts
   facts.date == folder.date
     and facts.details == folder.details
@@ -46,6 +62,7 @@ pub spec fn Entry.is_from(self, source: Source, folder: Folder, names: Names) ->
     and folder.target_languages.has(facts.target_language)
     and facts.source_name == names.get(facts.source_language)
     and facts.target_name == names.get(facts.target_language)
+    and facts.spaces == spaces
     and @wanted.chosen_path == source.chosen_paths.get(facts.target_language)
     and @translation == source.translations.get(facts.target_language)
 }

@@ -75,6 +75,20 @@ pub fn Pair.teach_orders(self) -> List<Text> {
   )
 }
 
+// Teaches the recipe {stem}_{target}{.ext}, to a client who wants underscores for spaces.
+pub fn Pair.teach_underscores(self) {
+  @set_spaces("underscore")
+  _ = @teach(["Guide_de.docx", "Price_list_fr.xlsx", "Terms_of_use_it.pdf"])
+}
+
+// Teaches the recipe {target}/{stem}{.ext}, by examples that fit whatever the setting for spaces.
+pub fn Pair.teach_without_spaces(self) {
+  for at, source in ["Guide.docx", "Price_list.xlsx", "Terms-of-use.pdf"] {
+    (_, language, day) = varied[at]
+    expect @add_example(source, "{language}/{source}", language, day).status() == 201
+  }
+}
+
 pub const four_names = `{"de":"German","fr":"French","it":"Italian","es":"Spanish"}`
 
 pub fn Pair.set_names(self, names: Str) -> scenarios.Reply {
@@ -102,11 +116,25 @@ pub fn Pair.add_folder(self, details: Str, languages: Str = `["es"]`) -> scenari
   @client.post("{@url}/folders", start + languages + `,"details":` + details + "}")
 }
 
-// Returns the address of such a folder, whose one source is Menu.txt.
-pub fn Pair.menu_folder(self, details: Str = `{}`, languages: Str = `["es"]`) -> Text {
+// Returns the address of such a folder with these sources.
+pub fn Pair.folder_of(
+  self,
+  sources: [Str],
+  details: Str = `{}`,
+  languages: Str = `["es"]`,
+) -> Text {
   folder = "{@url}/folders/{@add_folder(details, languages).text_at("id")}"
-  expect @client.put("{folder}/sources/Menu.txt", "Soup", :text).status() == 204
+  for source in sources {
+    expect @client.put("{folder}/sources/{in_url(source)}", "Soup", :text).status() == 204
+  }
+
   folder
+}
+
+pub fn in_url(path: Str) -> Text { path.split('/').map(name => name.percent_encode()).join("/") }
+
+pub fn Pair.menu_folder(self, details: Str = `{}`, languages: Str = `["es"]`) -> Text {
+  @folder_of(["Menu.txt"], details, languages)
 }
 
 // Each file's path in the plan, or else why it's asked about and the choices.

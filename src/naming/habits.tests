@@ -1,4 +1,5 @@
 import ./model { Drawn, Sample, Word }
+import ./paths { Spaces }
 import ./samples { apply, example, file }
 
 fn shown(examples: [Example]) -> Text {
@@ -194,7 +195,7 @@ fn by_model(real: [Text], sample: Sample) -> FilePath? {
   pieces = sample.pieces()
   var path = "x"
   for item in real { path.add(try (pieces.get(item) else some(item))) }
-  FilePath(path + "x")
+  FilePath(model.marked(path + "x", sample.spaces))
 }
 
 test "no piece passes for fixed text, and varied examples settle each one" {
@@ -210,13 +211,14 @@ test "no piece passes for fixed text, and varied examples settle each one" {
   }
 }
 
-type Pick = word(Word) | usual(u8) | any_piece(u16)
+type Pick = word(Word) | space | usual(u8) | any_piece(u16)
 
 const usual_labels: List<Text> = [`{folders}`, `{stem}`, `{.ext}`, `{target}`, `{mm}`]
 
 fn Pick.item(self, labels: [Text]) -> Text {
   match self {
     :word(word) => word.text
+    :space => " "
     :usual(at) => usual_labels[at % usual_labels.size]
     :any_piece(at) => labels[at % labels.size]
   }
@@ -225,13 +227,15 @@ fn Pick.item(self, labels: [Text]) -> Text {
 test "whatever a client's real recipe is, no file gets any other path" (
   picks: [Pick; 3],
   files: [Drawn; 8],
+  spaces: Spaces,
 ) {
   labels = model.labels()
   real = picks[..].map(pick => pick.item(labels))
   var examples = List<Example>()
   for drawn in files {
-    facts = drawn.sample().facts()
-    wanted = by_model(real, drawn.sample())
+    sample = Sample { ..drawn.sample(), spaces }
+    facts = sample.facts()
+    wanted = by_model(real, sample)
     if learn(examples).name(facts) is :path(path) { expect wanted == path }
 
     examples.push(Example { facts, delivery: wanted else continue })

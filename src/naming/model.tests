@@ -3,7 +3,7 @@
 import time
 import unicode
 import ./given { Details, Value }
-import ./paths { FilePath }
+import ./paths { FilePath, Spaces }
 import ./recipe { Facts }
 
 // A code is empty if the language has none of that kind.
@@ -46,6 +46,7 @@ pub data Sample {
   project: Text?,
   source_name: Text?,
   target_name: Text?,
+  spaces: Spaces = :keep,
 }
 
 pub fn Sample.facts(self) -> Facts {
@@ -61,6 +62,7 @@ pub fn Sample.facts(self) -> Facts {
     details,
     source_name: @source_name.map(name => Value(name)),
     target_name: @target_name.map(name => Value(name)),
+    spaces: @spaces,
   }
 }
 
@@ -109,8 +111,16 @@ pub fn Sample.pieces(self) -> Map<Text, Text?> {
     all["\{{label}:upper}"] = text.map(it => unicode.nfc(unicode.upper(it)))
   }
 
-  all
+  Map.of_pairs(all.map((label, text) => (label, text.map(it => marked(it, @spaces)))))
 }
+
+pub table mark(spaces: Spaces) -> Str {
+  :keep       => " "
+  :underscore => "_"
+  :hyphen     => "-"
+}
+
+pub fn marked(text: Str, spaces: Spaces) -> Text { text.split(' ').list().join(mark(spaces)) }
 
 fn run(names: [Text], first: Int, last: Int) -> List<Text>? {
   if first + last - 2 > names.size { none } else { names[first - 1..names.size - last + 1] }
@@ -202,6 +212,7 @@ pub data Drawn {
   project: Word?,
   source_name: Word?,
   target_name: Word?,
+  spaces: Spaces,
 }
 
 pub fn Drawn.sample(self) -> Sample {
@@ -223,6 +234,7 @@ pub fn Drawn.sample(self) -> Sample {
     project: @project.map(word => copy word.text),
     source_name: @source_name.map(word => copy word.text),
     target_name: @target_name.map(word => copy word.text),
+    spaces: @spaces,
   }
 }
 

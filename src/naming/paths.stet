@@ -54,6 +54,14 @@ pub fn has_control_character(text: Str) -> Bool {
 // What a client wants for each space in a delivery path.
 pub type Spaces = keep | underscore | hyphen
 
+pub fn Spaces.write(self, take text: Text) -> Text {
+  match self {
+    :keep => text
+    :underscore => text.replace(" ", "_")
+    :hyphen => text.replace(" ", "-")
+  }
+}
+
 // Returns the folders, with their final slash, and the file's own name.
 pub fn split(path: Str) -> (Str, Str) {
   slash = path.find_last('/') else return ("", path)

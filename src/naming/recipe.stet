@@ -3,7 +3,7 @@ import time
 import unicode
 import ./given { DetailKey, Details, Value }
 import ./language { Code, Language }
-import ./paths { FilePath }
+import ./paths { FilePath, Spaces }
 
 // All that a delivery path may depend on.
 pub data Facts {
@@ -15,6 +15,7 @@ pub data Facts {
   // The client's own names for the two languages.
   source_name: Value?,
   target_name: Value?,
+  spaces: Spaces,
 }
 
 pub data Example { facts: Facts, delivery: FilePath }
@@ -134,14 +135,22 @@ pub spec fn all_give(examples: [Example], facts: Facts, path: FilePath) -> Bool 
   }
 }
 
-// Returns none if the file lacks the part that this copies, such as a third word. A change of case
-// can part a letter from its accent, and the examples' paths have them composed.
+// Returns none if the file lacks the part that this copies, such as a third word. A client who
+// takes no spaces can't have one as fixed text either, since their mark is a piece of its own.
 pub fn Piece.spell(self, facts: Facts) -> Text? {
   match self {
+    :fixed(' ') if facts.spaces != :keep => none
     :fixed(char) => "{char}"
-    :copied(part, :unchanged) => part.spell(facts)
-    :copied(part, :lower) => unicode.nfc(unicode.lower(try part.spell(facts)))
-    :copied(part, :upper) => unicode.nfc(unicode.upper(try part.spell(facts)))
+    :copied(part, casing) => facts.spaces.write(casing.apply(try part.spell(facts)))
+  }
+}
+
+// A change of case can part a letter from its accent, and the examples' paths have them composed.
+fn Casing.apply(self, take text: Text) -> Text {
+  match self {
+    :unchanged => text
+    :lower => unicode.nfc(unicode.lower(text))
+    :upper => unicode.nfc(unicode.upper(text))
   }
 }
 

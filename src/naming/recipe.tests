@@ -66,7 +66,7 @@ test "no two pieces have the same label" {
 
 test "the folders, the stem and the extension make up any path" (facts: Facts) {
   expect ["folders", "stem", ".ext"].filter_map(label => copied(label, facts)).join("")
-    == facts.source
+    == model.marked(facts.source, facts.spaces)
   for piece in copied_pieces(facts.details) { _ = piece.spell(facts) }
 }
 
@@ -81,7 +81,8 @@ fn expect_as_in_model(sample: Sample) {
 }
 
 test "the pieces are just those that README.md lists" {
-  for sample in model.varied { expect_as_in_model(sample) }
+  spaces = each(Spaces.all)
+  for sample in model.varied { expect_as_in_model(Sample { ..sample, spaces }) }
 }
 
 test "each piece spells what README.md says, for any file" (drawn: Drawn) {

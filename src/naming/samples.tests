@@ -20,6 +20,7 @@ pub fn file(
     details,
     source_name: none,
     target_name: none,
+    spaces: :keep,
   }
 }
 
