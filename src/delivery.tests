@@ -1,7 +1,7 @@
 import json
 import tasks
-import server/scenarios { power_loss, start }
-import ./scenes { Pair, four_names, new_pair, order, take_on, with_server }
+import server/scenarios { kill, power_loss, start }
+import ./scenes { Pair, four_names, in_url, new_pair, order, take_on, with_server }
 
 with scenarios
 
@@ -243,5 +243,109 @@ test "a delivery never uses a detail or a name that was replaced before it was s
     new_path = if is_name { "PO6003/ESPAÑOL/Menu.txt" } else { "PO6004/SPANISH/Menu.txt" }
     path = pair.client.get("{folder}/delivery").text_at("files.0.path")
     expect path == new_path or (path == "PO6003/SPANISH/Menu.txt" and replies[1].status() == 200)
+  })
+}
+
+// Returns a folder for es whose translations are such as "a.md in es".
+fn Pair.spanish_folder(self, sources: [Str]) -> Text {
+  folder = @folder_of(sources)
+  for source in sources {
+    url = "{folder}/translations/es/{in_url(source)}"
+    expect @translator.put(url, "{source} in es", :text).status() == 204
+  }
+
+  folder
+}
+
+test "a delivery has marks for spaces, and the sources keep their own paths" {
+  with_server(() => {
+    pair = new_pair()
+    pair.teach_underscores()
+    folder = pair.spanish_folder(["How to pay.txt", "Sign-up form.txt", "Wine  list.txt"])
+    expect pair.deliver(folder).status() == 204
+    expect pair.collect(folder) == [
+      "How_to_pay_es.txt: How to pay.txt in es",
+      "Sign-up_form_es.txt: Sign-up form.txt in es",
+      "Wine__list_es.txt: Wine  list.txt in es",
+    ]
+
+    expect pair.client.get("{folder}/delivery").text_at("files.0.source") == "How to pay.txt"
+    expect pair.client.get("{folder}/sources").text_at("sources.0.path") == "How to pay.txt"
+    expect pair.client.get("{folder}/sources/How%20to%20pay.txt").body == "Soup"
+    expect pair.client.get("{folder}/sources/How_to_pay.txt").status() == 404
+    expect pair.translator.get("{folder}/translations/es/How%20to%20pay.txt").status() == 200
+
+    kill()
+    start([])
+    expect pair.spaces() == "underscore"
+    expect pair.planned(pair.folder_of(["Opening hours.txt"])) == ["Opening_hours_es.txt"]
+  })
+}
+
+test "a chosen path gets the present mark, and is remembered as it was typed" {
+  with_server(() => {
+    pair = new_pair()
+    folder = pair.spanish_folder(["Menu.txt"])
+    pair.choose_path(folder, "es", "Menu.txt", "Final files/Menu es.txt")
+    pair.set_spaces("underscore")
+    expect pair.planned(folder) == ["Final_files/Menu_es.txt"]
+    expect pair.translator.get("{folder}/plan").json_at("files.0.chosen_by_hand") == "true"
+
+    pair.choose_path(folder, "es", "Menu.txt", "Final files/Our menu.txt")
+    expect pair.translator.put("{folder}/paths/es/Menu.txt", `{"path":"Final /a.txt"}`).status()
+      == 400
+    expect pair.planned(folder) == ["Final_files/Our_menu.txt"]
+    pair.set_spaces("keep")
+    expect pair.planned(folder) == ["Final files/Our menu.txt"]
+
+    pair.set_spaces("hyphen")
+    expect pair.deliver(folder).status() == 204
+    expect pair.collect(folder) == ["Final-files/Our-menu.txt: Menu.txt in es"]
+  })
+}
+
+test "an earlier delivery keeps its paths, and holds just the files that would now get them" {
+  with_server(() => {
+    pair = new_pair()
+    pair.teach_without_spaces()
+    first = pair.spanish_folder(["a b.md", "c_d.md"])
+    expect pair.deliver(first).status() == 204
+
+    pair.set_spaces("underscore")
+    expect pair.deliver(first).status() == 204
+    expect pair.collect(first) == ["es/a b.md: a b.md in es", "es/c_d.md: c_d.md in es"]
+
+    second = pair.spanish_folder(["a b.md", "c d.md", "e.md"])
+    pair.choose_path(second, "es", "e.md", "ES/c d.md/e f")
+    expect pair.planned(second)
+      == ["es/a_b.md", `path_taken ["es/c_d.md"]`, `path_taken ["ES/c_d.md/e_f"]`]
+    expect pair.translator.delete(first).status() == 204
+  })
+}
+
+test "a delivery never uses a setting for spaces that was replaced before it was saved" {
+  is_chosen = each(false, true)
+  with_server(() => {
+    pair = new_pair()
+    folder = pair.spanish_folder(["a b.md"])
+    if is_chosen {
+      pair.choose_path(folder, "es", "a%20b.md", "es/a b.md")
+    } else {
+      pair.teach_without_spaces()
+    }
+
+    replies = simulate(only: [], () => tasks.map_index(2, i => {
+      if i == 0 { return pair.deliver(folder) }
+      pair.set_spaces("hyphen")
+      pair.client.get("{folder}/delivery")
+    }))
+
+    if replies[0].status() != 204 {
+      expect replies[0].text_at("error") == "plan_changed"
+      expect pair.deliver(folder).status() == 204
+    }
+
+    path = pair.client.get("{folder}/delivery").text_at("files.0.path")
+    expect path == "es/a-b.md" or (path == "es/a b.md" and replies[1].status() == 200)
   })
 }

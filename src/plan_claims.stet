@@ -98,10 +98,15 @@ pub spec fn are_distinct(entries: [Entry]) -> Bool {
   }
 }
 
-// A path that's chosen by hand overrides the recipes.
+// A path that's chosen by hand overrides the recipes, but not the setting for spaces.
 pub spec fn Entry.is_answered_by(self, answer: Answer, examples: [Example]) -> Bool {
-  if @wanted.chosen_path is some(path) {
-    answer == :path(path)
+  if @wanted.chosen_path is some(typed) {
+    answer is :path(path)
+      and path.bytes == match @wanted.facts.spaces {
+        :keep => typed.bytes
+        :underscore => typed.bytes.replace(" ", "_")
+        :hyphen => typed.bytes.replace(" ", "-")
+      }
   } else {
     habits.is_right(answer, examples, @wanted.facts)
   }

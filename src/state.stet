@@ -204,5 +204,15 @@ pub State is saved_state.Stored {
 
     kept_is_apart = tx.keeps_rule("no delivered file is where another's folder is", is_apart)
     proved require kept_is_apart
+
+    // The proofs stop at what a recipe spells, and can't tell that composing it adds no space.
+    is_as_wanted = delivered.all_changes(before.delivered, ((client, _, _, _), _, row) => {
+      stored = row else return true
+      viewer = access.writer_for(before, tx, client, :translator) catch _ { return false }
+      not viewer.open(stored).path.has(' ')
+        or (clients.get(client) is some(owner) and viewer.open(owner).spaces == :keep)
+    })
+
+    tx.guard_rule("a client who takes no spaces isn't given a path with one", is_as_wanted)
   }
 }

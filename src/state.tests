@@ -156,6 +156,20 @@ test "no delivered file is where another's folder is" {
   })
 }
 
+test "a client who takes no spaces isn't given a path with one" {
+  spaces = each(Spaces.all)
+  var before = with_one_client()
+  set_spaces(edit before, spaces)
+  expect before.allows("tara", state => deliver(edit state, "a b", "a_b\u{a0}c"))
+  expect before.allows("tara", state => deliver(edit state, "a", each("a b", "a b/c")))
+    == (spaces == :keep)
+
+  // What they were given earlier stays, and can be deleted.
+  deliver(edit before, "a", "a b")
+  expect before.allows("tara", state => set_spaces(edit state, :hyphen))
+  expect before.allows("tara", state => state.delivered.remove(("c", "f", "a", "de")))
+}
+
 test "a delivered folder's files don't change" {
   source = Private("c", Source { file: fake_file() })
   var before = with_one_client()

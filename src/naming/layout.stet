@@ -4,6 +4,7 @@ import ./paths { FilePath }
 import ./recipe { Facts }
 
 // A `chosen_path` is the translator's answer for this file alone, and no recipe is applied to it.
+// It's as they typed it, with any spaces.
 pub data Wanted { facts: Facts, chosen_path: FilePath? = none }
 
 // Returns an answer for each file. If two would clash, both are asked about, since neither has the
@@ -54,7 +55,8 @@ pub fn arrange(learned: Habits, files: [Wanted], is_taken: pure fn(Str) -> Bool)
 }
 
 fn propose(learned: Habits, file: Wanted) -> Answer {
-  if file.chosen_path is some(path) { :path(path) } else { learned.name(file.facts) }
+  typed = file.chosen_path else return learned.name(file.facts)
+  :path(FilePath(file.facts.spaces.write(typed)))
 }
 
 fn key_of(answer: Answer) -> Text? {

@@ -1,3 +1,5 @@
+import ./model
+import ./paths { Spaces }
 import ./samples { example, file }
 
 fn is_clash(answer: Answer) -> Bool { answer is :ask(Question { reason: :path_taken, .. }) }
@@ -33,4 +35,14 @@ test "a file is held just if it couldn't be saved beside another" (spots: [Spot]
     overlaps = names.count(name => name.starts_with(names[at]) or names[at].starts_with(name))
     expect if overlaps > 1 { is_clash(answer) } else { answer == :path(spots[at].path) }
   }
+}
+
+test "any chosen path is still usable with a mark for each space" (
+  names: [Text; 3],
+  spaces: Spaces,
+) {
+  typed = paths.read(" {names[0]}  {names[1]}/. {names[2]}x") else return
+  files = [Wanted { facts: Facts { ..file("a"), spaces }, chosen_path: typed }]
+  [:path(path)] = arrange(habits.learn([]), files, _ => false) else panic("it was asked about")
+  expect path == model.marked(typed, spaces) and paths.read(path) == path
 }

@@ -33,6 +33,16 @@ test "a character is refused just if it's a control character, a colon or a back
   }
 }
 
+// So a path that's spelled without spaces has none, and one with marks is still composed.
+test "composing makes no space, and joins nothing to a space or a mark" {
+  for code in 0x21..=0x10ffff {
+    char = Char.of(u32(code)) else continue
+    alone = unicode.nfc("{char}")
+    expect not alone.has(' ')
+    expect unicode.nfc(" {char}_{char}-{char}") == " {alone}_{alone}-{alone}"
+  }
+}
+
 test "sizes are limited" {
   expect read("a".repeat(255)) is not none and read("a".repeat(256)) is none
   expect read("a/".repeat(31) + "a") is not none and read("a/".repeat(32) + "a") is none
