@@ -8,7 +8,8 @@ import server/scenarios { kill, start }
 import ./naming/given { Details, Names }
 import ./naming/habits
 import ./naming/language { Language }
-import ./naming/paths { FilePath }
+import ./naming/model
+import ./naming/paths { FilePath, Spaces }
 import ./naming/recipe { Example, Facts }
 import ./naming/samples
 import ./scenes { Pair, new_pair, take_on, with_server }
@@ -27,6 +28,8 @@ table Spot | path: FilePath {
   above    | "web"
   below    | "Web/Faq_de.md/a"
   apart    | "Other"
+  spaced   | "Terms of-use_de.txt"
+  marked   | "Terms_of_use_fr.txt"
 }
 
 table Target | tag: Language {
@@ -61,7 +64,8 @@ table Naming  | sent: Str {
 
 // The first two teach {folders}{stem}_{target}{.ext}, and the next two a recipe with a date. The
 // sixth and seventh contradict each other, and each is too repetitive to search without the fifth.
-// The last two teach a recipe with an order number and a language's name.
+// The next two teach a recipe with an order number and a language's name. The last three go with
+// the first, if spaces are written as underscores, as hyphens or in any way.
 const lessons = [
   samples.example("Guide.docx", "Guide_de.docx"),
   samples.example("Old/Shop/Price list.xlsx", "Old/Shop/Price list_fr.xlsx", "fr"),
@@ -77,9 +81,12 @@ const lessons = [
     "fr",
     details: Tagging.second_order.details(),
   ),
+  samples.example("Old shop/A/Price list.xlsx", "Old_shop/A/Price_list_fr.xlsx", "fr"),
+  samples.example("Old shop/A/Price list.xlsx", "Old-shop/A/Price-list_fr.xlsx", "fr"),
+  samples.example("Old/Shop/Price.list.xlsx", "Old/Shop/Price.list_fr.xlsx", "fr"),
 ]
 
-type Lesson = Int where 0 <= it < 9
+type Lesson = Int where 0 <= it < 12
 type Which = Int where 0 <= it < 2
 
 type Step =
@@ -95,6 +102,7 @@ type Step =
   | tag_folder(Tagging)
   | tag_example(Lesson, Tagging)
   | set_names(Naming)
+  | set_spaces(Spaces)
   | deliver
   | replace_folder
   | crash
@@ -119,10 +127,21 @@ data Job {
   given: List<Given> = [],
 }
 
-data Customer { pair: Pair, names: Names = Map(), taught: List<Taught> = [], jobs: List<Job> = [] }
+data Customer {
+  pair: Pair,
+  names: Names = Map(),
+  spaces: Spaces = :keep,
+  taught: List<Taught> = [],
+  jobs: List<Job> = [],
+}
 
 fn Customer.named(self, facts: Facts) -> Facts {
-  Facts { ..facts, source_name: @names.get("en"), target_name: @names.get(facts.target_language) }
+  Facts {
+    ..facts,
+    source_name: @names.get("en"),
+    target_name: @names.get(facts.target_language),
+    spaces: @spaces,
+  }
 }
 
 fn Customer.active(self) -> List<Example> {
@@ -140,7 +159,7 @@ fn overlap(path: Str, other: Str) -> Bool {
 fn Customer.plan(self, job: Job) -> List<Text> {
   learned = habits.learn(@active())
   proposed = job.wishes.map(wish => {
-    if wish.chosen is some(path) { return Text(path) }
+    if wish.chosen is some(path) { return model.marked(path, @spaces) }
     match learned.name(@named(samples.file(wish.source, wish.language, job.day, job.details))) {
       :path(path) => path
       :ask(question) => "?{question.reason.name}"
@@ -156,6 +175,7 @@ fn Customer.plan(self, job: Job) -> List<Text> {
 
 fn Customer.expect_as_in_model(self) {
   expect @pair.translator.get("{@pair.url}/languages").json_at("names") == json.encode(@names)
+  expect @pair.spaces() == @spaces.name
   examples = @pair.translator.get("{@pair.url}/examples")
   for at, row in @taught {
     expect examples.json_at("examples.{at}.details") == json.encode(row.example.facts.details)
@@ -176,8 +196,10 @@ fn Customer.expect_as_in_model(self) {
         expect shown.json_at("files.{at}.translated") == "{wish.contents is not none}"
         if path.strip_prefix("?") is some(reason) {
           expect shown.text_at("files.{at}.question.reason") == reason
+          expect @spaces == :keep or not shown.json_at("files.{at}.question.choices").has(' ')
         } else {
           expect shown.text_at("files.{at}.path") == path
+          expect @spaces == :keep or not path.has(' ')
         }
       }
 
@@ -343,6 +365,10 @@ fn Customer.take_step(edit self, which: Which, step: Step, count: Int) {
       pair.set_names(naming.sent),
       204,
     )
+    :set_spaces(spaces) => {
+      pair.set_spaces(spaces.name)
+      @spaces = spaces
+    }
     :forget(at) => if at < @taught.size {
       expect pair.translator.delete("{pair.url}/examples/{@taught.remove(at).id}").status() == 204
     }
@@ -419,8 +445,9 @@ fn new_customer(take pair: Pair, first_lesson: Int) -> Customer {
 }
 
 fn Customer.replies_to(self, reader: scenarios.TestClient) -> List<Text> {
-  urls = ["examples", "languages", "recipe", "folders"].map(route => "{@pair.url}/{route}")[..]
-    + @jobs.flat_map(job => ["plan", "sources", "delivery"].map(route => "{job.url}/{route}"))
+  urls = ["examples", "languages", "spaces", "recipe", "folders"].map(
+    route => "{@pair.url}/{route}"
+  )[..] + @jobs.flat_map(job => ["plan", "sources", "delivery"].map(route => "{job.url}/{route}"))
   urls.map(url => reader.get(url).body)
 }
 
@@ -515,7 +542,52 @@ test "the server agrees with the model about details and names" (choices: [(Whic
   })
 }
 
-test "a client can't tell that the translator has another example, or other names" {
+// Most settings for spaces leave the first test's examples with no recipe. These begin with one
+// that fits every setting, and with files that have spaces.
+test "the server agrees with the model about spaces" (choices: [(Which, Which, u8); 12]) {
+  var steps: List<Step> = [
+    :teach(1),
+    :teach(9),
+    :teach(10),
+    :toggle(2),
+    :forget(2),
+    :choose(:faq, :german, :spaced),
+    :choose(:faq, :french, :marked),
+    :translate(:faq),
+    :translate(:terms),
+    :set_names(:english),
+    :deliver,
+    :deliver,
+    :replace_folder,
+    :crash,
+  ]
+  for spaces in Spaces.all { steps.extend([:set_spaces(spaces), :set_spaces(spaces)]) }
+
+  set_time_limit(2m)
+  with_server(() => {
+    acme = new_pair()
+    var customers = [acme, take_on(acme.translator, "bolt")].map(pair => Customer {
+      pair,
+      jobs: [Job { url: pair.new_folder() }, Job { url: pair.new_folder() }],
+    })
+
+    for edit customer in customers {
+      for step in [Step.teach(0), :teach(11), :translate(:terms), :translate(:faq)] {
+        customer.take_step(0, step, 0)
+      }
+
+      customer.take_step(1, :translate(:terms), 0)
+      expect customer.plan(customer.jobs[1]) == ["Terms of use_de.txt", "Terms of use_fr.txt"]
+    }
+
+    for at, (which, folder, choice) in choices {
+      customers[which].take_step(folder, steps[choice % steps.size], at + 1)
+      for customer in customers { customer.expect_as_in_model() }
+    }
+  })
+}
+
+test "a client can't tell that the translator has another example, other names or another setting" {
   with_server(() => {
     var customer = new_customer(new_pair(), 0)
     before = customer.replies_to(customer.pair.client)
@@ -525,6 +597,7 @@ test "a client can't tell that the translator has another example, or other name
       :teach(2),
       :set_names(:english),
       :tag_example(0, :first_order),
+      :set_spaces(:hyphen),
     ] {
       customer.take_step(0, step, 0)
       expect customer.replies_to(customer.pair.client) == before
