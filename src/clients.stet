@@ -25,6 +25,8 @@ pub spec fn spaces_of(state: State, viewer: Viewer) -> Spaces? {
 }
 
 pub fn load(state: State, viewer: Viewer) -> Client {
+  claim spaces_of(state, viewer) == result.spaces
+
   viewer.open(state.clients.get(viewer.client()) else panic("a role is removed with its client"))
 }
 

@@ -1,11 +1,12 @@
-// Proves that one client's examples and names never affect another's. Nothing calls this code.
+// Proves that one client's examples, names and setting never affect another's. Nothing calls this
+// code.
 import error
 import server/private_rows { Private }
 import ./access { Viewer }
 import ./examples
 import ./naming/given { Names }
 import ./plan { Plan }
-import ./state { SavedExample, State }
+import ./state { Client, SavedExample, State }
 
 type Outcome = planned(Plan) | refused(error.Error)
 
@@ -55,6 +56,28 @@ pub fn others_names_change_nothing(
   if other == viewer.client() { return proof_only(true) }
   was = copy state
   if row is some(stored) { state.names.put(other, stored) } else { state.names.remove(other) }
+
+  saved = (examples.load(was, viewer), examples.load(state, viewer))
+  prove identical(saved.0, saved.1)
+
+  active = (examples.active(was, viewer), examples.active(state, viewer))
+  plans = (plan_for(was, viewer, folder), plan_for(state, viewer, folder))
+  proof_only(identical(active.0, active.1) and identical(plans.0, plans.1))
+}
+
+// Nor does adding or dropping another client, or changing their setting for spaces.
+pub fn others_spaces_change_nothing(
+  edit state: State,
+  viewer: Viewer,
+  folder: Str,
+  other: Text,
+  row: Private<Client>?,
+) -> ProofOnly<Bool> fails nothing {
+  claim result
+
+  if other == viewer.client() { return proof_only(true) }
+  was = copy state
+  if row is some(stored) { state.clients.put(other, stored) } else { state.clients.remove(other) }
 
   saved = (examples.load(was, viewer), examples.load(state, viewer))
   prove identical(saved.0, saved.1)

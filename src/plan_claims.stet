@@ -112,6 +112,25 @@ pub spec fn Entry.is_answered_by(self, answer: Answer, examples: [Example]) -> B
   }
 }
 
+// No file is planned at a path with a space, unless the client's stored setting is `keep`.
+pub proof fn plans_no_space(planned: Plan, state: State, viewer: Viewer, id: Str) {
+  require planned.job.is_for(state, viewer, id) and clients.spaces_of(state, viewer) != some(:keep)
+  claim every at in 0..planned.answers.size {
+    if unheld(planned.answers[at]) is :path(path) { paths.is_spaceless(path) }
+  } by {
+    answers_no_space(planned.job.entries[at], unheld(planned.answers[at]), planned.job.examples)
+  }
+}
+
+proof fn answers_no_space(entry: Entry, answer: Answer, examples: [Example]) {
+  require entry.is_answered_by(answer, examples) and entry.wanted.facts.spaces != :keep
+  claim if answer is :path(path) { paths.is_spaceless(path) }
+
+  if answer is :path(path) and entry.wanted.chosen_path is none {
+    recipe.gives_no_space(examples, entry.wanted.facts, path)
+  }
+}
+
 // What the answer would be if no other file were in the way.
 pub spec fn unheld(answer: Answer) -> Answer {
   if answer is :ask(habits.Question { reason: :path_taken, choices: [path] }) {

@@ -55,11 +55,19 @@ pub fn has_control_character(text: Str) -> Bool {
 pub type Spaces = keep | underscore | hyphen
 
 pub fn Spaces.write(self, take text: Text) -> Text {
+  claim if self == :keep { result == text } else { not result.has(' ') }
+
   match self {
     :keep => text
     :underscore => text.replace(" ", "_")
     :hyphen => text.replace(" ", "-")
   }
+}
+
+// It has no space, or it's the composed form of a text that has none. paths.tests tries every
+// character, to show that composing makes no space.
+pub spec fn is_spaceless(path: FilePath) -> Bool {
+  not path.has(' ') or any text: Text { not text.has(' ') and read(text) == path }
 }
 
 // Returns the folders, with their final slash, and the file's own name.

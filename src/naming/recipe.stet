@@ -112,6 +112,14 @@ pub proof fn needs_its_detail(part: Part, casing: Casing, facts: Facts) {
   claim if part.is_lacking_in(facts.details) { Piece.copied(part, casing).text_for(facts) is none }
 }
 
+// No recipe at all spells a space for a client who takes none.
+pub proof fn spells_no_space(recipe: [Piece], facts: Facts) {
+  require facts.spaces != :keep
+  claim if spelled(recipe, facts) is some(bytes) { not bytes.has(' ') }
+
+  if recipe.size > 0 { spells_no_space(recipe[1..], facts) }
+}
+
 pub spec fn reproduces(recipe: [Piece], examples: [Example]) -> Bool {
   every example in examples {
     spelled(recipe, example.facts) == some(example.delivery.bytes)
@@ -135,9 +143,22 @@ pub spec fn all_give(examples: [Example], facts: Facts, path: FilePath) -> Bool 
   }
 }
 
+pub proof fn gives_no_space(examples: [Example], facts: Facts, path: FilePath) {
+  require facts.spaces != :keep and all_give(examples, facts, path)
+  claim paths.is_spaceless(path)
+
+  prove every recipe: List<Piece> {
+    if reproduces(recipe, examples) and spelled(recipe, facts) is some(bytes) { not bytes.has(' ') }
+  } by {
+    spells_no_space(recipe, facts)
+  }
+}
+
 // Returns none if the file lacks the part that this copies, such as a third word. A client who
 // takes no spaces can't have one as fixed text either, since their mark is a piece of its own.
 pub fn Piece.spell(self, facts: Facts) -> Text? {
+  claim if facts.spaces != :keep and result is some(text) { not text.has(' ') }
+
   match self {
     :fixed(' ') if facts.spaces != :keep => none
     :fixed(char) => "{char}"
