@@ -72,6 +72,34 @@ A recipe that copies a detail or a name only fits examples that have it, and a f
 
 The present names apply to all of the client's examples and undelivered folders. A delivery keeps the paths that it was saved with.
 
+## A client who takes no spaces
+This goes on in the same shell, for a client who wants `Terms of use.pdf` back as `Terms_of_use_it.pdf`.
+```sh
+shop=$(join shop 'a fourth long one')
+client=/clients/$(as $tara POST /clients --json '{"name":"Shop","account":"shop"}' | jq -r .id)
+as $tara PUT $client/spaces --json '{"spaces":"underscore"}'
+
+# The examples are learned with that setting. This prints {stem}_{target}{.ext}.
+as $tara POST $client/examples --json '{"source":"Price list.xlsx","delivery":"Price_list_fr.xlsx",
+  "source_language":"en","target_language":"fr","date":"2025-11-20"}'
+as $tara POST $client/examples --json '{"source":"Terms of use.pdf","delivery":"Terms_of_use_it.pdf",
+  "source_language":"en","target_language":"it","date":"2026-07-14"}'
+as $tara POST $client/examples --json '{"source":"Guide.docx","delivery":"Guide_de.docx",
+  "source_language":"en","target_language":"de","date":"2026-03-05"}'
+as $tara GET $client/recipe
+
+# The source keeps its own path. This prints "How_to_pay_es.txt".
+folder=$client/folders/$(as $shop POST $client/folders --json \
+  '{"name":"Help","source_language":"en","target_languages":["es"]}' | jq -r .id)
+as $shop PUT $folder/sources/How%20to%20pay.txt -d 'By card'
+as $tara GET $folder/plan | jq '.files[0].path'
+```
+Every client starts with `keep`. With `underscore`, each space in a delivery path is written as `_`, and with `hyphen` as `-`. That's so in folders' names too, and whether the space came from the source's path, a detail or a language's name. Only the plain space, U+0020, counts, and two in a row give two marks.
+
+The setting also applies to a question's `choices`, and to a path that's chosen by hand. Such a path is remembered as it was typed, so going back to `keep` brings its spaces back. A new setting takes effect at once on every undelivered folder, and a delivery keeps the paths that it was saved with.
+
+An example's delivery path is taken exactly as it's given, so one with a space only fits `keep`. A new setting is never refused. If no recipe fits the active examples under it, the recipe and the plans give `no_recipe` until you retire those that are out of date, or put the setting back.
+
 ## Recipes
 A recipe is a row of any number of these pieces, and each copied one may be put in lower or upper case.
 
@@ -101,7 +129,7 @@ New details for an active example are checked in the same way, and so is a new l
   So vary the examples, and read the plan before you deliver.
 - **An example needs its two languages and its date,** or a code or a date in its path couldn't be told from fixed text.
 - **A name takes the folder's `date`,** and not the day of delivery. Set it with `PATCH` if they should be the same.
-- **Recipes don't replace separators.** `Price list` to `Price_list` and `Terms of use` to `Terms_of_use` are refused together, so choose such a client's paths by hand.
+- **Only spaces are replaced, and only by the client's setting.** It isn't learned from examples, so set it before you add `Price list` to `Price_list` and `Terms of use` to `Terms_of_use`. No recipe turns each `_` into `-`, or drops each space.
 - **No two files have the same path across all of a client's deliveries,** so they can be unpacked into one place. A second `newsletter.docx` is held until you choose another path or delete the older folder. Different clients may have equal paths.
 - **A delivery is a list of files,** each served at its path. There's no zip.
 - **Names that Windows can't save are accepted,** such as `CON`, `nul.txt` and those with `*?"<>|`.
@@ -116,7 +144,8 @@ Below, C is `/clients/ID` and F is `C/folders/ID`. A client gets 403 from the tr
 |-|-|-|
 | `POST /clients` | anyone signed in | Takes on `{name, account}` as a client, with the caller as translator |
 | `GET /clients` | both | Lists them, 100 at a time. Pass a page's `next` as `?from=` |
-| `DELETE C` | translator | Drops a client who has no folders, with their examples and names |
+| `DELETE C` | translator | Drops a client who has no folders, with their examples, names and setting for spaces |
+| `PUT, GET C/spaces` | translator | Sets `{spaces}` to `keep`, `underscore` or `hyphen`, or shows it |
 | `PUT, GET C/languages` | translator | Replaces the client's whole list of `{names}` by language tag, or shows it |
 | `POST, GET C/examples` | translator | Adds `{source, delivery, source_language, target_language, date, details?}`, or lists them |
 | `PATCH, DELETE C/examples/ID` | translator | Retires or restores one with `{active}`, replaces its `{details}` or does both. Or deletes it |
@@ -150,14 +179,15 @@ NOTES.md lists the rules. The proofs take the store and the other libraries on t
 These stop at the pieces. That they're the ones in the table above, and what each spells, are only tested. So are how a tag is split into its language, script and region, that ordinary examples don't make the search run out of steps, which code a refusal has, and which reason comes first. Every `put` of an example or of a list of names is proved to be in the function with its check, but the store's other ways to edit a row aren't covered.
 
 **Proved of plans and deliveries**
-- A plan has each source once in each wanted language, with its folder's date, details and languages, the client's present names for those, and its own translation and chosen path. Each path in it is the translator's choice, or else the recipes'.
-- A plan's recipes come from all of that client's active examples, with their details and the client's present names, and from no others. Adding, changing or deleting another client's example or names changes nothing in it.
+- A plan has each source once in each wanted language, with its folder's date, details and languages, the client's present names for those and setting for spaces, and its own translation and chosen path. Each path in it is the translator's choice, with any mark for its spaces, or else the recipes'.
+- A plan's recipes come from all of that client's active examples, with their details and the client's present names and setting, and from no others. Adding, changing or deleting another client's example, names or setting changes nothing in it.
+- While a client's setting is `underscore` or `hyphen`, no recipe spells a space for them, and no planned path has one, unless putting it in NFC makes one. That NFC makes none is only tested, on every character. So are a question's `choices`, and that recipes put the right mark in a space's place.
 - A file is held if its path clashes with another in the plan or with one that the client has been given, and only then. Two paths clash if they're the same, or if one would be the other's folder.
-- A plan is only delivered if it has no question and no missing translation, and still fits the folder, the examples and the names. Then each source's translation into each language is saved at its planned path, and no other file is. Such a plan is only refused if it's out of date.
+- A plan is only delivered if it has no question and no missing translation, and still fits the folder, the examples, the names and the setting for spaces. Then each source's translation into each language is saved at its planned path, and no other file is. Such a plan is only refused if it's out of date.
 - A path that's accepted is relative, and has no `..`, backslash or colon to lead it out of its folder.
 - No route makes a plan without waiting for a slot. The limit on slots is only tested.
 
-These stop at what's planned and saved. That a route accepts a valid request, refuses a bad detail or name, saves what it was sent and replies with what's saved is only tested. Paths are compared with their case and spacing evened out, and that step is only tested too, including that it keeps each folder.
+These stop at what's planned and saved. That a route accepts a valid request, refuses a bad detail, name or setting, saves what it was sent and replies with what's saved is only tested. Paths are compared with their case and spacing evened out, and that step is only tested too, including that it keeps each folder.
 
 **Proved of uploads**
 - A translation that names a hash is only saved beside a source that has exactly that hash. That it's accepted when they match, and that a refusal leaves nothing behind, are only tested.
@@ -166,20 +196,21 @@ These stop at what's planned and saved. That a route accepts a valid request, re
 - No route changes a source's text and leaves a translation beside it.
 - No route adds to a delivery, edits it or removes part of it, and none changes a delivered folder's sources or translations.
 - No route delivers a file where another's folder is, or inside another file.
-- Only a client's translator changes that client's examples, names and deliveries, and only those two change the client's folders and files.
+- Only a client's translator changes that client's examples, names, setting for spaces and deliveries, and only those two change the client's folders and files.
 - No route drops a client and leaves their names.
 
 These rules don't look at the plan, or at who changes which part of a file's row. So it's only tested that no other route delivers a folder, and that a client can't change a translation, a chosen path or a folder's details.
 
 **Checked at every change**
 - The store refuses a second delivered file at one of a client's paths, whatever its case (NOTES.md says which letters count as one).
+- It refuses to deliver a path with a space to a client whose setting is `underscore` or `hyphen`.
 
 **Only tested**
 - The pieces are those in the table, and spell what a plain model of it does, for files of up to 11 folders and 11 words (src/naming/model.tests). Varied examples settle each one.
 - Every shape of language tag is split and spelled rightly: two or three letters, with or without a script, and with no region or one of letters or of digits (src/naming/language.tests).
 - The server's plans, refusals and downloads agree with a plain model over drawn steps, and no step for one client changes another's replies (src/model.tests).
-- No route shows another client's data, and a client's replies don't depend on the translator's examples or names until a folder is delivered.
+- No route shows another client's data, and a client's replies don't depend on the translator's examples, names or setting for spaces until a folder is delivered.
 - A delivered file can be downloaded, whichever of the marks that mean something in an address are in its name.
 - A delivery is whole or absent after a crash, a full disk or a race with another request.
-- The most clients and folders, the largest folders and the largest file go through the built server (test/largest.py), as does a recipe that copies the most details and the longest names (test/most_details.py), and a burst of one account's plans doesn't use up its memory (test/burst.py).
+- The most clients and folders, the largest folders and the largest file go through the built server (test/largest.py), as do a recipe that copies the most details and the longest names (test/most_details.py) and the largest folder of paths with spaces (test/most_spaces.py), and a burst of one account's plans doesn't use up its memory (test/burst.py).
 - A translation of an old text uses no quota, and gets `over_quota` first if it wouldn't fit (test/quota.py, which writes 3 GiB).
