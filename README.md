@@ -168,38 +168,41 @@ A translator may have 1,000 clients, and each of those 200 examples and 2,000 fo
 ## What's proved, and what's only tested
 NOTES.md lists the rules. The proofs take the store and the other libraries on trust, and they cover the calls that finish without a panic, and within their time and memory.
 
-**Proved of recipes,** where a recipe is any row of the program's pieces
-- The recipe that's learned from some examples reproduces each of them exactly.
-- When recipes give a file a path without a question, every recipe that reproduces the examples gives it that same path. The search leaves out no piece, whichever detail it copies.
-- If all of those recipes spell the same usable path, they give it to the file, unless there are no examples, they're all for one other language, script or region, the folder has a detail that one of them lacks, or the search ran out of steps.
-- Recipes never give a file a path without a question if its folder has a detail that an active example lacks.
-- The check of an example that's added, restored or given new details while active passes it only if a recipe reproduces it and every other active example. It refuses it only if there's no such recipe, or the search ran out of steps, and it never refuses to retire one.
-- The check of a new list of names passes it only if a recipe reproduces every active example under it, or there's no active example. It refuses it only if there's no such recipe, or the search ran out of steps.
+**Proved of recipes.** A recipe is any row of the program's pieces, and it *fits* if it reproduces every active example exactly.
+- The recipe that's learned fits.
+- If recipes name a file without a question, every recipe that fits gives it that same path. The search leaves out no piece.
+- Recipes never name a file without a question if its folder has a detail that an active example lacks, or if the examples are all for one other language, script or region.
+- Otherwise, if some recipe fits and all that fit spell the same usable path, they give it to the file. The exceptions are that there are no examples, or that they're too repetitive to search.
+- Adding an example, restoring one or changing an active one's details passes its check only if a recipe then fits. So does a new list of names, if there's an active example.
+- That check refuses only if no recipe fits, or the examples are too repetitive to search. It never refuses to retire an example.
 
-These stop at the pieces. That they're the ones in the table above, and what each spells, are only tested. So are how a tag is split into its language, script and region, that ordinary examples don't make the search run out of steps, which code a refusal has, and which reason comes first. Every `put` of an example or of a list of names is proved to be in the function with its check, but the store's other ways to edit a row aren't covered.
+These stop at the pieces. It's only tested that they're the ones in the table above, what each spells, how a tag is split into its language, script and region, and that ordinary examples aren't too repetitive. So are a question's `choices`, which reason it gives if several apply, and how a recipe is written out. No route can save an example or a list of names by the store's `put` without the check, but the store's other ways to edit a row aren't covered. A new setting for spaces has no such check.
 
 **Proved of plans and deliveries**
-- A plan has each source once in each wanted language, with its folder's date, details and languages, the client's present names for those and setting for spaces, and its own translation and chosen path. Each path in it is the translator's choice, with any mark for its spaces, or else the recipes'.
-- A plan's recipes come from all of that client's active examples, with their details and the client's present names and setting, and from no others. Adding, changing or deleting another client's example, names or setting changes nothing in it.
-- While a client's setting is `underscore` or `hyphen`, no recipe spells a space for them, and no planned path has one, unless putting it in NFC makes one. That NFC makes none is only tested, on every character. So are a question's `choices`, and that recipes put the right mark in a space's place.
-- A file is held if its path clashes with another in the plan or with one that the client has been given, and only then. Two paths clash if they're the same, or if one would be the other's folder.
-- A plan is only delivered if it has no question and no missing translation, and still fits the folder, the examples, the names and the setting for spaces. Then each source's translation into each language is saved at its planned path, and no other file is. Such a plan is only refused if it's out of date.
-- A path that's accepted is relative, and has no `..`, backslash or colon to lead it out of its folder.
-- No route makes a plan without waiting for a slot. The limit on slots is only tested.
+- A plan has each source once in each wanted language, with its own translation. It uses the folder's date, details and languages, and the client's present names and setting for spaces.
+- Each planned path is the one that the translator chose, with any spaces written as the setting says. If they chose none, it's the one that the recipes give.
+- A plan's recipes come from all of that client's active examples, and from no others. Adding, changing or deleting another client's example, names or setting changes nothing in it.
+- While a client's setting is `underscore` or `hyphen`, no recipe spells a space for them, and no chosen path keeps one. It's only tested that recipes write the right mark, and that putting their path in NFC adds no space.
+- No planned path clashes with another in the plan, or with one that the client has been given, and a file only gets `path_taken` for such a clash. Two paths clash if they're the same, or if one would be the other's folder. That both of two clashing files are held, and not just one, is only tested.
+- A plan is only delivered if it has no question and no missing translation, and is still up to date as it's saved. The check refuses no such plan, unless it's empty. Each source's translation into each language is then saved at its planned path, and no other file is. This is a fresh plan that delivering makes, and not the last one that you read.
+- A path that's accepted is relative, and has no `..` step, backslash or colon to lead it out of its folder.
+- No route makes a plan without waiting for its turn. How many may run at once is only tested.
 
-These stop at what's planned and saved. That a route accepts a valid request, refuses a bad detail, name or setting, saves what it was sent and replies with what's saved is only tested. Paths are compared with their case and spacing evened out, and that step is only tested too, including that it keeps each folder.
+Before paths are compared, their case is evened out and any spaces around each name are dropped. That step is only tested. So are the other rules for a usable path, and putting a path in NFC.
 
 **Proved of uploads**
-- A translation that names a hash is only saved beside a source that has exactly that hash. That it's accepted when they match, and that a refusal leaves nothing behind, are only tested.
+- A translation that names a hash is only saved beside a source that has exactly that hash. That it's accepted when they match is only tested.
 
 **Proved for every route,** and also checked at every change
 - No route changes a source's text and leaves a translation beside it.
-- No route adds to a delivery, edits it or removes part of it, and none changes a delivered folder's sources or translations.
+- No route adds a file to a delivery, edits one or removes just some of them, and none changes a delivered folder's sources or translations.
 - No route delivers a file where another's folder is, or inside another file.
-- Only a client's translator changes that client's examples, names, setting for spaces and deliveries, and only those two change the client's folders and files.
-- No route drops a client and leaves their names.
+- Only a client's translator changes that client's examples, names, setting for spaces and deliveries. Only the client and their translator change the client's folders and files.
+- No route drops a client and leaves their names for languages.
 
-These rules don't look at the plan, or at who changes which part of a file's row. So it's only tested that no other route delivers a folder, and that a client can't change a translation, a chosen path or a folder's details.
+These rules don't look at the plan, or at which of those two changes which part of a folder or a file. So it's only tested that no other route delivers a folder, that a client can't change a translation, a chosen path or a folder's details, and that a delivered folder keeps its own date. So is which account is made the translator, and which the client.
+
+**No proof covers reading a request or writing its reply.** It's only tested that a route accepts a valid request, refuses a bad one with the right code, reads what it was sent (a hash included), saves nothing when it refuses, and replies with the right plan or file.
 
 **Checked at every change**
 - The store refuses a second delivered file at one of a client's paths, whatever its case (NOTES.md says which letters count as one).
