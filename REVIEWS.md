@@ -31,3 +31,36 @@ README.md or NOTES.md names each of these gaps. Each was tried, and could hurt a
 - 150 races of three deliveries and a change of setting, and kills during a delivery of 3,000 files. Each delivery was whole or absent, and no two files had one path.
 - A delivery with the quota nearly full, and deleting it to free the room. Data from the build before details and names.
 - 200 examples of about 1,000 bytes in each of seven scripts. No example took over 0.15 seconds to add. Plans and deliveries of 5,000 such paths in Hindi and Japanese took at most 3.5 seconds.
+
+## 2027-01-09, a second look, of e878397
+One new bug was found. The first review's bug is still there.
+
+### Bug: most languages have no three-letter code, so a wrong one can be delivered unasked
+**Input.** A new client has three examples from Bosnian, bs:
+- `Guide.docx` as `Guide_bos-deu.docx`, for de, dated 2026-03-05
+- `Price list.xlsx` as `Price list_bos-fra.xlsx`, for fr, dated 2025-11-20
+- `Terms of use.pdf` as `Terms of use_bos-ita.pdf`, for it, dated 2026-07-14
+
+A folder from Serbian, sr, for es, dated 2027-01-09, has the source `Menu.txt`. It's translated and delivered.
+
+**Right answer.** `recipes_disagree`, with `Menu_srp-spa.txt` among its choices. README.md's table has the source or target language's three-letter code as a piece, and neither it nor NOTES.md limits that to some languages. Shared text only passes for fixed text "unless a piece could have spelled it", and `bos` is Bosnian's ISO 639-2 code. The same examples from Croatian, hr, with `hrv` for `bos`, do get that question and that choice.
+
+**What it did.** It showed the recipe `{stem}_bos-{target iso3}{.ext}`, and delivered the Serbian job as `Menu_bos-spa.txt` with no question. The true example, `Menu.txt` as `Menu_srp-spa.txt`, then got 409 `no_recipe`.
+
+Targets fail too, though not silently. After the same three sources from en as `Guide_deu.docx`, `Price list_fra.xlsx` and `Terms of use_ita.pdf`, `Menu.txt` for hr is planned as `Menu_hrv.txt`. For bs, mk, af, gl, ka, hy, kk, nn, ta and others it gets `missing_part` with no choice, and the advice to add it as an example. But `Menu.txt` as `Menu_mkd.txt`, for mk, gets 409 `no_recipe`. Only 49 of the two-letter languages have a code. Entering the codes as the client's names for languages is a way around it.
+
+### For the owner to decide
+Each was tried, and could hurt a user. The first review's six still stand.
+1. **A stranger can pass for the translator.** `tаra`, with a Cyrillic а, can join beside `tara` and take on acme under the same label. Acme's `GET /clients` then has two entries that look alike but for their ids, and the stranger reads whatever is uploaded to the wrong one. README.md names open sign-up, but not this use of it.
+2. **Correcting one delivered file destroys the whole job.** As NOTES.md says, the folder has to be deleted. That takes the client's sources, every translation and the delivery, at once and for good.
+3. **A client can undo a path that was chosen by hand.** `Carta.txt` was chosen for the untranslated `Menu.txt`. The client deleted that source and uploaded it again, and it was planned as `es/Menu.txt`, with no question. Replacing the source keeps the choice.
+4. **`If-Match` doesn't protect a file.** A download has an `ETag`, and a stale `If-Match` gets 412 on `GET`. But a `PUT` or `DELETE` with it gets 204, and the newer translation is lost. README.md doesn't promise that check.
+
+### What was tried, through the built server
+- A separate model of README.md's pieces and NOTES.md's reasons, over 2,413 drawn clients with details, names and each setting for spaces. It agreed on all 9,834 examples and on 14,881 of 14,896 planned files. The other 15 got `missing_part` for `recipes_disagree`, as in the first review's bug.
+- Real but repetitive names, full of dates and section numbers. None was refused, and a plan of 5,000 long paths from one such example took at most 1.5 seconds.
+- Uploads that were still arriving when their source was translated or deleted, their folder was delivered or deleted, or their account logged out. Each was refused.
+- Downloads that were resumed after the file was replaced, or stalled while its folder was deleted. None mixed two texts or held up an upload.
+- A stored file that was altered, cut short or removed, a journal that was cut short, and a second server on the same data. Each gave an error, and never wrong bytes.
+- An account's 100,000th file and the next, before and after a kill. Downloading all of a delivery of 5,000 files, deleting it, and getting the disk space back.
+- Repeated keys in JSON and in a query, and a path of 1,024 bytes of Korean. One of 160 syllables gets 414 if it's sent decomposed, which is unlikely to matter.
