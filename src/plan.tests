@@ -164,3 +164,36 @@ test "a retired example needn't have the folder's details" {
     expect pair.planned(pair.menu_folder(order("PO6003"))) == ["PO6003_Menu_es.txt"]
   })
 }
+
+test "a Serbian job doesn't get Bosnian's code unasked" {
+  with_server(() => {
+    pair = new_pair()
+    _ = pair.teach(
+      ["Guide_bos-deu.docx", "Price list_bos-fra.xlsx", "Terms of use_bos-ita.pdf"],
+      from: "bs",
+    )
+    expect pair.planned(pair.folder_of(["Menu.txt"], from: "bs")) == ["Menu_bos-spa.txt"]
+
+    serbian = pair.folder_of(["Menu.txt"], from: "sr")
+    expect pair.planned(serbian) == [`recipes_disagree ["Menu_srp-spa.txt","Menu_bos-spa.txt"]`]
+    added = pair.add_example("Menu.txt", "Menu_srp-spa.txt", "es", "2027-01-09", from: "sr")
+    expect added.status() == 201 and pair.planned(serbian) == ["Menu_srp-spa.txt"]
+  })
+}
+
+test "a less common language is named by either of its three-letter codes" {
+  with_server(() => {
+    acme = new_pair()
+    _ = acme.teach(["Guide_deu.docx", "Price list_fra.xlsx", "Terms of use_ita.pdf"])
+    five = `["mk","ka","hy","af","ta"]`
+    expect acme.planned(acme.menu_folder(languages: five))
+      == ["Menu_mkd.txt", "Menu_kat.txt", "Menu_hye.txt", "Menu_afr.txt", "Menu_tam.txt"]
+    expect acme.planned(acme.menu_folder(languages: `["zz"]`)) == ["missing_part []"]
+    expect acme.add_example("Menu.txt", "Menu_mkd.txt", "mk").status() == 201
+
+    bolt = take_on(acme.translator, "bolt")
+    _ = bolt.teach(["Guide_ger.docx", "Price list_fre.xlsx", "Terms of use_ita.pdf"])
+    expect bolt.planned(bolt.menu_folder(languages: five))
+      == ["Menu_mac.txt", "Menu_geo.txt", "Menu_arm.txt", "Menu_afr.txt", "Menu_tam.txt"]
+  })
+}

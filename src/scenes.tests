@@ -31,11 +31,12 @@ pub fn Pair.add_example(
   language: Str = "de",
   day: Str = "2026-03-05",
   details: Str? = none,
+  from: Str = "en",
 ) -> scenarios.Reply {
   var body = json.object()
     .put("source", source)
     .put("delivery", delivery)
-    .put("source_language", "en")
+    .put("source_language", from)
     .put("target_language", language)
     .put("date", day)
   if details is some(text) { body = body.raw("details", text) }
@@ -57,11 +58,11 @@ const varied: [(Str, Str, Str); 3] = [
 ]
 
 // Adds those with these deliveries and any orders, and returns their addresses.
-pub fn Pair.teach(self, deliveries: [Str; 3], orders: [Str] = []) -> List<Text> {
+pub fn Pair.teach(self, deliveries: [Str; 3], orders: [Str] = [], from: Str = "en") -> List<Text> {
   List.filled_by(3, at => {
     (source, language, day) = varied[at]
     details = orders.get(at).map(number => order(number))
-    reply = @add_example(source, deliveries[at], language, day, details)
+    reply = @add_example(source, deliveries[at], language, day, details, from)
     expect reply.status() == 201
     "{@url}/examples/{reply.text_at("id")}"
   })
@@ -111,9 +112,19 @@ pub fn Pair.new_folder(self) -> Text {
 }
 
 // The client adds a folder for 2027-01-09. Its details and languages are given as JSON.
-pub fn Pair.add_folder(self, details: Str, languages: Str = `["es"]`) -> scenarios.Reply {
-  start = `{"name":"Menus","source_language":"en","date":"2027-01-09","target_languages":`
-  @client.post("{@url}/folders", start + languages + `,"details":` + details + "}")
+pub fn Pair.add_folder(
+  self,
+  details: Str,
+  languages: Str = `["es"]`,
+  from: Str = "en",
+) -> scenarios.Reply {
+  body = json.object()
+    .put("name", "Menus")
+    .put("source_language", from)
+    .put("date", "2027-01-09")
+    .raw("target_languages", languages)
+    .raw("details", details)
+  @client.post("{@url}/folders", body.finish())
 }
 
 // Returns the address of such a folder with these sources.
@@ -122,8 +133,9 @@ pub fn Pair.folder_of(
   sources: [Str],
   details: Str = `{}`,
   languages: Str = `["es"]`,
+  from: Str = "en",
 ) -> Text {
-  folder = "{@url}/folders/{@add_folder(details, languages).text_at("id")}"
+  folder = "{@url}/folders/{@add_folder(details, languages, from).text_at("id")}"
   for source in sources {
     expect @client.put("{folder}/sources/{in_url(source)}", "Soup", :text).status() == 204
   }
