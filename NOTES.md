@@ -23,6 +23,7 @@
 - If there are several reasons to ask about a file, it gets the first of `recipes_disagree`, `missing_part`, `new_language`, `new_detail`, `invalid_path` and `path_taken`. So `new_detail` has no choice if the recipes' path can't be used.
 - A `null` for `details`, or for any field of a `PATCH`, gets 400. To take off every detail, send `{}` for them.
 - A delivery uses the details, the names and the setting for spaces as they are when it's saved. If one that its plan was made from changes meanwhile, it gets `plan_changed`, even if the paths would be the same.
+- The two-letter languages include `bh`, as `bih`. Codes that ISO 639-1 withdrew long ago, such as `iw`, `mo` and `sh`, have no three-letter code.
 - A path that all the recipes agree on is used, even if the file is unlike the examples. If every example drops a final `_EN`, then `Plain notes.docx` loses its last word too. The plan shows this before delivery.
 - A path that's chosen by hand overrides the recipes for that one file and language, and teaches them nothing. It's kept if the source is replaced. It has to be usable as it's typed, whatever the setting for spaces, so `Final /a.txt` always gets 400.
 - Paths are checked and compared once their spaces are written as marks. So with `underscore`, `a b.txt` and `a_b.txt` clash, and neither clashes with an `a b.txt` that was delivered earlier.

@@ -114,6 +114,8 @@ A recipe is a row of any number of these pieces, and each copied one may be put 
 | A detail of the job, by its key | `{detail order}` |
 | A part of the date | `{yyyy}`, `{yy}`, `{mm}`, `{m}`, `{dd}`, `{d}`, `{month}`, `{mon}` |
 
+Every two-letter language of ISO 639-1 has its ISO 639-2 code, such as deu, and its bibliographic one where that differs, such as ger. Any other two letters, such as zz, have no three-letter code. A three-letter language is its own.
+
 Words are split at `_`, `-`, `.` and spaces. Examples teach the most when they differ in everything: name, number of words, extension, depth, language, date and details. For a name that no recipe can spell, choose the file's path by hand.
 
 An example is only added or restored if the search finds a recipe for it and the active ones together. Otherwise it gets 409, with `no_recipe` if there's none, or `too_many_recipes` if they're too repetitive to search. For the first, correct it, or retire the old examples if the client's habits have changed. For the second, add a more varied example first, or retire the repetitive ones. Retiring or deleting a varied one can leave the recipe and the plan with `too_many_recipes` too.
@@ -210,7 +212,7 @@ These rules don't look at the plan, or at which of those two changes which part 
 
 **Only tested**
 - The pieces are those in the table, and spell what a plain model of it does, for files of up to 11 folders and 11 words (src/naming/model.tests). Varied examples settle each one.
-- Every shape of language tag is split and spelled rightly: two or three letters, with or without a script, and with no region or one of letters or of digits (src/naming/language.tests).
+- Every shape of language tag is split and spelled rightly: two or three letters, with or without a script, and with no region or one of letters or of digits. Every pair of letters has just the three-letter codes that ISO 639 gives it (src/naming/language.tests).
 - The server's plans, refusals and downloads agree with a plain model over drawn steps, and no step for one client changes another's replies (src/model.tests).
 - No route shows another client's data, and a client's replies don't depend on the translator's examples, names or setting for spaces until a folder is delivered.
 - A delivered file can be downloaded, whichever of the marks that mean something in an address are in its name.

@@ -31,7 +31,7 @@ pub spec fn has_subtag(tag: Language, subtag: Text) -> Bool {
 // For de-AT these are de-AT, de_AT, de, AT, deu and ger.
 pub type Code = tag | locale | language | region | iso3 | iso3b
 
-// Returns none if the tag has no region, or its three-letter code isn't known.
+// Returns none if the tag has no region, or its two letters aren't a language of ISO 639-1.
 pub fn spell(tag: Language, code: Code) -> Text? {
   base = tag.cut('-').0
   match code {
@@ -44,14 +44,23 @@ pub fn spell(tag: Language, code: Code) -> Text? {
   }
 }
 
-// ISO 639-2 for the languages that are most often translated. Some have a second, bibliographic
-// code.
+// The ISO 639-2 code of every language in ISO 639-1. Some have a second, bibliographic code.
 const iso_639_2 = """
-  ar:ara bg:bul bn:ben ca:cat cs:ces:cze cy:cym:wel da:dan de:deu:ger el:ell:gre en:eng es:spa
-  et:est eu:eus:baq fa:fas:per fi:fin fr:fra:fre ga:gle he:heb hi:hin hr:hrv hu:hun id:ind
-  is:isl:ice it:ita ja:jpn ko:kor lt:lit lv:lav ms:msa:may mt:mlt nb:nob nl:nld:dut no:nor pl:pol
-  pt:por ro:ron:rum ru:rus sk:slk:slo sl:slv sq:sqi:alb sr:srp sv:swe sw:swa th:tha tr:tur uk:ukr
-  ur:urd vi:vie zh:zho:chi
+  aa:aar ab:abk ae:ave af:afr ak:aka am:amh an:arg ar:ara as:asm av:ava ay:aym az:aze ba:bak be:bel
+  bg:bul bh:bih bi:bis bm:bam bn:ben bo:bod:tib br:bre bs:bos ca:cat ce:che ch:cha co:cos cr:cre
+  cs:ces:cze cu:chu cv:chv cy:cym:wel da:dan de:deu:ger dv:div dz:dzo ee:ewe el:ell:gre en:eng
+  eo:epo es:spa et:est eu:eus:baq fa:fas:per ff:ful fi:fin fj:fij fo:fao fr:fra:fre fy:fry ga:gle
+  gd:gla gl:glg gn:grn gu:guj gv:glv ha:hau he:heb hi:hin ho:hmo hr:hrv ht:hat hu:hun hy:hye:arm
+  hz:her ia:ina id:ind ie:ile ig:ibo ii:iii ik:ipk io:ido is:isl:ice it:ita iu:iku ja:jpn jv:jav
+  ka:kat:geo kg:kon ki:kik kj:kua kk:kaz kl:kal km:khm kn:kan ko:kor kr:kau ks:kas ku:kur kv:kom
+  kw:cor ky:kir la:lat lb:ltz lg:lug li:lim ln:lin lo:lao lt:lit lu:lub lv:lav mg:mlg mh:mah
+  mi:mri:mao mk:mkd:mac ml:mal mn:mon mr:mar ms:msa:may mt:mlt my:mya:bur na:nau nb:nob nd:nde
+  ne:nep ng:ndo nl:nld:dut nn:nno no:nor nr:nbl nv:nav ny:nya oc:oci oj:oji om:orm or:ori os:oss
+  pa:pan pi:pli pl:pol ps:pus pt:por qu:que rm:roh rn:run ro:ron:rum ru:rus rw:kin sa:san sc:srd
+  sd:snd se:sme sg:sag si:sin sk:slk:slo sl:slv sm:smo sn:sna so:som sq:sqi:alb sr:srp ss:ssw st:sot
+  su:sun sv:swe sw:swa ta:tam te:tel tg:tgk th:tha ti:tir tk:tuk tl:tgl tn:tsn to:ton tr:tur ts:tso
+  tt:tat tw:twi ty:tah ug:uig uk:ukr ur:urd uz:uzb ve:ven vi:vie vo:vol wa:wln wo:wol xh:xho yi:yid
+  yo:yor za:zha zh:zho:chi zu:zul
   """
 
 const codes_by_language: Map<Text, (Text, Text)> =

@@ -5,7 +5,7 @@ test "a tag has one spelling" {
 
 expect Code.all.filter_map(code => spell("de-AT", code)).join(" ") == "de-AT de_AT de AT deu ger"
 expect Code.all.filter_map(code => spell("es", code)).join(" ") == "es es es spa spa"
-expect spell("zh-Hant", :region) is none and spell("zu", :iso3) is none
+expect spell("zh-Hant", :region) is none and spell("zz", :iso3) is none
 expect spell("fil", :iso3) == "fil"
 
 // Each tag is put together from its parts, so this knows them without taking it apart.

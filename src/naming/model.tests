@@ -19,7 +19,8 @@ pub table Tongue | codes: [Str; 6] {
   latin_american | ["es-419", "es_419", "es", "419", "spa", "spa"]
   serbian        | ["sr-Latn", "sr_Latn", "sr", "", "srp", "srp"]
   cantonese      | ["yue-Hant-030", "yue_Hant_030", "yue", "030", "yue", "yue"]
-  zulu           | ["zu", "zu", "zu", "", "", ""]
+  zulu           | ["zu", "zu", "zu", "", "zul", "zul"]
+  unassigned     | ["zz", "zz", "zz", "", "", ""]
 }
 
 const code_labels: [Str; 6] = ["", " locale", " language", " region", " iso3", " iso3b"]
