@@ -1,5 +1,5 @@
 import server/scenarios
-import ./scenes { new_pair, order, take_on, with_server }
+import ./scenes { Pair, in_url, new_pair, order, take_on, with_server }
 
 with scenarios
 
@@ -195,5 +195,65 @@ test "a less common language is named by either of its three-letter codes" {
     _ = bolt.teach(["Guide_ger.docx", "Price list_fre.xlsx", "Terms of use_ita.pdf"])
     expect bolt.planned(bolt.menu_folder(languages: five))
       == ["Menu_mac.txt", "Menu_geo.txt", "Menu_arm.txt", "Menu_afr.txt", "Menu_tam.txt"]
+  })
+}
+
+// Teaches three examples that swap an EN in the source's name for the target's code.
+fn Pair.teach_swap(self, name: fn(Str, Str) -> Text) {
+  for (stem, extension, language, day) in [
+    ("Guide", "docx", "de", "2026-03-05"),
+    ("Price list", "xlsx", "fr", "2025-11-20"),
+    ("Terms of use", "pdf", "it", "2026-07-14"),
+  ] {
+    source = "{name(stem, "EN")}.{extension}"
+    delivery = "{name(stem, language.upper_ascii())}.{extension}"
+    expect @add_example(source, delivery, language, day).status() == 201
+  }
+}
+
+test "a file is asked about if it doesn't end in a code for its language, as every example does" {
+  with_server(() => {
+    pair = new_pair()
+    pair.teach_swap((stem, code) => "{stem}_{code}")
+    for (from, source, planned) in [
+      ("en", "Menu_EN.txt", "Menu_ES.txt"),
+      ("en", "Wine list_en.txt", "Wine list_ES.txt"),
+      ("en", "Tea_eng.txt", "Tea_ES.txt"),
+      ("en", "Plain notes.docx", `unlike_examples ["Plain_ES.docx"]`),
+      ("en", "Terms_EN_v2.docx", `unlike_examples ["Terms_EN_ES.docx"]`),
+      ("en", "Map.txt", "missing_part []"),
+      ("fr", "Menu_FR.txt", "Menu_ES.txt"),
+      ("fr", "Tea_EN.txt", `unlike_examples ["Tea_ES.txt"]`),
+    ] {
+      expect pair.planned(pair.folder_of([source], from: from)) == [planned]
+    }
+  })
+}
+
+test "or if it doesn't begin with one, as every example does" {
+  with_server(() => {
+    pair = new_pair()
+    pair.teach_swap((stem, code) => "{code}_{stem}")
+    expect pair.planned(pair.folder_of(["EN_Wine list.txt", "Plain notes.docx"]))
+      == ["ES_Wine list.txt", `unlike_examples ["ES_notes.docx"]`]
+  })
+}
+
+test "a file that's unlike the examples holds a delivery until its path is chosen by hand" {
+  with_server(() => {
+    pair = new_pair()
+    pair.teach_swap((stem, code) => "{stem}_{code}")
+    folder = pair.folder_of(["Plain notes.docx"])
+    source = in_url("Plain notes.docx")
+    expect pair.translator.put("{folder}/translations/es/{source}", "Notas", :text).status() == 204
+    refused = pair.deliver(folder)
+    expect refused.status() == 409 and refused.text_at("error") == "open_questions"
+    expect pair.translator.get("{folder}/plan")
+      .text_at("files.0.question.advice")
+      .contains("Check the recipes' path, and choose one by hand")
+
+    pair.choose_path(folder, "es", source, "Plain notes_ES.docx")
+    expect pair.deliver(folder).status() == 204
+    expect pair.client.get("{folder}/delivery/Plain%20notes_ES.docx").body == "Notas"
   })
 }
