@@ -5,7 +5,7 @@ import ./given { DetailKey, Details }
 import ./language { Language }
 import ./lattice { Lattice, Puzzle }
 import ./paths { FilePath }
-import ./recipe { Example, Facts, Piece }
+import ./recipe { Edge, Example, Facts, Piece }
 
 // Real examples take a few hundred steps. Only very repetitive ones come near this.
 const max_search_steps = 5_000
@@ -215,6 +215,7 @@ pub spec fn is_right(answer: Answer, examples: [Example], facts: Facts) -> Bool 
     :path(path) => recipe.all_give(examples, facts, path)
       and not is_unmet(facts.target_language, examples)
       and not has_new_detail(facts.details, examples)
+      and not is_unlike(facts, examples)
     :ask(question) => match question.reason {
       :no_examples => examples.size == 0
       :no_recipe => not recipe.can_explain(examples)
@@ -253,6 +254,18 @@ pub spec fn has_new_detail(details: Details, examples: [Example]) -> Bool {
 
 spec fn all_have_detail(key: DetailKey, examples: [Example]) -> Bool {
   every example in examples { example.facts.details.has(key) }
+}
+
+// Every example's source name begins with a code for its language and this one doesn't, or likewise
+// ends with one.
+pub spec fn is_unlike(facts: Facts, examples: [Example]) -> Bool {
+  any edge: Edge {
+    all_have_code(edge, examples) and not facts.is_coded_at(edge)
+  }
+}
+
+spec fn all_have_code(edge: Edge, examples: [Example]) -> Bool {
+  every example in examples { example.facts.is_coded_at(edge) }
 }
 
 pub proof fn every_answer_is_right(examples: [Example], facts: Facts) {

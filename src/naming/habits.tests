@@ -1,4 +1,4 @@
-import ./model { Drawn, Sample, Word }
+import ./model { Drawn, Sample, Tongue, Word }
 import ./paths { Spaces }
 import ./samples { apply, example, file }
 
@@ -251,4 +251,76 @@ test "whatever a client's real recipe is, no file gets any other path" (
         }
     }
   }
+}
+
+// What a drawn source's name has at one end: a code for its own language, one for any, or a word.
+type Tip = own_code(u8) | own_capitals(u8) | some_code(Tongue, u8) | word(Word)
+
+fn Tip.text(self, own: Tongue) -> Text {
+  match self {
+    :own_code(at) => own.words()[at % own.words().size]
+    :own_capitals(at) => Tip.own_code(at).text(own).upper_ascii()
+    :some_code(tongue, at) => Tip.own_code(at).text(tongue)
+    :word(word) => word.text
+  }
+}
+
+data Tipped { tongue: Tongue, tips: [Tip; 2], gap: model.Gap }
+
+fn Tipped.has_code(self, end: Int) -> Bool {
+  @tongue.words().has(@tips[end].text(@tongue).lower_ascii())
+}
+
+// Its folder and its extension are codes too, which mustn't count.
+fn Tipped.facts(self, order: Str) -> Facts {
+  code = @tongue.codes[2]
+  stem = [@tips[0].text(@tongue), "Notes", @tips[1].text(@tongue)].join(@gap.text)
+  facts = file(FilePath("{code}/{stem}.{code}"), details: with_order(order))
+  Facts { ..facts, source_language: @tongue.codes[0] }
+}
+
+// The recipes all copy the order number alone, so there's no other reason to ask.
+test "a file is unlike the examples just if it lacks a code at an end where they all have one" (
+  taught: [Tipped; 2],
+  new: Tipped,
+) {
+  learned = learn([
+    Example { facts: taught[0].facts("K"), delivery: "K" },
+    Example { facts: taught[1].facts("Q"), delivery: "Q" },
+  ])
+
+  is_unlike = [0, 1].any(end => taught.all(past => past.has_code(end)) and not new.has_code(end))
+  match learned.name(new.facts("X")) {
+    :path(path) => expect path == "X" and not is_unlike
+    :ask(asked) =>
+      expect is_unlike and asked.reason.name == "unlike_examples" and asked.choices == ["X"]
+  }
+}
+
+test "a client who swaps a code for the target's never loses another word unasked" (new: Tipped) {
+  is_last = each(false, true)
+  learned = learn(
+    [("Guide", "md", "de"), ("Price list", "txt", "fr"), ("Terms of use", "pdf", "it")].map(
+      ((stem, extension, target)) => example(
+        FilePath("{with_code(stem, "en", is_last)}.{extension}"),
+        FilePath("{with_code(stem, target, is_last)}.{extension}"),
+        Language(target),
+      )
+    )
+  )
+
+  words = [new.tips[0].text(new.tongue), "Notes", new.tips[1].text(new.tongue)]
+  facts = Facts {
+    ..file(FilePath("{words.join(new.gap.text)}.md"), "ja"),
+    source_language: new.tongue.codes[0],
+  }
+
+  if learned.name(facts) is :path(path) {
+    kept = path.split_in(ascii_set("_-. ")).list()
+    expect words.all(word => kept.has(word) or new.tongue.words().has(word.lower_ascii()))
+  }
+}
+
+fn with_code(stem: Str, code: Str, is_last: Bool) -> Text {
+  if is_last { "{stem}_{code}" } else { "{code}_{stem}" }
 }

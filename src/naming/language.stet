@@ -44,6 +44,12 @@ pub fn spell(tag: Language, code: Code) -> Text? {
   }
 }
 
+// Whether the word is one of the tag's subtags or three-letter codes, in any case.
+pub fn is_code(word: Str, tag: Language) -> Bool {
+  codes = subtags(tag) + [Code.iso3, :iso3b].filter_map(code => spell(tag, code))
+  codes.any(code => word.equals_no_case_ascii(code))
+}
+
 // The ISO 639-2 code of every language in ISO 639-1. Some have a second, bibliographic code.
 const iso_639_2 = """
   aa:aar ab:abk ae:ave af:afr ak:aka am:amh an:arg ar:ara as:asm av:ava ay:aym az:aze ba:bak be:bel

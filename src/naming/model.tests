@@ -23,6 +23,11 @@ pub table Tongue | codes: [Str; 6] {
   unassigned     | ["zz", "zz", "zz", "", "", ""]
 }
 
+// The words that count as a code for it in a source's name, in lower case.
+pub fn Tongue.words(self) -> List<Text> {
+  "{@codes[0]}-{@codes[4]}-{@codes[5]}".lower_ascii().split('-').filter_map(unless_empty)
+}
+
 const code_labels: [Str; 6] = ["", " locale", " language", " region", " iso3", " iso3b"]
 
 pub table Day | parts: [Str; 8] {

@@ -234,6 +234,21 @@ fn word_ranges(stem: Str) -> List<(Int, Int)> {
   ranges
 }
 
+// A word at one end of a source's stem.
+pub type Edge = first | last
+
+// Whether that word is a code for the source's language, as the last of "Guide_EN.docx" may be.
+pub fn Facts.has_code_at(self, edge: Edge) -> Bool {
+  span: Span = if edge is :first { :from_start(0) } else { :from_end(0) }
+  Part.words(span).spell(self) is some(word) and language.is_code(word, @source_language)
+}
+
+// The proofs hold whatever counts as a code, so they needn't look inside that.
+pub spec fn Facts.is_coded_at(self, edge: Edge) -> Bool {
+  opaque
+  @has_code_at(edge)
+}
+
 const month_names: List<Text> = [
   "January", "February", "March", "April", "May", "June", "July", "August", "September", "October",
   "November", "December",
