@@ -15,16 +15,17 @@
 9. No accepted change to a client's names or an active example's details leaves active examples that no recipe reproduces.
 10. Recipes never name a file unasked if its folder has a detail that an active example lacks.
 11. While a client's setting is `underscore` or `hyphen`, no file of theirs is planned or newly delivered at a path with a space.
+12. Recipes never name a file unasked if every active example's source name ends in a code for its source language and this file's doesn't, or likewise begins with one.
 
 ## Other rules
 - If an example would be active after its `PATCH`, it's checked as restoring it is, even if nothing about it changes. So is a list of names that's sent again.
 - Retiring or deleting an example is never refused for what it leaves, even if its details change too. If the rest are too repetitive to search, every file without a chosen path is asked about. A part of the search is never trusted.
 - The translator is also asked if a recipe copies a part that the file lacks, or if all of the examples are for one other language, script or region, whose name might be fixed text. So examples for de-DE and de-AT name a de-CH file but not a French one, and examples for de alone name only de.
-- If there are several reasons to ask about a file, it gets the first of `recipes_disagree`, `missing_part`, `new_language`, `new_detail`, `invalid_path` and `path_taken`. So `new_detail` has no choice if the recipes' path can't be used.
+- If there are several reasons to ask about a file, it gets the first of `recipes_disagree`, `missing_part`, `new_language`, `new_detail`, `unlike_examples`, `invalid_path` and `path_taken`. So `new_detail` and `unlike_examples` have no choice if the recipes' path can't be used.
 - A `null` for `details`, or for any field of a `PATCH`, gets 400. To take off every detail, send `{}` for them.
 - A delivery uses the details, the names and the setting for spaces as they are when it's saved. If one that its plan was made from changes meanwhile, it gets `plan_changed`, even if the paths would be the same.
 - The two-letter languages include `bh`, as `bih`. Codes that ISO 639-1 withdrew long ago, such as `iw`, `mo` and `sh`, have no three-letter code.
-- A path that all the recipes agree on is used, even if the file is unlike the examples. If every example drops a final `_EN`, then `Plain notes.docx` loses its last word too. The plan shows this before delivery.
+- A file gets `unlike_examples` even if the recipes would drop none of its words. A stem with no words, such as `_`, has no code at either end. Only ASCII letters spell a code.
 - A path that's chosen by hand overrides the recipes for that one file and language, and teaches them nothing. It's kept if the source is replaced. It has to be usable as it's typed, whatever the setting for spaces, so `Final /a.txt` always gets 400.
 - Paths are checked and compared once their spaces are written as marks. So with `underscore`, `a b.txt` and `a_b.txt` clash, and neither clashes with an `a b.txt` that was delivered earlier.
 - Two paths clash if they differ only in case or in spaces around a name, or if one would be the other's folder. Within one folder, both files are held. Case follows Unicode's default rules and not Turkish ones, so `ışık` and `IŞIK` don't clash.

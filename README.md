@@ -118,6 +118,8 @@ Every two-letter language of ISO 639-1 has its ISO 639-2 code, such as deu, and 
 
 Words are split at `_`, `-`, `.` and spaces. Examples teach the most when they differ in everything: name, number of words, extension, depth, language, date and details. For a name that no recipe can spell, choose the file's path by hand.
 
+If the last word of every active example's source name is a code for its source language, a file whose last word isn't one for its folder's gets `unlike_examples`. The same goes, separately, for the first word. A code is any part of the tag between hyphens, or either three-letter code, in any case. So after examples that swap a final `_EN` for the target's code, `Plain notes.docx` isn't named `Plain_ES.docx` unasked. That's the question's one choice. Check it, and choose a path by hand.
+
 An example is only added or restored if the search finds a recipe for it and the active ones together. Otherwise it gets 409, with `no_recipe` if there's none, or `too_many_recipes` if they're too repetitive to search. For the first, correct it, or retire the old examples if the client's habits have changed. For the second, add a more varied example first, or retire the repetitive ones. Retiring or deleting a varied one can leave the recipe and the plan with `too_many_recipes` too.
 
 New details for an active example are checked in the same way, and so is a new list of names if there are active examples. A refusal changes nothing.
@@ -129,6 +131,7 @@ New details for an active example are checked in the same way, and so is a new l
   - A word for the source language that isn't the client's name for its exact tag.
 
   So vary the examples, and read the plan before you deliver.
+- **Any other word that all the examples drop still takes a file's real word with it.** Only a code for the source language, as the first or last word, is looked for. If every example drops a final `_draft`, then `Plain notes.docx` loses `notes`, and you won't be asked. Nor will you if a real word is such a code, as in `About us.docx` from en-US.
 - **An example needs its two languages and its date,** or a code or a date in its path couldn't be told from fixed text.
 - **A name takes the folder's `date`,** and not the day of delivery. Set it with `PATCH` if they should be the same.
 - **Only spaces are replaced, and only by the client's setting.** It isn't learned from examples, so set it before you add `Price list` to `Price_list` and `Terms of use` to `Terms_of_use`. No recipe turns each `_` into `-`, or drops each space.
@@ -174,6 +177,7 @@ NOTES.md lists the rules. The proofs take the store and the other libraries on t
 - The recipe that's learned fits.
 - If recipes name a file without a question, every recipe that fits gives it that same path. The search leaves out no piece.
 - Recipes never name a file without a question if its folder has a detail that an active example lacks, or if the examples are all for one other language, script or region.
+- Nor do they if every active example's source name ends in a code for its language and the file's doesn't, or likewise begins with one. Finding those words, and which of them are codes, is only tested.
 - Otherwise, if some recipe fits and all that fit spell the same usable path, they give it to the file. The exceptions are that there are no examples, or that they're too repetitive to search.
 - Adding an example, restoring one or changing an active one's details passes its check only if a recipe then fits. So does a new list of names, if there's an active example.
 - That check refuses only if no recipe fits, or the examples are too repetitive to search. It never refuses to retire an example.

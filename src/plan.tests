@@ -239,6 +239,17 @@ test "or if it doesn't begin with one, as every example does" {
   })
 }
 
+test "a retired example needn't have the code" {
+  with_server(() => {
+    pair = new_pair()
+    old_style = "{pair.url}/examples/{pair.add_example("Faq.md", "de/Faq.md").text_at("id")}"
+    expect pair.translator.patch(old_style, `{"active":false}`).status() == 200
+    pair.teach_swap((stem, code) => "{stem}_{code}")
+    expect pair.planned(pair.folder_of(["Plain notes.docx"]))
+      == [`unlike_examples ["Plain_ES.docx"]`]
+  })
+}
+
 test "a file that's unlike the examples holds a delivery until its path is chosen by hand" {
   with_server(() => {
     pair = new_pair()

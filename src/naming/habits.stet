@@ -20,6 +20,7 @@ pub table Reason   | advice: Str {
   missing_part     | "A recipe copies a part that this file lacks. Add it as an example, or choose its path."
   new_language     | "Every example is for one other language, script or region. Add this file as an example."
   new_detail       | "The folder has a detail that an example lacks. Give the examples that detail, or take it off the folder."
+  unlike_examples  | "Every example's name begins or ends with a code for its language, where this one has none. Check the recipes' path, and choose one by hand."
   invalid_path     | "The recipes give a path that can't be used. Choose this file's path."
   path_taken       | "Another file has this path. Choose a path for one of them, or mend the examples."
 }
@@ -45,6 +46,8 @@ pub type Recipes {
   shared_subtags: List<Text>,
   // The details that every example has.
   shared_keys: List<DetailKey>,
+  // Where every example's source name has a code for its language.
+  coded_edges: List<Edge>,
   pub readonly plainest: List<Piece>,
 }
 
@@ -87,6 +90,7 @@ pub fn learn(examples: [Example]) -> Habits {
   sole_language: Language? = if is_sole { target } else { none }
   shared_subtags = subtags_in_all(examples)
   shared_keys = keys_in_all(examples)
+  coded_edges = edges_coded_in_all(examples)
   :learned(Recipes {
     lattice: all,
     pieces,
@@ -94,6 +98,7 @@ pub fn learn(examples: [Example]) -> Habits {
     sole_language,
     shared_subtags,
     shared_keys,
+    coded_edges,
     plainest,
   })
 }
@@ -113,6 +118,12 @@ fn keys_in_all(examples: [Example]) -> List<DetailKey> {
 
   examples[0].facts.details.keys()
     .filter(key => examples.all(example => example.facts.details.has(key)))
+}
+
+fn edges_coded_in_all(examples: [Example]) -> List<Edge> {
+  claim every edge: Edge { result.has(edge) == all_have_code(edge, examples) }
+
+  Edge.all.filter(edge => examples.all(example => example.facts.has_code_at(edge)))
 }
 
 // What a recipe for this example could be made of.
@@ -224,6 +235,7 @@ pub spec fn is_right(answer: Answer, examples: [Example], facts: Facts) -> Bool 
       }
       :new_language => is_unmet(facts.target_language, examples)
       :new_detail => has_new_detail(facts.details, examples)
+      :unlike_examples => is_unlike(facts, examples)
       :recipes_disagree | :missing_part | :invalid_path => every path: FilePath {
         not recipe.all_give(examples, facts, path)
       }
@@ -288,10 +300,13 @@ fn Recipes.name(self, facts: Facts) -> Answer {
   }
 
   claim match result {
-    :path(_) => not @has_not_met(facts.target_language) and not @lacks_one_of(facts.details)
+    :path(_) => not @has_not_met(facts.target_language)
+      and not @lacks_one_of(facts.details)
+      and not @expects_a_code(facts)
     :ask(question) => match question.reason {
       :new_language => @has_not_met(facts.target_language)
       :new_detail => @lacks_one_of(facts.details)
+      :unlike_examples => @expects_a_code(facts)
       :recipes_disagree | :missing_part | :invalid_path => every text: Text {
         if @agree_on(text, facts) { paths.read(text) is none }
       }
@@ -309,6 +324,8 @@ fn Recipes.name(self, facts: Facts) -> Answer {
     :new_language
   } else if @is_any_detail_new(facts.details) {
     :new_detail
+  } else if @is_code_missing(facts) {
+    :unlike_examples
   } else if choices is [path] {
     return :path(path)
   } else {
@@ -333,6 +350,13 @@ fn Recipes.is_any_detail_new(self, details: Details) -> Bool {
   claim result == @lacks_one_of(details)
 
   details.any((key, _) => not @shared_keys.has(key))
+}
+
+// If every example ends in "_EN", the recipes may all drop a file's last word, whatever it is.
+fn Recipes.is_code_missing(self, facts: Facts) -> Bool {
+  claim result == @expects_a_code(facts)
+
+  @coded_edges.any(edge => not facts.has_code_at(edge))
 }
 
 // Returns some of the different texts that the recipes spell, and more than one if they differ.

@@ -157,6 +157,16 @@ test "a new detail comes after the doubts about the recipes, and before an unusa
   expect question(examples, file("Web/...md", details: details)) == Question { reason: :new_detail }
 }
 
+test "a missing code comes after a new language or detail, and before an unusable path" {
+  examples = [example("Alpha_EN.md", "Alpha_EN/x"), example("_Beta two-en_.txt", "_Beta two-en_/x")]
+  expect question(examples, file("Gamma.md", "fr")).reason == :new_language
+  expect question(examples, file("Gamma.md", details: with_order("PO1"))).reason == :new_detail
+
+  expect question(examples, file("Gamma_EN .md")) == Question { reason: :invalid_path }
+  expect question(examples, file("Gamma .md")) == Question { reason: :unlike_examples }
+  expect question(examples, file("_.md")) == Question { reason: :unlike_examples, choices: ["_/x"] }
+}
+
 test "a recipe can't spell a way out of the folder, or a name that's too long" {
   examples = [example("Alpha one.md", "Alpha one/x"), example("Beta.txt", "Beta/x")]
   expect question(examples, file("...md")) == Question { reason: :invalid_path }
@@ -292,8 +302,7 @@ test "a file is unlike the examples just if it lacks a code at an end where they
   is_unlike = [0, 1].any(end => taught.all(past => past.has_code(end)) and not new.has_code(end))
   match learned.name(new.facts("X")) {
     :path(path) => expect path == "X" and not is_unlike
-    :ask(asked) =>
-      expect is_unlike and asked.reason.name == "unlike_examples" and asked.choices == ["X"]
+    :ask(asked) => expect is_unlike and asked.reason == :unlike_examples and asked.choices == ["X"]
   }
 }
 
