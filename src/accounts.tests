@@ -1,0 +1,40 @@
+import json
+import server/scenarios { anonymous, as_user }
+import ./scenes { sign_up, with_server }
+
+with scenarios
+
+fn send(route: Str, name: Str, password: Str = "a long password") -> scenarios.Reply {
+  anonymous()
+    .post(route, "name={name.percent_encode()}&password={password.percent_encode()}", :form)
+}
+
+fn is_bad_name(reply: scenarios.Reply) -> Bool {
+  reply.status() == 400 and reply.text_at("error") == "bad_name"
+}
+
+test "nobody can join under a name that passes for another's by a letter outside ASCII" {
+  with_server(() => {
+    _ = sign_up("tara")
+    for name in ["t\u{430}ra", "\u{ff54}ara", "Zoë"] {
+      refused = send("/join", name)
+      expect is_bad_name(refused) and refused.text_at("message").contains("ASCII")
+      expect send("/login", name).status() == 401
+    }
+  })
+}
+
+test "a password, and the names of clients and folders, may have any letters" {
+  with_server(() => {
+    password = "très long mot de passe"
+    expect send("/join", "Tara.Lee_2", password).text_at("name") == "Tara.Lee_2"
+    tara = as_user("tara").with_login(send("/login", "Tara.Lee_2", password))
+    _ = sign_up("acme")
+    client = tara.post("/clients", `{"name":"Müller GmbH","account":"acme"}`)
+    expect client.text_at("name") == "Müller GmbH"
+
+    folder = `{"name":"Frühling","source_language":"en","target_languages":["de"]}`
+    expect tara.post("/clients/{client.text_at("id")}/folders", folder).text_at("name")
+      == "Frühling"
+  })
+}
