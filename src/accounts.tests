@@ -24,6 +24,19 @@ test "nobody can join under a name that passes for another's by a letter outside
   })
 }
 
+test "a name with any character outside ASCII is refused, in a form or in JSON" (chars: [Char; 8]) {
+  with_server(() => {
+    // The Kelvin sign is a K once it's composed, and the last two are spaces that could be trimmed.
+    for char in chars[..] + ['\u{212a}', '\u{301}', '\u{a0}', '\u{3000}'] {
+      if Int(char) < 128 { continue }
+      for name in ["{char}tara", "ta{char}ra", "tara{char}"] {
+        body = json.object().put("name", name).put("password", "a long password").finish()
+        expect is_bad_name(send("/join", name)) and is_bad_name(anonymous().post("/join", body))
+      }
+    }
+  })
+}
+
 test "a password, and the names of clients and folders, may have any letters" {
   with_server(() => {
     password = "très long mot de passe"
