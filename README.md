@@ -138,10 +138,11 @@ New details for an active example are checked in the same way, and so is a new l
 - **No two files have the same path across all of a client's deliveries,** so they can be unpacked into one place. A second `newsletter.docx` is held until you choose another path or delete the older folder. Different clients may have equal paths.
 - **A delivery is a list of files,** each served at its path. There's no zip.
 - **Names that Windows can't save are accepted,** such as `CON`, `nul.txt` and those with `*?"<>|`.
+- **An account's name can still be close to yours.** A new one has to be ASCII, which keeps out a Cyrillic `а` for an `a`. But near misses such as `tara.` are still possible, and an older account keeps whatever name it has. A client should check the `translator` in `GET /clients` before they upload.
 - **Sign-up is open.** Anyone who can reach the server may join, and may name any other account as their client without its consent. That only shares the folders that are then made for that pair. A client can't leave a translator, or free the quota that their translated sources take. Nothing limits the number of accounts, so strangers could fill the disk or the memory, or keep the cores busy with plans.
 
 ## Routes
-`POST /join` and `POST /login` take a form with `name` and `password`, and return a bearer `token`, which `POST /logout` ends. Other bodies are JSON, apart from a file's own bytes. A refusal has an `error` code and a `message`. `GET /healthz` says whether the server is up.
+`POST /join` and `POST /login` take a form with `name` and `password`, and return a bearer `token`, which `POST /logout` ends. Joining under a name with any character outside ASCII gets 400 and `bad_name`. An older account with such a name still logs in, and can be taken on as a client. Passwords, and the names of clients and folders, needn't be ASCII. Other bodies are JSON, apart from a file's own bytes. A refusal has an `error` code and a `message`. `GET /healthz` says whether the server is up.
 
 Below, C is `/clients/ID` and F is `C/folders/ID`. A client gets 403 from the translator's routes, and anyone else gets 404.
 
@@ -195,6 +196,9 @@ These stop at the pieces. It's only tested that they're the ones in the table ab
 - No route makes a plan without waiting for its turn. How many may run at once is only tested.
 
 Before paths are compared, their case is evened out and any spaces around each name are dropped. That step is only tested. So are the other rules for a usable path, and putting a path in NFC.
+
+**Proved of accounts**
+- Nobody signs up under a name that isn't ASCII. That other names are accepted, and that older accounts still work, is only tested.
 
 **Proved of uploads**
 - A translation that names a hash is only saved beside a source that has exactly that hash. That it's accepted when they match is only tested.

@@ -1,4 +1,5 @@
 // Signing up and logging in. Translators and their clients have the same kind of account.
+import error
 import server/http { Anyone, NoLimit, Request, Response, SignedIn }
 import server/members
 import server/verbs { Verbs }
@@ -16,7 +17,20 @@ pub fn add_routes(edit router: http.Router<Text>) {
 
 // server/members limits the rate of these two itself.
 fn join(_: Anyone<NoLimit>, request: Request) -> Response {
-  members.sign_up_by_name(request, database)
+  login = members.login_in(request, "name")
+  if not login.name.is_ascii() {
+    fail error.bad_request(
+      "a name may only have ASCII characters, since others could make it pass for someone else's",
+      code: "bad_name",
+    )
+  }
+
+  members.sign_up_and_log_in(
+    request,
+    login,
+    database,
+    (_, member) => member.to_member().to_response(),
+  )
 }
 
 fn log_in(_: Anyone<NoLimit>, request: Request) -> Response {

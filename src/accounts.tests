@@ -1,5 +1,11 @@
 import json
-import server/scenarios { anonymous, as_user }
+import system
+import server/http { Anyone, NoLimit, Request, Response }
+import server/members
+import server/saved_state
+import server/scenarios { anonymous, as_user, kill, start }
+import server/verbs { Verbs }
+import ./main
 import ./scenes { sign_up, with_server }
 
 with scenarios
@@ -49,5 +55,43 @@ test "a password, and the names of clients and folders, may have any letters" {
     folder = `{"name":"Frühling","source_language":"en","target_languages":["de"]}`
     expect tara.post("/clients/{client.text_at("id")}/folders", folder).text_at("name")
       == "Frühling"
+  })
+}
+
+fn either_server() -> u8 {
+  if Env.get("ANY_NAME") != "yes" { return main.main() }
+  serve_any_name() catch _ { return 1 }
+  0
+}
+
+// Saves accounts as earlier versions did.
+fn serve_any_name() {
+  with saved_state.Store = database.open(saved_state.Options {}) {
+    http.serve(
+      "127.0.0.1",
+      8090,
+      http.Config {},
+      request => members.identify_caller(request, database.members()),
+      http.coded_errors,
+      router => router.with(members.slow, group => group.write("POST /join", join_by_any_name)),
+      store: database.upkeep(),
+    )
+  }
+}
+
+fn join_by_any_name(_: Anyone<NoLimit>, request: Request) -> Response {
+  members.sign_up_by_name(request, database)
+}
+
+test "an older account whose name isn't ASCII still logs in, and can be taken on" {
+  scenarios.run(either_server, settings: ["ANY_NAME=yes"], () => {
+    expect send("/join", "Zoë").status() == 200
+    kill()
+    start(["ANY_NAME=no"])
+    expect is_bad_name(send("/join", "Zoë"))
+
+    zoe = as_user("zoe").with_login(send("/login", "Zoë"))
+    expect sign_up("tara").post("/clients", `{"name":"Zoë","account":"Zoë"}`).status() == 201
+    expect zoe.get("/clients").text_at("clients.0.account") == "Zoë"
   })
 }
