@@ -4,7 +4,7 @@ import unicode
 import server/scenarios {
   TestClient, becomes_true, count_files_containing, power_loss, start, wait,
 }
-import ./scenes { Pair, new_pair, take_on, with_server }
+import ./scenes { Pair, new_pair, sign_up, take_on, with_server }
 
 with scenarios
 
@@ -232,5 +232,33 @@ test "a source's hash is 64 lower-case hex digits" {
     }
 
     expect pair.translator.get("{folder}/translations/de/Terms.txt").status() == 404
+  })
+}
+
+fn is_refused_for_query(reply: scenarios.Reply) -> Bool {
+  reply.status() == 400 and reply.text_at("message").contains("source_sha256")
+}
+
+test "a hash under a mistyped name is refused, and isn't taken for no hash" {
+  with_server(() => {
+    pair = new_pair()
+    folder = pair.new_folder()
+    pair.put_terms(folder, new_terms)
+    expect translate_terms(pair.translator, folder, new_hash, "one").status() == 204
+
+    draft = "{folder}/translations/de/Terms.txt"
+    for query in [
+      "sha256={new_hash}",
+      "source_sha={new_hash}",
+      "SOURCE_SHA256={new_hash}",
+      "source_sha256={new_hash}&x=1",
+    ] {
+      expect is_refused_for_query(pair.translator.put("{draft}?{query}", "two", :text))
+      expect pair.translator.get(draft).body == "one"
+    }
+
+    expect pair.client.put("{draft}?sha256={new_hash}", "two", :text).status() == 403
+    expect sign_up("eve").put("{draft}?sha256={new_hash}", "two", :text).status() == 404
+    expect pair.translator.put(draft, "two", :text).status() == 204
   })
 }
