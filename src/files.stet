@@ -2,6 +2,7 @@
 // its source's path, and only gets a path of its own when it's delivered.
 import error
 import json { Json }
+import url
 import server/attachments { File }
 import server/http { Request, Response, Rest, SignedIn, Stream }
 import server/private_rows { Private }
@@ -134,6 +135,11 @@ type Sha256 = Text
 data Original { source_sha256: Sha256? }
 Original is http.Query { null_is_none = false }
 
+fn query_names(request: Request) -> List<Text> {
+  (_, query) = request.target().cut('?')
+  url.parse_query(query else "").map(param => param.name)
+}
+
 fn upload_translation(
   caller: SignedIn<Text>,
   edit out: Stream,
@@ -147,6 +153,11 @@ fn upload_translation(
   // A translation that names a hash is only saved beside a source that has it.
   claim before save(_, _, _, _, source) {
     if original.source_sha256 is some(named) { source.file.sha256 == named }
+  }
+
+  // Nor is one saved by an upload with any other parameter, which may be a mistyped hash.
+  claim before save(_, _, _, _, _) {
+    every name in query_names(request) { name == "source_sha256" }
   }
 
   path = path_in(rest)

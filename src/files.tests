@@ -262,3 +262,49 @@ test "a hash under a mistyped name is refused, and isn't taken for no hash" {
     expect pair.translator.put(draft, "two", :text).status() == 204
   })
 }
+
+// How an upload's query may spell a parameter's name. Only the first two are the hash's.
+table ParamName | sent: Str {
+  exact         | "source_sha256"
+  escaped       | "source%5Fsha256"
+  short         | "sha256"
+  capital       | "Source_sha256"
+  dashed        | "source-sha256"
+  padded        | "source_sha256+"
+  listed        | "source_sha256%5B%5D"
+  two_marks     | "?source_sha256"
+  joined        | "x;source_sha256"
+  unreadable    | "%FF"
+  blank         | ""
+}
+
+table ParamValue | sent: Str {
+  current        | "={new_hash}"
+  stale          | "={old_hash}"
+  empty          | "="
+  missing        | ""
+}
+
+test "an upload is saved just if its query says nothing, or only the source's hash" (
+  queries: [[(ParamName, ParamValue)?; 2]; 8],
+) {
+  with_server(() => {
+    pair = new_pair()
+    folder = pair.new_folder()
+    pair.put_terms(folder, new_terms)
+    draft = "{folder}/translations/de/Terms.txt"
+    for at, query in queries {
+      drawn = query.filter_map(param => param)
+      text = drawn.map(((name, value)) => "{name.sent}{value.sent}").join("&")
+      params = drawn.filter(param => param is not (:blank, :missing))
+      reply = pair.translator.put("{draft}?{text}", "draft {at}", :text)
+      match params {
+        [] | [(:exact | :escaped, :current)] => expect reply.status() == 204
+        [(:exact | :escaped, :stale)] => expect is_source_changed(reply)
+        else => expect is_refused_for_query(reply)
+      }
+
+      expect (pair.translator.get(draft).body == "draft {at}") == (reply.status() == 204)
+    }
+  })
+}
