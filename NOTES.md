@@ -16,6 +16,7 @@
 10. Recipes never name a file unasked if its folder has a detail that an active example lacks.
 11. While a client's setting is `underscore` or `hyphen`, no file of theirs is planned or newly delivered at a path with a space.
 12. Recipes never name a file unasked if every active example's source name ends in a code for its source language and this file's doesn't, or likewise begins with one.
+13. A translation is never saved by an upload that has a query parameter other than `source_sha256`.
 
 ## Other rules
 - If an example would be active after its `PATCH`, it's checked as restoring it is, even if nothing about it changes. So is a list of names that's sent again.
@@ -33,6 +34,7 @@
 - A folder's date is the day that it's made, in UTC, unless one is given. Its languages can't be changed.
 - A source can't be replaced or deleted while it has a translation.
 - Only a source's bytes count toward `source_changed`, so one that's uploaded again with the same text hasn't changed. An upload's other refusals come first, including `over_quota`. The exceptions are the rest of those that the store only finds as it saves, such as `too_many_files`.
+- A translation's upload with another query parameter gets its 400 once the caller is known to be the translator, and before the folder or the source is looked at. A parameter counts even if it has no value or no name, but a bare `?` doesn't. Other routes ignore parameters that they don't know.
 - A client can see which translations exist, but can't read one until it's delivered.
 - A delivered folder can't be changed. To correct it, the translator deletes the folder, which frees its paths, and delivers a new one. Delivering the same folder again does nothing.
 - A file counts against the quota of whoever uploaded it, until it's replaced or deleted.

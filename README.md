@@ -167,7 +167,7 @@ Below, C is `/clients/ID` and F is `C/folders/ID`. A client gets 403 from the tr
 | `GET F/delivery` | both | Lists the delivered files, each with its `path`, `url`, `bytes` and `sha256` |
 | `GET F/delivery/PATH` | both | A delivered file, at its delivery path |
 
-A translation's `PUT` can say which text it's for, with `?source_sha256=` and the SHA-256 of the source's bytes, in 64 lower-case hex digits. Anything else there gets 400. If the source has another hash when the upload ends, it gets 409 and `source_changed`, and nothing changes. **An upload without it is unchecked,** so it's accepted even if the client has replaced the text that was translated.
+A translation's `PUT` can say which text it's for, with `?source_sha256=` and the SHA-256 of the source's bytes, in 64 lower-case hex digits. Anything else there gets 400, and so does any other query parameter, such as `?sha256=`. If the source has another hash when the upload ends, it gets 409 and `source_changed`, and nothing changes. **An upload with no parameter is unchecked,** so it's accepted even if the client has replaced the text that was translated.
 
 A translator may have 1,000 clients, and each of those 200 examples and 2,000 folders. A folder may have 50 languages, and 5,000 translations in all. A file may take 256 MiB, and an account may upload 3 GiB in 100,000 files. A path may be 1,024 bytes and 32 names deep, with 255 bytes in a name. An account's plans and deliveries are worked out two at a time, and one that has waited 20 seconds for its turn gets 429 and `busy`.
 
@@ -202,6 +202,7 @@ Before paths are compared, their case is evened out and any spaces around each n
 
 **Proved of uploads**
 - A translation that names a hash is only saved beside a source that has exactly that hash. That it's accepted when they match is only tested.
+- A translation's upload saves nothing if it has any query parameter but `source_sha256`. Reading the parameters' names from its address is only tested.
 
 **Proved for every route,** and also checked at every change
 - No route changes a source's text and leaves a translation beside it.

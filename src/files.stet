@@ -140,6 +140,14 @@ fn query_names(request: Request) -> List<Text> {
   url.parse_query(query else "").map(param => param.name)
 }
 
+// The library ignores a query's unknown fields, so a mistyped name would turn the check off too.
+fn check_query(request: Request) {
+  error.check(
+    query_names(request).all(name => name == "source_sha256"),
+    "the only query parameter that a translation may have is source_sha256",
+  )
+}
+
 fn upload_translation(
   caller: SignedIn<Text>,
   edit out: Stream,
@@ -170,11 +178,13 @@ fn upload_translation(
     database,
     (state, tx) => {
       viewer = access.writer_for(state, tx, client, :translator)
+      check_query(request)
       _ = find_to_translate(state, viewer, folder, path, language)
       tx.user_id
     },
     (state, tx, file) => {
       viewer = access.writer_for(state, tx, client, :translator)
+      check_query(request)
       var source = find_to_translate(state, viewer, folder, path, language)
 
       // The hash isn't checked any sooner, since the source can change while the body arrives.
