@@ -268,3 +268,15 @@ test "a file that's unlike the examples holds a delivery until its path is chose
     expect pair.client.get("{folder}/delivery/Plain%20notes_ES.docx").body == "Notas"
   })
 }
+
+test "a doubt about a file's folder isn't hidden by a recipe that copies a word it lacks" {
+  with_server(() => {
+    pair = new_pair()
+    expect pair.add_example("Guide_EN.docx", "Guide_DE.docx").status() == 201
+    expect pair.add_example("Prices_EN.xlsx", "Prices_FR.xlsx", "fr", "2025-11-20").status() == 201
+    expect pair.planned(pair.folder_of(["Help/Menu.txt", "Menu.txt"])) == [
+      `recipes_disagree ["Menu_ES.txt","Help/Menu_ES.txt","help/Menu_ES.txt","HELP/Menu_ES.txt"]`,
+      `missing_part ["Menu_ES.txt"]`,
+    ]
+  })
+}
