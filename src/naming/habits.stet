@@ -220,6 +220,28 @@ pub proof fn every_recipe_agrees(examples: [Example], facts: Facts, rival: List<
   }
 }
 
+// Take any two recipes that reproduce the examples. If they spell different paths for a file,
+// that's the reason that's given, whatever else is in doubt.
+pub proof fn disagreement_comes_first(
+  examples: [Example],
+  facts: Facts,
+  one: List<Piece>,
+  other: List<Piece>,
+) {
+  require recipe.reproduces(one, examples) and recipe.reproduces(other, examples)
+  require recipe.spelled(one, facts) is some(first)
+    and recipe.spelled(other, facts) is some(second)
+    and first != second
+  claim if learn(examples) returns learned and learned.name(facts) returns answer {
+    answer is :ask(question)
+      and if learned is :unknown(reason) {
+        reason is :no_examples | :too_many_recipes
+      } else {
+        question.reason is :recipes_disagree
+      }
+  }
+}
+
 // A file gets the path on which all recipes agree, unless NOTES.md has a reason to ask about it.
 pub spec fn is_right(answer: Answer, examples: [Example], facts: Facts) -> Bool {
   match answer {

@@ -202,10 +202,13 @@ test "last year's 26 doesn't pass for fixed text" {
 
 // Each of a real recipe's items is a piece's label, or else fixed text.
 fn by_model(real: [Text], sample: Sample) -> FilePath? {
-  pieces = sample.pieces()
+  by_pieces(real, sample.pieces(), sample.spaces)
+}
+
+fn by_pieces(real: [Text], pieces: Map<Text, Text?>, spaces: Spaces) -> FilePath? {
   var path = "x"
   for item in real { path.add(try (pieces.get(item) else some(item))) }
-  FilePath(model.marked(path + "x", sample.spaces))
+  FilePath(model.marked(path + "x", spaces))
 }
 
 test "no piece passes for fixed text, and varied examples settle each one" {
@@ -259,6 +262,50 @@ test "whatever a client's real recipe is, no file gets any other path" (
         } else {
           :ask(Question { reason: :new_detail, choices: [past.delivery] })
         }
+    }
+  }
+}
+
+// A varied sample, cut down to every shape of up to 2 folders and 3 words, with or without its
+// extension.
+fn small_shapes(whole: Sample) -> List<Sample> {
+  var shapes = List<Sample>()
+  for depth in 0..=2 {
+    for count in 1..=3 {
+      for extension in [none, whole.extension] {
+        words = whole.words[..count].map(word => word.replace(".", "_"))
+        shapes.push(Sample { ..whole, folders: whole.folders[..depth], words, extension })
+      }
+    }
+  }
+
+  shapes
+}
+
+// Two examples of one shape leave many pieces that could be the real one, or could follow it.
+test "if two recipes that fit give different paths, the question says so and shows it" {
+  shape = each(0..18)
+  taught = model.varied[..2].map(whole => copy small_shapes(whole)[shape])
+  taught_pieces = taught.map(sample => sample.pieces())
+  files = small_shapes(model.varied[2]).map(sample => (sample.facts(), sample.pieces()))
+  labels = model.labels()
+  for real in [`{stem}`, `{word 1}`, `{word -1}`, `{folder 1}`, `{folders}`, `{ext}`] {
+    deliveries = taught_pieces.filter_map(pieces => by_pieces([real], pieces, :keep))
+    if deliveries.is_empty() { continue }
+    examples =
+      List.filled_by(2, at => Example { facts: taught[at].facts(), delivery: deliveries[at] })
+    learned = learn(examples)
+    fitting = labels
+      .flat_map(label => [["", label], [real, label]])
+      .filter(
+        rival => taught_pieces.filter_map(pieces => by_pieces(rival, pieces, :keep)) == deliveries
+      )
+
+    for (facts, pieces) in files {
+      if Set.of(fitting.filter_map(rival => by_pieces(rival, pieces, :keep))).size < 2 { continue }
+      :ask(asked) = learned.name(facts) else panic("nothing was asked")
+      expect (real, facts.source, asked.reason) == (real, facts.source, :recipes_disagree)
+      expect Set.of(asked.choices).size >= 2
     }
   }
 }
