@@ -23,6 +23,7 @@
 - Retiring or deleting an example is never refused for what it leaves, even if its details change too. If the rest are too repetitive to search, every file without a chosen path is asked about. A part of the search is never trusted.
 - The translator is also asked if a recipe copies a part that the file lacks, or if all of the examples are for one other language, script or region, whose name might be fixed text. So examples for de-DE and de-AT name a de-CH file but not a French one, and examples for de alone name only de.
 - If there are several reasons to ask about a file, it gets the first of `recipes_disagree`, `missing_part`, `new_language`, `new_detail`, `unlike_examples`, `invalid_path` and `path_taken`. So `new_detail` and `unlike_examples` have no choice if the recipes' path can't be used.
+- A question's `choices` are the usable paths among the first six outcomes that are found. So `recipes_disagree` offers at least two, unless what the recipes spell can't be used, as when a name is too long.
 - A `null` for `details`, or for any field of a `PATCH`, gets 400. To take off every detail, send `{}` for them.
 - A delivery uses the details, the names and the setting for spaces as they are when it's saved. If one that its plan was made from changes meanwhile, it gets `plan_changed`, even if the paths would be the same.
 - The two-letter languages include `bh`, as `bih`. Codes that ISO 639-1 withdrew long ago, such as `iw`, `mo` and `sh`, have no three-letter code.

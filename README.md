@@ -177,13 +177,14 @@ NOTES.md lists the rules. The proofs take the store and the other libraries on t
 **Proved of recipes.** A recipe is any row of the program's pieces, and it *fits* if it reproduces every active example exactly.
 - The recipe that's learned fits.
 - If recipes name a file without a question, every recipe that fits gives it that same path. The search leaves out no piece.
+- If two recipes that fit spell different paths for a file, its reason is `recipes_disagree`, whatever else is in doubt. The exceptions are that there are no examples, or that they're too repetitive to search.
 - Recipes never name a file without a question if its folder has a detail that an active example lacks, or if the examples are all for one other language, script or region.
 - Nor do they if every active example's source name ends in a code for its language and the file's doesn't, or likewise begins with one. Finding those words, and which of them are codes, is only tested.
 - Otherwise, if some recipe fits and all that fit spell the same usable path, they give it to the file. The exceptions are that there are no examples, or that they're too repetitive to search.
 - Adding an example, restoring one or changing an active one's details passes its check only if a recipe then fits. So does a new list of names, if there's an active example.
 - That check refuses only if no recipe fits, or the examples are too repetitive to search. It never refuses to retire an example.
 
-These stop at the pieces. It's only tested that they're the ones in the table above, what each spells, how a tag is split into its language, script and region, and that ordinary examples aren't too repetitive. So are a question's `choices`, which reason it gives if several apply, and how a recipe is written out. No route can save an example or a list of names by the store's `put` without the check, but the store's other ways to edit a row aren't covered. A new setting for spaces has no such check.
+These stop at the pieces. It's only tested that they're the ones in the table above, what each spells, how a tag is split into its language, script and region, and that ordinary examples aren't too repetitive. So are a question's `choices`, which of the other reasons it gives if several apply, and how a recipe is written out. No route can save an example or a list of names by the store's `put` without the check, but the store's other ways to edit a row aren't covered. A new setting for spaces has no such check.
 
 **Proved of plans and deliveries**
 - A plan has each source once in each wanted language, with its own translation. It uses the folder's date, details and languages, and the client's present names and setting for spaces.

@@ -240,6 +240,11 @@ pub proof fn disagreement_comes_first(
         question.reason is :recipes_disagree
       }
   }
+
+  if learn(examples) returns :learned(recipes) and recipes.spell_one_text(facts) {
+    solution_spells_the_same(recipes, examples, facts, one)
+    solution_spells_the_same(recipes, examples, facts, other)
+  }
 }
 
 // A file gets the path on which all recipes agree, unless NOTES.md has a reason to ask about it.
@@ -336,6 +341,8 @@ fn Recipes.name(self, facts: Facts) -> Answer {
     }
   }
 
+  claim result is :ask(Question { reason: :recipes_disagree, .. }) or @spell_one_text(facts)
+
   outcomes = @outcomes(facts)
   choices = outcomes.filter_map(outcome => paths.read(try outcome))
   reason: Reason = if outcomes.count(outcome => outcome is not none) > 1 {
@@ -381,7 +388,8 @@ fn Recipes.is_code_missing(self, facts: Facts) -> Bool {
   @coded_edges.any(edge => not facts.has_code_at(edge))
 }
 
-// Returns some of the different texts that the recipes spell, and more than one if they differ.
+// Returns some of the different texts that the recipes spell, and at least two if they differ.
+// There may also be a none, for those that copy a part that the file lacks.
 fn Recipes.outcomes(self, facts: Facts) -> List<Text?> {
   claim lattice.is_varied(result)
   claim if result is [some(text)] { @agree_on(text, facts) }
@@ -389,10 +397,13 @@ fn Recipes.outcomes(self, facts: Facts) -> List<Text?> {
     if @agree_on(text, facts) { result == [some(text)] }
   }
 
+  claim lattice.has_two_texts(result) or @spell_one_text(facts)
+
   var outcomes = @lattice.outcomes(@pieces.map(piece => piece.spell(facts)), max_choices)
-  usual = outcomes[0] else return outcomes
+  spec solved = outcomes
+  usual = outcomes.filter_map(outcome => outcome).first() else return outcomes
   for at, piece in @unseen {
-    invariant lattice.is_varied(outcomes) and outcomes[0] == usual
+    invariant lattice.is_varied(outcomes) and solved.is_prefix_of(outcomes)
     invariant every text: Text {
       if @agree_on(text, facts) { outcomes == [some(text)] }
     }
@@ -400,6 +411,9 @@ fn Recipes.outcomes(self, facts: Facts) -> List<Text?> {
     invariant if outcomes.size == 1 {
       every done in @unseen[..at] { is_blank(done, facts) }
     }
+
+    invariant lattice.has_two_texts(outcomes)
+      or every done in @unseen[..at] { adds_no_text(done, facts) }
 
     if outcomes.size >= max_choices { break }
     outcomes.push_unique(with_unseen(usual, piece, facts))
@@ -411,6 +425,7 @@ fn Recipes.outcomes(self, facts: Facts) -> List<Text?> {
 // The piece could go anywhere, so this shows it where it's likeliest to be wanted.
 fn with_unseen(usual: Text, piece: Piece, facts: Facts) -> Text? {
   claim (result == usual) == is_blank(piece, facts)
+  claim (result is none) == (piece.text_for(facts) is none)
 
   text = try piece.spell(facts)
   if piece is :copied(:extension, _) { usual + text } else { text + usual }

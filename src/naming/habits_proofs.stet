@@ -109,6 +109,27 @@ spec fn Recipes.agree_on(self, text: Text, facts: Facts) -> Bool {
   }
 }
 
+spec fn adds_no_text(piece: Piece, facts: Facts) -> Bool {
+  piece.text_for(facts) is none or is_blank(piece, facts)
+}
+
+// Any solutions that spell a text spell the same one, and no unseen piece would make another of it.
+spec fn Recipes.spell_one_text(self, facts: Facts) -> Bool {
+  every numbers: List<Size> {
+    if @spelled_by(numbers, facts) is some(bytes) {
+      (every piece in @unseen { adds_no_text(piece, facts) }) and every others: List<Size> {
+        if @spelled_by(others, facts) is some(other) { other == bytes }
+      }
+    }
+  }
+}
+
+// It's none if the numbers aren't a solution.
+spec fn Recipes.spelled_by(self, numbers: [Size], facts: Facts) -> [u8]? {
+  if not @lattice.puzzle.is_solved_by(numbers) { return none }
+  lattice.spelled(texts_for(@pieces, facts), numbers)
+}
+
 // A recipe as a solution: its pieces' numbers, without the unseen ones.
 spec fn numbered(rival: [Piece], pieces: List<Piece>) -> [Size] {
   claim result.size <= rival.size and every number in result { number < pieces.size }
@@ -253,6 +274,31 @@ proof fn rival_agrees(
 
   // It's one of the solutions, which all spell the text.
   rival_solves(recipes.lattice.puzzle, recipes.pieces, recipes.unseen, examples, rival)
+  numbered_spells_the_same(rival, recipes.pieces, facts)
+}
+
+// The file has every part that the recipe copies, and so every part that its solution does.
+proof fn lacks_no_part(rival: [Piece], pieces: List<Piece>, facts: Facts) {
+  require recipe.spelled(rival, facts) is not none
+  claim every piece in rival { piece.text_for(facts) is not none }
+  claim lattice.spelled(texts_for(pieces, facts), numbered(rival, pieces)) is not none
+
+  if rival.size > 0 { lacks_no_part(rival[1..], pieces, facts) }
+}
+
+proof fn solution_spells_the_same(
+  recipes: Recipes,
+  examples: [Example],
+  facts: Facts,
+  rival: List<Piece>,
+) {
+  require recipes.are_all_for(examples) and recipes.spell_one_text(facts)
+  require recipe.reproduces(rival, examples) and recipe.spelled(rival, facts) is not none
+  claim recipes.spelled_by(numbered(rival, recipes.pieces), facts) == recipe.spelled(rival, facts)
+
+  rival_solves(recipes.lattice.puzzle, recipes.pieces, recipes.unseen, examples, rival)
+  lacks_no_part(rival, recipes.pieces, facts)
+  prove recipes.spelled_by(numbered(rival, recipes.pieces), facts) is not none
   numbered_spells_the_same(rival, recipes.pieces, facts)
 }
 

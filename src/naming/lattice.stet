@@ -158,16 +158,15 @@ pub spec fn is_spelled(outcome: Text?, spelling: [Text?], pieces: [Size]) -> Boo
   }
 }
 
-// Returns the different texts that the sequences spell, up to `limit` of them.
+// Returns the different texts that the sequences spell, up to `limit` of them. One may be none, so
+// the limit leaves room for two more.
 pub fn Lattice.outcomes(self, spelling: [Text?], limit: Size) -> List<Text?> {
-  require spelling.size == @puzzle.spellings.size and limit >= 2
+  require spelling.size == @puzzle.spellings.size and limit >= 3
   claim is_varied(result)
 
-  // There's just one only if every solution spells it.
-  claim if result.size == 1 {
-    every pieces: List<Size> {
-      if @puzzle.is_solved_by(pieces) { is_spelled(result[0], spelling, pieces) }
-    }
+  // None is left out, unless there are already two texts.
+  claim has_two_texts(result) or every pieces: List<Size> {
+    if @puzzle.is_solved_by(pieces) { is_among(result, spelling, pieces) }
   }
 
   // And none is made up.
@@ -197,9 +196,21 @@ pub fn Lattice.outcomes(self, spelling: [Text?], limit: Size) -> List<Text?> {
   endings[@start]
 }
 
-// There's at least one, and if there are more, the first two differ.
+pub spec fn is_among(outcomes: [Text?], spelling: [Text?], pieces: [Size]) -> Bool {
+  any outcome in outcomes { is_spelled(outcome, spelling, pieces) }
+}
+
+// There's at least one, and they all differ.
 pub spec fn is_varied(outcomes: [Text?]) -> Bool {
-  outcomes.size == 1 or (outcomes.size > 1 and outcomes[0] != outcomes[1])
+  outcomes.size > 0 and every at in 0..outcomes.size {
+    every earlier in 0..at { outcomes[earlier] != outcomes[at] }
+  }
+}
+
+pub spec fn has_two_texts(outcomes: [Text?]) -> Bool {
+  any one in outcomes {
+    any other in outcomes { one is not none and other is not none and one != other }
+  }
 }
 
 fn endings_through(
@@ -208,31 +219,27 @@ fn endings_through(
   spelling: [Text?],
   limit: Size,
 ) -> List<Text?> {
-  proved require limit >= 2 and steps.size > 0
+  proved require limit >= 3 and steps.size > 0
   proved require every step in steps {
     step.to < endings.size and step.piece < spelling.size and endings[step.to].size > 0
   }
 
   claim is_varied(result)
-  claim if result.size == 1 {
-    every step in steps {
-      all_join_to(spelling[step.piece], endings[step.to], result[0])
-    }
-  }
+  claim has_two_texts(result)
+    or every step in steps { all_join_to(spelling[step.piece], endings[step.to], result) }
 
   claim every whole in result { comes_through(steps, endings, spelling, whole) }
 
   var found = List<Text?>()
   for at, step in steps {
     invariant if found.size == 0 { at == 0 } else { is_varied(found) }
-    invariant if found.size == 1 {
-      every done in steps[..at] {
-        all_join_to(spelling[done.piece], endings[done.to], found[0])
-      }
+    invariant every done in steps[..at] {
+      all_join_to(spelling[done.piece], endings[done.to], found)
     }
 
     for count, ending in endings[step.to] {
       invariant if found.size == 0 { at == 0 and count == 0 } else { is_varied(found) }
+      invariant all_join_to(spelling[step.piece], endings[step.to][..count], found)
 
       if found.size >= limit { return found }
       found.push_unique(joined(spelling[step.piece], ending))

@@ -9,9 +9,9 @@ test "a sequence has to spell every goal" {
 test "one dissenter is found among very many sequences" {
   goal = "a".repeat(200) + "b" + "a".repeat(200)
   all = solved(Puzzle { goals: [goal], spellings: [["a"], ["aa"], ["b"], [goal[1..]]] })
-  expect all.outcomes(["a", "aa", "b", goal[1..]], 2) == [goal]
-  expect all.outcomes(["a", "aa", "b", "x"], 2).has("ax")
-  expect all.outcomes(["a", "aa", "b", none], 2).has(none)
+  expect all.outcomes(["a", "aa", "b", goal[1..]], 3) == [goal]
+  expect all.outcomes(["a", "aa", "b", "x"], 3).has("ax")
+  expect all.outcomes(["a", "aa", "b", none], 3).has(none)
 }
 
 test "a search that runs out of steps fails" {

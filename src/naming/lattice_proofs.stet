@@ -130,33 +130,34 @@ spec fn joins_to(start: Text?, ending: Text?, whole: Text?) -> Bool {
   }
 }
 
-spec fn all_join_to(start: Text?, endings: [Text?], whole: Text?) -> Bool {
-  every ending in endings { joins_to(start, ending, whole) }
+spec fn all_join_to(start: Text?, endings: [Text?], wholes: [Text?]) -> Bool {
+  every ending in endings {
+    any whole in wholes { joins_to(start, ending, whole) }
+  }
 }
 
-// If there's just one ending, every way to finish from the place spells it.
+// Unless they have two texts, every way to finish from the place spells one of the endings.
 spec fn are_endings(puzzle: Puzzle, place: [Size], spelling: [Text?], endings: [Text?]) -> Bool {
   is_varied(endings)
-    and if endings.size == 1 {
-      every pieces: List<Size> {
-        if finishes(puzzle, place, pieces) { is_spelled(endings[0], spelling, pieces) }
-      }
-    }
+    and (has_two_texts(endings) or every pieces: List<Size> {
+      if finishes(puzzle, place, pieces) { is_among(endings, spelling, pieces) }
+    })
 }
 
-// Two different endings stay different after any text, so there was one ending or no text.
+// Two different endings stay different after any text, so no ending was left out, or there's no
+// text.
 proof fn spells_through(
   puzzle: Puzzle,
   next: [Size],
   spelling: [Text?],
   pieces: List<Size>,
   endings: [Text?],
-  whole: Text?,
+  found: [Text?],
 ) {
   require pieces.size > 0 and pieces[0] < spelling.size and finishes(puzzle, next, pieces[1..])
   require are_endings(puzzle, next, spelling, endings)
-    and all_join_to(spelling[pieces[0]], endings, whole)
-  claim is_spelled(whole, spelling, pieces)
+    and all_join_to(spelling[pieces[0]], endings, found)
+  claim has_two_texts(found) or is_among(found, spelling, pieces)
 }
 
 proof fn ends_through(
@@ -173,26 +174,24 @@ proof fn ends_through(
     are_endings(puzzle, nodes[done].place, spelling, endings[done])
   }
 
-  require if found.size == 1 {
-    every step in nodes[node].steps {
-      all_join_to(spelling[step.piece], endings[step.to], found[0])
-    }
+  require has_two_texts(found) or every step in nodes[node].steps {
+    all_join_to(spelling[step.piece], endings[step.to], found)
   }
 
   claim are_endings(puzzle, nodes[node].place, spelling, found)
 
   place = nodes[node].place
   prove every pieces: List<Size> {
-    if found.size == 1 and finishes(puzzle, place, pieces) {
-      is_spelled(found[0], spelling, pieces)
+    if not has_two_texts(found) and finishes(puzzle, place, pieces) {
+      is_among(found, spelling, pieces)
     }
   } by {
     prove is_covered(puzzle, place, nodes[node].steps, pieces[0])
     if nodes[node].steps.first_where(step => step.piece == pieces[0]) is some(step) {
       rest_finishes(puzzle, place, pieces, nodes[step.to].place)
 
-      // The rest spells one of that step's endings, and they all join to the one that was found.
-      spells_through(puzzle, nodes[step.to].place, spelling, pieces, endings[step.to], found[0])
+      // The rest spells one of that step's endings, and each of those joins to one that was found.
+      spells_through(puzzle, nodes[step.to].place, spelling, pieces, endings[step.to], found)
     }
   }
 }
