@@ -1,7 +1,7 @@
 # Notes
 
 ## Open questions about the spec
-- **Should a setting for spaces be refused if no recipe fits the active examples under it,** as a list of names is? Here it gets 204, as the ticket says, and rule 1 still holds: an example's path is never respelled to fit. So after a change to `underscore`, an example that was delivered as `Price list_fr.xlsx` leaves the client with no recipe. Every file without a chosen path then gets `no_recipe`, until that example is retired or the setting is put back.
+None.
 
 ## Rules that must always hold
 1. A recipe that's learned for my client reproduces every one of their active examples exactly.
