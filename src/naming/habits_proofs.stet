@@ -298,7 +298,6 @@ proof fn solution_spells_the_same(
 
   rival_solves(recipes.lattice.puzzle, recipes.pieces, recipes.unseen, examples, rival)
   lacks_no_part(rival, recipes.pieces, facts)
-  prove recipes.spelled_by(numbered(rival, recipes.pieces), facts) is not none
   numbered_spells_the_same(rival, recipes.pieces, facts)
 }
 

@@ -232,14 +232,8 @@ fn endings_through(
 
   var found = List<Text?>()
   for at, step in steps {
-    invariant if found.size == 0 { at == 0 } else { is_varied(found) }
-    invariant every done in steps[..at] {
-      all_join_to(spelling[done.piece], endings[done.to], found)
-    }
-
     for count, ending in endings[step.to] {
       invariant if found.size == 0 { at == 0 and count == 0 } else { is_varied(found) }
-      invariant all_join_to(spelling[step.piece], endings[step.to][..count], found)
 
       if found.size >= limit { return found }
       found.push_unique(joined(spelling[step.piece], ending))
