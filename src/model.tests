@@ -96,6 +96,7 @@ type Step =
   | add_source(Name, Wording)
   | translate(Name)
   | translate_wording(Name, Target, Wording)
+  | mistype_hash(Name, Target, Wording)
   | untranslate(Name, Target)
   | choose(Name, Target, Spot)
   | set_date
@@ -390,6 +391,10 @@ fn Customer.take_step(edit self, which: Which, step: Step, count: Int) {
     }
     :translate_wording(name, target, wording) =>
       @jobs[which].translate_wording(pair, name.path, target, wording)
+    :mistype_hash(name, target, wording) => {
+      file = "{target.tag}/{name.path.replace(" ", "%20")}?sha256={wording.hash()}"
+      expect pair.translator.put("{url}/translations/{file}", "unchecked", :text).status() == 400
+    }
     :untranslate(name, target) => @jobs[which].change(
       name.path,
       target,
