@@ -114,7 +114,7 @@ A recipe is a row of any number of these pieces, and each copied one may be put 
 | A detail of the job, by its key | `{detail order}` |
 | A part of the date | `{yyyy}`, `{yy}`, `{mm}`, `{m}`, `{dd}`, `{d}`, `{month}`, `{mon}` |
 
-Every two-letter language of ISO 639-1 has its ISO 639-2 code, such as deu, and its bibliographic one where that differs, such as ger. Any other two letters, such as zz, have no three-letter code. A three-letter language is its own.
+Every two-letter language of ISO 639-1 has its ISO 639-2 code, such as deu, and its bibliographic one where that differs, such as ger. Any other two letters, such as zz, have no three-letter code. A language of three letters, such as fil, uses those.
 
 Words are split at `_`, `-`, `.` and spaces. Examples teach the most when they differ in everything: name, number of words, extension, depth, language, date and details. For a name that no recipe can spell, choose the file's path by hand.
 
@@ -222,6 +222,7 @@ These rules don't look at the plan, or at which of those two changes which part 
 
 **Only tested**
 - The pieces are those in the table, and spell what a plain model of it does, for files of up to 11 folders and 11 words (src/naming/model.tests). Varied examples settle each one.
+- A file's first and last words count as codes just as a plain model says, and a client who swaps such a code loses no other word unasked. For names of up to 2 folders and 3 words, a disagreement shows in the `choices` (src/naming/habits.tests).
 - Every shape of language tag is split and spelled rightly: two or three letters, with or without a script, and with no region or one of letters or of digits. Every pair of letters has just the three-letter codes that ISO 639 gives it (src/naming/language.tests).
 - The server's plans, refusals and downloads agree with a plain model over drawn steps, and no step for one client changes another's replies (src/model.tests).
 - No route shows another client's data, and a client's replies don't depend on the translator's examples, names or setting for spaces until a folder is delivered.

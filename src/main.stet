@@ -29,7 +29,7 @@ import ./state { database, SavedExample }
 // A client's rows can only be read for that client or their translator.
 claim never uses private_rows.read_as except [access.admit]
 
-// No account is made under a name that isn't ASCII, since it could pass for someone else's.
+// Nobody signs up under a name that isn't ASCII, since it could pass for someone else's.
 claim before members.sign_up_and_log_in(_, login, _, _) { login.name.is_ascii() }
 claim never uses account.sign_up_with_rules except [members.sign_up_and_log_in]
 
