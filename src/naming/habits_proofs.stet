@@ -298,6 +298,9 @@ proof fn solution_spells_the_same(
 
   rival_solves(recipes.lattice.puzzle, recipes.pieces, recipes.unseen, examples, rival)
   lacks_no_part(rival, recipes.pieces, facts)
+
+  // Its solution spells a text, so each unseen piece that it has is blank.
+  prove recipes.spelled_by(numbered(rival, recipes.pieces), facts) is not none
   numbered_spells_the_same(rival, recipes.pieces, facts)
 }
 
