@@ -1,8 +1,5 @@
 # Notes
 
-## Open questions about the spec
-None.
-
 ## Rules that must always hold
 1. A recipe that's learned for my client reproduces every one of their active examples exactly.
 2. If the surviving recipes give different paths for a file, I'm asked before it's delivered.
@@ -10,13 +7,12 @@ None.
 4. One client's examples, names for languages and setting for spaces never affect another's paths, and no client sees another's files.
 5. A delivery is complete: it has every source file in every language that was asked for, and it doesn't change afterward.
 6. No path leads out of the delivery folder.
-7. A translation that names its source's hash is only ever saved beside a source with exactly that hash.
-8. Whenever an example is added or restored, a recipe reproduces it and every other active example.
-9. No accepted change to a client's names or an active example's details leaves active examples that no recipe reproduces.
-10. Recipes never name a file unasked if its folder has a detail that an active example lacks.
-11. While a client's setting is `underscore` or `hyphen`, no file of theirs is planned or newly delivered at a path with a space.
-12. Recipes never name a file unasked if every active example's source name ends in a code for its source language and this file's doesn't, or likewise begins with one.
-13. A translation is never saved by an upload that has a query parameter other than `source_sha256`.
+7. A translation that names its source's hash is only ever saved beside a source with exactly that hash. One whose upload has any query parameter but `source_sha256` is never saved.
+8. An example is only added or restored, and a client's names or an active example's details are only changed, if a recipe then reproduces every active example.
+9. Recipes never name a file unasked if it's unlike the active examples in one of these ways:
+   - Its folder has a detail that one of them lacks.
+   - Each of their source names ends in a code for its source language and this file's doesn't, or likewise begins with one.
+10. While a client's setting is `underscore` or `hyphen`, no file of theirs is planned or newly delivered at a path with a space.
 
 ## Other rules
 - If an example would be active after its `PATCH`, it's checked as restoring it is, even if nothing about it changes. So is a list of names that's sent again.
