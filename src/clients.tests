@@ -1,5 +1,5 @@
 import server/scenarios { kill, start }
-import ./scenes { new_pair, order, sign_up, take_on, with_server }
+import ./scenes { new_pair, order, sign_up, suffixed, take_on, with_server }
 
 with scenarios
 
@@ -159,7 +159,7 @@ test "a client who takes no spaces can't be given an example with one" {
 test "examples that don't fit a new setting name no file, until they're retired or it's put back" {
   with_server(() => {
     pair = new_pair()
-    taught = pair.teach(["Guide_de.docx", "Price list_fr.xlsx", "Terms of use_it.pdf"])
+    taught = pair.teach(suffixed)
     folder = pair.folder_of(["How to pay.txt"])
     pair.set_spaces("underscore")
     expect pair.translator.get("{pair.url}/recipe").text_at("reason") == "no_recipe"
@@ -176,5 +176,29 @@ test "examples that don't fit a new setting name no file, until they're retired 
     pair.teach_underscores()
     expect pair.planned(folder) == ["How_to_pay_es.txt"]
     expect pair.translator.patch(taught[1], `{"active":true}`).text_at("error") == "no_recipe"
+  })
+}
+
+test "with examples that don't fit the setting, even a change that changes nothing is refused" {
+  with_server(() => {
+    pair = new_pair()
+    taught = pair.teach(suffixed)
+    pair.set_spaces("underscore")
+
+    unchanged = pair.translator.patch(taught[0], `{"active":true}`)
+    expect unchanged.status() == 409 and unchanged.text_at("error") == "no_recipe"
+    expect unchanged.text_at("message")
+      == "no recipe explains both this and the active examples, so correct it or retire others"
+
+    no_names = pair.set_names(`{}`)
+    expect no_names.status() == 409 and no_names.text_at("error") == "no_recipe"
+    expect no_names.text_at("message")
+      == "no recipe explains the active examples with these names, so correct the names or retire examples"
+
+    for example in taught {
+      expect pair.translator.patch(example, `{"active":false}`).status() == 200
+    }
+
+    expect pair.set_names(`{}`).status() == 204
   })
 }

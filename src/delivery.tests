@@ -1,7 +1,7 @@
 import json
 import tasks
 import server/scenarios { kill, power_loss, start }
-import ./scenes { Pair, four_names, in_url, new_pair, order, take_on, with_server }
+import ./scenes { Pair, four_names, in_url, new_pair, order, suffixed, take_on, with_server }
 
 with scenarios
 
@@ -347,5 +347,19 @@ test "a delivery never uses a setting for spaces that was replaced before it was
 
     path = pair.client.get("{folder}/delivery").text_at("files.0.path")
     expect path == "es/a-b.md" or (path == "es/a b.md" and replies[1].status() == 200)
+  })
+}
+
+test "a delivered file is listed once, and can be downloaded by its path in any case" {
+  with_server(() => {
+    pair = new_pair()
+    _ = pair.teach(suffixed)
+    folder = pair.menu_folder()
+    expect pair.translator.put("{folder}/translations/es/Menu.txt", "Sopa", :text).status() == 204
+    expect pair.deliver(folder).status() == 204
+    expect pair.collect(folder) == ["Menu_es.txt: Sopa"]
+
+    download = pair.client.get("{folder}/delivery/MENU_ES.TXT")
+    expect download.status() == 200 and download.body == "Sopa"
   })
 }

@@ -202,3 +202,17 @@ test "details that make an example too repetitive to check are refused" {
     expect pair.translator.get("{pair.url}/examples").json_at("examples.0") == added.body
   })
 }
+
+test "a retired example counts toward the limit until it's deleted" {
+  set_time_limit(2m)
+  with_server(() => {
+    pair = new_pair()
+    ids = List.filled_by(200, _ => pair.add_example("Guide.docx", "Guide_de.docx").text_at("id"))
+    expect pair.set_active(ids[0], false).status() == 200
+    refused = pair.add_example("Guide.docx", "Guide_de.docx")
+    expect refused.status() == 409 and refused.text_at("error") == "too_many"
+
+    expect pair.translator.delete("{pair.url}/examples/{ids[0]}").status() == 204
+    expect pair.add_example("Guide.docx", "Guide_de.docx").status() == 201
+  })
+}

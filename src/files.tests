@@ -308,3 +308,17 @@ test "an upload is saved just if its query says nothing, or only the source's ha
     }
   })
 }
+
+test "a malformed hash gets 400 whoever sends it, and a source's upload ignores its query" {
+  with_server(() => {
+    pair = new_pair()
+    folder = pair.menu_folder()
+    draft = "{folder}/translations/es/Menu.txt"
+    for caller in [pair.translator, pair.client, sign_up("eve")] {
+      expect caller.put("{draft}?source_sha256=abc", "Sopa", :text).status() == 400
+    }
+
+    expect pair.client.put("{folder}/sources/Menu.txt?sha256=abc", "Stew", :text).status() == 204
+    expect pair.client.get("{folder}/sources/Menu.txt").body == "Stew"
+  })
+}

@@ -1,5 +1,5 @@
 import server/scenarios
-import ./scenes { Pair, in_url, new_pair, order, take_on, with_server }
+import ./scenes { Pair, in_url, new_pair, order, suffixed, take_on, with_server }
 
 with scenarios
 
@@ -278,5 +278,52 @@ test "a doubt about a file's folder isn't hidden by a recipe that copies a word 
       `recipes_disagree ["Menu_ES.txt","Help/Menu_ES.txt","help/Menu_ES.txt","HELP/Menu_ES.txt"]`,
       `missing_part ["Menu_ES.txt"]`,
     ]
+  })
+}
+
+test "a client who deletes a source drops the path that was chosen for it" {
+  with_server(() => {
+    pair = new_pair()
+    _ = pair.teach(suffixed)
+    folder = pair.menu_folder()
+    pair.choose_path(folder, "es", "Menu.txt", "Carta.txt")
+    expect pair.planned(folder) == ["Carta.txt"]
+
+    expect pair.client.delete("{folder}/sources/Menu.txt").status() == 204
+    expect pair.client.put("{folder}/sources/Menu.txt", "Soup", :text).status() == 204
+    expect pair.planned(folder) == ["Menu_es.txt"]
+    expect pair.translator.get("{folder}/plan").json_at("files.0.chosen_by_hand") == "false"
+    expect pair.translator.delete("{folder}/paths/es/Menu.txt").status() == 404
+  })
+}
+
+test "paths clash by Unicode's default rules for case, and not by Turkish ones" {
+  with_server(() => {
+    pair = new_pair()
+    _ = pair.teach(suffixed)
+    expect pair.planned(pair.folder_of(["Straße.txt", "STRASSE.txt", "ışık.txt", "IŞIK.txt"])) == [
+      "IŞIK_es.txt",
+      `path_taken ["STRASSE_es.txt"]`,
+      `path_taken ["Straße_es.txt"]`,
+      "ışık_es.txt",
+    ]
+  })
+}
+
+test "a disagreement has just one choice if the other name is too long" {
+  with_server(() => {
+    pair = new_pair()
+    expect pair.add_example("Faq.md", "Faq_de.md").status() == 201
+    folder = pair.folder_of(["a".repeat(252) + ".md"], languages: `["de"]`)
+    expect pair.planned(folder) == [`recipes_disagree ["Faq_de.md"]`]
+  })
+}
+
+test "a real word is dropped unasked if it's a code for the folder's language" {
+  with_server(() => {
+    pair = new_pair()
+    pair.teach_swap((stem, code) => "{stem}_{code}")
+    expect pair.planned(pair.folder_of(["About us.docx"], from: "en-US")) == ["About_ES.docx"]
+    expect pair.planned(pair.folder_of(["About us.docx"])) == [`unlike_examples ["About_ES.docx"]`]
   })
 }

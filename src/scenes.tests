@@ -57,6 +57,9 @@ const varied: [(Str, Str, Str); 3] = [
   ("Terms of use.pdf", "it", "2026-07-14"),
 ]
 
+// Their deliveries for the recipe {stem}_{target}{.ext}.
+pub const suffixed: [Str; 3] = ["Guide_de.docx", "Price list_fr.xlsx", "Terms of use_it.pdf"]
+
 // Adds those with these deliveries and any orders, and returns their addresses.
 pub fn Pair.teach(self, deliveries: [Str; 3], orders: [Str] = [], from: Str = "en") -> List<Text> {
   List.filled_by(3, at => {
