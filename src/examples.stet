@@ -139,7 +139,7 @@ fn save(edit state: State, viewer: Viewer, id: Str, saved: SavedExample) {
   if not saved.is_active { return }
 
   match habits.learn(active(state, viewer)) {
-    :learned(_) => {}
+    :learned(_, _) => {}
     :unknown(:too_many_recipes) => fail error.conflict(
       "the examples are too repetitive to check, so add a more varied example first or retire the repetitive ones",
       code: "too_many_recipes",
@@ -256,7 +256,7 @@ data RecipeView is Json { recipe: Text? = none, reason: Reason? = none, advice: 
 fn show_recipe(caller: SignedIn<Text>, request: Request, client: Str) -> RecipeView {
   database.read(request, state => {
     match habits.learn(active(state, access.viewer_for(state, caller, client, :translator))) {
-      :learned(recipes) => RecipeView { recipe: recipe.describe(recipes.plainest) }
+      :learned(recipes, _) => RecipeView { recipe: recipe.describe(recipes.plainest) }
       :unknown(reason) => RecipeView { reason, advice: reason.advice }
     }
   })

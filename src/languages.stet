@@ -49,7 +49,7 @@ fn save(edit state: State, viewer: Viewer, names: Names) {
 
   state.names.put(viewer.client(), Private(viewer.client(), names))
   match habits.learn(examples.active(state, viewer)) {
-    :learned(_) | :unknown(:no_examples) => {}
+    :learned(_, _) | :unknown(:no_examples) => {}
     :unknown(:too_many_recipes) => fail error.conflict(
       "with these names the examples are too repetitive to check, so add a more varied example first or retire the repetitive ones",
       code: "too_many_recipes",

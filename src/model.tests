@@ -227,7 +227,7 @@ fn Customer.obstacle(self, job: Job) -> Text? {
 fn Customer.refusal(self) -> Text? {
   if @active().is_empty() { return none }
   match habits.learn(@active()) {
-    :learned(_) => none
+    :learned(_, _) => none
     :unknown(reason) => reason.name
   }
 }

@@ -1,11 +1,10 @@
 // Learns one client's habits from their examples, and names a new file or asks about it.
 part habits_proofs
 
-import ./given { DetailKey, Details }
-import ./language { Language }
+import ./doubts { Common, Doubt }
 import ./lattice { Lattice, Puzzle }
 import ./paths { FilePath }
-import ./recipe { Edge, Example, Facts, Piece }
+import ./recipe { Example, Facts, Piece }
 
 // Real examples take a few hundred steps. Only very repetitive ones come near this.
 const max_search_steps = 5_000
@@ -30,7 +29,7 @@ pub data Question { reason: Reason, choices: List<FilePath> = [] }
 
 pub type Answer = path(FilePath) | ask(Question)
 
-pub type Habits = learned(Recipes) | unknown(Reason)
+pub type Habits = learned(Recipes, Common) | unknown(Reason)
 
 // Every recipe that reproduces the examples.
 pub type Recipes {
@@ -40,28 +39,21 @@ pub type Recipes {
   // These are empty in every example, as the folders are if no source had any. So they may be
   // added to a recipe anywhere, and the lattice leaves them out.
   unseen: List<Piece>,
-  // The target language, if every example has the same one.
-  sole_language: Language?,
-  // The language, script or region that's in every example's target.
-  shared_subtags: List<Text>,
-  // The details that every example has.
-  shared_keys: List<DetailKey>,
-  // Where every example's source name has a code for its language.
-  coded_edges: List<Edge>,
   pub readonly plainest: List<Piece>,
 }
 
 data Candidate { piece: Piece, spelling: List<Text> }
 
 pub fn learn(examples: [Example]) -> Habits {
-  claim if result is :learned(recipes) { recipe.reproduces(recipes.plainest, examples) }
-  claim if result is :learned(recipes) { recipes.are_all_for(examples) }
-  claim if result is :learned(recipes) { recipes.are_only_for(examples) }
+  claim if result is :learned(recipes, _) { recipe.reproduces(recipes.plainest, examples) }
+  claim if result is :learned(recipes, _) { recipes.are_all_for(examples) }
+  claim if result is :learned(recipes, _) { recipes.are_only_for(examples) }
+  claim if result is :learned(_, common) { common.is_of(examples) }
 
   // If there are examples and a recipe explains them, only the limit on steps can stop it.
   claim (result is :unknown(:no_examples)) == examples.is_empty()
   claim if result is :unknown(:no_recipe) { not recipe.can_explain(examples) }
-  claim result is :learned(_) | :unknown(:no_examples | :no_recipe | :too_many_recipes)
+  claim result is :learned(_, _) | :unknown(:no_examples | :no_recipe | :too_many_recipes)
   claim if result is :unknown(:too_many_recipes) { lattice.solve failed _ }
 
   first = examples.first() else return :unknown(:no_examples)
@@ -85,45 +77,7 @@ pub fn learn(examples: [Example]) -> Habits {
   picked = pick_plainest(all, candidates, first.delivery)
   plainest = picked.map(at => pieces[at])
   proof solution_reproduces(all.puzzle, pieces, examples, picked, plainest)
-  target = first.facts.target_language
-  is_sole = examples.all(example => example.facts.target_language == target)
-  sole_language: Language? = if is_sole { target } else { none }
-  shared_subtags = subtags_in_all(examples)
-  shared_keys = keys_in_all(examples)
-  coded_edges = edges_coded_in_all(examples)
-  :learned(Recipes {
-    lattice: all,
-    pieces,
-    unseen,
-    sole_language,
-    shared_subtags,
-    shared_keys,
-    coded_edges,
-    plainest,
-  })
-}
-
-fn subtags_in_all(examples: [Example]) -> List<Text> {
-  require not examples.is_empty()
-  claim every subtag: Text { result.has(subtag) == all_have(subtag, examples) }
-
-  language.subtags(examples[0].facts.target_language).filter(subtag => {
-    examples.all(example => language.subtags(example.facts.target_language).has(subtag))
-  })
-}
-
-fn keys_in_all(examples: [Example]) -> List<DetailKey> {
-  require not examples.is_empty()
-  claim every key: DetailKey { result.has(key) == all_have_detail(key, examples) }
-
-  examples[0].facts.details.keys()
-    .filter(key => examples.all(example => example.facts.details.has(key)))
-}
-
-fn edges_coded_in_all(examples: [Example]) -> List<Edge> {
-  claim every edge: Edge { result.has(edge) == all_have_code(edge, examples) }
-
-  Edge.all.filter(edge => examples.all(example => example.facts.has_code_at(edge)))
+  :learned(Recipes { lattice: all, pieces, unseen, plainest }, Common.of(examples))
 }
 
 // What a recipe for this example could be made of.
@@ -197,7 +151,7 @@ fn pick_plainest(all: Lattice, candidates: [Candidate], first_delivery: Str) -> 
 pub fn Habits.name(self, facts: Facts) -> Answer {
   match self {
     :unknown(reason) => :ask(Question { reason })
-    :learned(recipes) => recipes.name(facts)
+    :learned(recipes, common) => answer_for(facts, recipes, common)
   }
 }
 
@@ -211,7 +165,7 @@ pub proof fn every_recipe_agrees(examples: [Example], facts: Facts, rival: List<
     }
   }
 
-  if learn(examples) returns :learned(recipes) {
+  if learn(examples) returns :learned(recipes, _) {
     prove every text: Text {
       if recipes.agree_on(text, facts) { recipe.spelled(rival, facts) == some(text.bytes) }
     } by {
@@ -241,7 +195,7 @@ pub proof fn disagreement_comes_first(
       }
   }
 
-  if learn(examples) returns :learned(recipes) and recipes.spell_one_text(facts) {
+  if learn(examples) returns :learned(recipes, _) and recipes.spell_one_text(facts) {
     solution_spells_the_same(recipes, examples, facts, one)
     solution_spells_the_same(recipes, examples, facts, other)
   }
@@ -251,18 +205,16 @@ pub proof fn disagreement_comes_first(
 pub spec fn is_right(answer: Answer, examples: [Example], facts: Facts) -> Bool {
   match answer {
     :path(path) => recipe.all_give(examples, facts, path)
-      and not is_unmet(facts.target_language, examples)
-      and not has_new_detail(facts.details, examples)
-      and not is_unlike(facts, examples)
+      and every doubt: Doubt { not doubt.applies_to(facts, examples) }
     :ask(question) => match question.reason {
       :no_examples => examples.size == 0
       :no_recipe => not recipe.can_explain(examples)
       :too_many_recipes => if learn(examples) returns learned {
         learned is :unknown(:too_many_recipes)
       }
-      :new_language => is_unmet(facts.target_language, examples)
-      :new_detail => has_new_detail(facts.details, examples)
-      :unlike_examples => is_unlike(facts, examples)
+      :new_language => Doubt.new_language.applies_to(facts, examples)
+      :new_detail => Doubt.new_detail.applies_to(facts, examples)
+      :unlike_examples => Doubt.unlike_examples.applies_to(facts, examples)
       :recipes_disagree | :missing_part | :invalid_path => every path: FilePath {
         not recipe.all_give(examples, facts, path)
       }
@@ -271,48 +223,13 @@ pub spec fn is_right(answer: Answer, examples: [Example], facts: Facts) -> Bool 
   }
 }
 
-// All of the examples are for one other tag, or share a language, script or region that this lacks.
-pub spec fn is_unmet(target: Language, examples: [Example]) -> Bool {
-  (every example in examples {
-    example.facts.target_language == examples[0].facts.target_language
-      and example.facts.target_language != target
-  })
-    or any subtag: Text {
-      all_have(subtag, examples) and not language.has_subtag(target, subtag)
-    }
-}
-
-spec fn all_have(subtag: Text, examples: [Example]) -> Bool {
-  every example in examples { language.has_subtag(example.facts.target_language, subtag) }
-}
-
-// Some example lacks one of these details.
-pub spec fn has_new_detail(details: Details, examples: [Example]) -> Bool {
-  any key: DetailKey { details.has(key) and not all_have_detail(key, examples) }
-}
-
-spec fn all_have_detail(key: DetailKey, examples: [Example]) -> Bool {
-  every example in examples { example.facts.details.has(key) }
-}
-
-// Every example's source name begins with a code for its language and this one doesn't, or likewise
-// ends with one.
-pub spec fn is_unlike(facts: Facts, examples: [Example]) -> Bool {
-  any edge: Edge {
-    all_have_code(edge, examples) and not facts.is_coded_at(edge)
-  }
-}
-
-spec fn all_have_code(edge: Edge, examples: [Example]) -> Bool {
-  every example in examples { example.facts.is_coded_at(edge) }
-}
-
 pub proof fn every_answer_is_right(examples: [Example], facts: Facts) {
   claim if learn(examples) returns learned and learned.name(facts) returns answer {
     is_right(answer, examples, facts)
   }
 
-  if learn(examples) returns :learned(recipes) {
+  if learn(examples) returns :learned(recipes, common) {
+    doubts.first_doubt_is_right(common, examples, facts)
     prove every text: Text {
       recipes.agree_on(text, facts) == recipe.all_spell(examples, facts, text)
     } by {
@@ -321,40 +238,33 @@ pub proof fn every_answer_is_right(examples: [Example], facts: Facts) {
   }
 }
 
-fn Recipes.name(self, facts: Facts) -> Answer {
+fn answer_for(facts: Facts, recipes: Recipes, common: Common) -> Answer {
   claim if result is :path(path) {
-    any text: Text { @agree_on(text, facts) and paths.read(text) == path }
+    any text: Text { recipes.agree_on(text, facts) and paths.read(text) == path }
   }
 
   claim match result {
-    :path(_) => not @has_not_met(facts.target_language)
-      and not @lacks_one_of(facts.details)
-      and not @expects_a_code(facts)
+    :path(_) => common.first_doubt(facts) is none
     :ask(question) => match question.reason {
-      :new_language => @has_not_met(facts.target_language)
-      :new_detail => @lacks_one_of(facts.details)
-      :unlike_examples => @expects_a_code(facts)
+      :new_language | :new_detail | :unlike_examples =>
+        common.first_doubt(facts) is some(doubt) and question.reason == reason_for(doubt)
       :recipes_disagree | :missing_part | :invalid_path => every text: Text {
-        if @agree_on(text, facts) { paths.read(text) is none }
+        if recipes.agree_on(text, facts) { paths.read(text) is none }
       }
       else => false
     }
   }
 
-  claim result is :ask(Question { reason: :recipes_disagree, .. }) or @spell_one_text(facts)
+  claim result is :ask(Question { reason: :recipes_disagree, .. }) or recipes.spell_one_text(facts)
 
-  outcomes = @outcomes(facts)
+  outcomes = recipes.outcomes(facts)
   choices = outcomes.filter_map(outcome => paths.read(try outcome))
   reason: Reason = if outcomes.count(outcome => outcome is not none) > 1 {
     :recipes_disagree
   } else if outcomes.has(none) {
     :missing_part
-  } else if @is_new_language(facts.target_language) {
-    :new_language
-  } else if @is_any_detail_new(facts.details) {
-    :new_detail
-  } else if @is_code_missing(facts) {
-    :unlike_examples
+  } else if common.first_doubt(facts) is some(doubt) {
+    reason_for(doubt)
   } else if choices is [path] {
     return :path(path)
   } else {
@@ -364,28 +274,10 @@ fn Recipes.name(self, facts: Facts) -> Answer {
   :ask(Question { reason, choices })
 }
 
-// With examples in just one language, a word for it such as "Deutsch" passes for fixed text, and
-// every recipe would agree to put it on a French file. So does a word for a script or a region.
-fn Recipes.is_new_language(self, target: Language) -> Bool {
-  claim result == @has_not_met(target)
-
-  (@sole_language is some(sole) and sole != target)
-    or not @shared_subtags.all(subtag => language.subtags(target).has(subtag))
-}
-
-// An example that lacks a detail may have its old value as fixed text, such as the last job's order
-// number, and every recipe would agree to put that on this file.
-fn Recipes.is_any_detail_new(self, details: Details) -> Bool {
-  claim result == @lacks_one_of(details)
-
-  details.any((key, _) => not @shared_keys.has(key))
-}
-
-// If every example ends in "_EN", the recipes may all drop a file's last word, whatever it is.
-fn Recipes.is_code_missing(self, facts: Facts) -> Bool {
-  claim result == @expects_a_code(facts)
-
-  @coded_edges.any(edge => not facts.has_code_at(edge))
+table reason_for(doubt: Doubt) -> Reason {
+  :new_language    => :new_language
+  :new_detail      => :new_detail
+  :unlike_examples => :unlike_examples
 }
 
 // Returns some of the different texts that the recipes spell, and at least two if they differ.

@@ -1,9 +1,11 @@
+import ./given { Details }
+import ./language { Language }
 import ./model { Drawn, Sample, Tongue, Word }
 import ./paths { Spaces }
 import ./samples { apply, example, file }
 
 fn shown(examples: [Example]) -> Text {
-  :learned(recipes) = learn(examples) else panic("nothing was learned")
+  :learned(recipes, _) = learn(examples) else panic("nothing was learned")
   recipe.describe(recipes.plainest)
 }
 
@@ -252,11 +254,12 @@ test "whatever a client's real recipe is, no file gets any other path" (
     if learn(examples).name(facts) is :path(path) { expect wanted == path }
 
     examples.push(Example { facts, delivery: wanted else continue })
-    :learned(recipes) = learn(examples) else panic("the real recipe wasn't found")
+    learned = learn(examples)
+    :learned(recipes, _) = learned else panic("the real recipe wasn't found")
     for past in examples {
       expect apply(recipes.plainest, past.facts) == past.delivery
       is_in_all = past.facts.details.all((key, _) => examples.all(it => it.facts.details.has(key)))
-      expect recipes.name(past.facts)
+      expect learned.name(past.facts)
         == if is_in_all {
           :path(past.delivery)
         } else {

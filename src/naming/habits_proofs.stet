@@ -76,24 +76,7 @@ spec fn Recipes.are_all_for(self, examples: [Example]) -> Bool {
 
 // Nothing is kept that the examples don't bear out. The plainest has room for one more piece.
 spec fn Recipes.are_only_for(self, examples: [Example]) -> Bool {
-  (every piece in @unseen { is_always_blank(piece, examples) })
-    and (every target: Language { @has_not_met(target) == is_unmet(target, examples) })
-    and (every key: DetailKey { @shared_keys.has(key) == all_have_detail(key, examples) })
-    and (every edge: Edge { @coded_edges.has(edge) == all_have_code(edge, examples) })
-    and @plainest.size < 1 << 48
-}
-
-spec fn Recipes.has_not_met(self, target: Language) -> Bool {
-  (@sole_language is some(sole) and sole != target)
-    or any subtag in @shared_subtags { not language.has_subtag(target, subtag) }
-}
-
-spec fn Recipes.lacks_one_of(self, details: Details) -> Bool {
-  any key: DetailKey { details.has(key) and not @shared_keys.has(key) }
-}
-
-spec fn Recipes.expects_a_code(self, facts: Facts) -> Bool {
-  any edge: Edge { @coded_edges.has(edge) and not facts.is_coded_at(edge) }
+  (every piece in @unseen { is_always_blank(piece, examples) }) and @plainest.size < 1 << 48
 }
 
 spec fn texts_for(pieces: [Piece], facts: Facts) -> [Text?] {
