@@ -1,5 +1,5 @@
 // Why the recipes that reproduce some examples are just the solutions of their puzzle.
-part of habits
+part of search
 
 spec fn is_spelling(spelling: [Text], piece: Piece, examples: [Example]) -> Bool {
   spelling.size == examples.size
@@ -70,12 +70,12 @@ spec fn has_every_piece(pieces: [Piece], unseen: [Piece], examples: [Example]) -
   }
 }
 
-spec fn Recipes.are_all_for(self, examples: [Example]) -> Bool {
+pub spec fn Recipes.are_all_for(self, examples: [Example]) -> Bool {
   is_puzzle_for(@lattice.puzzle, @pieces, examples) and has_every_piece(@pieces, @unseen, examples)
 }
 
 // Nothing is kept that the examples don't bear out. The plainest has room for one more piece.
-spec fn Recipes.are_only_for(self, examples: [Example]) -> Bool {
+pub spec fn Recipes.are_only_for(self, examples: [Example]) -> Bool {
   (every piece in @unseen { is_always_blank(piece, examples) }) and @plainest.size < 1 << 48
 }
 
@@ -84,7 +84,7 @@ spec fn texts_for(pieces: [Piece], facts: Facts) -> [Text?] {
 }
 
 // Every solution spells the text, and no unseen piece would add to it.
-spec fn Recipes.agree_on(self, text: Text, facts: Facts) -> Bool {
+pub spec fn Recipes.agree_on(self, text: Text, facts: Facts) -> Bool {
   (every piece in @unseen { is_blank(piece, facts) }) and every numbers: List<Size> {
     if @lattice.puzzle.is_solved_by(numbers) {
       lattice.spelled(texts_for(@pieces, facts), numbers) == some(text.bytes)
@@ -97,7 +97,7 @@ spec fn adds_no_text(piece: Piece, facts: Facts) -> Bool {
 }
 
 // Any solutions that spell a text spell the same one, and no unseen piece would make another of it.
-spec fn Recipes.spell_one_text(self, facts: Facts) -> Bool {
+pub spec fn Recipes.spell_one_text(self, facts: Facts) -> Bool {
   every numbers: List<Size> {
     if @spelled_by(numbers, facts) is some(bytes) {
       (every piece in @unseen { adds_no_text(piece, facts) }) and every others: List<Size> {
@@ -244,7 +244,7 @@ proof fn none_reproduces(
   }
 }
 
-proof fn rival_agrees(
+pub proof fn rival_agrees(
   recipes: Recipes,
   examples: [Example],
   rival: List<Piece>,
@@ -269,7 +269,7 @@ proof fn lacks_no_part(rival: [Piece], pieces: List<Piece>, facts: Facts) {
   if rival.size > 0 { lacks_no_part(rival[1..], pieces, facts) }
 }
 
-proof fn solution_spells_the_same(
+pub proof fn solution_spells_the_same(
   recipes: Recipes,
   examples: [Example],
   facts: Facts,
@@ -320,7 +320,7 @@ proof fn unseen_adds_nothing(
   prove longer[1..] == plainest
 }
 
-proof fn solutions_are_the_recipes(
+pub proof fn solutions_are_the_recipes(
   recipes: Recipes,
   examples: [Example],
   facts: Facts,
