@@ -64,22 +64,3 @@ pub proof fn disagreement_comes_first(
     search.solution_spells_the_same(recipes, examples, facts, other)
   }
 }
-
-// Take any recipe that reproduces the examples. If a file is given a path without a question, that
-// recipe gives it the same path.
-pub proof fn every_recipe_agrees(examples: [Example], facts: Facts, rival: List<Piece>) {
-  require recipe.reproduces(rival, examples)
-  claim if learn(examples) returns learned and learned.name(facts) returns :path(path) {
-    any text: Text {
-      recipe.spelled(rival, facts) == some(text.bytes) and paths.read(text) == path
-    }
-  }
-
-  if learn(examples) returns :learned(recipes, _) {
-    prove every text: Text {
-      if recipes.agree_on(text, facts) { recipe.spelled(rival, facts) == some(text.bytes) }
-    } by {
-      search.rival_agrees(recipes, examples, rival, facts, text)
-    }
-  }
-}

@@ -244,7 +244,7 @@ proof fn none_reproduces(
   }
 }
 
-pub proof fn rival_agrees(
+proof fn rival_agrees(
   recipes: Recipes,
   examples: [Example],
   rival: List<Piece>,
