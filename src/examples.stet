@@ -10,12 +10,12 @@ import ./clients
 import ./files
 import ./folders
 import ./languages
-import ./naming/given { DetailKey, Details, Names }
+import ./naming/given { DetailKey, Details }
 import ./naming/habits { Reason }
 import ./naming/language { Language }
-import ./naming/paths { Spaces }
 import ./naming/recipe { Example, Facts }
 import ./state { database, PastFile, PastPair, SavedExample, State }
+import ./styles { Style }
 
 const max_examples = 200
 
@@ -31,11 +31,7 @@ pub fn add_routes(edit router: http.Router<Text>) {
 pub fn active(state: State, viewer: Viewer) -> List<Example> {
   claim are_active(result, state, viewer)
 
-  only_active(
-    load(state, viewer),
-    languages.load(state, viewer),
-    clients.load(state, viewer).spaces,
-  )
+  only_active(load(state, viewer), styles.load(state, viewer))
 }
 
 // The list has each of this client's active examples, and no retired one or other client's. They
@@ -59,6 +55,7 @@ pub proof fn equal_are_active(
   claim are_active(others, state, viewer)
 }
 
+// This is the spec for `example_of` and `Style.facts_for`, so it calls neither.
 spec fn active_at(state: State, viewer: Viewer, id: Str) -> Example? {
   saved = try viewer.sees(state.examples.row((viewer.client(), id)))
   if not saved.is_active { return none }
@@ -77,23 +74,13 @@ spec fn active_at(state: State, viewer: Viewer, id: Str) -> Example? {
   Example { facts, delivery: saved.example.delivery }
 }
 
-fn only_active(saved: [SavedExample], names: Names, spaces: Spaces) -> List<Example> {
-  saved.filter(row => row.is_active).map(row => example_of(row, names, spaces))
+fn only_active(saved: [SavedExample], style: Style) -> List<Example> {
+  saved.filter(row => row.is_active).map(row => example_of(row, style))
 }
 
-fn example_of(saved: SavedExample, names: Names, spaces: Spaces) -> Example {
+fn example_of(saved: SavedExample, style: Style) -> Example {
   PastFile { source, source_language, target_language, date } = saved.example.facts
-  facts = Facts {
-    source,
-    source_language,
-    target_language,
-    date,
-    details: saved.details,
-    source_name: names.get(source_language),
-    target_name: names.get(target_language),
-    spaces,
-  }
-
+  facts = style.facts_for(source, source_language, target_language, date, saved.details)
   Example { facts, delivery: saved.example.delivery }
 }
 

@@ -15,14 +15,14 @@ import ./clients
 import ./examples
 import ./files
 import ./folders
-import ./languages
-import ./naming/given { Details, Names }
+import ./naming/given { Details }
 import ./naming/habits { Answer, Reason }
 import ./naming/language { Language }
 import ./naming/layout { Wanted }
-import ./naming/paths { FilePath, Spaces }
+import ./naming/paths { FilePath }
 import ./naming/recipe { Example, Facts }
 import ./state { database, Folder, Source, State }
+import ./styles { Style }
 import ./taken { Deliveries }
 
 const max_plans_at_once = 2
@@ -58,11 +58,10 @@ pub fn load_job(state: State, viewer: Viewer, id: Str) -> Job {
   claim if succeeds { result.is_for(state, viewer, id) }
 
   folder = folders.find_undelivered(state, viewer, id)
-  names = languages.load(state, viewer)
-  spaces = clients.load(state, viewer).spaces
+  style = styles.load(state, viewer)
   Job {
     examples: examples.active(state, viewer),
-    entries: load_entries(state.sources, viewer, id, folder, names, spaces),
+    entries: load_entries(state.sources, viewer, id, folder, style),
   }
 }
 
@@ -72,17 +71,16 @@ fn load_entries(
   viewer: Viewer,
   id: Str,
   folder: Folder,
-  names: Names,
-  spaces: Spaces,
+  style: Style,
 ) -> List<Entry> {
-  claim are_all_from(result, sources, viewer, id, folder, names, spaces)
+  claim are_all_from(result, sources, viewer, id, folder, style)
   claim miss_nothing(result, sources, viewer, id, folder)
   claim are_distinct(result)
 
   var entries = List<Entry>()
   keys = sources.keys_in(:under((viewer.client(), id)))
   for at, key in keys {
-    invariant are_all_from(entries, sources, viewer, id, folder, names, spaces)
+    invariant are_all_from(entries, sources, viewer, id, folder, style)
     invariant every done in keys[..at] { has_every_language(entries, done.2, folder) }
     invariant are_distinct(entries)
     invariant every entry in entries {
@@ -91,7 +89,7 @@ fn load_entries(
 
     source = viewer.open(sources.get(key) else panic("its key was just listed"))
     prove key.0 == viewer.client() and key.1 == id
-    entries.append(entries_of(key.2, source, folder, names, spaces))
+    entries.append(entries_of(key.2, source, folder, style))
   }
 
   prove every path: Text {
@@ -103,32 +101,17 @@ fn load_entries(
   entries
 }
 
-fn entries_of(
-  path: FilePath,
-  source: Source,
-  folder: Folder,
-  names: Names,
-  spaces: Spaces,
-) -> List<Entry> {
+fn entries_of(path: FilePath, source: Source, folder: Folder, style: Style) -> List<Entry> {
   claim every entry in result {
-    entry.wanted.facts.source == path and entry.is_from(source, folder, names, spaces)
+    entry.wanted.facts.source == path and entry.is_from(source, folder, style)
   }
 
   claim has_every_language(result, path, folder)
   claim are_distinct(result)
 
   folder.target_languages.map(target_language => {
-    facts = Facts {
-      source: path,
-      source_language: folder.source_language,
-      target_language,
-      date: folder.date,
-      details: folder.details,
-      source_name: names.get(folder.source_language),
-      target_name: names.get(target_language),
-      spaces,
-    }
-
+    facts =
+      style.facts_for(path, folder.source_language, target_language, folder.date, folder.details)
     wanted = Wanted { facts, chosen_path: source.chosen_paths.get(target_language) }
     Entry { wanted, translation: source.translations.get(target_language) }
   })

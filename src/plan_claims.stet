@@ -1,21 +1,13 @@
 // What it means for a job to be a folder's, and for a plan to be right for its job.
 part of plan
 
-// The job has the client's active examples, and the folder's files and the client's names and
-// setting for spaces as they are now.
+// The job has the client's active examples, and the folder's files and the client's style as they
+// are now.
 pub spec fn Job.is_for(self, state: State, viewer: Viewer, id: Str) -> Bool {
   examples.are_active(@examples, state, viewer)
     and folders.stored(state, viewer, id) is some(folder)
-    and clients.spaces_of(state, viewer) is some(spaces)
-    and are_all_from(
-      @entries,
-      state.sources,
-      viewer,
-      id,
-      folder,
-      languages.stored(state, viewer),
-      spaces,
-    )
+    and styles.stored(state, viewer) is some(style)
+    and are_all_from(@entries, state.sources, viewer, id, folder, style)
     and miss_nothing(@entries, state.sources, viewer, id, folder)
     and are_distinct(@entries)
 }
@@ -39,30 +31,23 @@ pub spec fn are_all_from(
   viewer: Viewer,
   id: Str,
   folder: Folder,
-  names: Names,
-  spaces: Spaces,
+  style: Style,
 ) -> Bool {
   every entry in entries {
     viewer.sees(sources.row((viewer.client(), id, entry.wanted.facts.source))) is some(source)
-      and entry.is_from(source, folder, names, spaces)
+      and entry.is_from(source, folder, style)
   }
 }
 
-pub spec fn Entry.is_from(
-  self,
-  source: Source,
-  folder: Folder,
-  names: Names,
-  spaces: Spaces,
-) -> Bool {
+pub spec fn Entry.is_from(self, source: Source, folder: Folder, style: Style) -> Bool {
   facts = @wanted.facts
   facts.date == folder.date
     and facts.details == folder.details
     and facts.source_language == folder.source_language
     and folder.target_languages.has(facts.target_language)
-    and facts.source_name == names.get(facts.source_language)
-    and facts.target_name == names.get(facts.target_language)
-    and facts.spaces == spaces
+    and facts.source_name == style.names.get(facts.source_language)
+    and facts.target_name == style.names.get(facts.target_language)
+    and facts.spaces == style.spaces
     and @wanted.chosen_path == source.chosen_paths.get(facts.target_language)
     and @translation == source.translations.get(facts.target_language)
 }
