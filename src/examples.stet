@@ -125,16 +125,20 @@ fn save(edit state: State, viewer: Viewer, id: Str, saved: SavedExample) {
   state.examples.put((viewer.client(), id), Private(viewer.client(), saved))
   if not saved.is_active { return }
 
-  match habits.learn(active(state, viewer)) {
-    :learned(_, _) => {}
-    :unknown(:too_many_recipes) => fail error.conflict(
-      "the examples are too repetitive to check, so add a more varied example first or retire the repetitive ones",
-      code: "too_many_recipes",
-    )
-    :unknown(_) => fail error.conflict(
-      "no recipe explains both this and the active examples, so correct it or retire others",
-      code: "no_recipe",
-    )
+  check_recipe(
+    active(state, viewer),
+    if_none: "no recipe explains both this and the active examples, so correct it or retire others",
+    if_too_many: "the examples are too repetitive to check, so add a more varied example first or retire the repetitive ones",
+  )
+}
+
+// Refuses a change that leaves these examples active, unless the search finds a recipe for them or
+// there are none. The caller words the two refusals, since it knows what was changed.
+pub fn check_recipe(examples: [Example], if_none: error.Sentence, if_too_many: error.Sentence) {
+  match habits.learn(examples) {
+    :learned(_, _) | :unknown(:no_examples) => {}
+    :unknown(:too_many_recipes) => fail error.conflict(if_too_many, code: "too_many_recipes")
+    :unknown(_) => fail error.conflict(if_none, code: "no_recipe")
   }
 }
 

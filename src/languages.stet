@@ -48,17 +48,11 @@ fn save(edit state: State, viewer: Viewer, names: Names) {
   claim state.names.differs_only_at((old state).names, viewer.client())
 
   state.names.put(viewer.client(), Private(viewer.client(), names))
-  match habits.learn(examples.active(state, viewer)) {
-    :learned(_, _) | :unknown(:no_examples) => {}
-    :unknown(:too_many_recipes) => fail error.conflict(
-      "with these names the examples are too repetitive to check, so add a more varied example first or retire the repetitive ones",
-      code: "too_many_recipes",
-    )
-    :unknown(_) => fail error.conflict(
-      "no recipe explains the active examples with these names, so correct the names or retire examples",
-      code: "no_recipe",
-    )
-  }
+  examples.check_recipe(
+    examples.active(state, viewer),
+    if_none: "no recipe explains the active examples with these names, so correct the names or retire examples",
+    if_too_many: "with these names the examples are too repetitive to check, so add a more varied example first or retire the repetitive ones",
+  )
 }
 
 data NewNames is Json { names: Map<Language, Text> }
