@@ -130,6 +130,7 @@ fn save(edit state: State, viewer: Viewer, id: Str, saved: SavedExample) {
     if_none: "no recipe explains both this and the active examples, so correct it or retire others",
     if_too_many: "the examples are too repetitive to check, so add a more varied example first or retire the repetitive ones",
   )
+  prove active_at(state, viewer, id) is some(example) and active(state, viewer).has(example)
 }
 
 // Refuses a change that leaves these examples active, unless the search finds a recipe for them or

@@ -14,8 +14,18 @@ fn plan_for(state: State, viewer: Viewer, folder: Str) -> Outcome {
   :planned(plan.make(state, viewer, folder) catch refusal { return :refused(refusal) })
 }
 
-// Adding, changing or deleting another client's example makes no difference to what this client's
-// recipes are learned from, or to any of their plans. That includes a refusal to make one.
+// Whether the two states give this client the same examples to learn from, and the same plan for
+// the folder. That includes a refusal to make one.
+fn is_unaffected(viewer: Viewer, folder: Str, was: State, state: State) -> ProofOnly<Bool> {
+  saved = (examples.load(was, viewer), examples.load(state, viewer))
+  active = (examples.active(was, viewer), examples.active(state, viewer))
+  plans = (plan_for(was, viewer, folder), plan_for(state, viewer, folder))
+  proof_only(
+    identical(saved.0, saved.1) and identical(active.0, active.1) and identical(plans.0, plans.1)
+  )
+}
+
+// Adding, changing or deleting another client's example makes no difference to this client.
 pub fn others_examples_change_nothing(
   edit state: State,
   viewer: Viewer,
@@ -35,12 +45,7 @@ pub fn others_examples_change_nothing(
   prove every own in keys { old_keys.has(own) }
   prove every own in old_keys { keys.has(own) }
   proof same_members_sorted(keys, old_keys, (a, b) => a < b)
-  saved = (examples.load(was, viewer), examples.load(state, viewer))
-  prove identical(saved.0, saved.1)
-
-  active = (examples.active(was, viewer), examples.active(state, viewer))
-  plans = (plan_for(was, viewer, folder), plan_for(state, viewer, folder))
-  proof_only(identical(active.0, active.1) and identical(plans.0, plans.1))
+  is_unaffected(viewer, folder, was, state)
 }
 
 // Nor does setting or removing another client's names for languages.
@@ -56,13 +61,7 @@ pub fn others_names_change_nothing(
   if other == viewer.client() { return proof_only(true) }
   was = copy state
   if row is some(stored) { state.names.put(other, stored) } else { state.names.remove(other) }
-
-  saved = (examples.load(was, viewer), examples.load(state, viewer))
-  prove identical(saved.0, saved.1)
-
-  active = (examples.active(was, viewer), examples.active(state, viewer))
-  plans = (plan_for(was, viewer, folder), plan_for(state, viewer, folder))
-  proof_only(identical(active.0, active.1) and identical(plans.0, plans.1))
+  is_unaffected(viewer, folder, was, state)
 }
 
 // Nor does adding or dropping another client, or changing their setting for spaces.
@@ -78,11 +77,5 @@ pub fn others_spaces_change_nothing(
   if other == viewer.client() { return proof_only(true) }
   was = copy state
   if row is some(stored) { state.clients.put(other, stored) } else { state.clients.remove(other) }
-
-  saved = (examples.load(was, viewer), examples.load(state, viewer))
-  prove identical(saved.0, saved.1)
-
-  active = (examples.active(was, viewer), examples.active(state, viewer))
-  plans = (plan_for(was, viewer, folder), plan_for(state, viewer, folder))
-  proof_only(identical(active.0, active.1) and identical(plans.0, plans.1))
+  is_unaffected(viewer, folder, was, state)
 }
