@@ -6,7 +6,7 @@ import server/saved_state
 import server/scenarios { anonymous, as_user, kill, start }
 import server/verbs { Verbs }
 import ./main
-import ./scenes { sign_up, with_server }
+import ./scenes { is_refused, sign_up, with_server }
 
 with scenarios
 
@@ -15,16 +15,12 @@ fn send(route: Str, name: Str, password: Str = "a long password") -> scenarios.R
     .post(route, "name={name.percent_encode()}&password={password.percent_encode()}", :form)
 }
 
-fn is_bad_name(reply: scenarios.Reply) -> Bool {
-  reply.status() == 400 and reply.text_at("error") == "bad_name"
-}
-
 test "nobody can join under a name that passes for another's by a letter outside ASCII" {
   with_server(() => {
     _ = sign_up("tara")
     for name in ["t\u{430}ra", "\u{ff54}ara", "Zoë"] {
       refused = send("/join", name)
-      expect is_bad_name(refused) and refused.text_at("message").contains("ASCII")
+      expect is_refused(refused, 400, "bad_name") and refused.text_at("message").contains("ASCII")
       expect send("/login", name).status() == 401
     }
   })
@@ -37,7 +33,8 @@ test "a name with any character outside ASCII is refused, in a form or in JSON" 
       if Int(char) < 128 { continue }
       for name in ["{char}tara", "ta{char}ra", "tara{char}"] {
         body = json.object().put("name", name).put("password", "a long password").finish()
-        expect is_bad_name(send("/join", name)) and is_bad_name(anonymous().post("/join", body))
+        expect is_refused(send("/join", name), 400, "bad_name")
+          and is_refused(anonymous().post("/join", body), 400, "bad_name")
       }
     }
   })
@@ -88,7 +85,7 @@ test "an older account whose name isn't ASCII still logs in, and can be taken on
     expect send("/join", "Zoë").status() == 200
     kill()
     start(["ANY_NAME=no"])
-    expect is_bad_name(send("/join", "Zoë"))
+    expect is_refused(send("/join", "Zoë"), 400, "bad_name")
 
     zoe = as_user("zoe").with_login(send("/login", "Zoë"))
     expect sign_up("tara").post("/clients", `{"name":"Zoë","account":"Zoë"}`).status() == 201

@@ -1,5 +1,5 @@
 import server/scenarios { kill, start }
-import ./scenes { new_pair, order, sign_up, suffixed, take_on, with_server }
+import ./scenes { is_refused, new_pair, order, sign_up, suffixed, take_on, with_server }
 
 with scenarios
 
@@ -76,8 +76,11 @@ test "recipes are learned with their own client's setting" {
     bolt = take_on(acme.translator, "bolt")
     expect bolt.spaces() == "keep"
     expect bolt.add_example("Guide.docx", "Guide_de.docx").status() == 201
-    refused = bolt.add_example("Price list.xlsx", "Price_list_fr.xlsx", "fr", "2025-11-20")
-    expect refused.status() == 409 and refused.text_at("error") == "no_recipe"
+    expect is_refused(
+      bolt.add_example("Price list.xlsx", "Price_list_fr.xlsx", "fr", "2025-11-20"),
+      409,
+      "no_recipe",
+    )
   })
 }
 
@@ -151,7 +154,7 @@ test "a client who takes no spaces can't be given an example with one" {
     pair = new_pair()
     pair.set_spaces(each("underscore", "hyphen"))
     for (source, delivery) in [("Guide.docx", "Final files/Guide.docx"), ("a b.md", "a b.md")] {
-      expect pair.add_example(source, delivery).text_at("error") == "no_recipe"
+      expect is_refused(pair.add_example(source, delivery), 409, "no_recipe")
     }
   })
 }
@@ -175,7 +178,7 @@ test "examples that don't fit a new setting name no file, until they're retired 
 
     pair.teach_underscores()
     expect pair.planned(folder) == ["How_to_pay_es.txt"]
-    expect pair.translator.patch(taught[1], `{"active":true}`).text_at("error") == "no_recipe"
+    expect is_refused(pair.translator.patch(taught[1], `{"active":true}`), 409, "no_recipe")
   })
 }
 
@@ -186,12 +189,12 @@ test "with examples that don't fit the setting, even a change that changes nothi
     pair.set_spaces("underscore")
 
     unchanged = pair.translator.patch(taught[0], `{"active":true}`)
-    expect unchanged.status() == 409 and unchanged.text_at("error") == "no_recipe"
+    expect is_refused(unchanged, 409, "no_recipe")
     expect unchanged.text_at("message")
       == "no recipe explains both this and the active examples, so correct it or retire others"
 
     no_names = pair.set_names(`{}`)
-    expect no_names.status() == 409 and no_names.text_at("error") == "no_recipe"
+    expect is_refused(no_names, 409, "no_recipe")
     expect no_names.text_at("message")
       == "no recipe explains the active examples with these names, so correct the names or retire examples"
 

@@ -1,7 +1,9 @@
 import json
 import tasks
 import server/scenarios { kill, power_loss, start }
-import ./scenes { Pair, four_names, in_url, new_pair, order, suffixed, take_on, with_server }
+import ./scenes {
+  Pair, four_names, in_url, is_refused, new_pair, order, suffixed, take_on, with_server,
+}
 
 with scenarios
 
@@ -84,14 +86,14 @@ test "nothing is delivered while a question is open or a translation is missing"
     pair = new_pair()
     _ = pair.add_example("Guide.docx", "Guide_de.docx")
     folder = pair.new_folder()
-    expect pair.deliver(folder).text_at("error") == "no_sources"
+    expect is_refused(pair.deliver(folder), 409, "no_sources")
 
     pair.translate(folder, "Terms.docx")
-    expect pair.deliver(folder).text_at("error") == "open_questions"
+    expect is_refused(pair.deliver(folder), 409, "open_questions")
 
     _ = pair.add_example("Terms.docx", "Terms_fr.docx", "fr")
     _ = pair.translator.delete("{folder}/translations/fr/Terms.docx")
-    expect pair.deliver(folder).text_at("error") == "untranslated"
+    expect is_refused(pair.deliver(folder), 409, "untranslated")
     expect pair.client.get("{folder}/delivery/Terms_de.docx").status() == 404
   })
 }
@@ -110,7 +112,7 @@ test "a delivery doesn't change afterward" {
       pair.translator.put("{folder}/paths/de/a.md", `{"path":"b.md"}`),
       pair.translator.patch(folder, `{"date":"2027-04-02"}`),
     ] {
-      expect refused.text_at("error") == "delivered"
+      expect is_refused(refused, 409, "delivered")
     }
 
     id = pair.translator.get("{pair.url}/examples").text_at("examples.0.id")
@@ -130,7 +132,7 @@ test "a path is taken until the folder that has it is deleted, but only for that
     for taken in ["News/May_de.md", "news/MAY_DE.md", "News", "News/May_de.md/a"] {
       acme.choose_path(second, "de", "a.md", taken)
       expect acme.translator.get("{second}/plan").text_at("files.0.question.reason") == "path_taken"
-      expect acme.deliver(second).text_at("error") == "open_questions"
+      expect is_refused(acme.deliver(second), 409, "open_questions")
     }
 
     bolt = take_on(acme.translator, "bolt")
@@ -211,8 +213,7 @@ test "a delivery keeps the details and names that it was saved with" {
     expect pair.deliver(folder).status() == 204
     before = pair.client.get("{folder}/delivery").body
 
-    refused = pair.set_details(folder, order("PO6004"))
-    expect refused.status() == 409 and refused.text_at("error") == "delivered"
+    expect is_refused(pair.set_details(folder, order("PO6004")), 409, "delivered")
     expect pair.set_names(renamed).status() == 204
 
     power_loss()
@@ -235,7 +236,7 @@ test "a delivery never uses a detail or a name that was replaced before it was s
     }))
 
     if replies[0].status() != 204 {
-      expect replies[0].text_at("error") == "plan_changed"
+      expect is_refused(replies[0], 409, "plan_changed")
       expect pair.deliver(folder).status() == 204
     }
 
@@ -341,7 +342,7 @@ test "a delivery never uses a setting for spaces that was replaced before it was
     }))
 
     if replies[0].status() != 204 {
-      expect replies[0].text_at("error") == "plan_changed"
+      expect is_refused(replies[0], 409, "plan_changed")
       expect pair.deliver(folder).status() == 204
     }
 

@@ -1,7 +1,9 @@
 import tasks
 import unicode
 import server/scenarios
-import ./scenes { Pair, bad_details, longest_details, new_pair, order, take_on, with_server }
+import ./scenes {
+  Pair, bad_details, is_refused, longest_details, new_pair, order, take_on, with_server,
+}
 
 with scenarios
 
@@ -24,7 +26,7 @@ test "an example that contradicts another is refused until that one is retired" 
   with_server(() => {
     pair = new_pair()
     first = "{pair.url}/examples/{pair.add_example("Faq.md", "Faq_de.md").text_at("id")}"
-    expect pair.add_example("News.md", "de/News.md").text_at("error") == "no_recipe"
+    expect is_refused(pair.add_example("News.md", "de/News.md"), 409, "no_recipe")
     expect pair.translator.get("{pair.url}/examples").int_at("examples.size") == 1
 
     expect pair.translator.patch(first, `{"active":false}`).status() == 200
@@ -77,16 +79,12 @@ test "a long Korean name from a Mac can be an example" {
 const repetitive_source = "a_a_a_a_a_a_a_a.a"
 const repetitive_path = "a_".repeat(100) + "a"
 
-fn is_too_many_recipes(reply: scenarios.Reply) -> Bool {
-  reply.status() == 409 and reply.text_at("error") == "too_many_recipes"
-}
-
 test "an example that's too repetitive to check is refused, and so is one that contradicts it" {
   with_server(() => {
     pair = new_pair()
     for delivery in [repetitive_path, "a_".repeat(100) + "b"] {
       reply = pair.add_example(repetitive_source, delivery)
-      expect is_too_many_recipes(reply)
+      expect is_refused(reply, 409, "too_many_recipes")
       expect reply.contains("add a more varied example first or retire the repetitive ones")
     }
 
@@ -110,7 +108,7 @@ test "a repetitive example can always be retired, but only restored beside a var
     expect pair.set_active(varied, false).status() == 200
     expect pair.translator.get("{pair.url}/recipe").text_at("reason") == "too_many_recipes"
     expect pair.set_active(repetitive, false).status() == 200
-    expect is_too_many_recipes(pair.set_active(repetitive, true))
+    expect is_refused(pair.set_active(repetitive, true), 409, "too_many_recipes")
     expect pair.translator.get("{pair.url}/examples").json_at("examples.1.active") == "false"
 
     expect pair.set_active(varied, true).status() == 200
@@ -175,15 +173,13 @@ test "details that no recipe could explain are refused, unless the example is re
 
     before = pair.translator.get("{pair.url}/examples").body
     for details in [order("PO9"), `{}`, `{"job":"PO4411"}`] {
-      refused = pair.set_details(guide, details)
-      expect refused.status() == 409 and refused.text_at("error") == "no_recipe"
+      expect is_refused(pair.set_details(guide, details), 409, "no_recipe")
       expect pair.translator.get("{pair.url}/examples").body == before
     }
 
     expect pair.translator.patch(guide, `{"active":false,"details":{"order":"PO9"}}`).status()
       == 200
-    refused = pair.translator.patch(guide, `{"active":true}`)
-    expect refused.status() == 409 and refused.text_at("error") == "no_recipe"
+    expect is_refused(pair.translator.patch(guide, `{"active":true}`), 409, "no_recipe")
     expect pair.set_details(guide, order("PO10")).status() == 200
     expect pair.translator.patch(guide, `{"active":true,"details":{"order":"PO4411"}}`).status()
       == 200
@@ -198,7 +194,7 @@ test "details that make an example too repetitive to check are refused" {
     expect added.status() == 201
     example = "{pair.url}/examples/{added.text_at("id")}"
     details = `{"a":"x","b":"x","c":"x","d":"x","e":"x","f":"x","g":"x","h":"x"}`
-    expect is_too_many_recipes(pair.set_details(example, details))
+    expect is_refused(pair.set_details(example, details), 409, "too_many_recipes")
     expect pair.translator.get("{pair.url}/examples").json_at("examples.0") == added.body
   })
 }
@@ -209,8 +205,7 @@ test "a retired example counts toward the limit until it's deleted" {
     pair = new_pair()
     ids = List.filled_by(200, _ => pair.add_example("Guide.docx", "Guide_de.docx").text_at("id"))
     expect pair.set_active(ids[0], false).status() == 200
-    refused = pair.add_example("Guide.docx", "Guide_de.docx")
-    expect refused.status() == 409 and refused.text_at("error") == "too_many"
+    expect is_refused(pair.add_example("Guide.docx", "Guide_de.docx"), 409, "too_many")
 
     expect pair.translator.delete("{pair.url}/examples/{ids[0]}").status() == 204
     expect pair.add_example("Guide.docx", "Guide_de.docx").status() == 201

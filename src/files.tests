@@ -4,7 +4,7 @@ import unicode
 import server/scenarios {
   TestClient, becomes_true, count_files_containing, power_loss, start, wait,
 }
-import ./scenes { Pair, new_pair, sign_up, take_on, with_server }
+import ./scenes { Pair, is_refused, new_pair, sign_up, take_on, with_server }
 
 with scenarios
 
@@ -76,8 +76,8 @@ test "a source can't change while it has a translation" {
     pair.translate(folder, "a.md")
     source = "{folder}/sources/a.md"
     for language in ["de", "fr"] {
-      expect pair.client.put(source, "new", :text).text_at("error") == "translated"
-      expect pair.client.delete(source).text_at("error") == "translated"
+      expect is_refused(pair.client.put(source, "new", :text), 409, "translated")
+      expect is_refused(pair.client.delete(source), 409, "translated")
       expect pair.translator.delete("{folder}/translations/{language}/a.md").status() == 204
     }
 
@@ -111,22 +111,26 @@ fn translate_terms(caller: TestClient, folder: Str, hash: Str, text: Str) -> sce
   caller.put("{folder}/translations/de/Terms.txt?source_sha256={hash}", text, :text)
 }
 
-fn is_source_changed(reply: scenarios.Reply) -> Bool {
-  reply.status() == 409 and reply.text_at("error") == "source_changed"
-}
-
 test "a translation of a source's old text is refused, and an earlier one stays" {
   with_server(() => {
     pair = new_pair()
     folder = pair.new_folder()
     pair.put_terms(folder, old_terms)
     pair.put_terms(folder, new_terms)
-    expect is_source_changed(translate_terms(pair.translator, folder, old_hash, "30 Tage"))
+    expect is_refused(
+      translate_terms(pair.translator, folder, old_hash, "30 Tage"),
+      409,
+      "source_changed",
+    )
     expect pair.translator.get("{folder}/plan").json_at("files.0.translated") == "false"
     expect translate_terms(pair.translator, folder, new_hash, "14 Tage").status() == 204
 
     draft = "{folder}/translations/de/Terms.txt"
-    expect is_source_changed(translate_terms(pair.translator, folder, old_hash, "30 Tage"))
+    expect is_refused(
+      translate_terms(pair.translator, folder, old_hash, "30 Tage"),
+      409,
+      "source_changed",
+    )
     expect pair.translator.get(draft).body == "14 Tage"
     expect translate_terms(pair.client, folder, old_hash, "30 Tage").status() == 403
     expect pair.translator.put(draft, "unchecked", :text).status() == 204
@@ -156,7 +160,7 @@ test "a translation is refused if its source is replaced during the upload" {
       },
     )
 
-    expect is_source_changed(reply)
+    expect is_refused(reply, 409, "source_changed")
     expect pair.translator.get("{folder}/translations/de/Terms.txt").status() == 404
   })
 }
@@ -187,7 +191,7 @@ test "whatever the client does during an upload, it's judged by the source as it
     } else if source.body == old_terms {
       expect reply.status() == 204 and saved.body == "30 Tage"
     } else {
-      expect is_source_changed(reply) and saved.status() == 404
+      expect is_refused(reply, 409, "source_changed") and saved.status() == 404
     }
   })
 }
@@ -215,7 +219,11 @@ test "a refused translation isn't kept on the disk" {
     folder = pair.new_folder()
     pair.put_terms(folder, new_terms)
     expect translate_terms(pair.translator, folder, new_hash, "14 Tage").status() == 204
-    expect is_source_changed(translate_terms(pair.translator, folder, old_hash, "30 Tage"))
+    expect is_refused(
+      translate_terms(pair.translator, folder, old_hash, "30 Tage"),
+      409,
+      "source_changed",
+    )
     expect becomes_true(1m, () => count_files_containing("30 Tage") == 0)
     expect count_files_containing("14 Tage") == 1
   })
@@ -300,7 +308,7 @@ test "an upload is saved just if its query says nothing, or only the source's ha
       reply = pair.translator.put("{draft}?{text}", "draft {at}", :text)
       match params {
         [] | [(:exact | :escaped, :current)] => expect reply.status() == 204
-        [(:exact | :escaped, :stale)] => expect is_source_changed(reply)
+        [(:exact | :escaped, :stale)] => expect is_refused(reply, 409, "source_changed")
         else => expect is_refused_for_query(reply)
       }
 

@@ -1,6 +1,6 @@
 import tasks
 import server/scenarios
-import ./scenes { Pair, four_names, new_pair, sign_up, take_on, with_server }
+import ./scenes { Pair, four_names, is_refused, new_pair, sign_up, take_on, with_server }
 
 with scenarios
 
@@ -74,10 +74,6 @@ const by_name: [Str; 3] = [
   "Italian/Terms of use.pdf",
 ]
 
-fn is_refused(reply: scenarios.Reply, code: Str) -> Bool {
-  reply.status() == 409 and reply.text_at("error") == code
-}
-
 test "a file is named by its own client's name for its exact tag" {
   with_server(() => {
     acme = new_pair()
@@ -92,6 +88,7 @@ test "a file is named by its own client's name for its exact tag" {
     expect bolt.add_example("Guide.docx", by_name[0]).status() == 201
     expect is_refused(
       bolt.add_example("Price list.xlsx", by_name[1], "fr", "2025-11-20"),
+      409,
       "no_recipe",
     )
   })
@@ -121,13 +118,13 @@ test "a new list applies to the folders and the examples that are already there"
     expect pair.planned(folder) == List.filled(2, Text(`path_taken ["Spanish/Menu.txt"]`))
 
     renamed = four_names.replace("German", "Deutsch")
-    expect is_refused(pair.set_names(renamed), "no_recipe")
-    expect is_refused(pair.set_names(`{}`), "no_recipe")
+    expect is_refused(pair.set_names(renamed), 409, "no_recipe")
+    expect is_refused(pair.set_names(`{}`), 409, "no_recipe")
     expect pair.names() == five_names
 
     expect pair.translator.patch(guide, `{"active":false}`).status() == 200
     expect pair.set_names(renamed).status() == 204
-    expect is_refused(pair.translator.patch(guide, `{"active":true}`), "no_recipe")
+    expect is_refused(pair.translator.patch(guide, `{"active":true}`), 409, "no_recipe")
   })
 }
 
@@ -135,7 +132,7 @@ test "names that make the examples too repetitive to check are refused" {
   with_server(() => {
     pair = new_pair()
     expect pair.add_example("Guide.docx", List.filled(4, "x".repeat(250)).join("/")).status() == 201
-    expect is_refused(pair.set_names(`{"de":"x","en":"x"}`), "too_many_recipes")
+    expect is_refused(pair.set_names(`{"de":"x","en":"x"}`), 409, "too_many_recipes")
     expect pair.names() == `{}`
   })
 }

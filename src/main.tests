@@ -3,7 +3,7 @@ import json
 import server/access_test { Customer }
 import server/request_search
 import server/scenarios { kill, start }
-import ./scenes { four_names, log_in, new_pair, sign_up, take_on, with_server }
+import ./scenes { four_names, is_refused, log_in, new_pair, sign_up, take_on, with_server }
 
 with scenarios
 
@@ -73,7 +73,7 @@ test "a translator can drop a client who has no folders" {
     pair.teach_suffixes()
     expect pair.set_names(four_names).status() == 204
     folder = pair.new_folder()
-    expect pair.translator.delete(pair.url).text_at("error") == "has_folders"
+    expect is_refused(pair.translator.delete(pair.url), 409, "has_folders")
     expect pair.translator.delete(folder).status() == 204
     expect pair.client.delete(pair.url).status() == 403
     expect pair.translator.delete(pair.url).status() == 204

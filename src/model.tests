@@ -12,7 +12,7 @@ import ./naming/model
 import ./naming/paths { FilePath, Spaces }
 import ./naming/recipe { Example, Facts }
 import ./naming/samples
-import ./scenes { Pair, new_pair, take_on, with_server }
+import ./scenes { Pair, is_refused, new_pair, take_on, with_server }
 
 with scenarios
 
@@ -235,7 +235,7 @@ fn Customer.refusal(self) -> Text? {
 // Takes on a change that's checked, unless it should have been refused.
 fn Customer.settle(edit self, take changed: Customer, reply: scenarios.Reply, status: Int) {
   if changed.refusal() is some(code) {
-    expect reply.status() == 409 and reply.text_at("error") == code
+    expect is_refused(reply, 409, code)
   } else {
     expect reply.status() == status
     self = changed
@@ -277,7 +277,7 @@ fn Customer.deliver(edit self, which: Which) {
   job = copy @jobs[which]
   reply = @pair.deliver(job.url)
   if job.given.is_empty() and @obstacle(job) is some(code) {
-    expect reply.text_at("error") == code
+    expect is_refused(reply, 409, code)
     return
   }
 
@@ -336,10 +336,10 @@ fn Job.translate_wording(
   reply = pair.translator.put("{@url}/translations/{file}", contents, :text)
   at = @wishes.find_where(wish => wish.source == source and wish.language == target.tag)
   match at {
-    _ if not @given.is_empty() => expect reply.text_at("error") == "delivered"
+    _ if not @given.is_empty() => expect is_refused(reply, 409, "delivered")
     none => expect reply.status() == 404
     some(found) if @wishes[found].wording != wording =>
-      expect reply.status() == 409 and reply.text_at("error") == "source_changed"
+      expect is_refused(reply, 409, "source_changed")
     some(found) => {
       expect reply.status() == 204
       @wishes[found].contents = contents

@@ -1,5 +1,5 @@
 import server/scenarios
-import ./scenes { Pair, in_url, new_pair, order, suffixed, take_on, with_server }
+import ./scenes { Pair, in_url, is_refused, new_pair, order, suffixed, take_on, with_server }
 
 with scenarios
 
@@ -148,7 +148,7 @@ test "a new detail holds a delivery until a path is chosen by hand, and hides a 
     expect pair.planned(folder) == [`new_detail ["Menu.txt"]`, `new_detail ["Menu.txt"]`]
     pair.choose_path(folder, "es", "Menu.txt", "Menu.txt")
     expect pair.planned(folder) == ["Menu.txt", `new_detail ["Menu.txt"]`]
-    expect pair.deliver(folder).text_at("error") == "open_questions"
+    expect is_refused(pair.deliver(folder), 409, "open_questions")
 
     pair.choose_path(folder, "nl", "Menu.txt", "Kaart.txt")
     expect pair.deliver(folder).status() == 204
@@ -257,8 +257,7 @@ test "a file that's unlike the examples holds a delivery until its path is chose
     folder = pair.folder_of(["Plain notes.docx"])
     source = in_url("Plain notes.docx")
     expect pair.translator.put("{folder}/translations/es/{source}", "Notas", :text).status() == 204
-    refused = pair.deliver(folder)
-    expect refused.status() == 409 and refused.text_at("error") == "open_questions"
+    expect is_refused(pair.deliver(folder), 409, "open_questions")
     expect pair.translator.get("{folder}/plan")
       .text_at("files.0.question.advice")
       .contains("Check the recipes' path, and choose one by hand")

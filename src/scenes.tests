@@ -13,6 +13,10 @@ fn enter(route: Str, name: Str) -> TestClient {
   as_user(name).with_login(anonymous().post(route, "name={name}&password={name}+password", :form))
 }
 
+pub fn is_refused(reply: scenarios.Reply, status: Int, code: Str) -> Bool {
+  reply.status() == status and reply.text_at("error") == code
+}
+
 // A translator, one of their clients, and the address of what they share.
 pub data Pair { translator: TestClient, client: TestClient, url: Text }
 
