@@ -30,7 +30,7 @@ fn Pair.collect(self, folder: Str) -> List<Text> {
 test "the client gets every file in every language, at the paths that they like" {
   with_server(() => {
     pair = taught_pair()
-    folder = pair.translated_folder(["Web/100%25%20wool.md", "Faq.txt"])
+    folder = pair.translated_folder(["Web/100% wool.md", "Faq.txt"])
     expect pair.client.get("{folder}/delivery").status() == 404
     expect pair.client.get("{folder}/delivery/Faq_de.txt").status() == 404
     expect pair.client.put("{folder}/delivery", "").status() == 403
@@ -41,8 +41,8 @@ test "the client gets every file in every language, at the paths that they like"
     expect pair.collect(folder) == [
       "Faq_de.txt: Faq.txt in de",
       "Faq_fr.txt: Faq.txt in fr",
-      "Web/100% wool_de.md: Web/100%25%20wool.md in de",
-      "Web/100% wool_fr.md: Web/100%25%20wool.md in fr",
+      "Web/100% wool_de.md: Web/100% wool.md in de",
+      "Web/100% wool_fr.md: Web/100% wool.md in fr",
     ]
     expect pair.client.get("{pair.new_folder()}/delivery/Faq_de.txt").status() == 404
   })
@@ -330,7 +330,7 @@ test "a delivery never uses a setting for spaces that was replaced before it was
     pair = new_pair()
     folder = pair.spanish_folder(["a b.md"])
     if is_chosen {
-      pair.choose_path(folder, "es", "a%20b.md", "es/a b.md")
+      pair.choose_path(folder, "es", "a b.md", "es/a b.md")
     } else {
       pair.teach_without_spaces()
     }

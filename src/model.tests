@@ -12,7 +12,7 @@ import ./naming/model
 import ./naming/paths { FilePath, Spaces }
 import ./naming/recipe { Example, Facts }
 import ./naming/samples
-import ./scenes { Pair, is_refused, new_pair, take_on, with_server }
+import ./scenes { Pair, in_url, is_refused, new_pair, take_on, with_server }
 
 with scenarios
 
@@ -292,7 +292,7 @@ fn Customer.deliver(edit self, which: Which) {
 fn Job.add_source(edit self, pair: Pair, source: FilePath, wording: Wording) {
   is_fixed = not @given.is_empty()
     or @wishes.any(wish => wish.source == source and wish.contents is not none)
-  reply = pair.client.put("{@url}/sources/{source.replace(" ", "%20")}", wording.name, :text)
+  reply = pair.client.put("{@url}/sources/{in_url(source)}", wording.name, :text)
   expect reply.status() == if is_fixed { 409 } else { 204 }
   if is_fixed { return }
   for edit wish in @wishes {
@@ -312,7 +312,7 @@ fn Job.change(
   send: fn(Str) -> scenarios.Reply,
   make_edit: fn(edit Wish) -> Bool,
 ) {
-  status = send("{target.tag}/{source.replace(" ", "%20")}").status()
+  status = send("{target.tag}/{in_url(source)}").status()
   if not @given.is_empty() {
     expect status == 409
     return
@@ -332,7 +332,7 @@ fn Job.translate_wording(
   wording: Wording,
 ) {
   contents = "{@url} {source} {target.tag} {wording.name}"
-  file = "{target.tag}/{source.replace(" ", "%20")}?source_sha256={wording.hash()}"
+  file = "{target.tag}/{in_url(source)}?source_sha256={wording.hash()}"
   reply = pair.translator.put("{@url}/translations/{file}", contents, :text)
   at = @wishes.find_where(wish => wish.source == source and wish.language == target.tag)
   match at {
@@ -392,7 +392,7 @@ fn Customer.take_step(edit self, which: Which, step: Step, count: Int) {
     :translate_wording(name, target, wording) =>
       @jobs[which].translate_wording(pair, name.path, target, wording)
     :mistype_hash(name, target, wording) => {
-      file = "{target.tag}/{name.path.replace(" ", "%20")}?sha256={wording.hash()}"
+      file = "{target.tag}/{in_url(name.path)}?sha256={wording.hash()}"
       expect pair.translator.put("{url}/translations/{file}", "unchecked", :text).status() == 400
     }
     :untranslate(name, target) => @jobs[which].change(

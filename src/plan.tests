@@ -255,8 +255,9 @@ test "a file that's unlike the examples holds a delivery until its path is chose
     pair = new_pair()
     pair.teach_swap((stem, code) => "{stem}_{code}")
     folder = pair.folder_of(["Plain notes.docx"])
-    source = in_url("Plain notes.docx")
-    expect pair.translator.put("{folder}/translations/es/{source}", "Notas", :text).status() == 204
+    source = "Plain notes.docx"
+    expect pair.translator.put("{folder}/translations/es/{in_url(source)}", "Notas", :text).status()
+      == 204
     expect is_refused(pair.deliver(folder), 409, "open_questions")
     expect pair.translator.get("{folder}/plan")
       .text_at("files.0.question.advice")

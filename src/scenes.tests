@@ -150,6 +150,7 @@ pub fn Pair.folder_of(
   folder
 }
 
+// Every step here takes a plain path, and escapes it with this.
 pub fn in_url(path: Str) -> Text { path.split('/').map(name => name.percent_encode()).join("/") }
 
 pub fn Pair.menu_folder(self, details: Str = `{}`, languages: Str = `["es"]`) -> Text {
@@ -197,17 +198,19 @@ pub fn bad_details() -> List<Text> {
 
 // Uploads a source, and its translations, whose contents are such as "a.md in de".
 pub fn Pair.translate(self, folder: Str, path: Str) {
-  expect @client.put("{folder}/sources/{path}", "{path} in en", :text).status() == 204
+  expect @client.put("{folder}/sources/{in_url(path)}", "{path} in en", :text).status() == 204
   for language in ["de", "fr"] {
-    expect @translator.put("{folder}/translations/{language}/{path}", "{path} in {language}", :text)
-        .status()
-      == 204
+    expect @translator.put(
+      "{folder}/translations/{language}/{in_url(path)}",
+      "{path} in {language}",
+      :text,
+    ).status() == 204
   }
 }
 
 pub fn Pair.choose_path(self, folder: Str, language: Str, source: Str, path: Str) {
   body = json.object().put("path", path).finish()
-  expect @translator.put("{folder}/paths/{language}/{source}", body).status() == 204
+  expect @translator.put("{folder}/paths/{language}/{in_url(source)}", body).status() == 204
 }
 
 pub fn Pair.deliver(self, folder: Str) -> scenarios.Reply {
