@@ -88,10 +88,10 @@ test "each plain space gets a mark, in a path or a choice" {
   with_server(() => {
     pair = new_pair()
     pair.teach_underscores()
-    expect pair.planned(pair.folder_of(["How to pay.txt", "Sign-up form.txt", "Wine  list.txt"]))
+    expect pair.planned(pair.new_folder(["How to pay.txt", "Sign-up form.txt", "Wine  list.txt"]))
       == ["How_to_pay_es.txt", "Sign-up_form_es.txt", "Wine__list_es.txt"]
 
-    folder = pair.folder_of(["Help files/Our story.txt", "Tea\u{a0}menu.txt"])
+    folder = pair.new_folder(["Help files/Our story.txt", "Tea\u{a0}menu.txt"])
     plan = pair.translator.get("{folder}/plan")
     expect plan.text_at("files.0.question.reason") == "recipes_disagree"
     choices = plan.json_at("files.0.question.choices")
@@ -111,7 +111,7 @@ test "so does a space in a detail or in a language's name" {
       ["PO 4411", "B 77", "X9"],
     )
 
-    folder = pair.folder_of(["Old_wine list.txt"], order("PO 6003"), `["pt-BR"]`)
+    folder = pair.new_folder(["Old_wine list.txt"], ["pt-BR"], order("PO 6003"))
     expect pair.planned(folder) == ["PO-6003/Brazilian-Portuguese/Old_wine-list.txt"]
     expect pair.client.get("{pair.url}/folders").json_at("folders.0.details") == order("PO 6003")
 
@@ -125,7 +125,7 @@ test "a new setting applies at once to a folder that's already there" {
   with_server(() => {
     pair = new_pair()
     pair.teach_without_spaces()
-    folder = pair.folder_of(["How to pay.txt"])
+    folder = pair.new_folder(["How to pay.txt"])
     expect pair.planned(folder) == ["es/How to pay.txt"]
     for (spaces, path) in [
       ("underscore", "es/How_to_pay.txt"),
@@ -142,7 +142,7 @@ test "two paths that differ only by a space and its mark clash" {
   with_server(() => {
     pair = new_pair()
     pair.teach_without_spaces()
-    folder = pair.folder_of(["a b.txt", "a-b.txt", "a_b.txt"])
+    folder = pair.new_folder(["a b.txt", "a-b.txt", "a_b.txt"])
     pair.set_spaces("underscore")
     held = `path_taken ["es/a_b.txt"]`
     expect pair.planned(folder) == [held, "es/a-b.txt", held]
@@ -163,7 +163,7 @@ test "examples that don't fit a new setting name no file, until they're retired 
   with_server(() => {
     pair = new_pair()
     taught = pair.teach(suffixed)
-    folder = pair.folder_of(["How to pay.txt"])
+    folder = pair.new_folder(["How to pay.txt"])
     pair.set_spaces("underscore")
     expect pair.translator.get("{pair.url}/recipe").text_at("reason") == "no_recipe"
     expect pair.planned(folder) == ["no_recipe []"]

@@ -2,7 +2,7 @@ import json
 import tasks
 import server/scenarios { kill, power_loss, start }
 import ./scenes {
-  Pair, four_names, in_url, is_refused, new_pair, order, suffixed, take_on, with_server,
+  Pair, de_and_fr, four_names, is_refused, new_pair, order, suffixed, take_on, with_server,
 }
 
 with scenarios
@@ -11,12 +11,6 @@ fn taught_pair() -> Pair {
   pair = new_pair()
   pair.teach_suffixes()
   pair
-}
-
-fn Pair.translated_folder(self, sources: [Str]) -> Text {
-  folder = @new_folder()
-  for source in sources { @translate(folder, source) }
-  folder
 }
 
 // What the client gets by following the delivery's list, as "path: contents".
@@ -30,7 +24,7 @@ fn Pair.collect(self, folder: Str) -> List<Text> {
 test "the client gets every file in every language, at the paths that they like" {
   with_server(() => {
     pair = taught_pair()
-    folder = pair.translated_folder(["Web/100% wool.md", "Faq.txt"])
+    folder = pair.new_folder(["Web/100% wool.md", "Faq.txt"], de_and_fr, is_translated: true)
     expect pair.client.get("{folder}/delivery").status() == 404
     expect pair.client.get("{folder}/delivery/Faq_de.txt").status() == 404
     expect pair.client.put("{folder}/delivery", "").status() == 403
@@ -44,14 +38,15 @@ test "the client gets every file in every language, at the paths that they like"
       "Web/100% wool_de.md: Web/100% wool.md in de",
       "Web/100% wool_fr.md: Web/100% wool.md in fr",
     ]
-    expect pair.client.get("{pair.new_folder()}/delivery/Faq_de.txt").status() == 404
+    expect pair.client.get("{pair.new_folder(languages: de_and_fr)}/delivery/Faq_de.txt").status()
+      == 404
   })
 }
 
 test "a path that no address can have isn't accepted" {
   with_server(() => {
     pair = taught_pair()
-    folder = pair.translated_folder(["a.md"])
+    folder = pair.new_folder(["a.md"], de_and_fr, is_translated: true)
     expect pair.translator.put("{folder}/paths/de/a.md", `{"path":"..;old/a.md"}`).status() == 400
   })
 }
@@ -64,10 +59,11 @@ test "whatever path is accepted, the client can collect the file at it" {
   first = each(marks)
   with_server(() => {
     pair = taught_pair()
-    folder = pair.translated_folder(["a.md"])
+    folder = pair.new_folder(["a.md"], de_and_fr, is_translated: true)
     var wanted: List<Text> = ["a_de.md: a.md in de", "a_fr.md: a.md in fr"]
     for at, rest in marks.flat_map(second => marks.map(third => second + third)) {
-      pair.translate(folder, "{at}.md")
+      pair.upload_source(folder, "{at}.md", "source")
+      pair.translate(folder, "{at}.md", de_and_fr)
       chosen = "{at}/{first}{rest}x/a"
       body = json.object().put("path", chosen).finish()
       status = pair.translator.put("{folder}/paths/de/{at}.md", body).status()
@@ -85,10 +81,11 @@ test "nothing is delivered while a question is open or a translation is missing"
   with_server(() => {
     pair = new_pair()
     _ = pair.add_example("Guide.docx", "Guide_de.docx")
-    folder = pair.new_folder()
+    folder = pair.new_folder(languages: de_and_fr)
     expect is_refused(pair.deliver(folder), 409, "no_sources")
 
-    pair.translate(folder, "Terms.docx")
+    pair.upload_source(folder, "Terms.docx", "source")
+    pair.translate(folder, "Terms.docx", de_and_fr)
     expect is_refused(pair.deliver(folder), 409, "open_questions")
 
     _ = pair.add_example("Terms.docx", "Terms_fr.docx", "fr")
@@ -101,7 +98,7 @@ test "nothing is delivered while a question is open or a translation is missing"
 test "a delivery doesn't change afterward" {
   with_server(() => {
     pair = taught_pair()
-    folder = pair.translated_folder(["a.md"])
+    folder = pair.new_folder(["a.md"], de_and_fr, is_translated: true)
     _ = pair.deliver(folder)
     before = pair.client.get("{folder}/delivery").body
 
@@ -125,10 +122,10 @@ test "a delivery doesn't change afterward" {
 test "a path is taken until the folder that has it is deleted, but only for that client" {
   with_server(() => {
     acme = taught_pair()
-    first = acme.translated_folder(["News/May.md"])
+    first = acme.new_folder(["News/May.md"], de_and_fr, is_translated: true)
     _ = acme.deliver(first)
 
-    second = acme.translated_folder(["a.md"])
+    second = acme.new_folder(["a.md"], de_and_fr, is_translated: true)
     for taken in ["News/May_de.md", "news/MAY_DE.md", "News", "News/May_de.md/a"] {
       acme.choose_path(second, "de", "a.md", taken)
       expect acme.translator.get("{second}/plan").text_at("files.0.question.reason") == "path_taken"
@@ -137,7 +134,8 @@ test "a path is taken until the folder that has it is deleted, but only for that
 
     bolt = take_on(acme.translator, "bolt")
     bolt.teach_suffixes()
-    expect bolt.deliver(bolt.translated_folder(["News/May.md"])).status() == 204
+    expect bolt.deliver(bolt.new_folder(["News/May.md"], de_and_fr, is_translated: true)).status()
+      == 204
 
     expect acme.translator.delete(first).status() == 204
     expect acme.client.get("{first}/delivery/News/May_de.md").status() == 404
@@ -148,7 +146,10 @@ test "a path is taken until the folder that has it is deleted, but only for that
 test "of two clashing folders that are delivered at once, one is held" {
   with_server(() => {
     pair = taught_pair()
-    both = [pair.translated_folder(["a.md"]), pair.translated_folder(["b.md"])]
+    both = [
+      pair.new_folder(["a.md"], de_and_fr, is_translated: true),
+      pair.new_folder(["b.md"], de_and_fr, is_translated: true),
+    ]
     pair.choose_path(both[1], "de", "b.md", each("A_de.md", "a_de.md/b.md"))
     statuses = simulate(only: [], () => tasks.map_index(2, i => pair.deliver(both[i]).status()))
     expect statuses.sorted() == [204, 409]
@@ -158,7 +159,7 @@ test "of two clashing folders that are delivered at once, one is held" {
 test "a source that comes during a delivery either stops it or is refused" {
   with_server(() => {
     pair = taught_pair()
-    folder = pair.translated_folder(["a.md"])
+    folder = pair.new_folder(["a.md"], de_and_fr, is_translated: true)
     statuses = simulate(only: [], () => tasks.map_index(2, i => {
       if i == 0 { return pair.deliver(folder).status() }
       pair.client.put("{folder}/sources/b.md", "late", :text).status()
@@ -171,7 +172,7 @@ test "a source that comes during a delivery either stops it or is refused" {
 test "whatever fails, a folder is delivered whole or not at all" {
   with_server(() => {
     pair = taught_pair()
-    folder = pair.translated_folder(["a.md"])
+    folder = pair.new_folder(["a.md"], de_and_fr, is_translated: true)
     replies = simulate(() => tasks.map_index(2, _ => pair.deliver(folder)))
 
     if not replies.any(reply => reply.end is :status(204)) {
@@ -196,18 +197,12 @@ fn pair_with_orders_and_names() -> Pair {
   pair
 }
 
-fn Pair.translated_menu(self, number: Str) -> Text {
-  folder = @menu_folder(order(number))
-  expect @translator.put("{folder}/translations/es/Menu.txt", "Sopa", :text).status() == 204
-  folder
-}
-
 const renamed = four_names.replace("Spanish", "Español")
 
 test "a delivery keeps the details and names that it was saved with" {
   with_server(() => {
     pair = pair_with_orders_and_names()
-    folder = pair.translated_menu("..")
+    folder = pair.new_folder(["Menu.txt"], details: order(".."), is_translated: true)
     expect pair.planned(folder) == ["invalid_path []"]
     expect pair.set_details(folder, order("PO6003")).status() == 200
     expect pair.deliver(folder).status() == 204
@@ -219,8 +214,9 @@ test "a delivery keeps the details and names that it was saved with" {
     power_loss()
     start([])
     expect pair.client.get("{folder}/delivery").body == before
-    expect pair.collect(folder) == ["PO6003/SPANISH/Menu.txt: Sopa"]
-    expect pair.planned(pair.menu_folder(order("PO6004"))) == ["PO6004/ESPAÑOL/Menu.txt"]
+    expect pair.collect(folder) == ["PO6003/SPANISH/Menu.txt: Menu.txt in es"]
+    expect pair.planned(pair.new_folder(["Menu.txt"], details: order("PO6004")))
+      == ["PO6004/ESPAÑOL/Menu.txt"]
   })
 }
 
@@ -228,7 +224,7 @@ test "a delivery never uses a detail or a name that was replaced before it was s
   is_name = each(false, true)
   with_server(() => {
     pair = pair_with_orders_and_names()
-    folder = pair.translated_menu("PO6003")
+    folder = pair.new_folder(["Menu.txt"], details: order("PO6003"), is_translated: true)
     replies = simulate(only: [], () => tasks.map_index(2, i => {
       if i == 0 { return pair.deliver(folder) }
       _ = if is_name { pair.set_names(renamed) } else { pair.set_details(folder, order("PO6004")) }
@@ -247,22 +243,12 @@ test "a delivery never uses a detail or a name that was replaced before it was s
   })
 }
 
-// Returns a folder for es whose translations are such as "a.md in es".
-fn Pair.spanish_folder(self, sources: [Str]) -> Text {
-  folder = @folder_of(sources)
-  for source in sources {
-    url = "{folder}/translations/es/{in_url(source)}"
-    expect @translator.put(url, "{source} in es", :text).status() == 204
-  }
-
-  folder
-}
-
 test "a delivery has marks for spaces, and the sources keep their own paths" {
   with_server(() => {
     pair = new_pair()
     pair.teach_underscores()
-    folder = pair.spanish_folder(["How to pay.txt", "Sign-up form.txt", "Wine  list.txt"])
+    folder =
+      pair.new_folder(["How to pay.txt", "Sign-up form.txt", "Wine  list.txt"], is_translated: true)
     expect pair.deliver(folder).status() == 204
     expect pair.collect(folder) == [
       "How_to_pay_es.txt: How to pay.txt in es",
@@ -272,21 +258,21 @@ test "a delivery has marks for spaces, and the sources keep their own paths" {
 
     expect pair.client.get("{folder}/delivery").text_at("files.0.source") == "How to pay.txt"
     expect pair.client.get("{folder}/sources").text_at("sources.0.path") == "How to pay.txt"
-    expect pair.client.get("{folder}/sources/How%20to%20pay.txt").body == "Soup"
+    expect pair.client.get("{folder}/sources/How%20to%20pay.txt").body == "How to pay.txt in en"
     expect pair.client.get("{folder}/sources/How_to_pay.txt").status() == 404
     expect pair.translator.get("{folder}/translations/es/How%20to%20pay.txt").status() == 200
 
     kill()
     start([])
     expect pair.spaces() == "underscore"
-    expect pair.planned(pair.folder_of(["Opening hours.txt"])) == ["Opening_hours_es.txt"]
+    expect pair.planned(pair.new_folder(["Opening hours.txt"])) == ["Opening_hours_es.txt"]
   })
 }
 
 test "a chosen path gets the present mark, and is remembered as it was typed" {
   with_server(() => {
     pair = new_pair()
-    folder = pair.spanish_folder(["Menu.txt"])
+    folder = pair.new_folder(["Menu.txt"], is_translated: true)
     pair.choose_path(folder, "es", "Menu.txt", "Final files/Menu es.txt")
     pair.set_spaces("underscore")
     expect pair.planned(folder) == ["Final_files/Menu_es.txt"]
@@ -309,14 +295,14 @@ test "an earlier delivery keeps its paths, and holds just the files that would n
   with_server(() => {
     pair = new_pair()
     pair.teach_without_spaces()
-    first = pair.spanish_folder(["a b.md", "c_d.md"])
+    first = pair.new_folder(["a b.md", "c_d.md"], is_translated: true)
     expect pair.deliver(first).status() == 204
 
     pair.set_spaces("underscore")
     expect pair.deliver(first).status() == 204
     expect pair.collect(first) == ["es/a b.md: a b.md in es", "es/c_d.md: c_d.md in es"]
 
-    second = pair.spanish_folder(["a b.md", "c d.md", "e.md"])
+    second = pair.new_folder(["a b.md", "c d.md", "e.md"], is_translated: true)
     pair.choose_path(second, "es", "e.md", "ES/c d.md/e f")
     expect pair.planned(second)
       == ["es/a_b.md", `path_taken ["es/c_d.md"]`, `path_taken ["ES/c_d.md/e_f"]`]
@@ -328,7 +314,7 @@ test "a delivery never uses a setting for spaces that was replaced before it was
   is_chosen = each(false, true)
   with_server(() => {
     pair = new_pair()
-    folder = pair.spanish_folder(["a b.md"])
+    folder = pair.new_folder(["a b.md"], is_translated: true)
     if is_chosen {
       pair.choose_path(folder, "es", "a b.md", "es/a b.md")
     } else {
@@ -355,7 +341,7 @@ test "a delivered file is listed once, and can be downloaded by its path in any 
   with_server(() => {
     pair = new_pair()
     _ = pair.teach(suffixed)
-    folder = pair.menu_folder()
+    folder = pair.new_folder(["Menu.txt"])
     expect pair.translator.put("{folder}/translations/es/Menu.txt", "Sopa", :text).status() == 204
     expect pair.deliver(folder).status() == 204
     expect pair.collect(folder) == ["Menu_es.txt: Sopa"]

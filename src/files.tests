@@ -4,14 +4,14 @@ import unicode
 import server/scenarios {
   TestClient, becomes_true, count_files_containing, power_loss, start, wait,
 }
-import ./scenes { Pair, is_refused, new_pair, sign_up, take_on, with_server }
+import ./scenes { de_and_fr, is_refused, new_pair, sign_up, take_on, with_server }
 
 with scenarios
 
 test "a source is kept byte for byte through a power loss, however its name is spelled" {
   with_server(() => {
     pair = new_pair()
-    folder = pair.new_folder()
+    folder = pair.new_folder(languages: de_and_fr)
     contents: List<u8> = [0, 255, 13, 10]
     expect pair.client.call_with_bytes("PUT", "{folder}/sources/a%20b/e%CC%81.bin", contents)
         .status()
@@ -38,8 +38,7 @@ test "every route takes the same paths, however they're spelled" {
   spelled = if each(false, true) { unicode.nfd(path) } else { path }
   with_server(() => {
     pair = new_pair()
-    folder = pair.new_folder()
-    pair.translate(folder, "a")
+    folder = pair.new_folder(["a"], de_and_fr, is_translated: true)
     address = spelled.percent_encode(ascii_set("/ae"))
     choice = json.object().put("path", spelled).finish()
     statuses = [
@@ -56,8 +55,7 @@ test "every route takes the same paths, however they're spelled" {
 test "a translation needs its source and a wanted language, and the client can't touch it" {
   with_server(() => {
     pair = new_pair()
-    folder = pair.new_folder()
-    pair.translate(folder, "a.md")
+    folder = pair.new_folder(["a.md"], de_and_fr, is_translated: true)
     expect pair.translator.put("{folder}/translations/de/b.md", "", :text).status() == 404
     expect pair.translator.put("{folder}/translations/it/a.md", "", :text).status() == 404
 
@@ -72,8 +70,7 @@ test "a translation needs its source and a wanted language, and the client can't
 test "a source can't change while it has a translation" {
   with_server(() => {
     pair = new_pair()
-    folder = pair.new_folder()
-    pair.translate(folder, "a.md")
+    folder = pair.new_folder(["a.md"], de_and_fr, is_translated: true)
     source = "{folder}/sources/a.md"
     for language in ["de", "fr"] {
       expect is_refused(pair.client.put(source, "new", :text), 409, "translated")
@@ -91,8 +88,7 @@ test "a source can't change while it has a translation" {
 test "a deleted folder's files are gone" {
   with_server(() => {
     pair = new_pair()
-    folder = pair.new_folder()
-    pair.translate(folder, "a.md")
+    folder = pair.new_folder(["a.md"], de_and_fr, is_translated: true)
     expect pair.translator.delete(folder).status() == 204
     expect pair.translator.get("{folder}/sources/a.md").status() == 404
   })
@@ -103,10 +99,6 @@ const new_terms = "Pay in 14 days"
 const old_hash = "9f826f4a12f5cc2092afc318162ff448ae78a26cb187247ca0473b8e045f29c2"
 const new_hash = "c9a1c7afb06e8d42afdb902394733b47160fe673a1cb560cac93bfdbba07cab9"
 
-fn Pair.put_terms(self, folder: Str, text: Str) {
-  expect @client.put("{folder}/sources/Terms.txt", text, :text).status() == 204
-}
-
 fn translate_terms(caller: TestClient, folder: Str, hash: Str, text: Str) -> scenarios.Reply {
   caller.put("{folder}/translations/de/Terms.txt?source_sha256={hash}", text, :text)
 }
@@ -114,9 +106,9 @@ fn translate_terms(caller: TestClient, folder: Str, hash: Str, text: Str) -> sce
 test "a translation of a source's old text is refused, and an earlier one stays" {
   with_server(() => {
     pair = new_pair()
-    folder = pair.new_folder()
-    pair.put_terms(folder, old_terms)
-    pair.put_terms(folder, new_terms)
+    folder = pair.new_folder(languages: de_and_fr)
+    pair.upload_source(folder, "Terms.txt", old_terms)
+    pair.upload_source(folder, "Terms.txt", new_terms)
     expect is_refused(
       translate_terms(pair.translator, folder, old_hash, "30 Tage"),
       409,
@@ -140,9 +132,9 @@ test "a translation of a source's old text is refused, and an earlier one stays"
 test "a source that's uploaded again with the same text hasn't changed" {
   with_server(() => {
     pair = new_pair()
-    folder = pair.new_folder()
-    pair.put_terms(folder, old_terms)
-    pair.put_terms(folder, old_terms)
+    folder = pair.new_folder(languages: de_and_fr)
+    pair.upload_source(folder, "Terms.txt", old_terms)
+    pair.upload_source(folder, "Terms.txt", old_terms)
     expect translate_terms(pair.translator, folder, old_hash, "30 Tage").status() == 204
   })
 }
@@ -150,13 +142,13 @@ test "a source that's uploaded again with the same text hasn't changed" {
 test "a translation is refused if its source is replaced during the upload" {
   with_server(() => {
     pair = new_pair()
-    folder = pair.new_folder()
-    pair.put_terms(folder, old_terms)
+    folder = pair.new_folder(languages: de_and_fr)
+    pair.upload_source(folder, "Terms.txt", old_terms)
     (reply, _) = tasks.all(
       () => translate_terms(pair.translator.with_slow_body(10s), folder, old_hash, "30 Tage"),
       () => {
         wait(5s)
-        pair.put_terms(folder, new_terms)
+        pair.upload_source(folder, "Terms.txt", new_terms)
       },
     )
 
@@ -170,8 +162,8 @@ test "whatever the client does during an upload, it's judged by the source as it
   last: Text? = each(none, some(Text(old_terms)), some(Text(new_terms)))
   with_server(() => {
     pair = new_pair()
-    folder = pair.new_folder()
-    pair.put_terms(folder, first)
+    folder = pair.new_folder(languages: de_and_fr)
+    pair.upload_source(folder, "Terms.txt", first)
     (reply, _) = tasks.all(
       () => translate_terms(pair.translator.with_slow_body(10s), folder, old_hash, "30 Tage"),
       () => {
@@ -180,7 +172,7 @@ test "whatever the client does during an upload, it's judged by the source as it
           expect pair.client.delete("{folder}/sources/Terms.txt").status() == 204
         }
 
-        if last is some(text) { pair.put_terms(folder, text) }
+        if last is some(text) { pair.upload_source(folder, "Terms.txt", text) }
       },
     )
 
@@ -199,8 +191,8 @@ test "whatever the client does during an upload, it's judged by the source as it
 test "of a translation and a new source that are sent at once, one is refused" {
   with_server(() => {
     pair = new_pair()
-    folder = pair.new_folder()
-    pair.put_terms(folder, old_terms)
+    folder = pair.new_folder(languages: de_and_fr)
+    pair.upload_source(folder, "Terms.txt", old_terms)
     statuses = simulate(only: [], () => tasks.map_index(2, i => {
       if i == 0 {
         return translate_terms(pair.translator, folder, old_hash, "30 Tage").status()
@@ -216,8 +208,8 @@ test "of a translation and a new source that are sent at once, one is refused" {
 test "a refused translation isn't kept on the disk" {
   with_server(() => {
     pair = new_pair()
-    folder = pair.new_folder()
-    pair.put_terms(folder, new_terms)
+    folder = pair.new_folder(languages: de_and_fr)
+    pair.upload_source(folder, "Terms.txt", new_terms)
     expect translate_terms(pair.translator, folder, new_hash, "14 Tage").status() == 204
     expect is_refused(
       translate_terms(pair.translator, folder, old_hash, "30 Tage"),
@@ -232,8 +224,8 @@ test "a refused translation isn't kept on the disk" {
 test "a source's hash is 64 lower-case hex digits" {
   with_server(() => {
     pair = new_pair()
-    folder = pair.new_folder()
-    pair.put_terms(folder, old_terms)
+    folder = pair.new_folder(languages: de_and_fr)
+    pair.upload_source(folder, "Terms.txt", old_terms)
     short = old_hash[1..]
     for hash in ["abc", "", short, "{old_hash}0", "{short}g", old_hash.upper_ascii()] {
       expect translate_terms(pair.translator, folder, hash, "30 Tage").status() == 400
@@ -250,8 +242,8 @@ fn is_refused_for_query(reply: scenarios.Reply) -> Bool {
 test "a hash under a mistyped name is refused, and isn't taken for no hash" {
   with_server(() => {
     pair = new_pair()
-    folder = pair.new_folder()
-    pair.put_terms(folder, new_terms)
+    folder = pair.new_folder(languages: de_and_fr)
+    pair.upload_source(folder, "Terms.txt", new_terms)
     expect translate_terms(pair.translator, folder, new_hash, "one").status() == 204
 
     draft = "{folder}/translations/de/Terms.txt"
@@ -298,8 +290,8 @@ test "an upload is saved just if its query says nothing, or only the source's ha
 ) {
   with_server(() => {
     pair = new_pair()
-    folder = pair.new_folder()
-    pair.put_terms(folder, new_terms)
+    folder = pair.new_folder(languages: de_and_fr)
+    pair.upload_source(folder, "Terms.txt", new_terms)
     draft = "{folder}/translations/de/Terms.txt"
     for at, query in queries {
       drawn = query.filter_map(param => param)
@@ -320,7 +312,7 @@ test "an upload is saved just if its query says nothing, or only the source's ha
 test "a malformed hash gets 400 whoever sends it, and a source's upload ignores its query" {
   with_server(() => {
     pair = new_pair()
-    folder = pair.menu_folder()
+    folder = pair.new_folder(["Menu.txt"])
     draft = "{folder}/translations/es/Menu.txt"
     for caller in [pair.translator, pair.client, sign_up("eve")] {
       expect caller.put("{draft}?source_sha256=abc", "Sopa", :text).status() == 400

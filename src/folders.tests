@@ -6,7 +6,7 @@ with scenarios
 test "a folder is dated today, until the translator changes that" {
   with_server(() => {
     pair = new_pair()
-    folder = pair.new_folder()
+    folder = pair.new_folder(day: none)
     expect pair.client.get("{pair.url}/folders").text_at("folders.0.date") == "2027-03-01"
     expect pair.client.patch(folder, `{"date":"2027-04-02"}`).status() == 403
     expect pair.translator.patch(folder, `{"date":"2027-04-02"}`).status() == 200
@@ -18,10 +18,8 @@ test "a folder is dated today, until the translator changes that" {
 test "a folder needs target languages, with none repeated" {
   with_server(() => {
     pair = new_pair()
-    for targets in [`[]`, `["de","de"]`] {
-      body = `{"name":"a","source_language":"en","target_languages":` + targets + "}"
-      expect pair.client.post("{pair.url}/folders", body).text_at("field") == "target_languages"
-    }
+    expect pair.add_folder([]).text_at("field") == "target_languages"
+    expect pair.add_folder(["de", "de"]).text_at("field") == "target_languages"
   })
 }
 
@@ -40,7 +38,7 @@ test "a client gives a folder its details, and only the translator changes them"
   with_server(() => {
     pair = new_pair()
     _ = pair.new_folder()
-    added = pair.add_folder(`{"order":"PO4411","project":"Ze\u0301ro"}`)
+    added = pair.add_folder(details: `{"order":"PO4411","project":"Ze\u0301ro"}`)
     expect added.json_at("details") == `{"order":"PO4411","project":"Zéro"}`
 
     folder = "{pair.url}/folders/{added.text_at("id")}"
@@ -55,7 +53,7 @@ test "a client gives a folder its details, and only the translator changes them"
 test "new details replace the whole set, and what a change leaves out stays" {
   with_server(() => {
     pair = new_pair()
-    folder = "{pair.url}/folders/{pair.add_folder(`{"order":"PO1"}`).text_at("id")}"
+    folder = pair.new_folder(details: `{"order":"PO1"}`)
     for (body, date, details) in [
       (`{"details":{"project":"Alps"}}`, "2027-01-09", `{"project":"Alps"}`),
       (`{"date":"2027-04-02"}`, "2027-04-02", `{"project":"Alps"}`),
@@ -71,13 +69,13 @@ test "new details replace the whole set, and what a change leaves out stays" {
 test "bad details or an empty change get 400, and change no folder" {
   with_server(() => {
     pair = new_pair()
-    added = pair.add_folder(longest_details(8))
+    added = pair.add_folder(details: longest_details(8))
     expect added.status() == 201 and added.json_at("details") == longest_details(8)
     folder = "{pair.url}/folders/{added.text_at("id")}"
     before = pair.client.get("{pair.url}/folders").body
 
     for details in bad_details() {
-      expect (details, pair.add_folder(details).status()) == (details, 400)
+      expect (details, pair.add_folder(details: details).status()) == (details, 400)
       expect (details, pair.set_details(folder, details).status()) == (details, 400)
     }
 

@@ -81,7 +81,7 @@ test "a file is named by its own client's name for its exact tag" {
     _ = acme.teach(by_name)
     expect acme.translator.get("{acme.url}/recipe").text_at("recipe")
       == `{target name}/{stem}{.ext}`
-    expect acme.planned(acme.menu_folder(languages: `["es","de-AT","nl"]`))
+    expect acme.planned(acme.new_folder(["Menu.txt"], ["es", "de-AT", "nl"]))
       == ["Spanish/Menu.txt", "missing_part []", "missing_part []"]
 
     bolt = take_on(acme.translator, "bolt")
@@ -99,9 +99,7 @@ test "the source language's name can be copied too" {
     pair = new_pair()
     expect pair.set_names(`{"en":"Anglais","pt":"Portugais"}`).status() == 204
     _ = pair.teach(["anglais-de/Guide", "anglais-fr/Price list", "anglais-it/Terms of use"])
-    body = `{"name":"Menus","source_language":"pt","target_languages":["es"]}`
-    folder = "{pair.url}/folders/{pair.client.post("{pair.url}/folders", body).text_at("id")}"
-    expect pair.client.put("{folder}/sources/Menu.txt", "Sopa", :text).status() == 204
+    folder = pair.new_folder(["Menu.txt"], from: "pt")
     expect pair.planned(folder) == [`recipes_disagree ["portugais-es/Menu","anglais-es/Menu"]`]
   })
 }
@@ -111,7 +109,7 @@ test "a new list applies to the folders and the examples that are already there"
     pair = new_pair()
     expect pair.set_names(four_names).status() == 204
     guide = pair.teach(by_name)[0]
-    folder = pair.menu_folder(languages: `["es","es-419"]`)
+    folder = pair.new_folder(["Menu.txt"], ["es", "es-419"])
 
     five_names = four_names.replace("}", `,"es-419":"Spanish"}`)
     expect pair.set_names(five_names).status() == 204

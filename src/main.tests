@@ -3,7 +3,9 @@ import json
 import server/access_test { Customer }
 import server/request_search
 import server/scenarios { kill, start }
-import ./scenes { four_names, is_refused, log_in, new_pair, sign_up, take_on, with_server }
+import ./scenes {
+  de_and_fr, four_names, is_refused, log_in, new_pair, sign_up, take_on, with_server,
+}
 
 with scenarios
 
@@ -17,14 +19,12 @@ fn set_up_customer(name: Str) -> Customer {
   names = json.object().put("de", "{name}-german").put("fr", "{name}-french").finish()
   expect pair.set_names(names).status() == 204
   pair.set_spaces("hyphen")
-  folder = pair.new_folder()
-  pair.translate(folder, "{name}.md")
+  folder = pair.new_folder(["{name}.md"], de_and_fr, is_translated: true)
   pair.choose_path(folder, "fr", "{name}.md", "chosen-by-{name}.md")
-  expect pair.client.put("{folder}/sources/draft.md", name, :text).status() == 204
+  pair.upload_source(folder, "draft.md", name)
   expect pair.client.delete("{folder}/sources/draft.md").status() == 204
 
-  finished = pair.new_folder()
-  pair.translate(finished, "{name}.md")
+  finished = pair.new_folder(["{name}.md"], de_and_fr, is_translated: true)
   pair.choose_path(finished, "fr", "{name}.md", "{name}.md")
   expect pair.deliver(finished).status() == 204
   expect pair.client.get("{finished}/delivery/{name}.md").status() == 200
@@ -72,7 +72,7 @@ test "a translator can drop a client who has no folders" {
     pair = new_pair()
     pair.teach_suffixes()
     expect pair.set_names(four_names).status() == 204
-    folder = pair.new_folder()
+    folder = pair.new_folder(languages: de_and_fr)
     expect is_refused(pair.translator.delete(pair.url), 409, "has_folders")
     expect pair.translator.delete(folder).status() == 204
     expect pair.client.delete(pair.url).status() == 403

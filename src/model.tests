@@ -12,7 +12,7 @@ import ./naming/model
 import ./naming/paths { FilePath, Spaces }
 import ./naming/recipe { Example, Facts }
 import ./naming/samples
-import ./scenes { Pair, in_url, is_refused, new_pair, take_on, with_server }
+import ./scenes { Pair, de_and_fr, in_url, is_refused, new_pair, take_on, with_server }
 
 with scenarios
 
@@ -122,10 +122,15 @@ data Given { path: Text, contents: Text }
 
 data Job {
   url: Text,
-  day: Text = "2027-03-01",
+  day: Text,
   details: Details = Map(),
   wishes: List<Wish> = [],
   given: List<Given> = [],
+}
+
+// The folder is given no date, so it's dated the day on which a scene begins.
+fn Job.new(pair: Pair) -> Job {
+  Job { url: pair.new_folder(languages: de_and_fr, day: none), day: "2027-03-01" }
 }
 
 data Customer {
@@ -428,7 +433,7 @@ fn Customer.take_step(edit self, which: Which, step: Step, count: Int) {
     :deliver => @deliver(which)
     :replace_folder => {
       expect pair.translator.delete(url).status() == 204
-      @jobs[which] = Job { url: pair.new_folder() }
+      @jobs[which] = Job(pair)
     }
     :crash => {
       kill()
@@ -442,7 +447,7 @@ fn new_customer(take pair: Pair, first_lesson: Int) -> Customer {
   var customer = Customer { pair }
   for lesson in lessons[first_lesson..first_lesson + 2] { customer.teach(lesson) }
   for name in [Name.faq, :nested] {
-    customer.jobs.push(Job { url: customer.pair.new_folder() })
+    customer.jobs.push(Job(customer.pair))
     customer.take_step(Which(customer.jobs.size - 1), :translate(name), 0)
   }
 
@@ -494,7 +499,7 @@ test "the server agrees with the model about repetitive examples" (choices: [u8;
 
   with_server(() => {
     pair = new_pair()
-    var customer = Customer { pair, jobs: [Job { url: pair.new_folder() }] }
+    var customer = Customer { pair, jobs: [Job(pair)] }
     customer.take_step(0, :translate(:faq), 0)
     for choice in choices {
       customer.take_step(0, steps[choice % steps.size], 0)
@@ -523,10 +528,8 @@ test "the server agrees with the model about details and names" (choices: [(Whic
   set_time_limit(2m)
   with_server(() => {
     acme = new_pair()
-    var customers = [acme, take_on(acme.translator, "bolt")].map(pair => Customer {
-      pair,
-      jobs: [Job { url: pair.new_folder() }],
-    })
+    var customers =
+      [acme, take_on(acme.translator, "bolt")].map(pair => Customer { pair, jobs: [Job(pair)] })
 
     for edit customer in customers {
       for step in [
@@ -573,7 +576,7 @@ test "the server agrees with the model about spaces" (choices: [(Which, Which, u
     acme = new_pair()
     var customers = [acme, take_on(acme.translator, "bolt")].map(pair => Customer {
       pair,
-      jobs: [Job { url: pair.new_folder() }, Job { url: pair.new_folder() }],
+      jobs: [Job(pair), Job(pair)],
     })
 
     for edit customer in customers {

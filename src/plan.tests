@@ -1,5 +1,5 @@
 import server/scenarios
-import ./scenes { Pair, in_url, is_refused, new_pair, order, suffixed, take_on, with_server }
+import ./scenes { Pair, de_and_fr, is_refused, new_pair, order, suffixed, take_on, with_server }
 
 with scenarios
 
@@ -7,8 +7,7 @@ test "the translator is asked until an example settles it, and again if that's r
   with_server(() => {
     pair = new_pair()
     _ = pair.add_example("Guide.docx", "Guide_de.docx")
-    folder = pair.new_folder()
-    pair.translate(folder, "Terms.docx")
+    folder = pair.new_folder(["Terms.docx"], de_and_fr, is_translated: true)
 
     asked = pair.translator.get("{folder}/plan")
     expect asked.json_at("ready") == "false"
@@ -29,8 +28,7 @@ test "one client's examples don't change another's plan" {
     acme = new_pair()
     bolt = take_on(acme.translator, "bolt")
     _ = bolt.add_example("Guide.docx", "Guide_de.docx")
-    folder = bolt.new_folder()
-    bolt.translate(folder, "Terms.docx")
+    folder = bolt.new_folder(["Terms.docx"], de_and_fr, is_translated: true)
 
     before = bolt.translator.get("{folder}/plan").body
     acme.teach_suffixes()
@@ -42,8 +40,7 @@ test "a path that's chosen by hand is for one file, and can be taken back" {
   with_server(() => {
     pair = new_pair()
     pair.teach_suffixes()
-    folder = pair.new_folder()
-    pair.translate(folder, "Terms.pdf")
+    folder = pair.new_folder(["Terms.pdf"], de_and_fr, is_translated: true)
     pair.choose_path(folder, "de", "Terms.pdf", "AGB.pdf")
     chosen = pair.translator.get("{folder}/plan")
     expect chosen.text_at("files.0.path") == "AGB.pdf"
@@ -60,10 +57,10 @@ test "a path that's chosen by hand is for one file, and can be taken back" {
 test "a client who replaces a source doesn't undo the translator's choice of path" {
   with_server(() => {
     pair = new_pair()
-    folder = pair.new_folder()
-    expect pair.client.put("{folder}/sources/Terms.pdf", "first draft", :text).status() == 204
+    folder = pair.new_folder(["Terms.pdf"], de_and_fr)
     pair.choose_path(folder, "de", "Terms.pdf", "AGB.pdf")
-    pair.translate(folder, "Terms.pdf")
+    pair.upload_source(folder, "Terms.pdf", "second draft")
+    pair.translate(folder, "Terms.pdf", de_and_fr)
     expect pair.translator.get("{folder}/plan").text_at("files.0.path") == "AGB.pdf"
   })
 }
@@ -79,10 +76,7 @@ test "a region of three digits names a file as one of two letters does" {
       expect pair.add_example(source, delivery, language, day).status() == 201
     }
 
-    body =
-      `{"name":"Menus","source_language":"en","target_languages":["es-419"],"date":"2027-01-09"}`
-    folder = "{pair.url}/folders/{pair.client.post("{pair.url}/folders", body).text_at("id")}"
-    expect pair.client.put("{folder}/sources/Menu.txt", "Soup", :text).status() == 204
+    folder = pair.new_folder(["Menu.txt"], ["es-419"])
     expect pair.translator.get("{folder}/plan").text_at("files.0.path") == "419/Menu.txt"
   })
 }
@@ -91,18 +85,19 @@ test "a file is named by its folder's order number" {
   with_server(() => {
     pair = new_pair()
     _ = pair.teach_orders()
-    folder = pair.menu_folder(order("PO6003"))
+    folder = pair.new_folder(["Menu.txt"], details: order("PO6003"))
     expect pair.planned(folder) == ["PO6003_Menu_es.txt"]
     expect pair.translator.get("{folder}/plan").json_at("files.0.details") == order("PO6003")
 
-    bare = pair.menu_folder()
+    bare = pair.new_folder(["Menu.txt"], details: `{}`)
     expect pair.planned(bare) == ["missing_part []"]
     expect pair.translator.get("{bare}/plan").json_at("files.0.details") == `{}`
 
-    expect pair.planned(pair.menu_folder(order("po6003")))
+    expect pair.planned(pair.new_folder(["Menu.txt"], details: order("po6003")))
       == [`recipes_disagree ["po6003_Menu_es.txt","PO6003_Menu_es.txt"]`]
-    expect pair.planned(pair.menu_folder(`{"order":"PO6003","project":"Alps"}`))
-      == [`new_detail ["PO6003_Menu_es.txt"]`]
+    expect pair.planned(
+      pair.new_folder(["Menu.txt"], details: `{"order":"PO6003","project":"Alps"}`)
+    ) == [`new_detail ["PO6003_Menu_es.txt"]`]
   })
 }
 
@@ -116,7 +111,7 @@ test "one job's order number doesn't go on the next job unasked" {
   with_server(() => {
     pair = new_pair()
     taught = pair.teach(from_one_job)
-    folder = pair.menu_folder()
+    folder = pair.new_folder(["Menu.txt"])
     expect pair.planned(folder) == ["PO4411_Menu_es.txt"]
 
     expect pair.set_details(folder, order("PO6003")).text_at("date") == "2027-01-09"
@@ -138,13 +133,7 @@ test "a new detail holds a delivery until a path is chosen by hand, and hides a 
   with_server(() => {
     pair = new_pair()
     _ = pair.teach(["Guide.docx", "Price list.xlsx", "Terms of use.pdf"])
-    folder = pair.menu_folder(order("PO6003"), `["es","nl"]`)
-    for language in ["es", "nl"] {
-      expect pair.translator.put("{folder}/translations/{language}/Menu.txt", "Sopa", :text)
-          .status()
-        == 204
-    }
-
+    folder = pair.new_folder(["Menu.txt"], ["es", "nl"], order("PO6003"), is_translated: true)
     expect pair.planned(folder) == [`new_detail ["Menu.txt"]`, `new_detail ["Menu.txt"]`]
     pair.choose_path(folder, "es", "Menu.txt", "Menu.txt")
     expect pair.planned(folder) == ["Menu.txt", `new_detail ["Menu.txt"]`]
@@ -161,7 +150,8 @@ test "a retired example needn't have the folder's details" {
     old_style = "{pair.url}/examples/{pair.add_example("Faq.md", "de/Faq.md").text_at("id")}"
     expect pair.translator.patch(old_style, `{"active":false}`).status() == 200
     _ = pair.teach_orders()
-    expect pair.planned(pair.menu_folder(order("PO6003"))) == ["PO6003_Menu_es.txt"]
+    expect pair.planned(pair.new_folder(["Menu.txt"], details: order("PO6003")))
+      == ["PO6003_Menu_es.txt"]
   })
 }
 
@@ -172,9 +162,9 @@ test "a Serbian job doesn't get Bosnian's code unasked" {
       ["Guide_bos-deu.docx", "Price list_bos-fra.xlsx", "Terms of use_bos-ita.pdf"],
       from: "bs",
     )
-    expect pair.planned(pair.folder_of(["Menu.txt"], from: "bs")) == ["Menu_bos-spa.txt"]
+    expect pair.planned(pair.new_folder(["Menu.txt"], from: "bs")) == ["Menu_bos-spa.txt"]
 
-    serbian = pair.folder_of(["Menu.txt"], from: "sr")
+    serbian = pair.new_folder(["Menu.txt"], from: "sr")
     expect pair.planned(serbian) == [`recipes_disagree ["Menu_srp-spa.txt","Menu_bos-spa.txt"]`]
     added = pair.add_example("Menu.txt", "Menu_srp-spa.txt", "es", "2027-01-09", from: "sr")
     expect added.status() == 201 and pair.planned(serbian) == ["Menu_srp-spa.txt"]
@@ -185,15 +175,15 @@ test "a less common language is named by either of its three-letter codes" {
   with_server(() => {
     acme = new_pair()
     _ = acme.teach(["Guide_deu.docx", "Price list_fra.xlsx", "Terms of use_ita.pdf"])
-    five = `["mk","ka","hy","af","ta"]`
-    expect acme.planned(acme.menu_folder(languages: five))
+    five = ["mk", "ka", "hy", "af", "ta"]
+    expect acme.planned(acme.new_folder(["Menu.txt"], five))
       == ["Menu_mkd.txt", "Menu_kat.txt", "Menu_hye.txt", "Menu_afr.txt", "Menu_tam.txt"]
-    expect acme.planned(acme.menu_folder(languages: `["zz"]`)) == ["missing_part []"]
+    expect acme.planned(acme.new_folder(["Menu.txt"], ["zz"])) == ["missing_part []"]
     expect acme.add_example("Menu.txt", "Menu_mkd.txt", "mk").status() == 201
 
     bolt = take_on(acme.translator, "bolt")
     _ = bolt.teach(["Guide_ger.docx", "Price list_fre.xlsx", "Terms of use_ita.pdf"])
-    expect bolt.planned(bolt.menu_folder(languages: five))
+    expect bolt.planned(bolt.new_folder(["Menu.txt"], five))
       == ["Menu_mac.txt", "Menu_geo.txt", "Menu_arm.txt", "Menu_afr.txt", "Menu_tam.txt"]
   })
 }
@@ -225,7 +215,7 @@ test "a file is asked about if it doesn't end in a code for its language, as eve
       ("fr", "Menu_FR.txt", "Menu_ES.txt"),
       ("fr", "Tea_EN.txt", `unlike_examples ["Tea_ES.txt"]`),
     ] {
-      expect pair.planned(pair.folder_of([source], from: from)) == [planned]
+      expect pair.planned(pair.new_folder([source], from: from)) == [planned]
     }
   })
 }
@@ -234,7 +224,7 @@ test "or if it doesn't begin with one, as every example does" {
   with_server(() => {
     pair = new_pair()
     pair.teach_swap((stem, code) => "{code}_{stem}")
-    expect pair.planned(pair.folder_of(["EN_Wine list.txt", "Plain notes.docx"]))
+    expect pair.planned(pair.new_folder(["EN_Wine list.txt", "Plain notes.docx"]))
       == ["ES_Wine list.txt", `unlike_examples ["ES_notes.docx"]`]
   })
 }
@@ -245,7 +235,7 @@ test "a retired example needn't have the code" {
     old_style = "{pair.url}/examples/{pair.add_example("Faq.md", "de/Faq.md").text_at("id")}"
     expect pair.translator.patch(old_style, `{"active":false}`).status() == 200
     pair.teach_swap((stem, code) => "{stem}_{code}")
-    expect pair.planned(pair.folder_of(["Plain notes.docx"]))
+    expect pair.planned(pair.new_folder(["Plain notes.docx"]))
       == [`unlike_examples ["Plain_ES.docx"]`]
   })
 }
@@ -254,18 +244,16 @@ test "a file that's unlike the examples holds a delivery until its path is chose
   with_server(() => {
     pair = new_pair()
     pair.teach_swap((stem, code) => "{stem}_{code}")
-    folder = pair.folder_of(["Plain notes.docx"])
-    source = "Plain notes.docx"
-    expect pair.translator.put("{folder}/translations/es/{in_url(source)}", "Notas", :text).status()
-      == 204
+    folder = pair.new_folder(["Plain notes.docx"], is_translated: true)
     expect is_refused(pair.deliver(folder), 409, "open_questions")
     expect pair.translator.get("{folder}/plan")
       .text_at("files.0.question.advice")
       .contains("Check the recipes' path, and choose one by hand")
 
-    pair.choose_path(folder, "es", source, "Plain notes_ES.docx")
+    pair.choose_path(folder, "es", "Plain notes.docx", "Plain notes_ES.docx")
     expect pair.deliver(folder).status() == 204
-    expect pair.client.get("{folder}/delivery/Plain%20notes_ES.docx").body == "Notas"
+    expect pair.client.get("{folder}/delivery/Plain%20notes_ES.docx").body
+      == "Plain notes.docx in es"
   })
 }
 
@@ -274,7 +262,7 @@ test "a doubt about a file's folder isn't hidden by a recipe that copies a word 
     pair = new_pair()
     expect pair.add_example("Guide_EN.docx", "Guide_DE.docx").status() == 201
     expect pair.add_example("Prices_EN.xlsx", "Prices_FR.xlsx", "fr", "2025-11-20").status() == 201
-    expect pair.planned(pair.folder_of(["Help/Menu.txt", "Menu.txt"])) == [
+    expect pair.planned(pair.new_folder(["Help/Menu.txt", "Menu.txt"])) == [
       `recipes_disagree ["Menu_ES.txt","Help/Menu_ES.txt","help/Menu_ES.txt","HELP/Menu_ES.txt"]`,
       `missing_part ["Menu_ES.txt"]`,
     ]
@@ -285,12 +273,12 @@ test "a client who deletes a source drops the path that was chosen for it" {
   with_server(() => {
     pair = new_pair()
     _ = pair.teach(suffixed)
-    folder = pair.menu_folder()
+    folder = pair.new_folder(["Menu.txt"])
     pair.choose_path(folder, "es", "Menu.txt", "Carta.txt")
     expect pair.planned(folder) == ["Carta.txt"]
 
     expect pair.client.delete("{folder}/sources/Menu.txt").status() == 204
-    expect pair.client.put("{folder}/sources/Menu.txt", "Soup", :text).status() == 204
+    pair.upload_source(folder, "Menu.txt", "Soup")
     expect pair.planned(folder) == ["Menu_es.txt"]
     expect pair.translator.get("{folder}/plan").json_at("files.0.chosen_by_hand") == "false"
     expect pair.translator.delete("{folder}/paths/es/Menu.txt").status() == 404
@@ -301,7 +289,7 @@ test "paths clash by Unicode's default rules for case, and not by Turkish ones" 
   with_server(() => {
     pair = new_pair()
     _ = pair.teach(suffixed)
-    expect pair.planned(pair.folder_of(["Straße.txt", "STRASSE.txt", "ışık.txt", "IŞIK.txt"])) == [
+    expect pair.planned(pair.new_folder(["Straße.txt", "STRASSE.txt", "ışık.txt", "IŞIK.txt"])) == [
       "IŞIK_es.txt",
       `path_taken ["STRASSE_es.txt"]`,
       `path_taken ["Straße_es.txt"]`,
@@ -314,7 +302,7 @@ test "a disagreement has just one choice if the other name is too long" {
   with_server(() => {
     pair = new_pair()
     expect pair.add_example("Faq.md", "Faq_de.md").status() == 201
-    folder = pair.folder_of(["a".repeat(252) + ".md"], languages: `["de"]`)
+    folder = pair.new_folder(["a".repeat(252) + ".md"], ["de"])
     expect pair.planned(folder) == [`recipes_disagree ["Faq_de.md"]`]
   })
 }
@@ -323,7 +311,7 @@ test "a real word is dropped unasked if it's a code for the folder's language" {
   with_server(() => {
     pair = new_pair()
     pair.teach_swap((stem, code) => "{stem}_{code}")
-    expect pair.planned(pair.folder_of(["About us.docx"], from: "en-US")) == ["About_ES.docx"]
-    expect pair.planned(pair.folder_of(["About us.docx"])) == [`unlike_examples ["About_ES.docx"]`]
+    expect pair.planned(pair.new_folder(["About us.docx"], from: "en-US")) == ["About_ES.docx"]
+    expect pair.planned(pair.new_folder(["About us.docx"])) == [`unlike_examples ["About_ES.docx"]`]
   })
 }

@@ -112,50 +112,58 @@ pub fn Pair.spaces(self) -> Text { @translator.get("{@url}/spaces").text_at("spa
 
 pub fn order(number: Str) -> Text { json.object().put("order", number).finish() }
 
-// Returns the address of a new folder, which is wanted in German and French.
-pub fn Pair.new_folder(self) -> Text {
-  body = `{"name":"Spring","source_language":"en","target_languages":["de","fr"]}`
-  "{@url}/folders/{@client.post("{@url}/folders", body).text_at("id")}"
-}
+pub const de_and_fr: [Str; 2] = ["de", "fr"]
 
-// The client adds a folder for 2027-01-09. Its details and languages are given as JSON.
+// The client adds a folder, whose details are given as JSON. A none isn't sent.
 pub fn Pair.add_folder(
   self,
-  details: Str,
-  languages: Str = `["es"]`,
+  languages: [Str] = ["es"],
+  details: Str? = none,
   from: Str = "en",
+  day: Str? = "2027-01-09",
 ) -> scenarios.Reply {
-  body = json.object()
+  var body = json.object()
     .put("name", "Menus")
     .put("source_language", from)
-    .put("date", "2027-01-09")
-    .raw("target_languages", languages)
-    .raw("details", details)
+    .put("target_languages", languages.map(tag => Text(tag)))
+  if day is some(text) { body = body.put("date", text) }
+  if details is some(text) { body = body.raw("details", text) }
   @client.post("{@url}/folders", body.finish())
 }
 
-// Returns the address of such a folder with these sources.
-pub fn Pair.folder_of(
+// Returns the address of such a folder with these sources, which say such as "a.md in en".
+pub fn Pair.new_folder(
   self,
-  sources: [Str],
-  details: Str = `{}`,
-  languages: Str = `["es"]`,
+  sources: [Str] = [],
+  languages: [Str] = ["es"],
+  details: Str? = none,
   from: Str = "en",
+  day: Str? = "2027-01-09",
+  is_translated: Bool = false,
 ) -> Text {
-  folder = "{@url}/folders/{@add_folder(details, languages, from).text_at("id")}"
+  folder = "{@url}/folders/{@add_folder(languages, details, from, day).text_at("id")}"
   for source in sources {
-    expect @client.put("{folder}/sources/{in_url(source)}", "Soup", :text).status() == 204
+    @upload_source(folder, source, "{source} in {from}")
+    if is_translated { @translate(folder, source, languages) }
   }
 
   folder
 }
 
+pub fn Pair.upload_source(self, folder: Str, path: Str, text: Str) {
+  expect @client.put("{folder}/sources/{in_url(path)}", text, :text).status() == 204
+}
+
+// Uploads a source's translations, which say such as "a.md in de".
+pub fn Pair.translate(self, folder: Str, source: Str, languages: [Str]) {
+  for language in languages {
+    url = "{folder}/translations/{language}/{in_url(source)}"
+    expect @translator.put(url, "{source} in {language}", :text).status() == 204
+  }
+}
+
 // Every step here takes a plain path, and escapes it with this.
 pub fn in_url(path: Str) -> Text { path.split('/').map(name => name.percent_encode()).join("/") }
-
-pub fn Pair.menu_folder(self, details: Str = `{}`, languages: Str = `["es"]`) -> Text {
-  @folder_of(["Menu.txt"], details, languages)
-}
 
 // Each file's path in the plan, or else why it's asked about and the choices.
 pub fn Pair.planned(self, folder: Str) -> List<Text> {
@@ -194,18 +202,6 @@ pub fn bad_details() -> List<Text> {
     `[]`,
     `null`,
   ]
-}
-
-// Uploads a source, and its translations, whose contents are such as "a.md in de".
-pub fn Pair.translate(self, folder: Str, path: Str) {
-  expect @client.put("{folder}/sources/{in_url(path)}", "{path} in en", :text).status() == 204
-  for language in ["de", "fr"] {
-    expect @translator.put(
-      "{folder}/translations/{language}/{in_url(path)}",
-      "{path} in {language}",
-      :text,
-    ).status() == 204
-  }
 }
 
 pub fn Pair.choose_path(self, folder: Str, language: Str, source: Str, path: Str) {
