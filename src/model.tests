@@ -11,7 +11,7 @@ import ./naming/language { Language }
 import ./naming/model
 import ./naming/paths { FilePath, Spaces }
 import ./naming/recipe { Example, Facts }
-import ./naming/samples
+import ./naming/samples { example }
 import ./scenes { Pair, de_and_fr, in_url, is_refused, new_pair, take_on, with_server }
 
 with scenarios
@@ -62,37 +62,58 @@ table Naming  | sent: Str {
   shared_name | `{"fr":"German","de":"German","en":"French"}`
 }
 
-// The first two teach {folders}{stem}_{target}{.ext}, and the next two a recipe with a date. The
-// sixth and seventh contradict each other, and each is too repetitive to search without the fifth.
-// The next two teach a recipe with an order number and a language's name. The last three go with
-// the first, if spaces are written as underscores, as hyphens or in any way.
-const lessons = [
-  samples.example("Guide.docx", "Guide_de.docx"),
-  samples.example("Old/Shop/Price list.xlsx", "Old/Shop/Price list_fr.xlsx", "fr"),
-  samples.example("Guide.docx", "DE/26 Guide.docx"),
-  samples.example("Old/Price list.xlsx", "FR/25 Price list.xlsx", "fr", "2025-11-20"),
-  samples.example("Guide.docx", FilePath("a_".repeat(100) + "a"), "fr", "2025-11-20"),
-  samples.example("a_a_a_a_a_a_a_a.a", FilePath("a_".repeat(100) + "a")),
-  samples.example("a_a_a_a_a_a_a_a.a", FilePath("a_".repeat(100) + "b")),
-  samples.example("Guide.docx", "PO1/German/Guide.docx", details: Tagging.first_order.details()),
-  samples.example(
-    "Old/Shop/Price list.xlsx",
-    "B-77/French/Old/Shop/Price list.xlsx",
-    "fr",
-    details: Tagging.second_order.details(),
-  ),
-  samples.example("Old shop/A/Price list.xlsx", "Old_shop/A/Price_list_fr.xlsx", "fr"),
-  samples.example("Old shop/A/Price list.xlsx", "Old-shop/A/Price-list_fr.xlsx", "fr"),
-  samples.example("Old/Shop/Price.list.xlsx", "Old/Shop/Price.list_fr.xlsx", "fr"),
-]
+// The examples that a client may be given.
+type Lesson =
+  // These two teach {folders}{stem}_{target}{.ext}.
+  | suffix_de
+  | suffix_fr
+  // These two teach a recipe with a date.
+  | dated_de
+  | dated_fr
+  // These two teach a recipe with an order number and a language's name.
+  | ordered_de
+  | ordered_fr
+  // Each goes with `suffix_de`, if spaces are written as underscores, as hyphens or in any way.
+  | underscores_fr
+  | hyphens_fr
+  | spaceless_fr
+  // The last two contradict each other, and each is too repetitive to search without the first.
+  | varied_source
+  | repetitive
+  | repetitive_rival
 
-type Lesson = Int where 0 <= it < 12
+fn Lesson.example(self) -> Example {
+  match self {
+    :suffix_de => example("Guide.docx", "Guide_de.docx")
+    :suffix_fr => example("Old/Shop/Price list.xlsx", "Old/Shop/Price list_fr.xlsx", "fr")
+    :dated_de => example("Guide.docx", "DE/26 Guide.docx")
+    :dated_fr => example("Old/Price list.xlsx", "FR/25 Price list.xlsx", "fr", "2025-11-20")
+    :ordered_de =>
+      example("Guide.docx", "PO1/German/Guide.docx", details: Tagging.first_order.details())
+    :ordered_fr => example(
+      "Old/Shop/Price list.xlsx",
+      "B-77/French/Old/Shop/Price list.xlsx",
+      "fr",
+      details: Tagging.second_order.details(),
+    )
+    :underscores_fr => example("Old shop/A/Price list.xlsx", "Old_shop/A/Price_list_fr.xlsx", "fr")
+    :hyphens_fr => example("Old shop/A/Price list.xlsx", "Old-shop/A/Price-list_fr.xlsx", "fr")
+    :spaceless_fr => example("Old/Shop/Price.list.xlsx", "Old/Shop/Price.list_fr.xlsx", "fr")
+    :varied_source => example("Guide.docx", FilePath("a_".repeat(100) + "a"), "fr", "2025-11-20")
+    :repetitive => example("a_a_a_a_a_a_a_a.a", FilePath("a_".repeat(100) + "a"))
+    :repetitive_rival => example("a_a_a_a_a_a_a_a.a", FilePath("a_".repeat(100) + "b"))
+  }
+}
+
+// A place in a client's list of examples. A step does nothing if the list is shorter.
+type Position = Int where 0 <= it < 12
+
 type Which = Int where 0 <= it < 2
 
 type Step =
   | teach(Lesson)
-  | toggle(Lesson)
-  | forget(Lesson)
+  | toggle(Position)
+  | forget(Position)
   | add_source(Name, Wording)
   | translate(Name)
   | translate_wording(Name, Target, Wording)
@@ -101,7 +122,7 @@ type Step =
   | choose(Name, Target, Spot)
   | set_date
   | tag_folder(Tagging)
-  | tag_example(Lesson, Tagging)
+  | tag_example(Position, Tagging)
   | set_names(Naming)
   | set_spaces(Spaces)
   | deliver
@@ -247,7 +268,8 @@ fn Customer.settle(edit self, take changed: Customer, reply: scenarios.Reply, st
   }
 }
 
-fn Customer.teach(edit self, example: Example) {
+fn Customer.teach(edit self, lesson: Lesson) {
+  example = lesson.example()
   body = json.object()
     .put("source", example.facts.source)
     .put("delivery", example.delivery)
@@ -357,7 +379,7 @@ fn Customer.take_step(edit self, which: Which, step: Step, count: Int) {
   pair = copy @pair
   url = copy @jobs[which].url
   match step {
-    :teach(lesson) => @teach(lessons[lesson])
+    :teach(lesson) => @teach(lesson)
     :toggle(at) => @patch_example(at, row => {
       row.is_active = not row.is_active
       json.object().put("active", row.is_active).finish()
@@ -443,9 +465,9 @@ fn Customer.take_step(edit self, which: Which, step: Step, count: Int) {
 }
 
 // Both of its folders are ready to deliver, so that a few steps reach a clash.
-fn new_customer(take pair: Pair, first_lesson: Int) -> Customer {
+fn new_customer(take pair: Pair, lessons: [Lesson]) -> Customer {
   var customer = Customer { pair }
-  for lesson in lessons[first_lesson..first_lesson + 2] { customer.teach(lesson) }
+  for lesson in lessons { customer.teach(lesson) }
   for name in [Name.faq, :nested] {
     customer.jobs.push(Job(customer.pair))
     customer.take_step(Which(customer.jobs.size - 1), :translate(name), 0)
@@ -470,7 +492,10 @@ test "the server agrees with a plain model, and no step shows in another client'
   set_time_limit(2m)
   with_server(() => {
     acme = new_pair()
-    var customers = [new_customer(acme, 0), new_customer(take_on(acme.translator, "bolt"), 2)]
+    var customers = [
+      new_customer(acme, [:suffix_de, :suffix_fr]),
+      new_customer(take_on(acme.translator, "bolt"), [:dated_de, :dated_fr]),
+    ]
     for at, turn in turns {
       other = copy customers[1 - turn.customer]
       before = other.replies_to(acme.translator)
@@ -487,9 +512,9 @@ test "the server agrees with a plain model, and no step shows in another client'
 // The test above begins with two varied examples, so it seldom gets to ones that stop the search.
 test "the server agrees with the model about repetitive examples" (choices: [u8; 12]) {
   steps: List<Step> = [
-    :teach(4),
-    :teach(5),
-    :teach(6),
+    :teach(:varied_source),
+    :teach(:repetitive),
+    :teach(:repetitive_rival),
     :toggle(0),
     :toggle(1),
     :toggle(2),
@@ -511,8 +536,8 @@ test "the server agrees with the model about repetitive examples" (choices: [u8;
 // Nor does it often get to recipes that copy details and names. Here both clients begin with one.
 test "the server agrees with the model about details and names" (choices: [(Which, u8); 12]) {
   var steps: List<Step> = [
-    :teach(7),
-    :teach(8),
+    :teach(:ordered_de),
+    :teach(:ordered_fr),
     :toggle(0),
     :toggle(1),
     :deliver,
@@ -534,8 +559,8 @@ test "the server agrees with the model about details and names" (choices: [(Whic
     for edit customer in customers {
       for step in [
         Step.set_names(:english),
-        :teach(7),
-        :teach(8),
+        :teach(:ordered_de),
+        :teach(:ordered_fr),
         :translate(:faq),
         :tag_folder(:first_order),
       ] {
@@ -554,9 +579,9 @@ test "the server agrees with the model about details and names" (choices: [(Whic
 // that fits every setting, and with files that have spaces.
 test "the server agrees with the model about spaces" (choices: [(Which, Which, u8); 12]) {
   var steps: List<Step> = [
-    :teach(1),
-    :teach(9),
-    :teach(10),
+    :teach(:suffix_fr),
+    :teach(:underscores_fr),
+    :teach(:hyphens_fr),
     :toggle(2),
     :forget(2),
     :choose(:faq, :german, :spaced),
@@ -580,7 +605,12 @@ test "the server agrees with the model about spaces" (choices: [(Which, Which, u
     })
 
     for edit customer in customers {
-      for step in [Step.teach(0), :teach(11), :translate(:terms), :translate(:faq)] {
+      for step in [
+        Step.teach(:suffix_de),
+        :teach(:spaceless_fr),
+        :translate(:terms),
+        :translate(:faq),
+      ] {
         customer.take_step(0, step, 0)
       }
 
@@ -597,12 +627,12 @@ test "the server agrees with the model about spaces" (choices: [(Which, Which, u
 
 test "a client can't tell that the translator has another example, other names or another setting" {
   with_server(() => {
-    var customer = new_customer(new_pair(), 0)
+    var customer = new_customer(new_pair(), [:suffix_de, :suffix_fr])
     before = customer.replies_to(customer.pair.client)
     for step in [
       Step.toggle(0),
       :forget(1),
-      :teach(2),
+      :teach(:dated_de),
       :set_names(:english),
       :tag_example(0, :first_order),
       :set_spaces(:hyphen),
