@@ -1,4 +1,4 @@
-// The routes by which a translator takes on a client, and says what they want for spaces.
+// The routes by which a translator takes on a client, or drops one.
 import error
 import json { Json }
 import server/http { Created, Reply, Request, Response, SignedIn }
@@ -16,8 +16,6 @@ pub fn add_routes(edit router: http.Router<Text>) {
   router.write("POST /clients", create)
   router.read("GET /clients", list)
   router.write("DELETE /clients/:client", delete)
-  router.write("PUT /clients/:client/spaces", set_spaces)
-  router.read("GET /clients/:client/spaces", show_spaces)
 }
 
 pub spec fn spaces_of(state: State, viewer: Viewer) -> Spaces? {
@@ -91,22 +89,5 @@ fn delete(caller: SignedIn<Text>, request: Request, client: Str) -> Response {
     state.names.remove(client)
     _ = state.examples.remove_range(:under(client))
     http.empty(204)
-  })
-}
-
-data Setting is Json { spaces: Spaces }
-
-// The examples aren't checked. If no recipe fits them any more, the plans ask.
-fn set_spaces(caller: SignedIn<Text>, request: Request, client: Str, new: Setting) -> Response {
-  database.write(request, caller, (state, tx) => {
-    viewer = access.writer_for(state, tx, client, :translator)
-    state.clients.put(client, Private(client, Client { ..load(state, viewer), spaces: new.spaces }))
-    http.empty(204)
-  })
-}
-
-fn show_spaces(caller: SignedIn<Text>, request: Request, client: Str) -> Setting {
-  database.read(request, state => {
-    Setting { spaces: load(state, access.viewer_for(state, caller, client, :translator)).spaces }
   })
 }

@@ -24,6 +24,7 @@ import ./isolation
 import ./languages
 import ./naming/given { Names }
 import ./plan
+import ./spaces
 import ./state { database, SavedExample }
 
 // A client's rows can only be read for that client or their translator.
@@ -47,6 +48,7 @@ claim before store.Table<Text, Private<Names>>.put(_, _, _) inside languages.sav
 fn add_routes(edit router: http.Router<Text>) {
   accounts.add_routes(edit router)
   clients.add_routes(edit router)
+  spaces.add_routes(edit router)
   languages.add_routes(edit router)
   examples.add_routes(edit router)
   folders.add_routes(edit router)

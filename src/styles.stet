@@ -1,5 +1,5 @@
 // How one client writes things: their own names for languages, and what they want for spaces.
-// languages.stet and clients.stet have the routes that change those.
+// languages.stet and spaces.stet have the routes that change those.
 import time
 import ./access { Viewer }
 import ./clients
