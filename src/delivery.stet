@@ -9,6 +9,7 @@ import server/verbs { Verbs }
 import ./access { Viewer }
 import ./files
 import ./folders
+import ./inputs
 import ./naming/habits { Answer }
 import ./naming/paths
 import ./plan { Entry, Obstacle, Plan }
@@ -174,7 +175,7 @@ fn download(
   folder: Str,
   rest: Rest,
 ) {
-  key = paths.key(files.path_in(rest))
+  key = paths.key(inputs.existing_path_in(rest))
   found = database.read(request, state => {
     viewer = access.viewer_for(state, caller, client, :both)
     (id, stored) = error.found(state.delivered.find(it => it.path, (client, key)))

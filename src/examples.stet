@@ -7,8 +7,7 @@ import server/private_rows { Private }
 import server/verbs { Verbs }
 import ./access { Viewer }
 import ./clients
-import ./files
-import ./folders
+import ./inputs
 import ./languages
 import ./naming/given { DetailKey, Details }
 import ./naming/habits { Reason }
@@ -180,9 +179,9 @@ data NewExample is Json {
 
 fn create(caller: SignedIn<Text>, request: Request, client: Str, new: NewExample) -> Response {
   NewExample { source_language, target_language, date, .. } = new
-  source = files.path_in_field("source", new.source)
-  delivery = files.path_in_field("delivery", new.delivery)
-  details = folders.details_in_field(new.details)
+  source = inputs.path_in_field("source", new.source)
+  delivery = inputs.path_in_field("delivery", new.delivery)
+  details = inputs.details_in_field(new.details)
   facts = PastFile { source, source_language, target_language, date }
   saved = SavedExample { example: PastPair { facts, delivery }, details, is_active: true }
 
@@ -222,7 +221,7 @@ fn change(
     changes.active is not none or changes.details is not none,
     "send active, details or both",
   )
-  details = changes.details.map(sent => folders.details_in_field(sent))
+  details = changes.details.map(sent => inputs.details_in_field(sent))
   database.write(request, caller, (state, tx) => {
     viewer = access.writer_for(state, tx, client, :translator)
     var saved = viewer.open(error.found(state.examples.get((client, id))))

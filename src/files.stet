@@ -10,6 +10,7 @@ import server/rules
 import server/verbs { Verbs }
 import ./access { Viewer }
 import ./folders
+import ./inputs
 import ./naming/language { Language }
 import ./naming/paths { FilePath }
 import ./state { database, Source, State }
@@ -44,21 +45,6 @@ pub fn add_routes(edit router: http.Router<Text>) {
   router.write(
     "DELETE /clients/:client/folders/:folder/translations/:language/*",
     delete_translation,
-  )
-}
-
-pub fn path_in(rest: Rest) -> FilePath { paths.read_existing(rest.text) else fail bad_path() }
-
-fn bad_path() -> error.Error {
-  error.bad_request("that isn't a usable file path", code: "bad_path")
-}
-
-// A body's field is plain text until here, since a path's size only counts once it's composed.
-pub fn path_in_field(field: Str, text: Str) -> FilePath {
-  error.check_field(
-    field,
-    paths.read(text),
-    "must be a relative path such as docs/guide.docx, with no colon or backslash",
   )
 }
 
@@ -105,7 +91,7 @@ fn upload_source(
   folder: Str,
   rest: Rest,
 ) {
-  path = paths.read(rest.text) else fail bad_path()
+  path = inputs.new_path_in(rest)
   attachments.receive(
     request,
     rules.caller(caller),
@@ -168,7 +154,7 @@ fn upload_translation(
     every name in query_names(request) { name == "source_sha256" }
   }
 
-  path = path_in(rest)
+  path = inputs.existing_path_in(rest)
   attachments.receive(
     request,
     rules.caller(caller),
@@ -217,7 +203,7 @@ fn delete_source(
   folder: Str,
   rest: Rest,
 ) -> Response {
-  path = path_in(rest)
+  path = inputs.existing_path_in(rest)
   database.write(request, caller, (state, tx) => {
     viewer = access.writer_for(state, tx, client, :both)
     _ = error.found(find(state, viewer, folder, path))
@@ -235,7 +221,7 @@ fn delete_translation(
   language: Language,
   rest: Rest,
 ) -> Response {
-  path = path_in(rest)
+  path = inputs.existing_path_in(rest)
   database.write(request, caller, (state, tx) => {
     viewer = access.writer_for(state, tx, client, :translator)
     var source = find_to_translate(state, viewer, folder, path, language)
@@ -274,7 +260,7 @@ fn download_source(
   folder: Str,
   rest: Rest,
 ) {
-  path = path_in(rest)
+  path = inputs.existing_path_in(rest)
   source = database.read(request, state => {
     error.found(find(state, access.viewer_for(state, caller, client, :both), folder, path))
   })
@@ -292,7 +278,7 @@ fn download_translation(
   language: Language,
   rest: Rest,
 ) {
-  path = path_in(rest)
+  path = inputs.existing_path_in(rest)
   source = database.read(request, state => {
     error.found(find(state, access.viewer_for(state, caller, client, :translator), folder, path))
   })

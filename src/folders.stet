@@ -6,6 +6,7 @@ import server/http { Created, Reply, Request, Response, SignedIn }
 import server/private_rows { Private }
 import server/verbs { Verbs }
 import ./access { Viewer }
+import ./inputs
 import ./naming/given { DetailKey, Details }
 import ./naming/language { Language }
 import ./state { database, Folder, Label, Languages, State }
@@ -70,14 +71,6 @@ fn view(id: Str, folder: Folder) -> FolderView {
   FolderView { id, name, source_language, target_languages, date, details, delivered_at }
 }
 
-pub fn details_in_field(sent: Map<DetailKey, Text>) -> Details {
-  error.check_field(
-    "details",
-    given.read_details(sent),
-    "must be at most 8 values of 1 to 100 bytes, with no control character, slash, backslash or colon",
-  )
-}
-
 data NewFolder is Json {
   name: Label,
   source_language: Language,
@@ -87,7 +80,7 @@ data NewFolder is Json {
 }
 
 fn create(caller: SignedIn<Text>, request: Request, client: Str, new: NewFolder) -> Response {
-  details = details_in_field(new.details)
+  details = inputs.details_in_field(new.details)
   database.write(request, caller, (state, tx) => {
     viewer = access.writer_for(state, tx, client, :both)
     if state.folders.count_under(client) >= max_folders {
@@ -130,7 +123,7 @@ fn change(
   changes: FolderChanges,
 ) -> Response {
   error.check(changes.date is not none or changes.details is not none, "send date, details or both")
-  details = changes.details.map(sent => details_in_field(sent))
+  details = changes.details.map(sent => inputs.details_in_field(sent))
   database.write(request, caller, (state, tx) => {
     viewer = access.writer_for(state, tx, client, :translator)
     found = find_undelivered(state, viewer, folder)

@@ -15,6 +15,7 @@ import ./clients
 import ./examples
 import ./files
 import ./folders
+import ./inputs
 import ./naming/given { Details }
 import ./naming/habits { Answer, Reason }
 import ./naming/language { Language }
@@ -229,8 +230,8 @@ fn choose_path(
   rest: Rest,
   choice: Choice,
 ) -> Response {
-  path = files.path_in(rest)
-  chosen = files.path_in_field("path", choice.path)
+  path = inputs.existing_path_in(rest)
+  chosen = inputs.path_in_field("path", choice.path)
   database.write(request, caller, (state, tx) => {
     viewer = access.writer_for(state, tx, client, :translator)
     var source = files.find_to_translate(state, viewer, folder, path, language)
@@ -248,7 +249,7 @@ fn forget_path(
   language: Language,
   rest: Rest,
 ) -> Response {
-  path = files.path_in(rest)
+  path = inputs.existing_path_in(rest)
   database.write(request, caller, (state, tx) => {
     viewer = access.writer_for(state, tx, client, :translator)
     var source = files.find_to_translate(state, viewer, folder, path, language)
