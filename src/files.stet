@@ -2,7 +2,6 @@
 // its source's path, and only gets a path of its own when it's delivered.
 import error
 import json { Json }
-import url
 import server/attachments { File }
 import server/http { Request, Response, Rest, SignedIn, Stream }
 import server/private_rows { Private }
@@ -13,6 +12,7 @@ import ./folders
 import ./inputs
 import ./naming/language { Language }
 import ./naming/paths { FilePath }
+import ./source_hash { HashQuery }
 import ./state { database, Source, State }
 
 const max_file_bytes = 256 << 20
@@ -113,27 +113,6 @@ fn upload_source(
   )
 }
 
-type Sha256 = Text
-  where it.size == 64 and it.bytes.all(byte => byte is '0'..='9' | 'a'..='f'),
-    "must be 64 lower-case hex digits"
-
-// Which text a translation is for. An empty value is refused, since it would turn the check off.
-data Original { source_sha256: Sha256? }
-Original is http.Query { null_is_none = false }
-
-fn query_names(request: Request) -> List<Text> {
-  (_, query) = request.target().cut('?')
-  url.parse_query(query else "").map(param => param.name)
-}
-
-// The library ignores a query's unknown fields, so a mistyped name would turn the check off too.
-fn check_query(request: Request) {
-  error.check(
-    query_names(request).all(name => name == "source_sha256"),
-    "the only query parameter that a translation may have is source_sha256",
-  )
-}
-
 fn upload_translation(
   caller: SignedIn<Text>,
   edit out: Stream,
@@ -142,16 +121,16 @@ fn upload_translation(
   folder: Str,
   language: Language,
   rest: Rest,
-  original: Original,
+  query: HashQuery,
 ) {
   // A translation that names a hash is only saved beside a source that has it.
   claim before save(_, _, _, _, source) {
-    if original.source_sha256 is some(named) { source.file.sha256 == named }
+    if query.source_sha256 is some(named) { source.file.sha256 == named }
   }
 
   // Nor is one saved by an upload with any other parameter, which may be a mistyped hash.
   claim before save(_, _, _, _, _) {
-    every name in query_names(request) { name == "source_sha256" }
+    every name in source_hash.parameter_names(request) { name == "source_sha256" }
   }
 
   path = inputs.existing_path_in(rest)
@@ -162,38 +141,24 @@ fn upload_translation(
     max_file_bytes,
     edit out,
     database,
+    // These checks run before the body is read, and again just before it's saved.
     (state, tx) => {
       viewer = access.writer_for(state, tx, client, :translator)
-      check_query(request)
+      source_hash.check_parameters(request)
       _ = find_to_translate(state, viewer, folder, path, language)
       tx.user_id
     },
     (state, tx, file) => {
       viewer = access.writer_for(state, tx, client, :translator)
-      check_query(request)
       var source = find_to_translate(state, viewer, folder, path, language)
 
       // The hash isn't checked any sooner, since the source can change while the body arrives.
-      if original.source_sha256 is some(named) and named != source.file.sha256 {
-        replaced = source.translations.get(language)?.blob.size else 0
-        fail stale_refusal(tx.files.bytes_used_by(tx.user_id) - replaced + file.blob.size)
-      }
-
+      query.check(source, language, file, tx)
       source.translations[language] = file
       save(edit state, viewer, folder, path, source)
       http.empty(204)
     },
   )
-}
-
-// Other refusals come before `source_changed`, but the store only looks at the quota of a change
-// that it's saving. So this gives its answer for it.
-fn stale_refusal(bytes_if_saved: Int) -> error.Error {
-  if bytes_if_saved > quota.max_bytes_per_owner {
-    return error.forbidden("over_quota", code: "over_quota")
-  }
-
-  error.conflict("the source has changed, so download it again", code: "source_changed")
 }
 
 fn delete_source(
