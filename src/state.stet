@@ -1,4 +1,6 @@
 // The stored data, and the rules that every change to it follows.
+part state_rules
+
 import time
 import server/attachments { File }
 import server/private_rows { Private }
@@ -96,123 +98,91 @@ pub State is saved_state.Stored {
   keeps_members = true
   keeps_files = true
 
+  // Each `proved require` has its rule proved for every route. It has to be in this function, since
+  // one in a helper is taken to be about any two states at all.
   fn rules(before: State, after: State, edit tx: Tx) {
-    // A new table won't compile until it's listed here.
-    State { roles, clients, names, examples, folders, sources, delivered } = after
+    // A new table won't compile until it's listed here, as a reminder to give it rules.
+    State { roles: _, clients: _, names: _, examples: _, folders: _, sources: _, delivered: _ } =
+      after
 
-    roles_are_fixed = roles.all_changes(before.roles, ((_, client), _, role) => {
-      role is none or not before.clients.has(client)
-    })
+    // Who may change what.
+    var kept =
+      tx.keeps_rule("nobody gains a role with an existing client", roles_are_fixed(before, after))
+    proved require kept
 
-    kept_roles_are_fixed =
-      tx.keeps_rule("nobody gains a role with an existing client", roles_are_fixed)
-    proved require kept_roles_are_fixed
+    kept = tx.keeps_rule(
+      "only a client's translator changes their setting or drops them",
+      only_translator_changes_client(before, after, tx),
+    )
+    proved require kept
 
-    own_clients = clients.all_changes(before.clients, (client, old_row, _) => {
-      old_row is none or before.role(tx.user_id, client) == :translator
-    })
-
-    kept_own_clients =
-      tx.keeps_rule("only a client's translator changes their setting or drops them", own_clients)
-    proved require kept_own_clients
-
-    own_names = names.all_changes(before.names, (client, _, row) => {
-      before.role(tx.user_id, client) == :translator and (row?.owner else client) == client
-    })
-
-    kept_own_names = tx.keeps_rule(
+    kept = tx.keeps_rule(
       "a list of names is one client's, and only their translator changes it",
-      own_names,
+      only_translator_changes_names(before, after, tx),
     )
-    proved require kept_own_names
+    proved require kept
 
-    names_have_clients = clients.all_changes(before.clients, (client, _, _) => {
-      clients.has(client) or not names.has(client)
-    })
-
-    kept_names_have_clients =
-      tx.keeps_rule("a client's names go when they're dropped", names_have_clients)
-    proved require kept_names_have_clients
-
-    own_examples = examples.all_changes(before.examples, ((client, _), _, row) => {
-      before.role(tx.user_id, client) == :translator and (row?.owner else client) == client
-    })
-
-    kept_own_examples = tx.keeps_rule(
+    kept = tx.keeps_rule(
       "an example is one client's, and only their translator changes it",
-      own_examples,
+      only_translator_changes_examples(before, after, tx),
     )
-    proved require kept_own_examples
+    proved require kept
 
-    own_folders = folders.all_changes(
-      before.folders,
-      ((client, _), _, _) => before.role(tx.user_id, client) is not none,
+    kept = tx.keeps_rule(
+      "only a client's translator delivers to them",
+      only_translator_delivers(before, after, tx),
     )
-    kept_own_folders =
-      tx.keeps_rule("only a client and their translator change that client's folders", own_folders)
-    proved require kept_own_folders
+    proved require kept
 
-    own_sources = sources.all_changes(
-      before.sources,
-      ((client, _, _), _, _) => before.role(tx.user_id, client) is not none,
+    kept = tx.keeps_rule(
+      "only a client and their translator change that client's folders",
+      no_stranger_changes_folders(before, after, tx),
     )
-    kept_own_sources =
-      tx.keeps_rule("only a client and their translator change that client's files", own_sources)
-    proved require kept_own_sources
+    proved require kept
 
-    // An upload's hash is checked when it's saved, and this keeps it true afterward.
-    same_text = sources.all_changes(before.sources, ((client, _, _), old_row, new_row) => {
-      (some(old_source), some(new_source)) = (old_row, new_row) else return true
-      viewer = access.writer_for(before, tx, client, :both) catch _ { return false }
-      source = viewer.open(new_source)
-      source.translations.is_empty() or source.file.sha256 == viewer.open(old_source).file.sha256
-    })
-
-    kept_same_text = tx.keeps_rule("a source's text doesn't change under a translation", same_text)
-    proved require kept_same_text
-
-    own_deliveries = delivered.all_changes(before.delivered, ((client, _, _, _), _, _) => {
-      before.role(tx.user_id, client) == :translator
-    })
-
-    kept_own_deliveries =
-      tx.keeps_rule("only a client's translator delivers to them", own_deliveries)
-    proved require kept_own_deliveries
-
-    is_whole = delivered.all_changes(before.delivered, ((client, folder, _, _), _, _) => {
-      not before.has_delivery(client, folder) or not after.has_delivery(client, folder)
-    })
-
-    kept_is_whole =
-      tx.keeps_rule("a delivery is made in one change, and only removed as a whole", is_whole)
-    proved require kept_is_whole
-
-    // Or a delivery that was complete would lack a source that came later.
-    is_closed = sources.all_changes(
-      before.sources,
-      ((client, folder, _), _, _) => not after.has_delivery(client, folder),
+    kept = tx.keeps_rule(
+      "only a client and their translator change that client's files",
+      no_stranger_changes_files(before, after, tx),
     )
-    kept_is_closed = tx.keeps_rule("a delivered folder's files don't change", is_closed)
-    proved require kept_is_closed
+    proved require kept
 
-    // The index refuses two files at one path, but it can't see that one is inside another.
-    is_apart = delivered.all_changes(before.delivered, ((client, _, _, _), _, row) => {
-      stored = row else return true
-      viewer = access.writer_for(before, tx, client, :translator) catch _ { return false }
-      not taken.is_nested(delivered, client, paths.key(viewer.open(stored).path))
-    })
+    // What has to change together.
+    kept = tx.keeps_rule(
+      "a client's names go when they're dropped",
+      names_go_with_their_client(before, after),
+    )
+    proved require kept
 
-    kept_is_apart = tx.keeps_rule("no delivered file is where another's folder is", is_apart)
-    proved require kept_is_apart
+    kept = tx.keeps_rule(
+      "a source's text doesn't change under a translation",
+      translated_text_is_fixed(before, after, tx),
+    )
+    proved require kept
 
-    // The proofs stop at what a recipe spells, and can't tell that composing it adds no space.
-    is_as_wanted = delivered.all_changes(before.delivered, ((client, _, _, _), _, row) => {
-      stored = row else return true
-      viewer = access.writer_for(before, tx, client, :translator) catch _ { return false }
-      not viewer.open(stored).path.has(' ')
-        or (clients.get(client) is some(owner) and viewer.open(owner).spaces == :keep)
-    })
+    // What a client can count on in a delivery.
+    kept = tx.keeps_rule(
+      "a delivery is made in one change, and only removed as a whole",
+      delivery_is_all_or_nothing(before, after),
+    )
+    proved require kept
 
-    tx.guard_rule("a client who takes no spaces isn't given a path with one", is_as_wanted)
+    kept = tx.keeps_rule(
+      "a delivered folder's files don't change",
+      delivered_folder_is_fixed(before, after),
+    )
+    proved require kept
+
+    kept = tx.keeps_rule(
+      "no delivered file is where another's folder is",
+      no_delivered_file_is_inside_another(before, after, tx),
+    )
+    proved require kept
+
+    // The proofs stop at what a recipe spells, and can't tell that composing it adds no space. So
+    // this one is only checked.
+    tx.guard_rule(
+      "a client who takes no spaces isn't given a path with one",
+      no_unwanted_space_is_delivered(before, after, tx),
+    )
   }
 }
