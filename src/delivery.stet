@@ -13,8 +13,8 @@ import ./inputs
 import ./naming/habits { Answer }
 import ./naming/paths
 import ./plan { Entry, Obstacle, Plan }
-import ./state { database, Delivered, DeliveredId, Folder, State }
-import ./taken { Deliveries }
+import ./state { database, Delivered, DeliveredId, Deliveries, Folder, State }
+import ./taken
 
 pub fn add_routes(edit router: http.Router<Text>) {
   router.with(folders.whole_folder, group => {

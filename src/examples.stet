@@ -58,7 +58,7 @@ pub proof fn equal_are_active(
 spec fn active_at(state: State, viewer: Viewer, id: Str) -> Example? {
   saved = try viewer.sees(state.examples.row((viewer.client(), id)))
   if not saved.is_active { return none }
-  past = saved.example.facts
+  past = saved.example.file
   facts = Facts {
     source: past.source,
     source_language: past.source_language,
@@ -78,7 +78,7 @@ fn only_active(saved: [SavedExample], style: Style) -> List<Example> {
 }
 
 fn example_of(saved: SavedExample, style: Style) -> Example {
-  PastFile { source, source_language, target_language, date } = saved.example.facts
+  PastFile { source, source_language, target_language, date } = saved.example.file
   facts = style.facts_for(source, source_language, target_language, date, saved.details)
   Example { facts, delivery: saved.example.delivery }
 }
@@ -154,7 +154,7 @@ data ExampleView is Json {
 }
 
 fn view(id: Str, saved: SavedExample) -> ExampleView {
-  PastPair { facts: PastFile { source, source_language, target_language, date }, delivery } =
+  PastPair { file: PastFile { source, source_language, target_language, date }, delivery } =
     saved.example
   ExampleView {
     id,
@@ -182,8 +182,8 @@ fn create(caller: SignedIn<Text>, request: Request, client: Str, new: NewExample
   source = inputs.path_in_field("source", new.source)
   delivery = inputs.path_in_field("delivery", new.delivery)
   details = inputs.details_in_field(new.details)
-  facts = PastFile { source, source_language, target_language, date }
-  saved = SavedExample { example: PastPair { facts, delivery }, details, is_active: true }
+  file = PastFile { source, source_language, target_language, date }
+  saved = SavedExample { example: PastPair { file, delivery }, details, is_active: true }
 
   database.write(request, caller, (state, tx) => {
     viewer = access.writer_for(state, tx, client, :translator)

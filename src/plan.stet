@@ -22,9 +22,9 @@ import ./naming/language { Language }
 import ./naming/layout { Wanted }
 import ./naming/paths { FilePath }
 import ./naming/recipe { Example, Facts }
-import ./state { database, Folder, Source, State }
+import ./state { database, Deliveries, Folder, Source, State }
 import ./styles { Style }
-import ./taken { Deliveries }
+import ./taken
 
 const max_plans_at_once = 2
 

@@ -19,7 +19,7 @@ pub type Role = translator | client
 // One translator's dealings with one client. A company that hires two translators is two Clients.
 pub data Client { name: Label, translator_id: Text, account_id: Text, spaces: Spaces = :keep }
 
-// An example as it was given. examples.stet turns it into the facts that recipes see.
+// A past source file as it was given. examples.stet adds what else the recipes need to know.
 pub data PastFile {
   source: FilePath,
   source_language: Language,
@@ -27,7 +27,11 @@ pub data PastFile {
   date: time.Date,
 }
 
-pub data PastPair { facts: PastFile, delivery: FilePath }
+pub data PastPair { file: PastFile, delivery: FilePath }
+pub PastPair is store.Row { file as "facts" }
+
+// One flat record would do, but examples are already saved in these three layers. Flattening them
+// would take an upgrade of every row, which an earlier build couldn't read.
 pub data SavedExample { example: PastPair, details: Details = Map(), is_active: Bool }
 
 pub type Languages = List<Language>
@@ -64,6 +68,8 @@ pub DeliveredIndexes is store.Indexes<DeliveredId, Private<Delivered>> {
   }
 }
 
+pub type Deliveries = store.Table<DeliveredId, Private<Delivered>, store.InMemory, DeliveredIndexes>
+
 // Each `Private` row's owner is the id of the client that it's about.
 pub type State {
   // By member and client.
@@ -76,12 +82,7 @@ pub type State {
   pub folders: store.Table<(Text, Text), Private<Folder>> = store.Table(),
   // By client, folder and path.
   pub sources: store.Table<(Text, Text, Text), Private<Source>> = store.Table(),
-  pub delivered: store.Table<(
-    Text,
-    Text,
-    Text,
-    Text,
-  ), Private<Delivered>, store.InMemory, DeliveredIndexes> = store.Table(),
+  pub delivered: Deliveries = store.Table(),
 }
 
 pub State is store.Tables

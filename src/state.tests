@@ -64,8 +64,8 @@ test "a client's names go when they're dropped" {
 
 fn put_example(edit state: State, owner: Str) {
   date = samples.file("a").date
-  facts = PastFile { source: "a", source_language: "en", target_language: "de", date }
-  saved = SavedExample { example: PastPair { facts, delivery: "b" }, is_active: true }
+  file = PastFile { source: "a", source_language: "en", target_language: "de", date }
+  saved = SavedExample { example: PastPair { file, delivery: "b" }, is_active: true }
   state.examples.put(("c", "e"), Private(owner, saved))
 }
 

@@ -1,10 +1,7 @@
 // The paths that a client's deliveries have taken. Each is known by its `paths.key`.
 import server/private_rows { Private }
-import server/store
 import ./naming/paths
-import ./state { Delivered, DeliveredId, DeliveredIndexes }
-
-pub type Deliveries = store.Table<DeliveredId, Private<Delivered>, store.InMemory, DeliveredIndexes>
+import ./state { Delivered, DeliveredId, Deliveries }
 
 // Whether a file that the client has been given is at this key, above it or below it.
 pub fn has(delivered: Deliveries, client: Str, key: Str) -> Bool {
