@@ -7,25 +7,13 @@ from concurrent.futures import ThreadPoolExecutor
 from urllib.parse import quote
 
 sys.dont_write_bytecode = True
-from served import call, sign_up, start_server
-
-MAX_CLIENTS = 1000
-MAX_FOLDERS = 2000
-MAX_EXAMPLES = 200
-LANGUAGES = [first + second for first in "bcdfg" for second in "abcdefghij"]
-MAX_TRANSLATIONS = 5000
-MAX_FILE_BYTES = 256 << 20
-
-# The paths' numbers could be parts of this date, so the recipes would disagree about any other.
-DATE = "2026-03-05"
+from served import (
+    DATE, LANGUAGES, MAX_CLIENTS, MAX_EXAMPLES, MAX_FILE_BYTES, MAX_FOLDERS, MAX_TRANSLATIONS,
+    Pair, Server, call, new_pair, sign_up, take_on_acme,
+)
 
 # Every folder and example carries the most details. most_details.py has recipes that copy them.
 DETAILS = {letter * 20: letter * 100 for letter in "abcdefgh"}
-
-
-def new_folder(languages):
-    body = {"name": "Job", "source_language": "en", "target_languages": languages, "date": DATE, "details": DETAILS}
-    return f"{acme}/folders/" + call(client, "POST", f"{acme}/folders", body, 201)["id"]
 
 
 def upload(token, url, contents, status=204):
@@ -44,21 +32,13 @@ def delivery(number, language):
 
 def add_example(number, status):
     language = LANGUAGES[number % len(LANGUAGES)]
-    example = {
-        "source": source(number),
-        "delivery": delivery(number, language),
-        "source_language": "en",
-        "target_language": language,
-        "date": DATE,
-        "details": DETAILS,
-    }
-    call(translator, "POST", f"{acme}/examples", example, status)
+    pair.add_example(source(number), delivery(number, language), language, status, details=DETAILS)
 
 
 def translate(folder, number, languages):
-    upload(client, f"{folder}/sources/{source(number)}", "source")
+    upload(pair.client, f"{folder}/sources/{source(number)}", "source")
     for language in languages:
-        upload(translator, f"{folder}/translations/{language}/{source(number)}", f"{number} {language}")
+        upload(pair.translator, f"{folder}/translations/{language}/{source(number)}", f"{number} {language}")
 
 
 def add_most_examples():
@@ -69,14 +49,14 @@ def add_most_examples():
 
 
 def deliver_largest_folder(languages, first_number):
-    folder = new_folder(languages)
+    folder = pair.add_folder(languages, date=DATE, details=DETAILS)
     numbers = range(first_number, first_number + MAX_TRANSLATIONS // len(languages))
     with ThreadPoolExecutor(8) as pool:
         list(pool.map(lambda number: translate(folder, number, languages), numbers))
-    upload(client, f"{folder}/sources/one-too-many", "source", 409)
+    upload(pair.client, f"{folder}/sources/one-too-many", "source", 409)
 
-    assert call(translator, "GET", f"{folder}/plan")["ready"]
-    call(translator, "PUT", f"{folder}/delivery", status=204)
+    assert call(pair.translator, "GET", f"{folder}/plan")["ready"]
+    call(pair.translator, "PUT", f"{folder}/delivery", status=204)
     return folder, {
         delivery(number, language): f"{number} {language}".encode()
         for number in numbers
@@ -85,22 +65,21 @@ def deliver_largest_folder(languages, first_number):
 
 
 def deliver_largest_file():
-    folder = new_folder(["de"])
+    folder = pair.add_folder(["de"], date=DATE, details=DETAILS)
     contents = os.urandom(MAX_FILE_BYTES)
-    upload(client, f"{folder}/sources/film.mp4", contents)
+    upload(pair.client, f"{folder}/sources/film.mp4", contents)
     for original, status in [(b"an earlier cut", 409), (contents, 204)]:
         url = f"{folder}/translations/de/film.mp4?source_sha256={hashlib.sha256(original).hexdigest()}"
-        call(translator, "PUT", url, contents, status, "application/octet-stream")
-    call(translator, "PUT", f"{folder}/paths/de/film.mp4", {"path": "Film.mp4"}, 204)
-    call(translator, "PUT", f"{folder}/delivery", status=204)
+        call(pair.translator, "PUT", url, contents, status, "application/octet-stream")
+    call(pair.translator, "PUT", f"{folder}/paths/de/film.mp4", {"path": "Film.mp4"}, 204)
+    call(pair.translator, "PUT", f"{folder}/delivery", status=204)
     return folder, {"Film.mp4": contents}
 
 
 def add_most_clients_and_folders():
     busy = sign_up("busy")
-    new_client = {"name": "Acme", "account": "acme"}
-    ids = [call(busy, "POST", "/clients", new_client, 201)["id"] for _ in range(MAX_CLIENTS)]
-    call(busy, "POST", "/clients", new_client, 409)
+    ids = [take_on_acme(busy)["id"] for _ in range(MAX_CLIENTS)]
+    take_on_acme(busy, 409)
 
     listed, page = [], {"next": ""}
     while "next" in page:
@@ -108,29 +87,26 @@ def add_most_clients_and_folders():
         listed += [row["id"] for row in page["clients"]]
     assert sorted(listed) == sorted(ids)
 
-    folders = f"/clients/{ids[0]}/folders"
-    body = {"name": "Job", "source_language": "en", "target_languages": LANGUAGES, "details": DETAILS}
+    first = Pair(busy, pair.client, ids[0])
     for _ in range(MAX_FOLDERS):
-        call(client, "POST", folders, body, 201)
-    call(client, "POST", folders, body, 409)
-    assert len(call(client, "GET", folders)["folders"]) == MAX_FOLDERS
+        first.add_folder(LANGUAGES, details=DETAILS)
+    first.add_folder(LANGUAGES, 409, details=DETAILS)
+    assert len(call(first.client, "GET", f"{first.url}/folders")["folders"]) == MAX_FOLDERS
 
 
 def collect_and_delete(folder, expected):
-    files = call(client, "GET", f"{folder}/delivery")["files"]
+    files = call(pair.client, "GET", f"{folder}/delivery")["files"]
     assert [file["path"] for file in files] == sorted(expected)
     with ThreadPoolExecutor(8) as pool:
-        downloads = pool.map(lambda file: call(client, "GET", file["url"]), files)
+        downloads = pool.map(lambda file: call(pair.client, "GET", file["url"]), files)
         for file, contents in zip(files, downloads):
             assert contents == expected[file["path"]], file["path"]
             assert hashlib.sha256(contents).hexdigest() == file["sha256"]
-    call(translator, "DELETE", folder, status=204)
+    call(pair.translator, "DELETE", folder, status=204)
 
 
-server = start_server()
-try:
-    translator, client = sign_up("tara"), sign_up("acme")
-    acme = "/clients/" + call(translator, "POST", "/clients", {"name": "Acme", "account": "acme"}, 201)["id"]
+with Server() as server:
+    pair = new_pair()
     add_most_clients_and_folders()
     add_most_examples()
 
@@ -143,10 +119,6 @@ try:
         ]
 
     server.kill()
-    server.wait()
-    server = start_server()
+    server.start()
     for delivered in deliveries:
         collect_and_delete(*delivered.result())
-finally:
-    server.kill()
-    server.wait()

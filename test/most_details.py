@@ -3,10 +3,8 @@
 import sys
 
 sys.dont_write_bytecode = True
-from served import call, sign_up, start_server
+from served import MAX_EXAMPLES, MAX_LANGUAGES, MAX_TRANSLATIONS, Server, call, new_pair
 
-MAX_EXAMPLES = 200
-MAX_TRANSLATIONS = 5000
 KEYS = [letter * 20 for letter in "abcdefgh"]
 TAGS = [first + second for first in "bcdefghijk" for second in "abcdefghijklmnopqrst"]
 
@@ -31,44 +29,32 @@ def delivery(job, language, source):
 def add_most_examples():
     for job in range(MAX_EXAMPLES):
         source = f"File {job}.docx" if job % 2 else f"Part{job}.md"
-        example = {
-            "source": source,
-            "delivery": delivery(job, TAGS[job], source),
-            "source_language": "en",
-            "target_language": TAGS[job],
-            "date": f"{1900 + job}-{1 + job % 12:02}-{1 + job % 28:02}",
-            "details": details(job),
-        }
-        added = call(translator, "POST", f"{acme}/examples", example, 201)
-    return f"{acme}/examples/{added['id']}"
+        date = f"{1900 + job}-{1 + job % 12:02}-{1 + job % 28:02}"
+        language = TAGS[job]
+        last = pair.add_example(source, delivery(job, language, source), language, date=date, details=details(job))
+    return last
 
 
 def plan_largest_folder():
-    languages = TAGS[:50]
-    body = {"name": "Job", "source_language": "en", "target_languages": languages, "details": details(999)}
-    folder = f"{acme}/folders/" + call(client, "POST", f"{acme}/folders", body, 201)["id"]
+    languages = TAGS[:MAX_LANGUAGES]
+    folder = pair.add_folder(languages, details=details(999))
     sources = [f"Menu{number:02}.txt" for number in range(MAX_TRANSLATIONS // len(languages))]
     for source in sources:
-        call(client, "PUT", f"{folder}/sources/{source}", "Soup", 204)
+        call(pair.client, "PUT", f"{folder}/sources/{source}", "Soup", 204)
 
-    planned = [file["path"] for file in call(translator, "GET", f"{folder}/plan")["files"]]
+    planned = [file["path"] for file in call(pair.translator, "GET", f"{folder}/plan")["files"]]
     assert planned == [delivery(999, language, source) for source in sources for language in languages]
 
 
-server = start_server()
-try:
-    translator, client = sign_up("tara"), sign_up("acme")
-    acme = "/clients/" + call(translator, "POST", "/clients", {"name": "Acme", "account": "acme"}, 201)["id"]
-    call(translator, "PUT", f"{acme}/languages", {"names": NAMES}, 204)
+with Server():
+    pair = new_pair()
+    call(pair.translator, "PUT", f"{pair.url}/languages", {"names": NAMES}, 204)
     last = add_most_examples()
 
     # Each of these is checked against all of the examples.
-    call(translator, "PUT", f"{acme}/languages", {"names": NAMES}, 204)
-    call(translator, "PUT", f"{acme}/languages", {"names": {**NAMES, TAGS[-1]: "Other"}}, 409)
-    call(translator, "PATCH", last, {"details": details(MAX_EXAMPLES - 1)})
-    call(translator, "PATCH", last, {"details": details(0)}, 409)
-    assert call(translator, "GET", f"{acme}/languages") == {"names": NAMES}
+    call(pair.translator, "PUT", f"{pair.url}/languages", {"names": NAMES}, 204)
+    call(pair.translator, "PUT", f"{pair.url}/languages", {"names": {**NAMES, TAGS[-1]: "Other"}}, 409)
+    call(pair.translator, "PATCH", last, {"details": details(MAX_EXAMPLES - 1)})
+    call(pair.translator, "PATCH", last, {"details": details(0)}, 409)
+    assert call(pair.translator, "GET", f"{pair.url}/languages") == {"names": NAMES}
     plan_largest_folder()
-finally:
-    server.kill()
-    server.wait()

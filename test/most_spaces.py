@@ -5,14 +5,7 @@ from concurrent.futures import ThreadPoolExecutor
 from urllib.parse import quote
 
 sys.dont_write_bytecode = True
-from served import call, sign_up, start_server
-
-MAX_EXAMPLES = 200
-MAX_TRANSLATIONS = 5000
-LANGUAGES = [first + second for first in "bcdfg" for second in "abcdefghij"]
-
-# The paths' numbers could be parts of this date, so the recipes would disagree about any other.
-DATE = "2026-03-05"
+from served import DATE, LANGUAGES, MAX_EXAMPLES, MAX_TRANSLATIONS, Server, call, new_pair
 
 
 # The spaces move from one source to the next, or their marks could be fixed text.
@@ -30,46 +23,36 @@ NUMBERS = sorted(range(300, 300 + MAX_TRANSLATIONS // len(LANGUAGES)), key=sourc
 
 
 def set_spaces(spaces):
-    call(translator, "PUT", f"{acme}/spaces", {"spaces": spaces}, 204)
-    assert call(translator, "GET", f"{acme}/spaces") == {"spaces": spaces}
+    call(pair.translator, "PUT", f"{pair.url}/spaces", {"spaces": spaces}, 204)
+    assert call(pair.translator, "GET", f"{pair.url}/spaces") == {"spaces": spaces}
 
 
 def add_most_examples():
     assert len(delivery(0, "ba", "-")) == 1024
     for number in range(MAX_EXAMPLES):
         language = LANGUAGES[number % len(LANGUAGES)]
-        example = {
-            "source": source(number),
-            "delivery": delivery(number, language, "-"),
-            "source_language": "en",
-            "target_language": language,
-            "date": DATE,
-        }
-        call(translator, "POST", f"{acme}/examples", example, 201)
+        pair.add_example(source(number), delivery(number, language, "-"), language)
 
 
 # The first language's path is chosen by hand, and is the one that the recipes would give.
 def translate(number):
     name = quote(source(number))
-    call(client, "PUT", f"{folder}/sources/{name}", "source", 204)
+    call(pair.client, "PUT", f"{folder}/sources/{name}", "source", 204)
     for language in LANGUAGES:
-        call(translator, "PUT", f"{folder}/translations/{language}/{name}", "translation", 204)
+        call(pair.translator, "PUT", f"{folder}/translations/{language}/{name}", "translation", 204)
     chosen = {"path": delivery(number, LANGUAGES[0], " ")}
-    call(translator, "PUT", f"{folder}/paths/{LANGUAGES[0]}/{name}", chosen, 204)
+    call(pair.translator, "PUT", f"{folder}/paths/{LANGUAGES[0]}/{name}", chosen, 204)
 
 
 def paths_in(route):
-    return [file["path"] for file in call(translator, "GET", f"{folder}/{route}")["files"] if "path" in file]
+    return [file["path"] for file in call(pair.translator, "GET", f"{folder}/{route}")["files"] if "path" in file]
 
 
-server = start_server()
-try:
-    translator, client = sign_up("tara"), sign_up("acme")
-    acme = "/clients/" + call(translator, "POST", "/clients", {"name": "Acme", "account": "acme"}, 201)["id"]
+with Server():
+    pair = new_pair()
     set_spaces("hyphen")
     add_most_examples()
-    body = {"name": "Job", "source_language": "en", "target_languages": LANGUAGES, "date": DATE}
-    folder = f"{acme}/folders/" + call(client, "POST", f"{acme}/folders", body, 201)["id"]
+    folder = pair.add_folder(LANGUAGES, date=DATE)
     with ThreadPoolExecutor(8) as pool:
         list(pool.map(translate, NUMBERS))
 
@@ -80,9 +63,6 @@ try:
     set_spaces("hyphen")
     wanted = [delivery(number, language, "-") for number in NUMBERS for language in LANGUAGES]
     assert paths_in("plan") == wanted
-    call(translator, "PUT", f"{folder}/delivery", status=204)
+    call(pair.translator, "PUT", f"{folder}/delivery", status=204)
     set_spaces("keep")
     assert paths_in("delivery") == sorted(wanted)
-finally:
-    server.kill()
-    server.wait()
