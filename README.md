@@ -1,21 +1,25 @@
 # Named the Way Clients Want
 
-An HTTP delivery store for a freelance translator. It learns how each client names its files from a few past pairs of source and delivery paths, and files new translations the same way. Where the examples leave a path in doubt, it asks. Then it gives the client a complete delivery folder.
+This is an HTTP server for a freelance translator, each of whose clients wants finished files named in a different way.
+
+A client uploads a folder of source files, and the translator uploads the translations. The translator also gives a few *examples*, each of which pairs a past source's path with the path that it was delivered at. From those the server learns *recipes* for the client's names, such as `{stem}_{target}{.ext}`. A folder's *plan* shows where each translation will go, and asks the translator wherever the examples leave that in doubt. Once nothing is in doubt, the translator delivers the folder, and the client downloads it.
 
 ## Running it
+Build the server and start it:
 ```sh
 stet build
 tmp/main
 ```
-It listens on `HOST` and `PORT` (127.0.0.1 and 8080), and keeps everything in the folder `DATA` (data). It speaks plain HTTP, so to serve other machines, put it behind a proxy with TLS and list its names in `HOSTS`.
+It listens on 127.0.0.1:8080, and keeps everything in the folder `data`. You can change those with the environment variables `HOST`, `PORT` and `DATA`. It speaks plain HTTP, so to serve other machines, put it behind a proxy with TLS and list its names in `HOSTS`.
 
 ## A first delivery
-This needs bash, curl, jq and sha256sum.
+Leave a new server running, and paste this into bash in another terminal. It needs curl 7.82 or later, jq and sha256sum.
 ```sh
+cd "$(mktemp -d)"
 server=http://127.0.0.1:8080
-join() { curl -s $server/join -d "name=$1&password=$2" | jq -r .token; }
+join() { curl -fsS $server/join -d "name=$1&password=$2" | jq -r .token; }
+as() { curl -fsS -H "authorization: Bearer $1" -X "$2" "$server$3" "${@:4}"; }
 tara=$(join tara 'a long password') acme=$(join acme 'another long one')
-as() { curl -s -H "authorization: Bearer $1" -X "$2" "$server$3" "${@:4}"; }
 
 # Tara takes on Acme, who uploads a folder. She translates it, and says which text it's for.
 client=/clients/$(as $tara POST /clients --json '{"name":"Acme","account":"acme"}' | jq -r .id)
@@ -26,20 +30,27 @@ as $tara GET $folder/sources/Terms.txt -o Terms.txt
 hash=$(sha256sum Terms.txt | cut -c -64)
 as $tara PUT "$folder/translations/it/Terms.txt?source_sha256=$hash" -d 'Termini di utilizzo'
 
-# One example leaves it in doubt, so the plan asks. This prints "recipes_disagree".
+# One example leaves the file's path in doubt, so the plan asks.
 as $tara POST $client/examples --json '{"source":"Guide.docx","delivery":"DE/Guide_2026-03.docx",
-  "source_language":"en","target_language":"de","date":"2026-03-05"}'
-as $tara GET $folder/plan | jq '.files[0].question.reason'
+  "source_language":"en","target_language":"de","date":"2026-03-05"}' >/dev/null
+as $tara GET $folder/plan | jq -r '.files[0].question.reason'
 
-# A second one settles it. This prints the recipe {target:upper}/{stem}_{yyyy}-{mm}{.ext}.
+# A second one settles the recipe.
 as $tara POST $client/examples --json '{"source":"Price list.xlsx","delivery":"FR/Price list_2025-11.xlsx",
-  "source_language":"en","target_language":"fr","date":"2025-11-20"}'
-as $tara GET $client/recipe
+  "source_language":"en","target_language":"fr","date":"2025-11-20"}' >/dev/null
+as $tara GET $client/recipe | jq -r .recipe
 
-# Tara delivers, and Acme saves the folder, which has IT/Terms_2027-04.txt.
+# Tara delivers, and Acme saves the folder.
 as $tara PUT $folder/delivery
 as $acme GET $folder/delivery | jq -r '.files[] | "\(.url) \(.path)"' |
   while read -r url path; do as $acme GET "$url" --create-dirs -o "Spring/$path"; done
+find Spring -type f
+```
+It prints the reason for the question, the recipe, and the file that Acme saved:
+```text
+recipes_disagree
+{target:upper}/{stem}_{yyyy}-{mm}{.ext}
+Spring/IT/Terms_2027-04.txt
 ```
 
 ## Order numbers, and a client's names for languages
@@ -49,22 +60,28 @@ agency=$(join agency 'a third long one')
 client=/clients/$(as $tara POST /clients --json '{"name":"Agency","account":"agency"}' | jq -r .id)
 as $tara PUT $client/languages --json '{"names":{"de":"German","fr":"French","es":"Spanish"}}'
 
-# Each example says which order it was for. This prints {detail order}/{target name}/{stem}{.ext}.
+# Each example says which order it was for.
 as $tara POST $client/examples --json '{"source":"Guide.docx","delivery":"PO4411/German/Guide.docx",
-  "source_language":"en","target_language":"de","date":"2026-03-05","details":{"order":"PO4411"}}'
+  "source_language":"en","target_language":"de","date":"2026-03-05","details":{"order":"PO4411"}}' >/dev/null
 as $tara POST $client/examples --json '{"source":"Price list.xlsx","delivery":"B-77/French/Price list.xlsx",
-  "source_language":"en","target_language":"fr","date":"2025-11-20","details":{"order":"B-77"}}'
-as $tara GET $client/recipe
+  "source_language":"en","target_language":"fr","date":"2025-11-20","details":{"order":"B-77"}}' >/dev/null
+as $tara GET $client/recipe | jq -r .recipe
 
-# The agency gives the new job's number. This prints "PO6003/Spanish/Menu.txt".
+# The agency gives the new job's number.
 folder=$client/folders/$(as $agency POST $client/folders --json \
   '{"name":"Menus","source_language":"en","target_languages":["es"],"details":{"order":"PO6003"}}' | jq -r .id)
 as $agency PUT $folder/sources/Menu.txt -d 'Soup'
-as $tara GET $folder/plan | jq '.files[0].path'
+as $tara GET $folder/plan | jq -r '.files[0].path'
 
-# The examples don't say what their project was, so the plan asks. This prints "new_detail".
-as $tara PATCH $folder --json '{"details":{"order":"PO6003","project":"Alps"}}'
-as $tara GET $folder/plan | jq '.files[0].question.reason'
+# The examples don't say what their project was, so once the folder has one, the plan asks.
+as $tara PATCH $folder --json '{"details":{"order":"PO6003","project":"Alps"}}' >/dev/null
+as $tara GET $folder/plan | jq -r '.files[0].question.reason'
+```
+It prints the recipe, the planned path, and the reason for the question:
+```text
+{detail order}/{target name}/{stem}{.ext}
+PO6003/Spanish/Menu.txt
+new_detail
 ```
 A folder or an example may have 8 `details`, each under a key of 1 to 20 letters from a to z. A client may have names for 200 language tags. Only the exact tag counts, so de's name doesn't serve de-AT, but two tags may share a name. A value or a name is put in NFC, and must then be 1 to 100 bytes, with no control character, `/`, `\` or `:`.
 
@@ -79,20 +96,25 @@ shop=$(join shop 'a fourth long one')
 client=/clients/$(as $tara POST /clients --json '{"name":"Shop","account":"shop"}' | jq -r .id)
 as $tara PUT $client/spaces --json '{"spaces":"underscore"}'
 
-# The examples are learned with that setting. This prints {stem}_{target}{.ext}.
+# The examples are learned with that setting.
 as $tara POST $client/examples --json '{"source":"Price list.xlsx","delivery":"Price_list_fr.xlsx",
-  "source_language":"en","target_language":"fr","date":"2025-11-20"}'
+  "source_language":"en","target_language":"fr","date":"2025-11-20"}' >/dev/null
 as $tara POST $client/examples --json '{"source":"Terms of use.pdf","delivery":"Terms_of_use_it.pdf",
-  "source_language":"en","target_language":"it","date":"2026-07-14"}'
+  "source_language":"en","target_language":"it","date":"2026-07-14"}' >/dev/null
 as $tara POST $client/examples --json '{"source":"Guide.docx","delivery":"Guide_de.docx",
-  "source_language":"en","target_language":"de","date":"2026-03-05"}'
-as $tara GET $client/recipe
+  "source_language":"en","target_language":"de","date":"2026-03-05"}' >/dev/null
+as $tara GET $client/recipe | jq -r .recipe
 
-# The source keeps its own path. This prints "How_to_pay_es.txt".
+# The source keeps its own path.
 folder=$client/folders/$(as $shop POST $client/folders --json \
   '{"name":"Help","source_language":"en","target_languages":["es"]}' | jq -r .id)
 as $shop PUT $folder/sources/How%20to%20pay.txt -d 'By card'
-as $tara GET $folder/plan | jq '.files[0].path'
+as $tara GET $folder/plan | jq -r '.files[0].path'
+```
+It prints the recipe and the planned path:
+```text
+{stem}_{target}{.ext}
+How_to_pay_es.txt
 ```
 Every client starts with `keep`. With `underscore`, each space in a delivery path is written as `_`, and with `hyphen` as `-`. That's so in folders' names too, and whether the space came from the source's path, a detail or a language's name. Only the plain space, U+0020, counts, and two in a row give two marks.
 
