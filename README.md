@@ -193,62 +193,89 @@ A translation's `PUT` can say which text it's for, with `?source_sha256=` and th
 
 A translator may have 1,000 clients, and each of those 200 examples and 2,000 folders. A folder may have 50 languages, and 5,000 translations in all. A file may take 256 MiB, and an account may upload 3 GiB in 100,000 files. A path may be 1,024 bytes and 32 names deep, with 255 bytes in a name. An account's plans and deliveries are worked out two at a time, and one that has waited 20 seconds for its turn gets 429 and `busy`.
 
-## What's proved, and what's only tested
-NOTES.md lists the rules. The proofs take the store and the other libraries on trust, and they cover the calls that finish without a panic, and within their time and memory.
+## What's proved
+NOTES.md lists the rules. What's in this section is proved for every input. The proofs take the store and the other libraries on trust, and they cover the calls that finish without a panic, and within their time and memory.
 
-**Proved of recipes.** A recipe is any row of the program's pieces, and it *fits* if it reproduces every active example exactly.
+No proof covers reading a request or writing its reply. The proofs also build on some steps that are [only tested](#whats-only-tested), such as what each piece spells, which words count as codes, and how paths are evened out to be compared.
+
+**Recipes.** A recipe is any row of the program's pieces, and it *fits* if it reproduces every active example exactly. These statements are about files whose paths weren't chosen by hand.
 - The recipe that's learned fits.
 - If recipes name a file without a question, every recipe that fits gives it that same path. The search leaves out no piece.
-- If two recipes that fit spell different paths for a file, its reason is `recipes_disagree`, whatever else is in doubt. The exceptions are that there are no examples, or that they're too repetitive to search.
-- Recipes never name a file without a question if its folder has a detail that an active example lacks, or if the examples are all for one other language, script or region.
-- Nor do they if every active example's source name ends in a code for its language and the file's doesn't, or likewise begins with one. Finding those words, and which of them are codes, is only tested.
-- Otherwise, if some recipe fits and all that fit spell the same usable path, they give it to the file. The exceptions are that there are no examples, or that they're too repetitive to search.
+- Recipes never name a file without a question in these cases:
+  - The examples are all for one other language, script or region.
+  - Its folder has a detail that an active example lacks.
+  - Every active example's source name ends in a code for its language and the file's doesn't, or likewise begins with one.
+- If there are active examples, and they aren't too repetitive to search:
+  - A file for which two recipes that fit spell different paths gets `recipes_disagree`, whatever else is in doubt.
+  - If some recipe fits, all that fit spell the same usable path for a file, and none of the three cases above applies, the recipes give it that path.
+
+**Changes to examples and names**
 - Adding an example, restoring one or changing an active one's details passes its check only if a recipe then fits. So does a new list of names, if there's an active example.
 - That check refuses only if no recipe fits, or the examples are too repetitive to search. It never refuses to retire an example.
+- No route saves an example or a list of names by the store's `put` without that check.
 
-These stop at the pieces. It's only tested that they're the ones in the table above, what each spells, how a tag is split into its language, script and region, and that ordinary examples aren't too repetitive. So are a question's `choices`, which of the other reasons it gives if several apply, and how a recipe is written out. No route can save an example or a list of names by the store's `put` without the check, but the store's other ways to edit a row aren't covered. A new setting for spaces has no such check.
-
-**Proved of plans and deliveries**
+**Plans and deliveries**
 - A plan has each source once in each wanted language, with its own translation. It uses the folder's date, details and languages, and the client's present names and setting for spaces.
 - Each planned path is the one that the translator chose, with any spaces written as the setting says. If they chose none, it's the one that the recipes give.
 - A plan's recipes come from all of that client's active examples, and from no others. Adding, changing or deleting another client's example, names or setting changes nothing in it.
-- While a client's setting is `underscore` or `hyphen`, no recipe spells a space for them, and no chosen path keeps one. It's only tested that recipes write the right mark, and that putting their path in NFC adds no space.
-- No planned path clashes with another in the plan, or with one that the client has been given, and a file only gets `path_taken` for such a clash. Two paths clash if they're the same, or if one would be the other's folder. That both of two clashing files are held, and not just one, is only tested.
-- A plan is only delivered if it has no question and no missing translation, and is still up to date as it's saved. The check refuses no such plan, unless it's empty. Each source's translation into each language is then saved at its planned path, and no other file is. This is a fresh plan that delivering makes, and not the last one that you read.
+- While a client's setting is `underscore` or `hyphen`, no recipe spells a space for them, and no chosen path keeps one.
+- No planned path clashes with another in the plan, or with one that the client has been given, and a file only gets `path_taken` for such a clash. Two paths clash if, once they're evened out, they're the same or one would be the other's folder.
+- The step that delivers a plan only does so if it has no question and no missing translation, and is still up to date as it's saved. It refuses no such plan, unless it's empty. Each source's translation into each language is then saved at its planned path, and no other file is. This is a fresh plan that delivering makes, and not the last one that you read.
 - A path that's accepted is relative, and has no `..` step, backslash or colon to lead it out of its folder.
-- No route makes a plan without waiting for its turn. How many may run at once is only tested.
+- No route makes a plan without waiting for its turn.
 
-Before paths are compared, their case is evened out and any spaces around each name are dropped. That step is only tested. So are the other rules for a usable path, and putting a path in NFC.
+**Accounts and uploads**
+- Nobody signs up under a name that isn't ASCII.
+- A translation that names a hash is only saved beside a source that has exactly that hash.
+- A translation's upload saves nothing if it has any query parameter but `source_sha256`.
 
-**Proved of accounts**
-- Nobody signs up under a name that isn't ASCII. That other names are accepted, and that older accounts still work, is only tested.
-
-**Proved of uploads**
-- A translation that names a hash is only saved beside a source that has exactly that hash. That it's accepted when they match is only tested.
-- A translation's upload saves nothing if it has any query parameter but `source_sha256`. Reading the parameters' names from its address is only tested.
-
-**Proved for every route,** and also checked at every change
+**Every route.** The store also checks these at every change.
 - No route changes a source's text and leaves a translation beside it.
 - No route adds a file to a delivery, edits one or removes just some of them, and none changes a delivered folder's sources or translations.
 - No route delivers a file where another's folder is, or inside another file.
 - Only a client's translator changes that client's examples, names, setting for spaces and deliveries. Only the client and their translator change the client's folders and files.
 - No route drops a client and leaves their names for languages.
 
-These rules don't look at the plan, or at which of those two changes which part of a folder or a file. So it's only tested that no other route delivers a folder, that a client can't change a translation, a chosen path or a folder's details, and that a delivered folder keeps its own date. So is which account is made the translator, and which the client.
+## What the store only checks
+These aren't proved of the routes, but the store refuses any change that would break them.
+- A client has no second delivered file at one path, whatever its case. NOTES.md says which letters count as one.
+- No path with a space is delivered to a client whose setting is `underscore` or `hyphen`.
 
-**No proof covers reading a request or writing its reply.** It's only tested that a route accepts a valid request, refuses a bad one with the right code, reads what it was sent (a hash included), saves nothing when it refuses, and replies with the right plan or file.
+## What's only tested
+Nothing in this section is proved.
 
-**Checked at every change**
-- The store refuses a second delivered file at one of a client's paths, whatever its case (NOTES.md says which letters count as one).
-- It refuses to deliver a path with a space to a client whose setting is `underscore` or `hyphen`.
-
-**Only tested**
-- The pieces are those in the table, and spell what a plain model of it does, for files of up to 11 folders and 11 words (src/naming/model.tests). Varied examples settle each one.
-- A file's first and last words count as codes just as a plain model says, and a client who swaps such a code loses no other word unasked. For names of up to 2 folders and 3 words, a disagreement shows in the `choices` (src/naming/habits.tests).
-- Every shape of language tag is split and spelled rightly: two or three letters, with or without a script, and with no region or one of letters or of digits. Every pair of letters has just the three-letter codes that ISO 639 gives it (src/naming/language.tests).
+**Requests and replies**
+- A route accepts a valid request, refuses a bad one with the right code, saves nothing when it refuses, and replies with the right plan or file.
+- A route reads what it was sent, including a hash and the names of a query's parameters.
 - The server's plans, refusals and downloads agree with a plain model over drawn steps, and no step for one client changes another's replies (src/model.tests).
 - No route shows another client's data, and a client's replies don't depend on the translator's examples, names or setting for spaces until a folder is delivered.
+
+**Recipes**
+- The pieces are those in the table above, and spell what a plain model of it does, for files of up to 11 folders and 11 words (src/naming/model.tests). That includes writing the right mark for a space. Varied examples settle each piece.
+- A file's first and last words count as codes just as a plain model says, and a client who swaps such a code loses no other word unasked (src/naming/habits.tests).
+- Every shape of language tag is split and spelled rightly: two or three letters, with or without a script, and with no region or one of letters or of digits. Every pair of letters has just the three-letter codes that ISO 639 gives it (src/naming/language.tests).
+- Ordinary examples aren't too repetitive to search.
+- A question has the right `choices`, and for names of up to 2 folders and 3 words, a disagreement shows in them. If several reasons other than `recipes_disagree` apply, it gives the first in the order that NOTES.md has.
+- A recipe is written out as the table shows.
+- No route gets around the check on examples and names by one of the store's other ways to edit a row.
+
+**Paths**
+- Paths are evened out before they're compared, so their case and any spaces around each name don't count.
+- A path is put in NFC, which adds no space, and has to meet the other rules for a usable path.
+- Both of two clashing files are held, and not just one.
 - A delivered file can be downloaded, whichever of the marks that mean something in an address are in its name.
+
+**Accounts, uploads and deliveries**
+- An ASCII name can sign up, and an older account still works whatever its name.
+- The account that takes on a client becomes the translator, and the one that it names becomes the client.
+- A client can't change a translation, a chosen path or a folder's details.
+- A translation is accepted if the hash that it names is its source's.
+- No route but `PUT F/delivery` delivers a folder, and a delivered folder keeps its own date.
 - A delivery is whole or absent after a crash, a full disk or a race with another request.
-- The most clients and folders, the largest folders and the largest file go through the built server (test/largest.py), as do a recipe that copies the most details and the longest names (test/most_details.py) and the largest folder of paths with spaces (test/most_spaces.py), and a burst of one account's plans doesn't use up its memory (test/burst.py).
+
+**Limits,** through the built server
+- It takes the most clients and folders, the largest folders and the largest file (test/largest.py). It also takes a recipe that copies the most details and the longest names (test/most_details.py), and the largest folder of paths with spaces (test/most_spaces.py).
+- Few enough of one account's plans run at once that a burst of them doesn't use up its memory (test/burst.py).
 - A translation of an old text uses no quota, and gets `over_quota` first if it wouldn't fit (test/quota.py, which writes 3 GiB).
+
+To run the proofs and then the tests, use `stet prove --thorough` and `stet test --thorough --scripts`.
