@@ -157,14 +157,19 @@ New details for an active example are checked in the same way, and so is a new l
 - **An example needs its two languages and its date,** or a code or a date in its path couldn't be told from fixed text.
 - **A name takes the folder's `date`,** and not the day of delivery. Set it with `PATCH` if they should be the same.
 - **Only spaces are replaced, and only by the client's setting.** It isn't learned from examples, so set it before you add `Price list` to `Price_list` and `Terms of use` to `Terms_of_use`. No recipe turns each `_` into `-`, or drops each space.
+- **When the setting for spaces is why no recipe fits,** the advice and the 409 don't say so. They point to the examples or the names, so check the setting too.
 - **No two files have the same path across all of a client's deliveries,** so they can be unpacked into one place. A second `newsletter.docx` is held until you choose another path or delete the older folder. Different clients may have equal paths.
+- **Deleting a source drops the paths that were chosen for it.** The client can do that while it has no translation, and if they upload it again, the recipes name it.
+- **Correcting a delivered file means deleting its folder,** with the sources and translations. Download those first, and then deliver a new folder.
+- **`PUT` and `DELETE` ignore `If-Match`,** so it won't stop you from replacing or deleting a file that's newer than you think.
 - **A delivery is a list of files,** each served at its path. There's no zip.
 - **Names that Windows can't save are accepted,** such as `CON`, `nul.txt` and those with `*?"<>|`.
+- **A path may have U+202E,** which reverses how a name is shown, and so can disguise its extension.
 - **An account's name can still be close to yours.** A new one has to be ASCII, which keeps out a Cyrillic `а` for an `a`. But near misses such as `tara.` are still possible, and an older account keeps whatever name it has. A client should check the `translator` in `GET /clients` before they upload.
 - **Sign-up is open.** Anyone who can reach the server may join, and may name any other account as their client without its consent. That only shares the folders that are then made for that pair. A client can't leave a translator, or free the quota that their translated sources take. Nothing limits the number of accounts, so strangers could fill the disk or the memory, or keep the cores busy with plans.
 
 ## Routes
-`POST /join` and `POST /login` take a form with `name` and `password`, and return a bearer `token`, which `POST /logout` ends. Joining under a name with any character outside ASCII gets 400 and `bad_name`. An older account with such a name still logs in, and can be taken on as a client. Passwords, and the names of clients and folders, needn't be ASCII. Other bodies are JSON, apart from a file's own bytes. A refusal has an `error` code and a `message`. `GET /healthz` says whether the server is up.
+`POST /join` and `POST /login` take a form with `name` and `password`, and return a bearer `token`, which `POST /logout` ends. Joining under a name with any character outside ASCII gets 400 and `bad_name`. An older account with such a name still logs in, and can be taken on as a client. Passwords, and the names of clients and folders, needn't be ASCII. Other bodies are JSON, apart from a file's own bytes. A refusal has an `error` code and a `message`. Apart from a translation's upload, a route ignores query parameters that it doesn't know. `GET /healthz` says whether the server is up.
 
 Below, C is `/clients/ID` and F is `C/folders/ID`. A client gets 403 from the translator's routes, and anyone else gets 404.
 
@@ -260,7 +265,7 @@ Nothing in this section is proved.
 - No route gets around the check on examples and names by one of the store's other ways to edit a row.
 
 **Paths**
-- Paths are evened out before they're compared, so their case and any spaces around each name don't count.
+- Paths are evened out before they're compared, so two that differ only in case, or in spaces around a name, clash.
 - A path is put in NFC, which adds no space, and has to meet the other rules for a usable path.
 - Both of two clashing files are held, and not just one.
 - A delivered file can be downloaded, whichever of the marks that mean something in an address are in its name.
