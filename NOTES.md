@@ -27,7 +27,7 @@
 - A file gets `missing_part` if a recipe copies any part that it lacks.
 - A file gets `new_language` if all of the examples are for one other language, script or region, whose name might be fixed text. So examples for de-DE and de-AT name a de-CH file but not a French one, and examples for de alone name only de.
 - A file gets `unlike_examples` even if the recipes would drop none of its words. A stem with no words, such as `_`, has no code at either end. Only ASCII letters spell a code.
-- A question's `choices` are the usable paths among the first six outcomes that are found. So if what the recipes spell can't be used, as when a name is too long, `recipes_disagree` may offer fewer than two, and `new_detail` and `unlike_examples` offer none.
+- A question's `choices` are the usable paths among the first six outcomes that are found. So `recipes_disagree` offers at least two, unless what the recipes spell can't be used, as when a name is too long. `new_detail` and `unlike_examples` then offer none.
 
 **Paths**
 - Paths are put in Unicode's composed form (NFC). A name can't end in a dot or a space, or have a control character. Nor can a part of it between semicolons be `.` or `..`, as in `..;old`.
