@@ -39,9 +39,10 @@ pub fn others_examples_change_nothing(
   was = copy state
   if row is some(stored) { state.examples.put(key, stored) } else { state.examples.remove(key) }
 
-  // The same rows are listed, and in the same order.
   keys = state.examples.keys_in(:under(viewer.client()))
   old_keys = was.examples.keys_in(:under(viewer.client()))
+
+  // The same rows are listed, and in the same order.
   prove every own in keys { old_keys.has(own) }
   prove every own in old_keys { keys.has(own) }
   proof same_members_sorted(keys, old_keys, (a, b) => a < b)
